@@ -1,5 +1,6 @@
-// The policy that the tests share, and short ways to write changes to it.
+// The policy and the tables that the tests share, and short ways to write changes.
 import ./policy { Assignment, Change, Coverage, Driver, NewClass, Vehicle, Version }
+import ./rating { CoverageTable, Factor, Rate, Tables }
 
 pub fn add_vehicle(id: Str, class: Str, driver: Str) -> Change {
   :add_vehicle(Vehicle { id, class, driver })
@@ -30,4 +31,22 @@ pub fn car_and_van() -> Version {
     add_vehicle("car", "sedan", "ann"),
     add_coverage("liability", "100k"),
   ])
+}
+
+// The car costs 1.00 for each day of a 365-day term, and the van 2.00.
+pub fn tables() -> Tables {
+  liability = CoverageTable {
+    base_rates: Map<Text, Rate>.of_pairs([("sedan", 365), ("cargo", 730)]),
+    limit_factors: Map<Text, Factor>.of_pairs([("100k", 1), ("300k", 1.5), ("500k", 2)]),
+  }
+
+  collision = CoverageTable {
+    base_rates: Map<Text, Rate>.of_pairs([("sedan", 100.01), ("cargo", 333.33)]),
+    limit_factors: Map<Text, Factor>.of_pairs([("20k", 1), ("50k", 1.2345)]),
+  }
+
+  Tables {
+    driver_factors: Map<Text, Factor>.of_pairs([("standard", 1), ("young", 1.5)]),
+    coverages: Map.of_pairs([("liability", liability), ("collision", collision)]),
+  }
 }
