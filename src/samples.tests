@@ -1,4 +1,6 @@
 // The policy and the tables that the tests share, and short ways to write changes.
+import time { Date }
+import ./period { Period }
 import ./policy { Assignment, Change, Coverage, Driver, NewClass, Vehicle, Version }
 import ./rating { CoverageTable, Factor, Rate, Tables }
 
@@ -49,4 +51,13 @@ pub fn tables() -> Tables {
     driver_factors: Map<Text, Factor>.of_pairs([("standard", 1), ("young", 1.5)]),
     coverages: Map.of_pairs([("liability", liability), ("collision", collision)]),
   }
+}
+
+// A day of 2026, written as MM-DD.
+pub fn day(month_and_day: Str) -> Date {
+  Date.parse("2026-{month_and_day}") else panic("not a day of 2026")
+}
+
+pub fn year() -> Period {
+  Period { start: day("01-01"), end: Date { year: 2027, month: 1, day: 1 } }
 }

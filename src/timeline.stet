@@ -1,0 +1,79 @@
+// Which version of a policy is in force on each day of its term, and what that costs.
+import time { Date }
+import ./period { Period }
+import ./policy { Version }
+import ./rating { Money, Rate }
+
+// A version comes into force on this date, and stays until the next one does. Keeping only the
+// starts leaves no way to write a gap or an overlap.
+type Start { date: Date, version: Frozen<Version>, rate: Rate }
+
+pub type Timeline { pub readonly term: Period, starts: List<Start> }
+
+pub data Stretch { period: Period, version: Frozen<Version>, rate: Rate, price: Money }
+
+pub fn Timeline.new(term: Period, take version: Version, rate: Rate) -> Timeline {
+  Timeline { term, starts: [Start { date: term.start, version: Frozen.of(version), rate }] }
+}
+
+// The version that is in force on the term's last day.
+pub fn Timeline.latest(self) -> read Version { @starts[@starts.size - 1].version.value }
+
+pub fn Timeline.version_on(self, date: Date) -> read Version? {
+  if not @term.has(date) { return none }
+  @starts[@position_on(date)].version.value
+}
+
+// Lets the version that is in force on this date run to the end of the term.
+pub fn Timeline.lift_after(edit self, date: Date) {
+  require @term.has(date)
+
+  @starts.truncate(@position_on(date) + 1)
+}
+
+// Puts this version in force from the date to the end of the term.
+pub fn Timeline.change_from(edit self, date: Date, take version: Version, rate: Rate) {
+  require @term.has(date)
+
+  @starts.truncate(@starts.partition_point(start => start.date.day_number() < date.day_number()))
+  @starts.push(Start { date, version: Frozen.of(version), rate })
+}
+
+// Each day costs its share of the rate that is in force. The shares are added up exactly and
+// rounded once, so the price doesn't depend on how the term is cut into stretches.
+pub fn Timeline.price(self) -> Money { to_money(@cent_days(), @term) }
+
+// A stretch's price is what it adds to the rounded running total, so no cent is lost between them.
+pub fn Timeline.stretches(self) -> List<Stretch> {
+  var stretches = List<Stretch>(), total = 0
+  for at, start in @starts {
+    period = @period_at(at)
+    earlier = to_money(total, @term)
+    total += start.rate.units * period.days()
+    price = to_money(total, @term) - earlier
+    stretches.push(Stretch { period, version: start.version, rate: start.rate, price })
+  }
+
+  stretches
+}
+
+// The exact price, as the sum of each day's rate in cents.
+fn Timeline.cent_days(self) -> Int {
+  var total = 0
+  for at, start in @starts { total += start.rate.units * @period_at(at).days() }
+  total
+}
+
+// Half a cent goes up.
+fn to_money(cent_days: Int, term: Period) -> Money {
+  Money.units((2 * cent_days + term.days()) / (2 * term.days()))
+}
+
+fn Timeline.position_on(self, date: Date) -> Int {
+  @starts.partition_point(start => start.date.day_number() <= date.day_number()) - 1
+}
+
+fn Timeline.period_at(self, at: Int) -> Period {
+  end = if at + 1 < @starts.size { @starts[at + 1].date } else { @term.end }
+  Period { start: @starts[at].date, end }
+}
