@@ -12,6 +12,9 @@ pub type Timeline { pub readonly term: Period, starts: List<Start> }
 
 pub data Stretch { period: Period, version: Frozen<Version>, rate: Rate, price: Money }
 
+// Days whose rate has changed. A negative amount is a refund.
+pub data Repricing { period: Period, old_rate: Rate, new_rate: Rate, amount: Money }
+
 pub fn Timeline.new(term: Period, take version: Version, rate: Rate) -> Timeline {
   Timeline { term, starts: [Start { date: term.start, version: Frozen.of(version), rate }] }
 }
@@ -55,6 +58,36 @@ pub fn Timeline.stretches(self) -> List<Stretch> {
   }
 
   stretches
+}
+
+// What to charge or refund to get from this timeline's price to the corrected one's. It starts from
+// this one's exact price and corrects it a period at a time, so that rounding never moves a cent on
+// days whose rate is unchanged.
+pub fn Timeline.repricings(self, corrected: Timeline) -> List<Repricing> {
+  require corrected.term == @term
+
+  var repricings = List<Repricing>(), total = @cent_days(), date = @term.start
+  while @term.has(date) {
+    (old_rate, old_end) = @rate_from(date)
+    (new_rate, new_end) = corrected.rate_from(date)
+    period = Period { start: date, end: if old_end.is_before(new_end) { old_end } else { new_end } }
+    if new_rate != old_rate {
+      earlier = to_money(total, @term)
+      total += (new_rate.units - old_rate.units) * period.days()
+      amount = to_money(total, @term) - earlier
+      repricings.push(Repricing { period, old_rate, new_rate, amount })
+    }
+
+    date = period.end
+  }
+
+  repricings
+}
+
+// The rate on this date, and the end of its stretch.
+fn Timeline.rate_from(self, date: Date) -> (Rate, Date) {
+  at = @position_on(date)
+  (@starts[at].rate, @period_at(at).end)
 }
 
 // The exact price, as the sum of each day's rate in cents.

@@ -79,3 +79,46 @@ test "the highest rate over the longest term has a price" {
 
   expect Timeline.new(term, car_and_van(), 10_000_000_000).price() == 10_000_000_000
 }
+
+test "repricing covers just the days whose rate changed" {
+  var corrected = Timeline.new(year(), car_and_van(), 365)
+  corrected.change_from(day("02-01"), Version.empty(), 0)
+  corrected.change_from(day("04-01"), Version.empty(), 730)
+  corrected.change_from(day("12-01"), Version.empty(), 1460)
+  lines = rising().repricings(corrected).map(line => {
+    "{line.period.start} {line.period.end} {line.old_rate} {line.new_rate} {line.amount}"
+  })
+
+  expect lines == [
+    "2026-02-01 2026-03-01 365.00 0.00 -28.00",
+    "2026-03-01 2026-04-01 730.00 0.00 -62.00",
+    "2026-05-01 2026-12-01 1095.00 730.00 -214.00",
+    "2026-12-01 2027-01-01 1095.00 1460.00 31.00",
+  ]
+
+  expect rising().repricings(rising()).is_empty()
+}
+
+type DayOfYear = Int where 0 <= it < 365
+
+fn timeline_of(changes: [(DayOfYear, Rate)]) -> Timeline {
+  var timeline = Timeline.new(year(), Version.empty(), 0)
+  for (offset, rate) in changes.sorted_by(change => change.0) {
+    date = year().start.plus_days(offset) else panic("it's within the year")
+    timeline.change_from(date, Version.empty(), rate)
+  }
+
+  timeline
+}
+
+test "repricings add up to the difference, and a lower rate is never a charge" (
+  first: List<(DayOfYear, Rate)>,
+  second: List<(DayOfYear, Rate)>,
+) {
+  (billed, corrected) = (timeline_of(first), timeline_of(second))
+  repricings = billed.repricings(corrected)
+  expect billed.price() + repricings.sum(line => line.amount) == corrected.price()
+  for line in repricings {
+    expect if line.new_rate < line.old_rate { line.amount <= 0 } else { line.amount >= 0 }
+  }
+}
