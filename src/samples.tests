@@ -1,5 +1,6 @@
 // The policy and the tables that the tests share, and short ways to write changes.
 import time { Date }
+import ./ledger { Endorsement, Ledger, Policy }
 import ./period { Period }
 import ./policy { Assignment, Change, Coverage, Driver, NewClass, Vehicle, Version }
 import ./rating { CoverageTable, Factor, Rate, Tables }
@@ -60,4 +61,25 @@ pub fn day(month_and_day: Str) -> Date {
 
 pub fn year() -> Period {
   Period { start: day("01-01"), end: Date { year: 2027, month: 1, day: 1 } }
+}
+
+// The same car and van for 2026, which cost 3.00 a day.
+pub fn issued() -> Policy {
+  version = car_and_van()
+  Policy {
+    term: year(),
+    drivers: version.drivers.values(),
+    vehicles: version.vehicles.values(),
+    coverages: version.coverages.values(),
+  }
+}
+
+pub fn endorsement(id: Str, month_and_day: Str, changes: [Change]) -> Endorsement {
+  Endorsement { id, effective: day(month_and_day), changes }
+}
+
+pub fn ledger_after(received: [Endorsement]) -> Ledger {
+  var book = Ledger.new(tables(), issued())
+  for next in received { _ = book.endorse(next) }
+  book
 }

@@ -1,0 +1,134 @@
+// The library's entry point: a policy, every endorsement to it, and what has been billed.
+import time { Date }
+import ./period { Period }
+import ./policy { Change, Clash, Coverage, Driver, Vehicle, Version }
+import ./rating { Money, Tables, Unrated }
+import ./timeline { Repricing, Timeline }
+
+// The policy as it was first issued.
+pub data Policy {
+  term: Period,
+  drivers: List<Driver>,
+  vehicles: List<Vehicle>,
+  coverages: List<Coverage>,
+}
+
+// The changes apply in order from the start of the effective date, either all of them or none.
+pub data Endorsement { id: Text, effective: Date, changes: List<Change> }
+
+// An endorsement on file. It's in force unless it has a clash.
+pub data Entry { endorsement: Endorsement, clash: Clash? }
+
+// What came of receiving one endorsement. A negative amount is a refund.
+pub data Adjustment {
+  endorsement: Text,
+  amount: Money,
+  repricings: List<Repricing>,
+  set_aside: List<Text>,  // endorsements that it took out of force, or itself if it never applied
+  restored: List<Text>,   // endorsements that had been set aside, and make sense again
+}
+
+// A mistake in the input. Unlike a conflict, it isn't kept for an underwriter.
+pub type Refusal = invalid_policy(Clash) | unrated(Unrated) | outside_term(Date) | duplicate_id
+
+Refusal is Shown {
+  fn text(self) -> Text {
+    match self {
+      :invalid_policy(clash) => "{clash}"
+      :unrated(unrated) => "{unrated}"
+      :outside_term(date) => "{date} is outside the term"
+      :duplicate_id => "an earlier endorsement has the same id"
+    }
+  }
+}
+
+pub type Ledger {
+  tables: Tables,
+  pub readonly original_premium: Money,
+  pub readonly timeline: Timeline,
+  pub readonly entries: List<Entry>,           // by effective date, and within a date as received
+  pub readonly adjustments: List<Adjustment>,  // one for each endorsement, as received
+}
+
+pub fn Ledger.new(take tables: Tables, issued: Policy) -> Ledger fails Refusal {
+  changes = issued.as_changes()
+  check_rated(tables, changes)
+  version = Version.empty().with_changes(changes) catch clash { fail :invalid_policy(clash) }
+  rate = tables.rate(version) catch unrated { fail :unrated(unrated) }
+  timeline = Timeline.new(issued.term, version, rate)
+  Ledger { tables, original_premium: timeline.price(), timeline, entries: [], adjustments: [] }
+}
+
+// Files an endorsement beneath any that take effect later, reapplies those, and bills the
+// difference.
+pub fn Ledger.endorse(edit self, endorsement: Endorsement) -> Adjustment fails Refusal {
+  @check(endorsement)
+
+  // This works on a copy, since a premium may still turn out to be too large.
+  at = @entries.partition_point(
+    entry => not entry.endorsement.effective.is_after(endorsement.effective)
+  )
+  lifted = @entries[at..]
+  var corrected = copy @timeline
+  corrected.lift_after(endorsement.effective)
+  var reapplied: List<Entry> = [apply(edit corrected, @tables, endorsement)]
+  for entry in lifted {
+    reapplied.push(apply(edit corrected, @tables, entry.endorsement))
+  }
+
+  repricings = @timeline.repricings(corrected)
+  were_aside = Set.of(ids_where(lifted, entry => entry.clash is not none))
+  adjustment = Adjustment {
+    endorsement: endorsement.id,
+    amount: repricings.sum(repricing => repricing.amount),
+    repricings,
+    set_aside: ids_where(
+      reapplied,
+      entry => entry.clash is not none and not were_aside.has(entry.endorsement.id),
+    ),
+    restored: ids_where(
+      reapplied,
+      entry => entry.clash is none and were_aside.has(entry.endorsement.id),
+    ),
+  }
+
+  @timeline = corrected
+  @entries.truncate(at)
+  @entries.append(reapplied)
+  @adjustments.push(adjustment)
+  adjustment
+}
+
+fn Ledger.check(self, endorsement: Endorsement) fails Refusal {
+  if @entries.any(entry => entry.endorsement.id == endorsement.id) { fail :duplicate_id }
+  if not @timeline.term.has(endorsement.effective) { fail :outside_term(endorsement.effective) }
+  check_rated(@tables, endorsement.changes)
+}
+
+fn check_rated(tables: Tables, changes: [Change]) fails Refusal {
+  for change in changes {
+    tables.check(change) catch unrated { fail :unrated(unrated) }
+  }
+}
+
+// Applies the endorsement on top of the timeline, or else leaves that alone and says why.
+fn apply(edit timeline: Timeline, tables: Tables, endorsement: Endorsement) -> Entry fails Refusal {
+  version = timeline.latest().with_changes(endorsement.changes) catch clash {
+    return Entry { endorsement, clash }
+  }
+
+  rate = tables.rate(version) catch unrated { fail :unrated(unrated) }
+  timeline.change_from(endorsement.effective, version, rate)
+  Entry { endorsement, clash: none }
+}
+
+fn ids_where(entries: [Entry], is_wanted: fn(Entry) -> Bool) -> List<Text> {
+  entries.filter_map(entry => if is_wanted(entry) { entry.endorsement.id } else { none })
+}
+
+// Building the original from nothing holds it to the same rules as an endorsement.
+fn Policy.as_changes(self) -> List<Change> {
+  @drivers.map(driver => Change.add_driver(driver))
+    + @vehicles.map(vehicle => Change.add_vehicle(vehicle))
+    + @coverages.map(coverage => Change.add_coverage(coverage))
+}

@@ -1,0 +1,121 @@
+import ./samples {
+  add_driver, add_vehicle, assign_driver, car_and_van, day, endorsement, issued, ledger_after,
+  reclassify_vehicle, set_limit, tables, year,
+}
+
+fn Ledger.prices(self) -> List<Text> {
+  @timeline.stretches().map(stretch => "{stretch.period.start} {stretch.price}")
+}
+
+fn Ledger.clashes(self) -> List<Text> {
+  @entries.filter_map(entry => entry.clash.map(clash => "{entry.endorsement.id}: {clash}"))
+}
+
+fn van_sold() -> Endorsement { endorsement("sale", "03-01", [:remove_vehicle("van")]) }
+
+fn limit_raised() -> Endorsement {
+  endorsement("limit", "04-01", [set_limit("liability", "500k")])
+}
+
+fn bob_takes_van() -> Endorsement {
+  endorsement("bob", "05-01", [add_driver("bob", "young"), assign_driver("van", "bob")])
+}
+
+test "a policy with no endorsements is one stretch at its original premium" {
+  book = ledger_after([])
+  expect book.original_premium == 1095
+  expect book.prices() == ["2026-01-01 1095.00"]
+}
+
+test "a van that was sold in March is reported after two later changes" {
+  var book = ledger_after([limit_raised(), bob_takes_van()])
+  expect book.adjustments.map(adjustment => adjustment.amount) == [825, 490]
+
+  adjustment = book.endorse(van_sold())
+  expect adjustment.repricings.map(repricing => repricing.amount) == [-62, -120, -1470]
+  expect adjustment.amount == -1652
+  expect adjustment.set_aside == ["bob"]
+  expect book.prices() == ["2026-01-01 177.00", "2026-03-01 31.00", "2026-04-01 550.00"]
+  expect book.clashes() == ["bob: vehicle van is not on the policy"]
+  expect book.timeline.price() == 1095 + 825 + 490 - 1652
+
+  // Adding Bob made sense by itself, but an endorsement applies whole or not at all.
+  expect not book.timeline.latest().has(:driver("bob"))
+}
+
+test "an endorsement that depends on one that was set aside is set aside too" {
+  var book =
+    ledger_after([bob_takes_van(), endorsement("car", "06-01", [assign_driver("car", "bob")])])
+  expect book.endorse(van_sold()).set_aside == ["bob", "car"]
+  expect book.clashes()[1] == "car: driver bob is not on the policy"
+}
+
+test "an endorsement is restored when a further backdated one makes sense of it" {
+  var book = ledger_after([bob_takes_van(), van_sold()])
+  adjustment = book.endorse(endorsement("back", "04-01", [add_vehicle("van", "cargo", "ann")]))
+  expect adjustment.restored == ["bob"] and adjustment.set_aside.is_empty()
+  expect book.clashes().is_empty()
+}
+
+test "an endorsement that makes no sense as it arrives is kept, and costs nothing" {
+  var book = ledger_after([van_sold()])
+  adjustment = book.endorse(bob_takes_van())
+  expect adjustment.set_aside == ["bob"] and adjustment.amount == 0
+  expect book.clashes() == ["bob: vehicle van is not on the policy"]
+  expect book.prices() == ["2026-01-01 177.00", "2026-03-01 306.00"]
+}
+
+test "endorsements with the same date apply as they were received" {
+  reclassified = endorsement("class", "03-01", [reclassify_vehicle("van", "sedan")])
+  expect ledger_after([reclassified, van_sold()]).clashes().is_empty()
+  expect ledger_after([van_sold(), reclassified]).clashes()
+    == ["class: vehicle van is not on the policy"]
+}
+
+test "an endorsement can take effect on the first day or the last" {
+  first = ledger_after([endorsement("sale", "01-01", [:remove_vehicle("van")])])
+  expect first.prices() == ["2026-01-01 365.00"] and first.original_premium == 1095
+  expect ledger_after([endorsement("sale", "12-31", [:remove_vehicle("van")])]).prices()
+    == ["2026-01-01 1092.00", "2026-12-31 1.00"]
+}
+
+test "a refused endorsement changes nothing" {
+  var book = ledger_after([limit_raised()])
+  expect book.endorse(endorsement("limit", "02-01", [])) fails :duplicate_id
+  expect book.endorse(Endorsement { ..van_sold(), effective: year().end }) fails :outside_term(_)
+  expect book.endorse(Endorsement {
+    ..van_sold(),
+    effective: Date { year: 2025, month: 12, day: 31 },
+  }) fails :outside_term(_)
+
+  expect book.endorse(endorsement("typo", "02-01", [
+    reclassify_vehicle("bus", "crago"),
+  ])) fails :unrated(:vehicle_class("crago", _))
+  expect book == ledger_after([limit_raised()])
+}
+
+test "a premium that only becomes too large beneath a later endorsement changes nothing" {
+  var huge = tables()
+  huge.coverages["liability"].base_rates["cargo"] = 4_000_000_000
+  var book = Ledger.new(huge, issued())
+  _ = book.endorse(limit_raised())
+  before = copy book
+  expect book.endorse(endorsement("bus", "02-01", [
+    add_vehicle("bus", "cargo", "ann"),
+  ])) fails :unrated(:too_large)
+  expect book == before
+}
+
+test "an original policy that makes no sense is refused" {
+  expect Ledger.new(tables(), Policy { ..issued(), drivers: [] }) fails :invalid_policy(
+    :missing(:driver("ann"))
+  )
+  expect Ledger.new(tables(), Policy {
+    ..issued(),
+    vehicles: issued().vehicles + issued().vehicles,
+  }) fails :invalid_policy(:duplicate(:vehicle("van")))
+
+  expect Ledger.new(Tables { ..tables(), coverages: Map() }, issued()) fails :unrated(
+    :coverage("liability")
+  )
+}
