@@ -1,5 +1,6 @@
 // The library's entry point: a policy, every endorsement to it, and what has been billed.
 import time { Date }
+import ./conflicts { Conflict }
 import ./period { Period }
 import ./policy { Change, Clash, Coverage, Driver, Vehicle, Version }
 import ./rating { Money, Tables, Unrated }
@@ -17,7 +18,11 @@ pub data Policy {
 pub data Endorsement { id: Text, effective: Date, changes: List<Change> }
 
 // An endorsement on file. It's in force unless it has a clash.
-pub data Entry { endorsement: Endorsement, clash: Clash? }
+pub data Entry {
+  endorsement: Endorsement,
+  received: Int,  // how many were received before it
+  clash: Clash?,
+}
 
 // What came of receiving one endorsement. A negative amount is a refund.
 pub data Adjustment {
@@ -71,9 +76,10 @@ pub fn Ledger.endorse(edit self, endorsement: Endorsement) -> Adjustment fails R
   lifted = @entries[at..]
   var corrected = copy @timeline
   corrected.lift_after(endorsement.effective)
-  var reapplied: List<Entry> = [apply(edit corrected, @tables, endorsement)]
-  for entry in lifted {
-    reapplied.push(apply(edit corrected, @tables, entry.endorsement))
+  var reapplied: List<Entry> = [Entry { endorsement, received: @entries.size, clash: none }]
+  reapplied.extend(lifted)
+  for edit entry in reapplied {
+    entry.clash = apply(edit corrected, @tables, entry.endorsement)
   }
 
   repricings = @timeline.repricings(corrected)
@@ -99,6 +105,8 @@ pub fn Ledger.endorse(edit self, endorsement: Endorsement) -> Adjustment fails R
   adjustment
 }
 
+pub fn Ledger.conflicts(self) -> List<Conflict> { conflicts.find(@entries) }
+
 fn Ledger.check(self, endorsement: Endorsement) fails Refusal {
   if @entries.any(entry => entry.endorsement.id == endorsement.id) { fail :duplicate_id }
   if not @timeline.term.has(endorsement.effective) { fail :outside_term(endorsement.effective) }
@@ -112,14 +120,12 @@ fn check_rated(tables: Tables, changes: [Change]) fails Refusal {
 }
 
 // Applies the endorsement on top of the timeline, or else leaves that alone and says why.
-fn apply(edit timeline: Timeline, tables: Tables, endorsement: Endorsement) -> Entry fails Refusal {
-  version = timeline.latest().with_changes(endorsement.changes) catch clash {
-    return Entry { endorsement, clash }
-  }
-
+fn apply(edit timeline: Timeline, tables: Tables, endorsement: Endorsement) -> Clash?
+    fails Refusal {
+  version = timeline.latest().with_changes(endorsement.changes) catch clash { return clash }
   rate = tables.rate(version) catch unrated { fail :unrated(unrated) }
   timeline.change_from(endorsement.effective, version, rate)
-  Entry { endorsement, clash: none }
+  none
 }
 
 fn ids_where(entries: [Entry], is_wanted: fn(Entry) -> Bool) -> List<Text> {

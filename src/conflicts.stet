@@ -1,0 +1,99 @@
+// What an underwriter has to settle.
+import time { Date }
+import ./ledger { Entry }
+import ./policy { Change, Clash }
+
+pub data Conflict { endorsement: Text, effective: Date, reason: Reason }
+
+pub type Reason =
+  | set_aside(Clash)       // It couldn't be applied, and none of it is in force.
+  | overwrites(Overwrite)  // It's in force, and undoes part of a backdated endorsement.
+
+// `backdated` takes effect earlier but was received later, so the endorsement that overwrites it
+// was written without knowing of it.
+pub data Overwrite { field: Field, value: Text, backdated: Text, backdated_value: Text }
+
+pub type Field = vehicle_class(Text) | vehicle_driver(Text) | driver_class(Text) | limit(Text)
+
+Field is Shown {
+  fn text(self) -> Text {
+    match self {
+      :vehicle_class(id) => "the class of vehicle {id}"
+      :vehicle_driver(id) => "the driver of vehicle {id}"
+      :driver_class(id) => "the class of driver {id}"
+      :limit(id) => "the {id} limit"
+    }
+  }
+}
+
+Reason is Shown {
+  fn text(self) -> Text {
+    match self {
+      :set_aside(clash) => "set aside, because {clash}"
+      :overwrites(clash) => "applied, but it sets {clash.field} to {clash.value} "
+        + "where backdated {clash.backdated} set it to {clash.backdated_value}"
+    }
+  }
+}
+
+// The most recently received word on a field.
+type Instruction { endorsement: Text, received: Int, value: Text }
+
+// The entries are in date order, and so is the result.
+pub fn find(entries: [Entry]) -> List<Conflict> {
+  var conflicts = List<Conflict>(), newest = Map<Field, Instruction>()
+  for entry in entries {
+    (id, effective) = (entry.endorsement.id, entry.endorsement.effective)
+    if entry.clash is some(clash) {
+      conflicts.push(Conflict { endorsement: id, effective, reason: :set_aside(clash) })
+    } else {
+      for overwrite in record_instructions(edit newest, entry) {
+        conflicts.push(Conflict { endorsement: id, effective, reason: :overwrites(overwrite) })
+      }
+    }
+  }
+
+  conflicts
+}
+
+// Records what the entry sets, and returns where that goes against a newer instruction.
+fn record_instructions(edit newest: Map<Field, Instruction>, entry: Entry) -> List<Overwrite> {
+  // If an endorsement sets a field twice, only its last value is ever in force.
+  values = Map.of_pairs(entry.endorsement.changes.flat_map(fields_set_by))
+  var overwrites = List<Overwrite>()
+  for field, value in values {
+    if newest.get(field) is some(other) and other.received > entry.received {
+      if other.value != value {
+        overwrites.push(Overwrite {
+          field,
+          value,
+          backdated: other.endorsement,
+          backdated_value: other.value,
+        })
+      }
+    } else {
+      newest[field] = Instruction {
+        endorsement: entry.endorsement.id,
+        received: entry.received,
+        value,
+      }
+    }
+  }
+
+  overwrites
+}
+
+fn fields_set_by(change: Change) -> List<(Field, Text)> {
+  match change {
+    :add_vehicle(new) => [
+      (:vehicle_class(new.id), new.class),
+      (:vehicle_driver(new.id), new.driver),
+    ]
+    :reclassify_vehicle(new) => [(:vehicle_class(new.id), new.class)]
+    :assign_driver(assignment) => [(:vehicle_driver(assignment.vehicle), assignment.driver)]
+    :add_driver(new) => [(:driver_class(new.id), new.class)]
+    :reclassify_driver(new) => [(:driver_class(new.id), new.class)]
+    :add_coverage(coverage) | :set_limit(coverage) => [(:limit(coverage.id), coverage.limit)]
+    :remove_vehicle(_) | :remove_driver(_) | :remove_coverage(_) => []
+  }
+}

@@ -1,0 +1,83 @@
+import ./ledger { Endorsement }
+import ./samples {
+  add_driver, add_vehicle, assign_driver, day, endorsement, ledger_after, reclassify_driver,
+  reclassify_vehicle, set_limit,
+}
+
+fn conflicts_after(received: [Endorsement]) -> List<Text> {
+  ledger_after(received).conflicts().map(conflict => "{conflict.endorsement}: {conflict.reason}")
+}
+
+fn liability(id: Str, month_and_day: Str, limit: Str) -> Endorsement {
+  endorsement(id, month_and_day, [set_limit("liability", limit)])
+}
+
+test "an endorsement to a vehicle that has since been removed is a conflict" {
+  book = ledger_after([
+    endorsement("class", "05-01", [reclassify_vehicle("van", "sedan")]),
+    endorsement("sale", "03-01", [:remove_vehicle("van")]),
+  ])
+
+  reason = Reason.set_aside(:missing(:vehicle("van")))
+  expect book.conflicts() == [Conflict { endorsement: "class", effective: day("05-01"), reason }]
+}
+
+test "a limit on a coverage that has since been removed doesn't bring it back" {
+  dropped = endorsement("drop", "03-01", [:remove_coverage("liability")])
+  expect conflicts_after([liability("may", "05-01", "300k"), dropped])
+    == ["may: set aside, because coverage liability is not on the policy"]
+}
+
+test "an endorsement that overwrites a backdated one stays in force, and is flagged" {
+  received = [liability("may", "05-01", "300k"), liability("march", "03-01", "500k")]
+  expect conflicts_after(received) == [
+    "may: applied, but it sets the liability limit to 300k where backdated march set it to 500k",
+  ]
+  expect ledger_after(received).timeline.latest().coverages["liability"].limit == "300k"
+}
+
+test "every field can be overwritten" {
+  conflicts = ledger_after([
+    endorsement("hire", "01-01", [add_driver("bob", "young")]),
+    endorsement("may", "05-01", [
+      :remove_vehicle("van"),
+      add_vehicle("van", "cargo", "ann"),
+      reclassify_driver("ann", "standard"),
+    ]),
+    endorsement("march", "03-01", [
+      reclassify_vehicle("van", "sedan"),
+      assign_driver("van", "bob"),
+      reclassify_driver("ann", "young"),
+    ]),
+  ]).conflicts()
+
+  fields = conflicts.filter_map(conflict => if conflict.reason is :overwrites(clash) {
+    clash.field
+  } else {
+    none
+  })
+
+  expect fields == [:vehicle_class("van"), :vehicle_driver("van"), :driver_class("ann")]
+}
+
+test "changing a field in sequence, or to the same value, is no conflict" {
+  (march, may) = (liability("march", "03-01", "500k"), liability("may", "05-01", "300k"))
+  expect conflicts_after([march, may]).is_empty()
+  expect conflicts_after([may, liability("again", "05-01", "500k")]).is_empty()
+  expect conflicts_after([may, liability("march", "03-01", "300k")]).is_empty()
+}
+
+test "a backdated change that was itself corrected no longer counts" {
+  expect conflicts_after([
+    liability("may", "05-01", "300k"),
+    liability("march", "03-01", "500k"),
+    liability("correction", "03-01", "300k"),
+  ]).is_empty()
+}
+
+test "removing what a backdated endorsement changed is no conflict" {
+  expect conflicts_after([
+    endorsement("sale", "05-01", [:remove_vehicle("van")]),
+    endorsement("class", "03-01", [reclassify_vehicle("van", "sedan")]),
+  ]).is_empty()
+}
