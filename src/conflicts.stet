@@ -1,9 +1,10 @@
 // What an underwriter has to settle.
+import json { Json }
 import time { Date }
 import ./ledger { Entry }
 import ./policy { Change, Clash }
 
-pub data Conflict { endorsement: Text, effective: Date, reason: Reason }
+pub data Conflict is Json { endorsement: Text, effective: Date, reason: Reason }
 
 pub type Reason =
   | set_aside(Clash)       // It couldn't be applied, and none of it is in force.
@@ -15,6 +16,8 @@ pub data Overwrite { field: Field, value: Text, backdated: Text, backdated_value
 
 pub type Field = vehicle_class(Text) | vehicle_driver(Text) | driver_class(Text) | limit(Text)
 
+Field is Json
+
 Field is Shown {
   fn text(self) -> Text {
     match self {
@@ -25,6 +28,8 @@ Field is Shown {
     }
   }
 }
+
+Reason is Json
 
 Reason is Shown {
   fn text(self) -> Text {

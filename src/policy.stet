@@ -1,4 +1,5 @@
 // What a policy covers on one day, and the changes that lead from one version of it to the next.
+import json { Json }
 
 pub data Vehicle { id: Text, class: Text, driver: Text }
 pub data Driver { id: Text, class: Text }
@@ -24,6 +25,8 @@ pub type Change =
 // Something that is either on the policy or not.
 pub type Item = vehicle(Text) | driver(Text) | coverage(Text)
 
+Item is Json
+
 Item is Shown {
   fn text(self) -> Text {
     match self {
@@ -36,6 +39,8 @@ Item is Shown {
 
 // Why a change makes no sense for a version.
 pub type Clash = missing(Item) | duplicate(Item) | still_assigned(Assignment)
+
+Clash is Json
 
 Clash is Shown {
   fn text(self) -> Text {

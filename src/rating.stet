@@ -1,4 +1,5 @@
 // The insurer's rating tables, and what they charge for a version of a policy.
+import json { Json }
 import ./policy { Change, Coverage, Vehicle, Version }
 
 pub type Money = Decimal(2)
@@ -10,7 +11,7 @@ pub type Rate = Money where 0 <= it <= 10_000_000_000
 pub type FourPlaces = Decimal(4)
 pub type Factor = FourPlaces where it >= 0
 
-pub data Tables {
+pub data Tables is Json {
   driver_factors: Map<Text, Factor>,  // by driver class
   coverages: Map<Text, CoverageTable>,
 }

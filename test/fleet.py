@@ -1,0 +1,86 @@
+#!/usr/bin/env python3
+# Runs the built program on a fleet whose endorsements arrive in random order, and checks that the
+# result balances and is the same as when they arrive on time.
+# Its optional arguments are the numbers of vehicles and of endorsements.
+import datetime
+import decimal
+import json
+import os
+import random
+import subprocess
+import sys
+import time
+
+vehicle_count, endorsement_count = map(int, sys.argv[1:] or [100, 500])
+rng = random.Random(1)
+classes = ["sedan", "cargo", "truck"]
+limits = ["low", "mid", "high"]
+coverages = ["liability", "collision"]
+drivers = [f"d{n}" for n in range(vehicle_count // 2)]
+
+tables = {
+    "driver_factors": {"standard": 1, "young": 1.6125},
+    "coverages": {
+        coverage: {
+            "base_rates": {name: rng.randrange(10_000, 200_000) / 100 for name in classes},
+            "limit_factors": dict(zip(limits, [1, 1.2345, 1.5])),
+        }
+        for coverage in coverages
+    },
+}
+
+
+def vehicle(name):
+    return {"id": name, "class": rng.choice(classes), "driver": rng.choice(drivers)}
+
+
+def change():
+    name = f"v{rng.randrange(vehicle_count)}"
+    return rng.choice([
+        {"add_vehicle": vehicle(name)},
+        {"remove_vehicle": name},
+        {"reclassify_vehicle": {"id": name, "class": rng.choice(classes)}},
+        {"assign_driver": {"vehicle": name, "driver": rng.choice(drivers)}},
+        {"reclassify_driver": {"id": rng.choice(drivers), "class": "young"}},
+        {"set_limit": {"id": rng.choice(coverages), "limit": rng.choice(limits)}},
+    ])
+
+
+policy = {
+    "term": {"start": "2026-01-01", "end": "2027-01-01"},
+    "drivers": [{"id": name, "class": "standard"} for name in drivers],
+    "vehicles": [vehicle(f"v{n}") for n in range(vehicle_count)],
+    "coverages": [{"id": coverage, "limit": "low"} for coverage in coverages],
+}
+endorsements = [
+    {
+        "id": f"E{n}",
+        "effective": str(datetime.date(2026, 1, 1) + datetime.timedelta(rng.randrange(365))),
+        "changes": [change()],
+    }
+    for n in range(endorsement_count)
+]
+
+
+def run(label, received):
+    for name, value in [("tables", tables), ("history", {"policy": policy, "endorsements": received})]:
+        with open(f"{name}.json", "w") as file:
+            json.dump(value, file)
+    started = time.monotonic()
+    done = subprocess.run([os.environ["PROGRAM"], "tables.json", "history.json"], capture_output=True)
+    print(f"{label}: {time.monotonic() - started:.2f} s")
+    assert done.returncode == 1, (done.returncode, done.stderr)
+    report = json.loads(done.stdout, parse_float=decimal.Decimal)
+
+    periods = [stretch["period"] for stretch in report["timeline"]]
+    assert [p["start"] for p in periods] + ["2027-01-01"] == ["2026-01-01"] + [p["end"] for p in periods]
+    assert [a["endorsement"] for a in report["adjustments"]] == [e["id"] for e in received]
+    billed = report["original_premium"] + sum(a["amount"] for a in report["adjustments"])
+    assert billed == report["price"] == sum(stretch["price"] for stretch in report["timeline"])
+    return report
+
+
+late = run("in random order", endorsements)
+on_time = run("on time", sorted(endorsements, key=lambda e: e["effective"]))
+assert late["timeline"] == on_time["timeline"]
+assert [c for c in late["conflicts"] if "set_aside" in c["reason"]] == on_time["conflicts"]
