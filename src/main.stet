@@ -1,4 +1,4 @@
-// backdate TABLES HISTORY
+// backdate [--json] TABLES HISTORY
 //
 // Passes a policy's endorsements to a ledger in the order received, and prints its report.
 import cli
@@ -8,14 +8,18 @@ import system
 import ./ledger { Endorsement, Ledger, Policy }
 import ./rating { Tables }
 import ./report { Report }
+import ./statement
 
 // Reprices a policy whose endorsements may be backdated. Exits with 1 if there are conflicts.
 data Options {
+  as_json: Bool,      // print the report as JSON
   tables: cli.File,   // the rating tables, as JSON
   history: cli.File,  // the original policy and its endorsements in the order received, as JSON
 }
 
-Options is cli.Cli { tables as "TABLES", history as "HISTORY" }
+Options is cli.Cli {
+  as_json as "--json", tables as "TABLES", history as "HISTORY"
+}
 
 data History is Json { policy: Policy, endorsements: List<Endorsement> }
 
@@ -48,7 +52,12 @@ fn main() -> u8 {
   }
 
   outcome = Report.of(book)
-  output = json.pretty(json.encode(outcome)) + "\n"
+  output = if options.as_json {
+    json.pretty(json.encode(outcome)) + "\n"
+  } else {
+    statement.render(outcome)
+  }
+
   io.with_stdout(add => add(output)) catch e {
     return io.report(3, "backdate: the output is incomplete: {e}")
   }

@@ -3,6 +3,7 @@ import server/scenarios { CommandResult, run_command, write_file }
 
 const example_tables: [u8] = embed "../example/tables.json"
 const example_history: [u8] = embed "../example/van.json"
+const example_statement: [u8] = embed "../example/van.txt"
 
 fn with_example(scene: fn()) {
   scenarios.run(main, autostart: false, () => {
@@ -22,9 +23,9 @@ fn refused(message: Str) -> CommandResult {
   CommandResult { exit_code: 2, stderr: "backdate: {message}\n" }
 }
 
-test "the example's report, with a conflict, exits with 1" with scenarios {
+test "the example's JSON report, with a conflict, exits with 1" with scenarios {
   with_example(() => {
-    run = run_command("tables history")
+    run = run_command("--json tables history")
     expect run.exit_code == 1 and run.stderr == ""
     printed = json.decode_strict<Report>(run.stdout)
     expect printed.timeline.map(stretch => stretch.price) == [240, 22.36, 452.05]
@@ -33,6 +34,13 @@ test "the example's report, with a conflict, exits with 1" with scenarios {
     expect printed.adjustments.map(adjustment => adjustment.amount) == [226.03, 349.15, -1060.77]
     expect json.encode(printed.conflicts)
       == `[{"endorsement":"E2","effective":"2026-05-10","reason":{"set_aside":{"missing":{"vehicle":"van"}}}}]`
+  })
+}
+
+test "the example's statement" with scenarios {
+  with_example(() => {
+    expect run_command("tables history")
+      == CommandResult { exit_code: 1, stdout: example_statement.utf8_lossy() }
   })
 }
 
@@ -74,7 +82,7 @@ test "damaged input is refused, or else balances" (position: u16, byte: u8) with
   with_example(() => {
     write_file("tables", both[..example_tables.size])
     write_file("history", both[example_tables.size..])
-    run = run_command("tables history")
+    run = run_command("--json tables history")
     if run.stdout == "" {
       expect run.exit_code == 2
     } else {

@@ -66,8 +66,9 @@ def run(label, received):
     for name, value in [("tables", tables), ("history", {"policy": policy, "endorsements": received})]:
         with open(f"{name}.json", "w") as file:
             json.dump(value, file)
+    command = [os.environ["PROGRAM"], "--json", "tables.json", "history.json"]
     started = time.monotonic()
-    done = subprocess.run([os.environ["PROGRAM"], "tables.json", "history.json"], capture_output=True)
+    done = subprocess.run(command, capture_output=True)
     print(f"{label}: {time.monotonic() - started:.2f} s")
     assert done.returncode == 1, (done.returncode, done.stderr)
     report = json.loads(done.stdout, parse_float=decimal.Decimal)

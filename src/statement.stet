@@ -1,0 +1,66 @@
+// A report as text, for a person to read.
+import printf
+import unicode
+import ./conflicts { Conflict }
+import ./ledger { Adjustment }
+import ./period { Period }
+import ./report { ListedStretch, Report }
+
+pub fn render(outcome: Report) -> Text {
+  sections = [
+    section("Timeline", outcome.timeline.flat_map(stretch_lines)),
+    section("Premium", premium_table(outcome).lines().map(line => Text(line))),
+    section("Conflicts", outcome.conflicts.map(conflict_line)),
+  ]
+
+  sections.join("\n")
+}
+
+// Ids come from the input, so a line break in one could otherwise forge a line.
+fn section(title: Str, lines: [Text]) -> Text {
+  var text = "{title}\n"
+  for line in lines { text.add("  {printf.replace_control_chars(line)}\n") }
+  if lines.is_empty() { text.add("  none\n") }
+  text
+}
+
+fn stretch_lines(stretch: ListedStretch) -> List<Text> {
+  drivers = stretch.drivers.map(driver => "{driver.id} ({driver.class})")
+  vehicles = stretch.vehicles.map(vehicle => "{vehicle.id} ({vehicle.class}, {vehicle.driver})")
+  limits = stretch.coverages.map(coverage => "{coverage.id} {coverage.limit}")
+  days = stretch.period.days().with_noun("day", "days")
+  [
+    "{dates(stretch.period)}: {stretch.price} for {days} at a rate of {stretch.rate}",
+    "  drivers:  {listing(drivers)}",
+    "  vehicles: {listing(vehicles)}",
+    "  limits:   {listing(limits)}",
+  ]
+}
+
+fn premium_table(outcome: Report) -> Text {
+  var rows: List<List<Text>> = [["original premium", "", "{outcome.original_premium}"]]
+  for adjustment in outcome.adjustments { rows.append(adjustment_rows(adjustment)) }
+  rows.push(["corrected price", "", "{outcome.price}"])
+  unicode.format_table(rows, [:left, :right, :right])
+}
+
+fn adjustment_rows(adjustment: Adjustment) -> List<List<Text>> {
+  var rows: List<List<Text>> = [["endorsement {adjustment.endorsement}", "", "{adjustment.amount}"]]
+  for line in adjustment.repricings {
+    rows.push(["  {dates(line.period)}, rate {line.old_rate} to {line.new_rate}", "{line.amount}"])
+  }
+
+  for id in adjustment.set_aside { rows.push(["  {id} is set aside"]) }
+  for id in adjustment.restored { rows.push(["  {id} is restored"]) }
+  rows
+}
+
+fn conflict_line(conflict: Conflict) -> Text {
+  "{conflict.endorsement}, effective {conflict.effective}: {conflict.reason}"
+}
+
+fn dates(days: Period) -> Text { "{days.start} until {days.end}" }
+
+fn listing(items: [Text]) -> Text {
+  if items.is_empty() { "none" } else { items.join(", ") }
+}

@@ -1,0 +1,25 @@
+import ./ledger { Endorsement }
+import ./samples { add_vehicle, endorsement, ledger_after }
+
+fn statement_after(received: [Endorsement]) -> Text { render(Report.of(ledger_after(received))) }
+
+test "an empty list says so" {
+  text = statement_after([endorsement("drop", "12-31", [:remove_coverage("liability")])])
+  expect text.contains("2026-12-31 until 2027-01-01: 0.00 for 1 day at a rate of 0.00\n")
+  expect text.contains("limits:   none\n")
+  expect text.ends_with("Conflicts\n  none\n")
+}
+
+test "an endorsement that is restored is named" {
+  text = statement_after([
+    endorsement("sale", "05-01", [:remove_vehicle("bus")]),
+    endorsement("purchase", "03-01", [add_vehicle("bus", "cargo", "ann")]),
+  ])
+
+  expect text.contains("sale is set aside\n") and text.contains("sale is restored\n")
+}
+
+test "an id can't forge a line" {
+  text = statement_after([endorsement("a\nforged", "05-01", [:remove_vehicle("b\nforged")])])
+  expect not text.lines().any(line => line.trim().starts_with("forged"))
+}
