@@ -8,7 +8,14 @@ import ./rating { Money, Rate }
 // starts leaves no way to write a gap or an overlap.
 type Start { date: Date, version: Frozen<Version>, rate: Rate }
 
+fn Start.day(self) -> Int { @date.day_number() }
+
 pub type Timeline { pub readonly term: Period, starts: List<Start> }
+  claim @starts.size > 0 and @starts[0].day() == @term.start.day_number()
+  claim every start in @starts { @term.has(start.date) }
+  claim every i in 0..@starts.size {
+    every j in 0..i { @starts[j].day() < @starts[i].day() }
+  }
 
 pub data Stretch { period: Period, version: Frozen<Version>, rate: Rate, price: Money }
 
@@ -38,7 +45,7 @@ pub fn Timeline.lift_after(edit self, date: Date) {
 pub fn Timeline.change_from(edit self, date: Date, take version: Version, rate: Rate) {
   require @term.has(date)
 
-  @starts.truncate(@starts.partition_point(start => start.date.day_number() < date.day_number()))
+  @starts.truncate(@starts.partition_point(start => start.day() < date.day_number()))
   @starts.push(Start { date, version: Frozen.of(version), rate })
 }
 
@@ -48,8 +55,18 @@ pub fn Timeline.price(self) -> Money { to_money(@cent_days(), @term) }
 
 // A stretch's price is what it adds to the rounded running total, so no cent is lost between them.
 pub fn Timeline.stretches(self) -> List<Stretch> {
+  // Each day of the term is in exactly one stretch, and no other day is in any.
+  claim every date: Date {
+    result.count(stretch => stretch.period.has(date)) == if @term.has(date) { 1 } else { 0 }
+  }
+
   var stretches = List<Stretch>(), total = 0
   for at, start in @starts {
+    invariant every date: Date {
+      stretches.count(stretch => stretch.period.has(date))
+        == if @term.start.day_number() <= date.day_number() < @boundary(at) { 1 } else { 0 }
+    }
+
     period = @period_at(at)
     earlier = to_money(total, @term)
     total += start.rate.units * period.days()
@@ -102,8 +119,13 @@ fn to_money(cent_days: Int, term: Period) -> Money {
   Money.units((2 * cent_days + term.days()) / (2 * term.days()))
 }
 
+// The day on which the first `count` stretches end.
+spec fn Timeline.boundary(self, count: Int) -> Int {
+  if 0 <= count < @starts.size { @starts[count].day() } else { @term.end.day_number() }
+}
+
 fn Timeline.position_on(self, date: Date) -> Int {
-  @starts.partition_point(start => start.date.day_number() <= date.day_number()) - 1
+  @starts.partition_point(start => start.day() <= date.day_number()) - 1
 }
 
 fn Timeline.period_at(self, at: Int) -> Period {
