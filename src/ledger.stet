@@ -54,6 +54,9 @@ pub type Ledger {
   pub readonly entries: List<Entry>,           // by effective date, and within a date as received
   pub readonly adjustments: List<Adjustment>,  // one for each endorsement, as received
 }
+  // What has been billed is the timeline's price, to the cent.
+  claim @original_premium.units + @adjustments.sum(adjustment => adjustment.amount.units)
+    == @timeline.cents_due()
 
 pub fn Ledger.new(take tables: Tables, issued: Policy) -> Ledger fails Refusal {
   changes = issued.as_changes()

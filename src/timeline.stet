@@ -4,6 +4,8 @@ import ./period { Period }
 import ./policy { Version }
 import ./rating { Money, Rate }
 
+part proofs/timeline
+
 // A version comes into force on this date, and stays until the next one does. Keeping only the
 // starts leaves no way to write a gap or an overlap.
 type Start { date: Date, version: Frozen<Version>, rate: Rate }
@@ -21,6 +23,33 @@ pub data Stretch { period: Period, version: Frozen<Version>, rate: Rate, price: 
 
 // Days whose rate has changed. A negative amount is a refund.
 pub data Repricing { period: Period, old_rate: Rate, new_rate: Rate, amount: Money }
+
+// The rate that is in force on a day, in cents.
+pub spec fn Timeline.rate_on(self, day: Int) -> Int {
+  at = @starts.find_last_where(start => start.day() <= day) else return 0
+  @starts[at].rate.units
+}
+
+// The sum of the rates on each of the term's days before this one.
+pub spec fn Timeline.accrued(self, day: Int) -> Int {
+  claim result >= 0
+  decreases day - @term.start.day_number()
+
+  if day <= @term.start.day_number() { 0 } else { @accrued(day - 1) + @rate_on(day - 1) }
+}
+
+// The price in cents, worked out a day at a time. It's the mean of the days' rates, rounded.
+pub spec fn Timeline.cents_due(self) -> Int {
+  rounded(@accrued(@term.end.day_number()), @term.days())
+}
+
+spec fn rounded(total: Int, days: Int) -> Int {
+  if days <= 0 {
+    0
+  } else {
+    total / days + if 2 * (total % days) >= days { 1 } else { 0 }
+  }
+}
 
 pub fn Timeline.new(term: Period, take version: Version, rate: Rate) -> Timeline {
   Timeline { term, starts: [Start { date: term.start, version: Frozen.of(version), rate }] }
@@ -51,7 +80,11 @@ pub fn Timeline.change_from(edit self, date: Date, take version: Version, rate: 
 
 // Each day costs its share of the rate that is in force. The shares are added up exactly and
 // rounded once, so the price doesn't depend on how the term is cut into stretches.
-pub fn Timeline.price(self) -> Money { to_money(@cent_days(), @term) }
+pub fn Timeline.price(self) -> Money {
+  claim result.units == @cents_due()
+
+  to_money(@cent_days(), @term)
+}
 
 // A stretch's price is what it adds to the rounded running total, so no cent is lost between them.
 pub fn Timeline.stretches(self) -> List<Stretch> {
@@ -60,6 +93,8 @@ pub fn Timeline.stretches(self) -> List<Stretch> {
     result.count(stretch => stretch.period.has(date)) == if @term.has(date) { 1 } else { 0 }
   }
 
+  claim result.sum(stretch => stretch.price.units) == @cents_due()
+
   var stretches = List<Stretch>(), total = 0
   for at, start in @starts {
     invariant every date: Date {
@@ -67,6 +102,10 @@ pub fn Timeline.stretches(self) -> List<Stretch> {
         == if @term.start.day_number() <= date.day_number() < @boundary(at) { 1 } else { 0 }
     }
 
+    invariant total == @accrued(@boundary(at))
+    invariant stretches.sum(stretch => stretch.price.units) == rounded(total, @term.days())
+
+    proof stretch_accrues(self, at, start.day(), @boundary(at + 1))
     period = @period_at(at)
     earlier = to_money(total, @term)
     total += start.rate.units * period.days()
@@ -82,12 +121,45 @@ pub fn Timeline.stretches(self) -> List<Stretch> {
 // days whose rate is unchanged.
 pub fn Timeline.repricings(self, corrected: Timeline) -> List<Repricing> {
   require corrected.term == @term
+  claim @cents_due() + result.sum(repricing => repricing.amount.units) == corrected.cents_due()
+
+  // Nobody is charged for a rate that fell, or refunded for one that rose.
+  claim every repricing in result {
+    if repricing.new_rate < repricing.old_rate {
+      repricing.amount <= 0
+    } else {
+      repricing.amount >= 0
+    }
+  }
 
   var repricings = List<Repricing>(), total = @cent_days(), date = @term.start
   while @term.has(date) {
+    invariant @term.start.day_number() <= date.day_number() <= @term.end.day_number()
+    invariant total
+      == corrected.accrued(date.day_number())
+        + @accrued(@term.end.day_number())
+        - @accrued(date.day_number())
+    invariant @cents_due() + repricings.sum(repricing => repricing.amount.units)
+      == rounded(total, @term.days())
+    invariant every repricing in repricings {
+      if repricing.new_rate < repricing.old_rate {
+        repricing.amount <= 0
+      } else {
+        repricing.amount >= 0
+      }
+    }
+
     (old_rate, old_end) = @rate_from(date)
     (new_rate, new_end) = corrected.rate_from(date)
     period = Period { start: date, end: if old_end.is_before(new_end) { old_end } else { new_end } }
+    proof stretch_accrues(self, @position_on(date), date.day_number(), period.end.day_number())
+    proof stretch_accrues(
+      corrected,
+      corrected.position_on(date),
+      date.day_number(),
+      period.end.day_number(),
+    )
+    proof accrued_grows(self, period.end.day_number(), @term.end.day_number())
     if new_rate != old_rate {
       earlier = to_money(total, @term)
       total += (new_rate.units - old_rate.units) * period.days()
@@ -109,19 +181,25 @@ fn Timeline.rate_from(self, date: Date) -> (Rate, Date) {
 
 // The exact price, as the sum of each day's rate in cents.
 fn Timeline.cent_days(self) -> Int {
+  claim result == @accrued(@term.end.day_number())
+
   var total = 0
-  for at, start in @starts { total += start.rate.units * @period_at(at).days() }
+  for at, start in @starts {
+    invariant total == @accrued(@boundary(at))
+
+    proof stretch_accrues(self, at, start.day(), @boundary(at + 1))
+    total += start.rate.units * @period_at(at).days()
+  }
+
   total
 }
 
 // Half a cent goes up.
 fn to_money(cent_days: Int, term: Period) -> Money {
-  Money.units((2 * cent_days + term.days()) / (2 * term.days()))
-}
+  require cent_days >= 0
+  claim result.units == rounded(cent_days, term.days())
 
-// The day on which the first `count` stretches end.
-spec fn Timeline.boundary(self, count: Int) -> Int {
-  if 0 <= count < @starts.size { @starts[count].day() } else { @term.end.day_number() }
+  Money.units((2 * cent_days + term.days()) / (2 * term.days()))
 }
 
 fn Timeline.position_on(self, date: Date) -> Int {

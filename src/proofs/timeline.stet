@@ -1,0 +1,28 @@
+part of timeline
+
+// The day on which the first `count` stretches end.
+spec fn Timeline.boundary(self, count: Int) -> Int {
+  if 0 <= count < @starts.size { @starts[count].day() } else { @term.end.day_number() }
+}
+
+// Within one stretch, adding up the days is the same as multiplying by them.
+proof fn stretch_accrues(timeline: Timeline, at: Int, from: Int, to: Int) {
+  require 0 <= at < timeline.starts.size
+  require timeline.boundary(at) <= from <= to <= timeline.boundary(at + 1)
+  claim timeline.accrued(to)
+    == timeline.accrued(from) + timeline.starts[at].rate.units * (to - from)
+  decreases to - from
+
+  if from < to {
+    stretch_accrues(timeline, at, from, to - 1)
+    prove timeline.rate_on(to - 1) == timeline.starts[at].rate.units
+  }
+}
+
+proof fn accrued_grows(timeline: Timeline, from: Int, to: Int) {
+  require from <= to
+  claim timeline.accrued(from) <= timeline.accrued(to)
+  decreases to - from
+
+  if from < to { accrued_grows(timeline, from, to - 1) }
+}
