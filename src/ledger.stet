@@ -6,6 +6,8 @@ import ./policy { Change, Clash, Coverage, Driver, Vehicle, Version }
 import ./rating { Money, Tables, Unrated }
 import ./timeline { Repricing, Timeline }
 
+part proofs/ledger
+
 // The policy as it was first issued.
 pub data Policy {
   term: Period,
@@ -47,13 +49,58 @@ Refusal is Shown {
   }
 }
 
+spec fn Entry.day(self) -> Int { @endorsement.effective.day_number() }
+
+// The version on a day, had everything been reported on time: start from the original, and take
+// each endorsement up to that day, passing over any that makes no sense.
+pub spec fn on_time(original: Version, entries: [Entry], day: Int) -> Version {
+  last = entries.last() else return original
+  before = on_time(original, entries[..entries.size - 1], day)
+  if last.day() > day { before } else { endorsed(before, last.endorsement) else before }
+}
+
+// Only claims call this. It's ordinary code with an optional result so that `on_time` has a value
+// even where a version would outgrow memory.
+fn endorsed(version: Version, endorsement: Endorsement) -> Version? {
+  version.with_changes(endorsement.changes) catch _ { return none }
+}
+
+fn clash_with(version: Version, endorsement: Endorsement) -> Clash? {
+  _ = version.with_changes(endorsement.changes) catch clash { return clash }
+  none
+}
+
+spec fn is_in_date_order(entries: [Entry]) -> Bool {
+  every i in 0..entries.size {
+    every j in 0..i { entries[j].day() <= entries[i].day() }
+  }
+}
+
+spec fn follows(timeline: Timeline, original: Version, entries: [Entry]) -> Bool {
+  every day in timeline.term.start.day_number()..timeline.term.end.day_number() {
+    identical(timeline.in_force(day), some(on_time(original, entries, day)))
+  }
+}
+
+spec fn has_true_clashes(original: Version, entries: [Entry]) -> Bool {
+  every at, entry in entries {
+    entry.clash == clash_with(on_time(original, entries[..at], entry.day()), entry.endorsement)
+  }
+}
+
 pub type Ledger {
   tables: Tables,
+  pub readonly original: Version,
   pub readonly original_premium: Money,
   pub readonly timeline: Timeline,
   pub readonly entries: List<Entry>,           // by effective date, and within a date as received
   pub readonly adjustments: List<Adjustment>,  // one for each endorsement, as received
 }
+  claim is_in_date_order(@entries)
+  claim every entry in @entries { @timeline.term.has(entry.endorsement.effective) }
+  claim follows(@timeline, @original, @entries)
+  claim has_true_clashes(@original, @entries)
+
   // What has been billed is the timeline's price, to the cent.
   claim @original_premium.units + @adjustments.sum(adjustment => adjustment.amount.units)
     == @timeline.cents_due()
@@ -64,12 +111,38 @@ pub fn Ledger.new(take tables: Tables, issued: Policy) -> Ledger fails Refusal {
   version = Version.empty().with_changes(changes) catch clash { fail :invalid_policy(clash) }
   rate = tables.rate(version) catch unrated { fail :unrated(unrated) }
   timeline = Timeline.new(issued.term, version, rate)
-  Ledger { tables, original_premium: timeline.price(), timeline, entries: [], adjustments: [] }
+  Ledger {
+    tables,
+    original: version,
+    original_premium: timeline.price(),
+    timeline,
+    entries: [],
+    adjustments: [],
+  }
 }
 
 // Files an endorsement beneath any that take effect later, reapplies those, and bills the
 // difference.
 pub fn Ledger.endorse(edit self, endorsement: Endorsement) -> Adjustment fails Refusal {
+  spec day = endorsement.effective.day_number()
+  claim if fails { identical(self, old self) }
+  claim identical(@original, old @original) and @original_premium == old @original_premium
+  claim if succeeds { @adjustments == old @adjustments + [result] }
+
+  // It's filed after all that take effect by its date, and every other endorsement is kept.
+  claim if succeeds { @entries.size == (old @entries).size + 1 }
+  claim if succeeds { @entries.any(entry => entry.endorsement == endorsement) }
+  claim if succeeds {
+    every at, entry in old @entries {
+      @entries[if entry.day() <= day { at } else { at + 1 }].endorsement == entry.endorsement
+    }
+  }
+
+  // The days before it keep their coverage.
+  claim every earlier in @timeline.term.start.day_number()..day {
+    identical(@timeline.in_force(earlier), (old @timeline).in_force(earlier))
+  }
+
   @check(endorsement)
 
   // This works on a copy, since a premium may still turn out to be too large.
@@ -79,10 +152,39 @@ pub fn Ledger.endorse(edit self, endorsement: Endorsement) -> Adjustment fails R
   lifted = @entries[at..]
   var corrected = copy @timeline
   corrected.lift_after(endorsement.effective)
-  var reapplied: List<Entry> = [Entry { endorsement, received: @entries.size, clash: none }]
-  reapplied.extend(lifted)
-  for edit entry in reapplied {
-    entry.clash = apply(edit corrected, @tables, entry.endorsement)
+  var pending: List<Entry> = [Entry { endorsement, received: @entries.size, clash: none }]
+  pending.extend(lifted)
+  var reapplied = List<Entry>()
+  proof lifting(@original, @entries, at, day)
+  for position, entry in pending {
+    invariant corrected.term == @timeline.term and reapplied.size == position
+    invariant every i in 0..position {
+      reapplied[i].endorsement == pending[i].endorsement
+        and reapplied[i].received == pending[i].received
+    }
+
+    invariant every earlier in corrected.term.start.day_number()..day {
+      identical(corrected.in_force(earlier), @timeline.in_force(earlier))
+    }
+
+    invariant follows(corrected, @original, @entries[..at] + reapplied)
+    invariant has_true_clashes(@original, @entries[..at] + reapplied)
+
+    spec before = corrected
+    clash = apply(edit corrected, @tables, entry.endorsement)
+    proof reapplying(
+      @original,
+      @entries[..at] + reapplied,
+      Entry { ..entry, clash },
+      before.latest(),
+      before,
+      corrected,
+    )
+    prove identical(
+      @entries[..at] + reapplied + [Entry { ..entry, clash }],
+      @entries[..at] + (reapplied + [Entry { ..entry, clash }]),
+    )
+    reapplied.push(Entry { ..entry, clash })
   }
 
   repricings = @timeline.repricings(corrected)
@@ -125,6 +227,18 @@ fn check_rated(tables: Tables, changes: [Change]) fails Refusal {
 // Applies the endorsement on top of the timeline, or else leaves that alone and says why.
 fn apply(edit timeline: Timeline, tables: Tables, endorsement: Endorsement) -> Clash?
     fails Refusal {
+  require timeline.term.has(endorsement.effective)
+  claim timeline.term == old timeline.term
+  claim if succeeds { result == clash_with((old timeline).latest(), endorsement) }
+  claim if succeeds {
+    is_applied(
+      old timeline,
+      timeline,
+      endorsement.effective.day_number(),
+      endorsed((old timeline).latest(), endorsement),
+    )
+  }
+
   version = timeline.latest().with_changes(endorsement.changes) catch clash { return clash }
   rate = tables.rate(version) catch unrated { fail :unrated(unrated) }
   timeline.change_from(endorsement.effective, version, rate)

@@ -30,6 +30,12 @@ pub spec fn Timeline.rate_on(self, day: Int) -> Int {
   @starts[at].rate.units
 }
 
+// The version that is in force on a day.
+pub spec fn Timeline.in_force(self, day: Int) -> Version? {
+  at = try @starts.find_last_where(start => start.day() <= day)
+  @starts[at].version.value
+}
+
 // The sum of the rates on each of the term's days before this one.
 pub spec fn Timeline.accrued(self, day: Int) -> Int {
   claim result >= 0
@@ -52,13 +58,24 @@ spec fn rounded(total: Int, days: Int) -> Int {
 }
 
 pub fn Timeline.new(term: Period, take version: Version, rate: Rate) -> Timeline {
+  claim result.term == term
+  claim every day: Int {
+    if day >= term.start.day_number() { identical(result.in_force(day), some(old version)) }
+  }
+
   Timeline { term, starts: [Start { date: term.start, version: Frozen.of(version), rate }] }
 }
 
 // The version that is in force on the term's last day.
-pub fn Timeline.latest(self) -> read Version { @starts[@starts.size - 1].version.value }
+pub fn Timeline.latest(self) -> read Version {
+  claim identical(some(result), @in_force(@term.end.day_number() - 1))
+
+  @starts[@starts.size - 1].version.value
+}
 
 pub fn Timeline.version_on(self, date: Date) -> read Version? {
+  claim identical(result, if @term.has(date) { @in_force(date.day_number()) } else { none })
+
   if not @term.has(date) { return none }
   @starts[@position_on(date)].version.value
 }
@@ -66,6 +83,10 @@ pub fn Timeline.version_on(self, date: Date) -> read Version? {
 // Lets the version that is in force on this date run to the end of the term.
 pub fn Timeline.lift_after(edit self, date: Date) {
   require @term.has(date)
+  claim @term == old @term
+  claim every day: Int {
+    identical(@in_force(day), (old self).in_force(min(day, date.day_number())))
+  }
 
   @starts.truncate(@position_on(date) + 1)
 }
@@ -73,6 +94,13 @@ pub fn Timeline.lift_after(edit self, date: Date) {
 // Puts this version in force from the date to the end of the term.
 pub fn Timeline.change_from(edit self, date: Date, take version: Version, rate: Rate) {
   require @term.has(date)
+  claim @term == old @term
+  claim every day: Int {
+    identical(
+      @in_force(day),
+      if day < date.day_number() { (old self).in_force(day) } else { some(old version) },
+    )
+  }
 
   @starts.truncate(@starts.partition_point(start => start.day() < date.day_number()))
   @starts.push(Start { date, version: Frozen.of(version), rate })
@@ -91,6 +119,12 @@ pub fn Timeline.stretches(self) -> List<Stretch> {
   // Each day of the term is in exactly one stretch, and no other day is in any.
   claim every date: Date {
     result.count(stretch => stretch.period.has(date)) == if @term.has(date) { 1 } else { 0 }
+  }
+
+  claim every stretch in result {
+    every day in stretch.period.start.day_number()..stretch.period.end.day_number() {
+      identical(some(stretch.version.value), @in_force(day)) and stretch.rate.units == @rate_on(day)
+    }
   }
 
   claim result.sum(stretch => stretch.price.units) == @cents_due()
