@@ -44,8 +44,24 @@ Reason is Shown {
 // The most recently received word on a field.
 type Instruction { endorsement: Text, received: Int, value: Text }
 
+spec fn reports(conflict: Conflict, entry: Entry) -> Bool {
+  conflict.endorsement == entry.endorsement.id
+    and conflict.effective == entry.endorsement.effective
+    and conflict.reason is :set_aside(clash)
+    and entry.clash == clash
+}
+
 // The entries are in date order, and so is the result.
 pub fn find(entries: [Entry]) -> List<Conflict> {
+  // An endorsement is listed as set aside if and only if it's out of force.
+  claim every entry in entries {
+    if entry.clash is not none { result.any(conflict => reports(conflict, entry)) }
+  }
+
+  claim every conflict in result {
+    if conflict.reason is :set_aside(_) { entries.any(entry => reports(conflict, entry)) }
+  }
+
   var conflicts = List<Conflict>(), newest = Map<Field, Instruction>()
   for entry in entries {
     (id, effective) = (entry.endorsement.id, entry.endorsement.effective)

@@ -75,8 +75,34 @@ pub fn Version.has(self, item: Item) -> Bool {
 // Returns the version that the changes lead to, taken in order. It fails at the first one that
 // makes no sense, so a caller never sees some of them without the rest.
 pub fn Version.with_changes(self, changes: [Change]) -> Version fails Clash {
+  // Referring to something that's gone is a clash, unless an earlier change has added it back.
+  claim every item: Item {
+    every at, change in changes {
+      if refers_to(change, item)
+          and not @has(item)
+          and not changes[..at].any(earlier => adds(earlier, item)) {
+        fails
+      }
+    }
+  }
+
   var next = copy self
-  for change in changes { next.apply(change) }
+  for done, change in changes {
+    invariant every item: Item {
+      if next.has(item) and not @has(item) { changes[..done].any(earlier => adds(earlier, item)) }
+    }
+
+    invariant every item: Item {
+      every at in 0..done {
+        if refers_to(changes[at], item) and not @has(item) {
+          changes[..at].any(earlier => adds(earlier, item))
+        }
+      }
+    }
+
+    next.apply(change)
+  }
+
   next
 }
 
@@ -104,9 +130,21 @@ pub spec fn refers_to(change: Change, item: Item) -> Bool {
   }
 }
 
+pub spec fn adds(change: Change, item: Item) -> Bool {
+  match item {
+    :vehicle(id) => change is :add_vehicle(vehicle) and vehicle.id == id
+    :driver(id) => change is :add_driver(driver) and driver.id == id
+    :coverage(id) => change is :add_coverage(coverage) and coverage.id == id
+  }
+}
+
 fn Version.apply(edit self, change: Change) fails Clash {
   claim every item: Item {
     if refers_to(change, item) and not (old self).has(item) { fails }
+  }
+
+  claim every item: Item {
+    if @has(item) and not (old self).has(item) { adds(change, item) }
   }
 
   match change {
