@@ -3,7 +3,7 @@ import time { Date }
 import ./conflicts { Conflict }
 import ./period { Period }
 import ./policy { Change, Clash, Coverage, Driver, Vehicle, Version }
-import ./rating { Money, Tables, Unrated }
+import ./rating { Money, Rate, Tables, Unrated }
 import ./timeline { Repricing, Timeline }
 
 part proofs/ledger
@@ -88,6 +88,18 @@ spec fn has_true_clashes(original: Version, entries: [Entry]) -> Bool {
   }
 }
 
+fn rate_of(tables: Tables, version: Version) -> Rate? {
+  tables.rate(version) catch _ { return none }
+}
+
+spec fn is_rated_by(timeline: Timeline, tables: Tables) -> Bool {
+  every day in timeline.term.start.day_number()..timeline.term.end.day_number() {
+    timeline.in_force(day) is some(version)
+      and rate_of(tables, version) is some(rate)
+      and timeline.rate_on(day) == rate.units
+  }
+}
+
 pub type Ledger {
   tables: Tables,
   pub readonly original: Version,
@@ -100,6 +112,7 @@ pub type Ledger {
   claim every entry in @entries { @timeline.term.has(entry.endorsement.effective) }
   claim follows(@timeline, @original, @entries)
   claim has_true_clashes(@original, @entries)
+  claim is_rated_by(@timeline, @tables)
 
   // What has been billed is the timeline's price, to the cent.
   claim @original_premium.units + @adjustments.sum(adjustment => adjustment.amount.units)
@@ -167,6 +180,7 @@ pub fn Ledger.endorse(edit self, endorsement: Endorsement) -> Adjustment fails R
       identical(corrected.in_force(earlier), @timeline.in_force(earlier))
     }
 
+    invariant is_rated_by(corrected, @tables)
     invariant follows(corrected, @original, @entries[..at] + reapplied)
     invariant has_true_clashes(@original, @entries[..at] + reapplied)
 
@@ -229,6 +243,7 @@ fn apply(edit timeline: Timeline, tables: Tables, endorsement: Endorsement) -> C
     fails Refusal {
   require timeline.term.has(endorsement.effective)
   claim timeline.term == old timeline.term
+  claim if is_rated_by(old timeline, tables) { is_rated_by(timeline, tables) }
   claim if succeeds { result == clash_with((old timeline).latest(), endorsement) }
   claim if succeeds {
     is_applied(

@@ -60,7 +60,9 @@ spec fn rounded(total: Int, days: Int) -> Int {
 pub fn Timeline.new(term: Period, take version: Version, rate: Rate) -> Timeline {
   claim result.term == term
   claim every day: Int {
-    if day >= term.start.day_number() { identical(result.in_force(day), some(old version)) }
+    if day >= term.start.day_number() {
+      identical(result.in_force(day), some(old version)) and result.rate_on(day) == rate.units
+    }
   }
 
   Timeline { term, starts: [Start { date: term.start, version: Frozen.of(version), rate }] }
@@ -88,6 +90,10 @@ pub fn Timeline.lift_after(edit self, date: Date) {
     identical(@in_force(day), (old self).in_force(min(day, date.day_number())))
   }
 
+  claim every day: Int {
+    @rate_on(day) == (old self).rate_on(min(day, date.day_number()))
+  }
+
   @starts.truncate(@position_on(date) + 1)
 }
 
@@ -100,6 +106,10 @@ pub fn Timeline.change_from(edit self, date: Date, take version: Version, rate: 
       @in_force(day),
       if day < date.day_number() { (old self).in_force(day) } else { some(old version) },
     )
+  }
+
+  claim every day: Int {
+    @rate_on(day) == if day < date.day_number() { (old self).rate_on(day) } else { rate.units }
   }
 
   @starts.truncate(@starts.partition_point(start => start.day() < date.day_number()))
