@@ -92,14 +92,6 @@ pub fn Version.with_changes(self, changes: [Change]) -> Version fails Clash {
       if next.has(item) and not @has(item) { changes[..done].any(earlier => adds(earlier, item)) }
     }
 
-    invariant every item: Item {
-      every at in 0..done {
-        if refers_to(changes[at], item) and not @has(item) {
-          changes[..at].any(earlier => adds(earlier, item))
-        }
-      }
-    }
-
     next.apply(change)
   }
 

@@ -68,6 +68,4 @@ proof fn reapplying(
   claim has_true_clashes(original, done + [next])
 
   settles(original, done, next.day())
-  prove identical((done + [next])[..done.size], done)
-  prove every at in 0..done.size { identical((done + [next])[..at], done[..at]) }
 }

@@ -13,10 +13,7 @@ proof fn stretch_accrues(timeline: Timeline, at: Int, from: Int, to: Int) {
     == timeline.accrued(from) + timeline.starts[at].rate.units * (to - from)
   decreases to - from
 
-  if from < to {
-    stretch_accrues(timeline, at, from, to - 1)
-    prove timeline.rate_on(to - 1) == timeline.starts[at].rate.units
-  }
+  if from < to { stretch_accrues(timeline, at, from, to - 1) }
 }
 
 proof fn accrued_grows(timeline: Timeline, from: Int, to: Int) {
