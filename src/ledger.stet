@@ -6,7 +6,7 @@ import ./policy { Change, Clash, Coverage, Driver, Vehicle, Version }
 import ./rating { Money, Rate, Tables, Unrated }
 import ./timeline { Repricing, Timeline }
 
-part proofs/ledger
+part ledger_terms, proofs/ledger
 
 // The policy as it was first issued.
 pub data Policy {
@@ -46,57 +46,6 @@ Refusal is Shown {
       :outside_term(date) => "{date} is outside the term"
       :duplicate_id => "an earlier endorsement has the same id"
     }
-  }
-}
-
-spec fn Entry.day(self) -> Int { @endorsement.effective.day_number() }
-
-// The version on a day, had everything been reported on time: start from the original, and take
-// each endorsement up to that day, passing over any that makes no sense.
-pub spec fn on_time(original: Version, entries: [Entry], day: Int) -> Version {
-  last = entries.last() else return original
-  before = on_time(original, entries[..entries.size - 1], day)
-  if last.day() > day { before } else { endorsed(before, last.endorsement) else before }
-}
-
-// Only claims call this. It's ordinary code with an optional result so that `on_time` has a value
-// even where a version would outgrow memory.
-fn endorsed(version: Version, endorsement: Endorsement) -> Version? {
-  version.with_changes(endorsement.changes) catch _ { return none }
-}
-
-fn clash_with(version: Version, endorsement: Endorsement) -> Clash? {
-  _ = version.with_changes(endorsement.changes) catch clash { return clash }
-  none
-}
-
-spec fn is_in_date_order(entries: [Entry]) -> Bool {
-  every i in 0..entries.size {
-    every j in 0..i { entries[j].day() <= entries[i].day() }
-  }
-}
-
-spec fn follows(timeline: Timeline, original: Version, entries: [Entry]) -> Bool {
-  every day in timeline.term.start.day_number()..timeline.term.end.day_number() {
-    identical(timeline.in_force(day), some(on_time(original, entries, day)))
-  }
-}
-
-spec fn has_true_clashes(original: Version, entries: [Entry]) -> Bool {
-  every at, entry in entries {
-    entry.clash == clash_with(on_time(original, entries[..at], entry.day()), entry.endorsement)
-  }
-}
-
-fn rate_of(tables: Tables, version: Version) -> Rate? {
-  tables.rate(version) catch _ { return none }
-}
-
-spec fn is_rated_by(timeline: Timeline, tables: Tables) -> Bool {
-  every day in timeline.term.start.day_number()..timeline.term.end.day_number() {
-    timeline.in_force(day) is some(version)
-      and rate_of(tables, version) is some(rate)
-      and timeline.rate_on(day) == rate.units
   }
 }
 
@@ -171,11 +120,7 @@ pub fn Ledger.endorse(edit self, endorsement: Endorsement) -> Adjustment fails R
   proof lifting(@original, @entries, at, day)
   for position, entry in pending {
     invariant corrected.term == @timeline.term and reapplied.size == position
-    invariant every i in 0..position {
-      reapplied[i].endorsement == pending[i].endorsement
-        and reapplied[i].received == pending[i].received
-    }
-
+    invariant every i in 0..position { reapplied[i].endorsement == pending[i].endorsement }
     invariant every earlier in corrected.term.start.day_number()..day {
       identical(corrected.in_force(earlier), @timeline.in_force(earlier))
     }
@@ -186,37 +131,21 @@ pub fn Ledger.endorse(edit self, endorsement: Endorsement) -> Adjustment fails R
 
     spec before = corrected
     clash = apply(edit corrected, @tables, entry.endorsement)
+    next = Entry { ..entry, clash }
     proof reapplying(
       @original,
       @entries[..at] + reapplied,
-      Entry { ..entry, clash },
+      next,
       before.latest(),
       before,
       corrected,
     )
-    prove identical(
-      @entries[..at] + reapplied + [Entry { ..entry, clash }],
-      @entries[..at] + (reapplied + [Entry { ..entry, clash }]),
-    )
-    reapplied.push(Entry { ..entry, clash })
+    prove identical(@entries[..at] + reapplied + [next], @entries[..at] + (reapplied + [next]))
+    reapplied.push(next)
   }
 
   repricings = @timeline.repricings(corrected)
-  were_aside = Set.of(ids_where(lifted, entry => entry.clash is not none))
-  adjustment = Adjustment {
-    endorsement: endorsement.id,
-    amount: repricings.sum(repricing => repricing.amount),
-    repricings,
-    set_aside: ids_where(
-      reapplied,
-      entry => entry.clash is not none and not were_aside.has(entry.endorsement.id),
-    ),
-    restored: ids_where(
-      reapplied,
-      entry => entry.clash is none and were_aside.has(entry.endorsement.id),
-    ),
-  }
-
+  adjustment = Adjustment.of(endorsement.id, repricings, lifted, reapplied)
   @timeline = corrected
   @entries.truncate(at)
   @entries.append(reapplied)
@@ -258,6 +187,28 @@ fn apply(edit timeline: Timeline, tables: Tables, endorsement: Endorsement) -> C
   rate = tables.rate(version) catch unrated { fail :unrated(unrated) }
   timeline.change_from(endorsement.effective, version, rate)
   none
+}
+
+fn Adjustment.of(
+  endorsement: Str,
+  take repricings: List<Repricing>,
+  lifted: [Entry],
+  reapplied: [Entry],
+) -> Adjustment {
+  were_aside = Set.of(ids_where(lifted, entry => entry.clash is not none))
+  Adjustment {
+    endorsement,
+    amount: repricings.sum(repricing => repricing.amount),
+    repricings,
+    set_aside: ids_where(
+      reapplied,
+      entry => entry.clash is not none and not were_aside.has(entry.endorsement.id),
+    ),
+    restored: ids_where(
+      reapplied,
+      entry => entry.clash is none and were_aside.has(entry.endorsement.id),
+    ),
+  }
 }
 
 fn ids_where(entries: [Entry], is_wanted: fn(Entry) -> Bool) -> List<Text> {

@@ -1,0 +1,57 @@
+// The terms in which a Ledger's claims are stated. The program calls none of them.
+//
+// Those that aren't spec functions have optional results, so that a proof has a value for them even
+// where a version would outgrow memory.
+part of ledger
+
+spec fn Entry.day(self) -> Int { @endorsement.effective.day_number() }
+
+// The version on a day, had everything been reported on time: start from the original, and take
+// each endorsement up to that day, passing over any that makes no sense.
+pub spec fn on_time(original: Version, entries: [Entry], day: Int) -> Version {
+  last = entries.last() else return original
+  before = on_time(original, entries[..entries.size - 1], day)
+  if last.day() > day { before } else { endorsed(before, last.endorsement) else before }
+}
+
+fn endorsed(version: Version, endorsement: Endorsement) -> Version? {
+  version.with_changes(endorsement.changes) catch _ { return none }
+}
+
+fn clash_with(version: Version, endorsement: Endorsement) -> Clash? {
+  _ = version.with_changes(endorsement.changes) catch clash { return clash }
+  none
+}
+
+spec fn is_in_date_order(entries: [Entry]) -> Bool {
+  every i in 0..entries.size {
+    every j in 0..i { entries[j].day() <= entries[i].day() }
+  }
+}
+
+// Each day has the version that on-time reporting would give it.
+spec fn follows(timeline: Timeline, original: Version, entries: [Entry]) -> Bool {
+  every day in timeline.term.start.day_number()..timeline.term.end.day_number() {
+    identical(timeline.in_force(day), some(on_time(original, entries, day)))
+  }
+}
+
+// Each entry has a clash just when it makes no sense after those before it.
+spec fn has_true_clashes(original: Version, entries: [Entry]) -> Bool {
+  every at, entry in entries {
+    entry.clash == clash_with(on_time(original, entries[..at], entry.day()), entry.endorsement)
+  }
+}
+
+fn rate_of(tables: Tables, version: Version) -> Rate? {
+  tables.rate(version) catch _ { return none }
+}
+
+// Each day's rate is what the tables give for that day's version.
+spec fn is_rated_by(timeline: Timeline, tables: Tables) -> Bool {
+  every day in timeline.term.start.day_number()..timeline.term.end.day_number() {
+    timeline.in_force(day) is some(version)
+      and rate_of(tables, version) is some(rate)
+      and timeline.rate_on(day) == rate.units
+  }
+}
