@@ -26,3 +26,25 @@ SPEC.md is a brief, so these were decided without the owner.
 5. An endorsement applies whole or not at all, and never leaves a vehicle with a driver who isn't on
    the policy.
 6. An endorsement that is refused changes nothing.
+
+## Other rules
+- Endorsements with the same date apply in the order received, and so do the changes within one. So
+  reassign a driver's vehicles before removing the driver.
+- An endorsement that makes no sense as it arrives is a conflict too, and its adjustment is zero.
+- One that was set aside comes back into force, and is billed, if a further backdated endorsement
+  makes sense of it. That adjustment names it as restored.
+- An overwrite is judged against the most recently received value, among the endorsements in force
+  before it. Adding something counts as setting its values. Removing it doesn't.
+- An endorsement is refused, and not kept as a conflict, if its date is outside the term, its id has
+  been used, or it names a class, coverage or limit that the tables lack. The command then prints no
+  report.
+- A vehicle class needs a base rate for every coverage in the tables.
+- Limits are for the whole policy. A driver with no vehicle costs nothing, and so does a policy with
+  no vehicle or no coverage.
+- Each date on which an endorsement applies starts a stretch, even if the version is the same.
+- A stretch's price, or a line of an adjustment, can be a cent away from its own share, so that they
+  add up. A correction can therefore move a cent between later stretches.
+- Amounts have at most two decimal places and factors four, and neither is negative. A rate above
+  10,000,000,000.00 is refused, which keeps exact prices inside 64 bits for any term.
+- Ids, classes and limits are compared exactly. An id that's removed and added again is taken to be
+  the same thing.
