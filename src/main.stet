@@ -58,7 +58,8 @@ fn main() -> u8 {
     statement.render(outcome)
   }
 
-  io.with_stdout(add => add(output)) catch e {
+  // With `io.with_stdout`, a closed pipe would end the program before it could choose its code.
+  io.write_stdout(output) catch e {
     return io.report(3, "backdate: the output is incomplete: {e}")
   }
 

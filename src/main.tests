@@ -1,5 +1,5 @@
 // These tests run the real main on a simulated machine.
-import server/scenarios { CommandResult, run_command, write_file }
+import server/scenarios { CommandResult, run_command, start_command, write_file }
 
 const example_tables: [u8] = embed "../example/tables.json"
 const example_history: [u8] = embed "../example/van.json"
@@ -46,6 +46,15 @@ test "the example's statement" with scenarios {
 
 test "a history with no conflict exits with 0" with scenarios {
   with_example(() => { expect run_edited("2026-03-15", "2026-06-15").exit_code == 0 })
+}
+
+test "a report that nobody is reading exits with 3" with scenarios {
+  with_example(() => {
+    command = start_command(each("tables history", "--json tables history"), has_piped_output: true)
+    command.close_output()
+    expect command.wait_for_exit(1s) == 3
+    expect command.stderr().starts_with("backdate: the output is incomplete")
+  })
 }
 
 test "bad input prints no report, and says where the mistake is" with scenarios {
