@@ -32,6 +32,12 @@ fn load<T: Json + Owned>(file: cli.File) -> T fails BadInput {
 }
 
 fn replay(take tables: Tables, history: History) -> Ledger fails BadInput {
+  claim if succeeds {
+    every endorsement in history.endorsements {
+      result.entries.any(entry => entry.endorsement == endorsement)
+    }
+  }
+
   var book = Ledger.new(tables, history.policy) catch refusal {
     fail BadInput { message: "the original policy: {refusal}" }
   }
@@ -45,23 +51,43 @@ fn replay(take tables: Tables, history: History) -> Ledger fails BadInput {
   book
 }
 
+fn formatted(outcome: Report, as_json: Bool) -> Text {
+  claim if as_json { json.means(result, outcome) } else { result == statement.render(outcome) }
+
+  if as_json { json.pretty(json.encode(outcome)) + "\n" } else { statement.render(outcome) }
+}
+
+// Prints the report, and returns the exit code.
+fn deliver(outcome: Report, as_json: Bool) -> u8 {
+  claim if io.write_stdout returned _ {
+    io.printed() == formatted(outcome, as_json).bytes
+      and result == if outcome.conflicts.is_empty() { 0 } else { 1 }
+  } else {
+    result == 3
+  }
+
+  // With `io.with_stdout`, a closed pipe would end the program before it could choose its code.
+  io.write_stdout(formatted(outcome, as_json)) catch e {
+    return io.report(3, "backdate: the output is incomplete: {e}")
+  }
+
+  if outcome.conflicts.is_empty() { 0 } else { 1 }
+}
+
 fn main() -> u8 {
+  // What's delivered is the replayed ledger's report, and the exit code is that of its delivery.
+  claim before deliver(outcome, _) {
+    any replay returned book { outcome == Report.of(book) }
+  }
+
+  claim after replay(_, _) returned _ { deliver called }
+  claim every deliver returned code { result == code }
+  claim if replay failed _ { result == 2 }
+
   options = cli.read<Options>("backdate") catch e { return cli.report(e) }
   book = replay(load<Tables>(options.tables), load<History>(options.history)) catch bad {
     return io.report(2, "backdate: {system.unquoted_line(bad.message)}")
   }
 
-  outcome = Report.of(book)
-  output = if options.as_json {
-    json.pretty(json.encode(outcome)) + "\n"
-  } else {
-    statement.render(outcome)
-  }
-
-  // With `io.with_stdout`, a closed pipe would end the program before it could choose its code.
-  io.write_stdout(output) catch e {
-    return io.report(3, "backdate: the output is incomplete: {e}")
-  }
-
-  if outcome.conflicts.is_empty() { 0 } else { 1 }
+  deliver(Report.of(book), options.as_json)
 }

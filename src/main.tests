@@ -1,5 +1,8 @@
 // These tests run the real main on a simulated machine.
 import server/scenarios { CommandResult, run_command, start_command, write_file }
+import ./samples {
+  add_driver, assign_driver, endorsement, reclassify_driver, reclassify_vehicle, set_limit,
+}
 
 const example_tables: [u8] = embed "../example/tables.json"
 const example_history: [u8] = embed "../example/van.json"
@@ -41,6 +44,75 @@ test "the example's statement" with scenarios {
   with_example(() => {
     expect run_command("tables history")
       == CommandResult { exit_code: 1, stdout: example_statement.utf8_lossy() }
+  })
+}
+
+// The example's policy, with other endorsements.
+fn write_history(endorsements: [Endorsement]) {
+  example = json.decode_strict<History>(example_history)
+  write_file("history", json.encode(History { ..example, endorsements }))
+}
+
+// Returns the lines of the statement's last section.
+fn printed_conflicts() -> List<Text> {
+  run = run_command("tables history")
+  expect run.exit_code == 1 and run.stderr == ""
+  section = run.stdout.cut_text("\nConflicts\n").1 else panic("it has no such section")
+  section.lines().map(line => Text(line.trim()))
+}
+
+test "an overwrite alone is printed, and exits with 1" with scenarios {
+  with_example(() => {
+    write_history([
+      endorsement("may", "05-01", [set_limit("liability", "250/500")]),
+      endorsement("march", "03-01", [set_limit("liability", "500/1000")]),
+    ])
+
+    expect printed_conflicts() == [
+      "may, effective 2026-05-01: applied, but it sets the liability limit to 250/500 "
+        + "where backdated march set it to 500/1000",
+    ]
+
+    run = run_command("--json tables history")
+    expect run.exit_code == 1
+    expect json.encode(json.decode_strict<Report>(run.stdout).conflicts)
+      == `[{"endorsement":"may","effective":"2026-05-01","reason":{"overwrites":{"field":`
+        + `{"limit":"liability"},"value":"250/500","backdated":"march","backdated_value":"500/1000"}}}]`
+  })
+}
+
+test "every kind of conflict reaches the underwriter, in date order" with scenarios {
+  with_example(() => {
+    write_history([
+      endorsement("E1", "08-01", [:remove_coverage("collision")]),
+      endorsement("E2", "07-01", [:remove_driver("ann")]),
+      endorsement("E3", "06-01", [
+        reclassify_vehicle("van", "cargo"),
+        assign_driver("van", "ann"),
+        reclassify_driver("bob", "young"),
+      ]),
+      endorsement("E4", "05-01", [add_driver("bob", "young")]),
+      endorsement("E5", "03-01", [
+        reclassify_vehicle("van", "sedan"),
+        assign_driver("van", "bob"),
+        reclassify_driver("bob", "standard"),
+      ]),
+    ])
+
+    overwrite = "E3, effective 2026-06-01: applied, but it sets the"
+    expected: List<Text> = [
+      "E4, effective 2026-05-01: set aside, because driver bob is already on the policy",
+      "{overwrite} class of vehicle van to cargo where backdated E5 set it to sedan",
+      "{overwrite} driver of vehicle van to ann where backdated E5 set it to bob",
+      "{overwrite} class of driver bob to young where backdated E5 set it to standard",
+      "E2, effective 2026-07-01: set aside, because driver ann is still assigned to vehicle car",
+      "E1, effective 2026-08-01: set aside, because coverage collision is not on the policy",
+    ]
+
+    expect printed_conflicts() == expected
+    printed = json.decode_strict<Report>(run_command("--json tables history").stdout)
+    expect printed.conflicts.map(conflict => conflict.endorsement)
+      == ["E4", "E3", "E3", "E3", "E2", "E1"]
   })
 }
 

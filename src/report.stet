@@ -1,5 +1,6 @@
 // All that a ledger has to say, in the form that the command prints.
 import json { Json }
+import time { Date }
 import ./conflicts { Conflict }
 import ./ledger { Adjustment, Ledger }
 import ./period { Period }
@@ -26,8 +27,27 @@ pub data ListedStretch {
 }
 
 pub fn Report.of(book: Ledger) -> Report {
+  claim result.timeline == book.timeline.stretches().map(listed)
+  claim result.conflicts == book.conflicts()
+  claim result.original_premium == book.original_premium and result.adjustments == book.adjustments
+
+  // The figures that are printed balance.
+  claim result.price.units == book.timeline.cents_due()
+  claim result.original_premium.units
+      + result.adjustments.sum(adjustment => adjustment.amount.units)
+    == result.price.units
+  claim result.timeline.sum(stretch => stretch.price.units) == result.price.units
+
+  claim every date: Date {
+    result.timeline.count(stretch => stretch.period.has(date))
+      == if book.timeline.term.has(date) { 1 } else { 0 }
+  }
+
+  stretches = book.timeline.stretches()
+  timeline = stretches.map(listed)
+  proof same_periods(stretches, timeline)
   Report {
-    timeline: book.timeline.stretches().map(listed),
+    timeline,
     original_premium: book.original_premium,
     adjustments: book.adjustments,
     price: book.timeline.price(),
@@ -36,6 +56,13 @@ pub fn Report.of(book: Ledger) -> Report {
 }
 
 fn listed(stretch: Stretch) -> ListedStretch {
+  claim result.period == stretch.period
+    and result.rate == stretch.rate
+    and result.price == stretch.price
+  claim is_permutation(result.drivers, stretch.version.drivers.values())
+  claim is_permutation(result.vehicles, stretch.version.vehicles.values())
+  claim is_permutation(result.coverages, stretch.version.coverages.values())
+
   ListedStretch {
     period: stretch.period,
     drivers: stretch.version.drivers.values().sorted_by(driver => driver.id[..]),
@@ -43,5 +70,18 @@ fn listed(stretch: Stretch) -> ListedStretch {
     coverages: stretch.version.coverages.values().sorted_by(coverage => coverage.id[..]),
     rate: stretch.rate,
     price: stretch.price,
+  }
+}
+
+proof fn same_periods(stretches: [Stretch], timeline: [ListedStretch]) {
+  require timeline.size == stretches.size
+  require every at, stretch in stretches { timeline[at].period == stretch.period }
+  claim every date: Date {
+    timeline.count(stretch => stretch.period.has(date))
+      == stretches.count(stretch => stretch.period.has(date))
+  }
+
+  if stretches.size > 0 {
+    same_periods(stretches[..stretches.size - 1], timeline[..stretches.size - 1])
   }
 }

@@ -7,22 +7,45 @@ import ./period { Period }
 import ./report { ListedStretch, Report }
 
 pub fn render(outcome: Report) -> Text {
-  sections = [
-    section("Timeline", outcome.timeline.flat_map(stretch_lines)),
-    section("Premium", premium_table(outcome).lines().map(line => Text(line))),
-    section("Conflicts", outcome.conflicts.map(conflict_line)),
-  ]
+  claim result.ends_with("\n" + conflicts_section(outcome.conflicts))
 
-  sections.join("\n")
+  timeline = section("Timeline", outcome.timeline.flat_map(stretch_lines))
+  premium = section("Premium", premium_table(outcome).lines().map(line => Text(line)))
+  conflicts = conflicts_section(outcome.conflicts)
+  "{timeline}\n{premium}\n{conflicts}"
 }
 
-// Ids come from the input, so a line break in one could otherwise forge a line.
+fn conflicts_section(conflicts: [Conflict]) -> Text {
+  // Every conflict has a line of its own.
+  claim if not conflicts.is_empty() {
+    result.bytes
+      == "Conflicts\n".bytes
+        + conflicts.flat_map(conflict => indented(conflict_line(conflict)).bytes)
+  }
+
+  lines = conflicts.map(conflict_line)
+  proof flat_map_same(
+    lines,
+    line => indented(line).bytes,
+    conflicts,
+    conflict => indented(conflict_line(conflict)).bytes,
+  )
+  section("Conflicts", lines)
+}
+
 fn section(title: Str, lines: [Text]) -> Text {
+  claim if not lines.is_empty() {
+    result.bytes == "{title}\n".bytes + lines.flat_map(line => indented(line).bytes)
+  }
+
   var text = "{title}\n"
-  for line in lines { text.add("  {printf.replace_control_chars(line)}\n") }
+  for line in lines { text.add(indented(line)) }
   if lines.is_empty() { text.add("  none\n") }
   text
 }
+
+// Ids come from the input, so a line break in one could otherwise forge a line.
+fn indented(line: Str) -> Text { "  {printf.replace_control_chars(line)}\n" }
 
 fn stretch_lines(stretch: ListedStretch) -> List<Text> {
   drivers = stretch.drivers.map(driver => "{driver.id} ({driver.class})")
