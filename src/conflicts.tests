@@ -81,3 +81,15 @@ test "removing what a backdated endorsement changed is no conflict" {
     endorsement("class", "03-01", [reclassify_vehicle("van", "sedan")]),
   ]).is_empty()
 }
+
+test "an overwrite is found however far into either endorsement it is" {
+  hires = List.filled_by(300, n => add_driver("driver {n}", "young"))
+  dismissals = List.filled_by(300, n => Change.remove_driver("driver {n}"))
+  expect conflicts_after([
+    endorsement("may", "05-01", dismissals + [set_limit("liability", "300k")]),
+    endorsement("march", "03-01", hires + [set_limit("liability", "500k")]),
+  ])
+    == [
+      "may: applied, but it sets the liability limit to 300k where backdated march set it to 500k",
+    ]
+}

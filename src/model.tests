@@ -1,14 +1,17 @@
 // Compares the ledger with a model that starts again from the original policy each time, and prices
 // one day at a time. The model calls nothing of the library's.
 import time { Date }
-import ./ledger { Endorsement, Ledger, Policy }
+import ./ledger { Adjustment, Endorsement, Ledger, Policy }
 import ./period { Period }
 import ./policy { Change, Version }
+import ./rating { Money }
 import ./samples
 
-// There are few days and names, so that endorsements often meet.
-const term_days = 7
-type Day = Int where 0 <= it < term_days
+// There are few days and names, so that endorsements often meet. In a term with an even number of
+// days, a price can fall on half a cent.
+const longest_term = 8
+type TermDays = Int where 1 <= it <= longest_term
+type Day = Int where 0 <= it < longest_term
 type VehicleId = car | van
 type Person = ann | bob
 type VehicleClass = sedan | cargo
@@ -34,40 +37,70 @@ type Step =
   | remove_coverage(Limit)
   | set_limit(Limit)
 
-type Request { day: Day, first: Step, second: Step? }
+type Request { day: Int, steps: List<Step> }
 
-fn Request.steps(self) -> List<Step> {
-  if @second is some(second) { [@first, second] } else { [@first] }
-}
-
-// The model's policy is a set of facts, such as "class of van" is "cargo".
+// The model's policy is a set of facts, such as "the class of vehicle van" is "cargo".
 type Facts = Map<Text, Text>
+
+fn VehicleId.class_fact(self) -> Text { "the class of vehicle {@name}" }
+fn VehicleId.driver_fact(self) -> Text { "the driver of vehicle {@name}" }
+fn Person.class_fact(self) -> Text { "the class of driver {@name}" }
+fn Limit.fact(self) -> Text { "the {@coverage} limit" }
 
 fn issued_facts() -> Facts {
   Facts.of_pairs([
-    ("class of ann", "standard"),
-    ("class of car", "sedan"),
-    ("driver of car", "ann"),
-    ("class of van", "cargo"),
-    ("driver of van", "ann"),
-    ("liability", "100k"),
+    ("the class of driver ann", "standard"),
+    ("the class of vehicle car", "sedan"),
+    ("the driver of vehicle car", "ann"),
+    ("the class of vehicle van", "cargo"),
+    ("the driver of vehicle van", "ann"),
+    ("the liability limit", "100k"),
   ])
 }
 
-fn makes_sense(facts: Facts, step: Step) -> Bool {
+// Something that a step needs to be on the policy, or to be off it.
+type Need { item: Text, fact: Text, is_on: Bool }
+
+fn VehicleId.need(self, is_on: Bool) -> Need {
+  Need { item: "vehicle {@name}", fact: @class_fact(), is_on }
+}
+
+fn Person.need(self, is_on: Bool) -> Need {
+  Need { item: "driver {@name}", fact: @class_fact(), is_on }
+}
+
+fn Limit.need(self, is_on: Bool) -> Need {
+  Need { item: "coverage {@coverage}", fact: @fact(), is_on }
+}
+
+fn needs(step: Step) -> List<Need> {
   match step {
-    :add_vehicle(vehicle, _, person) =>
-      not facts.has("class of {vehicle.name}") and facts.has("class of {person.name}")
-    :remove_vehicle(vehicle) | :reclassify_vehicle(vehicle, _) =>
-      facts.has("class of {vehicle.name}")
-    :assign_driver(vehicle, person) =>
-      facts.has("class of {vehicle.name}") and facts.has("class of {person.name}")
-    :add_driver(person, _) => not facts.has("class of {person.name}")
-    :remove_driver(person) =>
-      facts.has("class of {person.name}") and not facts.any((_, value) => value == person.name)
-    :reclassify_driver(person, _) => facts.has("class of {person.name}")
-    :add_coverage(limit) => not facts.has(limit.coverage)
-    :remove_coverage(limit) | :set_limit(limit) => facts.has(limit.coverage)
+    :add_vehicle(vehicle, _, person) => [vehicle.need(is_on: false), person.need(is_on: true)]
+    :remove_vehicle(vehicle) | :reclassify_vehicle(vehicle, _) => [vehicle.need(is_on: true)]
+    :assign_driver(vehicle, person) => [vehicle.need(is_on: true), person.need(is_on: true)]
+    :add_driver(person, _) => [person.need(is_on: false)]
+    :remove_driver(person) | :reclassify_driver(person, _) => [person.need(is_on: true)]
+    :add_coverage(limit) => [limit.need(is_on: false)]
+    :remove_coverage(limit) | :set_limit(limit) => [limit.need(is_on: true)]
+  }
+}
+
+// Why a step makes no sense, as an underwriter reads it.
+type Objection { words: Text }
+
+fn check_sense(facts: Facts, step: Step) {
+  for need in needs(step) {
+    if facts.has(need.fact) != need.is_on {
+      state = if need.is_on { "not" } else { "already" }
+      fail Objection { words: "{need.item} is {state} on the policy" }
+    }
+  }
+
+  :remove_driver(person) = step else return
+  for vehicle in VehicleId.all {
+    if facts.get(vehicle.driver_fact()) == person.name {
+      fail Objection { words: "driver {person.name} is still assigned to vehicle {vehicle.name}" }
+    }
   }
 }
 
@@ -75,28 +108,25 @@ fn makes_sense(facts: Facts, step: Step) -> Bool {
 fn effects(step: Step) -> List<(Text, Text?)> {
   match step {
     :add_vehicle(vehicle, class, person) => [
-      ("class of {vehicle.name}", class.name),
-      ("driver of {vehicle.name}", person.name),
+      (vehicle.class_fact(), class.name),
+      (vehicle.driver_fact(), person.name),
     ]
-    :remove_vehicle(vehicle) => [
-      ("class of {vehicle.name}", none),
-      ("driver of {vehicle.name}", none),
-    ]
-    :reclassify_vehicle(vehicle, class) => [("class of {vehicle.name}", class.name)]
-    :assign_driver(vehicle, person) => [("driver of {vehicle.name}", person.name)]
+    :remove_vehicle(vehicle) => [(vehicle.class_fact(), none), (vehicle.driver_fact(), none)]
+    :reclassify_vehicle(vehicle, class) => [(vehicle.class_fact(), class.name)]
+    :assign_driver(vehicle, person) => [(vehicle.driver_fact(), person.name)]
     :add_driver(person, class) | :reclassify_driver(person, class) => [
-      ("class of {person.name}", class.name),
+      (person.class_fact(), class.name),
     ]
-    :remove_driver(person) => [("class of {person.name}", none)]
-    :add_coverage(limit) | :set_limit(limit) => [(limit.coverage, limit.label)]
-    :remove_coverage(limit) => [(limit.coverage, none)]
+    :remove_driver(person) => [(person.class_fact(), none)]
+    :add_coverage(limit) | :set_limit(limit) => [(limit.fact(), limit.label)]
+    :remove_coverage(limit) => [(limit.fact(), none)]
   }
 }
 
-fn facts_after(facts: Facts, request: Request) -> Facts? {
+fn facts_after(facts: Facts, steps: [Step]) -> Facts fails Objection {
   var next = copy facts
-  for step in request.steps() {
-    if not makes_sense(next, step) { return none }
+  for step in steps {
+    check_sense(next, step)
     for (name, value) in effects(step) {
       if value is some(text) { next[name] = text } else { next.swap_remove(name) }
     }
@@ -115,11 +145,11 @@ table base_cents(class: Str, coverage: Str) -> Int {
 fn rate_in_cents(facts: Facts) -> Int {
   var cents = 0
   for vehicle in VehicleId.all {
-    class = facts.get("class of {vehicle.name}") else continue
-    driver = facts["driver of {vehicle.name}"]
-    tenths = if facts["class of {driver}"] == "young" { 15 } else { 10 }
+    class = facts.get(vehicle.class_fact()) else continue
+    driver = facts[vehicle.driver_fact()]
+    tenths = if facts["the class of driver {driver}"] == "young" { 15 } else { 10 }
     for limit in Limit.all {
-      if facts.get(limit.coverage) == limit.label {
+      if facts.get(limit.fact()) == limit.label {
         cents += (base_cents(class, limit.coverage) * tenths * limit.factor_in_10_000ths + 50_000)
           / 100_000
       }
@@ -130,19 +160,30 @@ fn rate_in_cents(facts: Facts) -> Int {
 }
 
 // Requests are known by their positions in the order received.
-type Outcome { days: List<Facts> = [], applied: List<Int> = [], set_aside: List<Int> = [] }
+type Outcome {
+  days: List<Facts> = [],
+  applied: List<Int> = [],
+  set_aside: List<Int> = [],
+  conflicts: List<Text> = [],
+}
 
-fn replay(requests: [Request]) -> Outcome {
+fn replay(requests: [Request], term_days: Int) -> Outcome {
   var outcome = Outcome {}, facts = issued_facts()
   for day in 0..term_days {
     for position, request in requests {
       if request.day != day { continue }
-      if facts_after(facts, request) is some(next) {
-        facts = next
-        outcome.applied.push(position)
-      } else {
+      heading = "{position} on {date_of(day)}"
+      facts = facts_after(facts, request.steps) catch objection {
         outcome.set_aside.push(position)
+        outcome.conflicts.push("{heading}: set aside, because {objection.words}")
+        continue
       }
+
+      for words in overwrites(requests, outcome.applied, position) {
+        outcome.conflicts.push("{heading}: applied, but {words}")
+      }
+
+      outcome.applied.push(position)
     }
 
     outcome.days.push(facts)
@@ -151,39 +192,59 @@ fn replay(requests: [Request]) -> Outcome {
   outcome
 }
 
+// The sum of the rates on the period's days.
+fn Outcome.cent_days(self, days: Period) -> Int {
+  @days[day_of(days.start)..day_of(days.end)].sum(facts => rate_in_cents(facts))
+}
+
 fn Outcome.price_in_cents(self) -> Int {
   exact = @days.sum(facts => rate_in_cents(facts))
-  exact / term_days + if exact % term_days * 2 >= term_days { 1 } else { 0 }
+  exact / @days.size + if exact % @days.size * 2 >= @days.size { 1 } else { 0 }
 }
 
 fn values_set(request: Request) -> Facts {
   var values = Facts()
-  for (name, value) in request.steps().flat_map(effects) {
+  for (name, value) in request.steps.flat_map(effects) {
     if value is some(text) { values[name] = text }
   }
 
   values
 }
 
-// Pairs each request with every newer one, dated before it, that it goes against.
-fn overwrites(requests: [Request], applied: [Int]) -> List<Text> {
-  var pairs = List<Text>()
-  for at, position in applied {
-    for name, value in values_set(requests[position]) {
-      newest =
-        applied[..at].filter(other => values_set(requests[other]).has(name)).max() else continue
-      if newest > position and values_set(requests[newest])[name] != value {
-        pairs.push("{position} {newest}")
-      }
+// Says where a request goes against a newer one that was applied before it.
+fn overwrites(requests: [Request], applied: [Int], position: Int) -> List<Text> {
+  var found = List<Text>()
+  for name, value in values_set(requests[position]) {
+    newest = applied.filter(other => values_set(requests[other]).has(name)).max() else continue
+    backdated = values_set(requests[newest])[name]
+    if newest > position and backdated != value {
+      found.push("it sets {name} to {value} where backdated {newest} set it to {backdated}")
     }
   }
 
-  pairs
+  found
+}
+
+// A long list of random steps hardly ever makes sense. So a careful writer leaves out those that
+// make none for the policy as it's known when they write.
+type Draft { day: Day, steps: List<Step>, is_careful: Bool }
+
+fn Draft.request(self, known: Outcome) -> Request {
+  day = @day % known.days.size
+  if not @is_careful { return Request { day, steps: @steps } }
+  var facts = known.days[day], steps = List<Step>()
+  for step in @steps {
+    facts = facts_after(facts, [step]) catch _ { continue }
+    steps.push(step)
+  }
+
+  Request { day, steps }
 }
 
 // The rest translates between the model and the library.
 
 fn date_of(day: Int) -> Date { samples.day("01-0{day + 1}") }
+fn day_of(date: Date) -> Int { date.day - 1 }
 
 fn change_of(step: Step) -> Change {
   match step {
@@ -203,11 +264,11 @@ fn change_of(step: Step) -> Change {
 
 fn facts_of(version: Version) -> Facts {
   var facts = Facts()
-  for _, driver in version.drivers { facts["class of {driver.id}"] = driver.class }
-  for _, coverage in version.coverages { facts[coverage.id] = coverage.limit }
+  for _, driver in version.drivers { facts["the class of driver {driver.id}"] = driver.class }
+  for _, coverage in version.coverages { facts["the {coverage.id} limit"] = coverage.limit }
   for _, vehicle in version.vehicles {
-    facts["class of {vehicle.id}"] = vehicle.class
-    facts["driver of {vehicle.id}"] = vehicle.driver
+    facts["the class of vehicle {vehicle.id}"] = vehicle.class
+    facts["the driver of vehicle {vehicle.id}"] = vehicle.driver
   }
 
   facts
@@ -215,8 +276,11 @@ fn facts_of(version: Version) -> Facts {
 
 fn ids_of(positions: [Int]) -> List<Text> { positions.map(position => "{position}") }
 
-fn expect_agreement(book: Ledger, requests: [Request]) {
-  outcome = replay(requests)
+fn is_within_a_cent(amount: Money, cent_days: Int, term_days: Int) -> Bool {
+  (amount.units * term_days - cent_days).abs() < term_days
+}
+
+fn expect_ledger(book: Ledger, requests: [Request], outcome: Outcome) {
   stretches = book.timeline.stretches()
   for day, facts in outcome.days {
     covering =
@@ -224,45 +288,59 @@ fn expect_agreement(book: Ledger, requests: [Request]) {
     expect covering.size == 1
     expect facts_of(covering[0].version.value) == facts
     expect covering[0].rate.units == rate_in_cents(facts)
+    expect (covering[0].period.start == date_of(day))
+      == (day == 0 or outcome.applied.any(position => requests[position].day == day))
+  }
+
+  for stretch in stretches {
+    expect is_within_a_cent(stretch.price, outcome.cent_days(stretch.period), outcome.days.size)
   }
 
   billed = book.original_premium + book.adjustments.sum(adjustment => adjustment.amount)
   expect billed.units == outcome.price_in_cents()
   expect stretches.sum(stretch => stretch.price) == billed
 
-  var set_aside = List<Text>(), overwriting = List<Text>()
-  for conflict in book.conflicts() {
-    match conflict.reason {
-      :set_aside(_) => set_aside.push(conflict.endorsement)
-      :overwrites(clash) => overwriting.push("{conflict.endorsement} {clash.backdated}")
-    }
+  conflicts =
+    book.conflicts().map(found => "{found.endorsement} on {found.effective}: {found.reason}")
+  expect conflicts == outcome.conflicts
+}
+
+fn expect_adjustment(adjustment: Adjustment, before: Outcome, after: Outcome) {
+  expect adjustment.amount.units == after.price_in_cents() - before.price_in_cents()
+  expect adjustment.set_aside
+    == ids_of(after.set_aside.filter(other => not before.set_aside.has(other)))
+  expect adjustment.restored == ids_of(after.applied.filter(other => before.set_aside.has(other)))
+  for day in 0..after.days.size {
+    rates = (rate_in_cents(before.days[day]), rate_in_cents(after.days[day]))
+    repriced = adjustment.repricings
+      .filter(line => line.period.start <= date_of(day) < line.period.end)
+      .map(line => (line.old_rate.units, line.new_rate.units))
+    expect if rates.0 == rates.1 { repriced.is_empty() } else { repriced == [rates] }
   }
 
-  expect set_aside == ids_of(outcome.set_aside)
-  expect overwriting == overwrites(requests, outcome.applied)
+  for line in adjustment.repricings {
+    share = after.cent_days(line.period) - before.cent_days(line.period)
+    expect is_within_a_cent(line.amount, share, after.days.size)
+  }
 }
 
 test "after each endorsement, the ledger is as if all had been reported on time" (
-  requests: List<Request>,
+  term_days: TermDays,
+  drafts: List<Draft>,
 ) {
   term = Period { start: date_of(0), end: date_of(term_days) }
   var book = Ledger.new(samples.tables(), Policy { ..samples.issued(), term })
-  for position, request in requests {
-    effective = date_of(request.day)
-    changes = request.steps().map(change_of)
-    adjustment = book.endorse(Endorsement { id: "{position}", effective, changes })
-    expect_agreement(book, requests[..=position])
-
-    (before, after) = (replay(requests[..position]), replay(requests[..=position]))
-    expect adjustment.set_aside
-      == ids_of(after.set_aside.filter(other => not before.set_aside.has(other)))
-    expect adjustment.restored == ids_of(after.applied.filter(other => before.set_aside.has(other)))
-    for day in 0..term_days {
-      rates = (rate_in_cents(before.days[day]), rate_in_cents(after.days[day]))
-      repriced = adjustment.repricings
-        .filter(line => line.period.start <= date_of(day) < line.period.end)
-        .map(line => (line.old_rate.units, line.new_rate.units))
-      expect if rates.0 == rates.1 { repriced.is_empty() } else { repriced == [rates] }
-    }
+  var requests = List<Request>(), before = replay([], term_days)
+  expect_ledger(book, requests, before)
+  for position, draft in drafts {
+    request = draft.request(before)
+    (id, effective) = ("{position}", date_of(request.day))
+    adjustment = book.endorse(Endorsement { id, effective, changes: request.steps.map(change_of) })
+    requests.push(request)
+    after = replay(requests, term_days)
+    expect adjustment.endorsement == id
+    expect_adjustment(adjustment, before, after)
+    expect_ledger(book, requests, after)
+    before = after
   }
 }
