@@ -2,7 +2,7 @@
 import json { Json }
 import time { Date }
 import ./ledger { Entry }
-import ./policy { Change, Clash }
+import ./policy { Change, Clash, Field }
 
 pub data Conflict is Json { endorsement: Text, effective: Date, reason: Reason }
 
@@ -13,21 +13,6 @@ pub type Reason =
 // `backdated` takes effect earlier but was received later, so the endorsement that overwrites it
 // was written without knowing of it.
 pub data Overwrite { field: Field, value: Text, backdated: Text, backdated_value: Text }
-
-pub type Field = vehicle_class(Text) | vehicle_driver(Text) | driver_class(Text) | limit(Text)
-
-Field is Json
-
-Field is Shown {
-  fn text(self) -> Text {
-    match self {
-      :vehicle_class(id) => "the class of vehicle {id}"
-      :vehicle_driver(id) => "the driver of vehicle {id}"
-      :driver_class(id) => "the class of driver {id}"
-      :limit(id) => "the {id} limit"
-    }
-  }
-}
 
 Reason is Json
 

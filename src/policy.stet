@@ -1,6 +1,8 @@
 // What a policy covers on one day, and the changes that lead from one version of it to the next.
 import json { Json }
 
+part policy_terms
+
 pub data Vehicle { id: Text, class: Text, driver: Text }
 pub data Driver { id: Text, class: Text }
 
@@ -37,6 +39,22 @@ Item is Shown {
   }
 }
 
+// One value of a version. Between them, its fields say all that a version covers.
+pub type Field = vehicle_class(Text) | vehicle_driver(Text) | driver_class(Text) | limit(Text)
+
+Field is Json
+
+Field is Shown {
+  fn text(self) -> Text {
+    match self {
+      :vehicle_class(id) => "the class of vehicle {id}"
+      :vehicle_driver(id) => "the driver of vehicle {id}"
+      :driver_class(id) => "the class of driver {id}"
+      :limit(id) => "the {id} limit"
+    }
+  }
+}
+
 // Why a change makes no sense for a version.
 pub type Clash = missing(Item) | duplicate(Item) | still_assigned(Assignment)
 
@@ -52,13 +70,15 @@ Clash is Shown {
   }
 }
 
-// Each map's key is its value's id.
 pub type Version {
   pub readonly vehicles: Map<Text, Vehicle>,
   pub readonly drivers: Map<Text, Driver>,
   pub readonly coverages: Map<Text, Coverage>,
 }
   claim every _, vehicle in @vehicles { @drivers.has(vehicle.driver) }
+  claim every id, vehicle in @vehicles { vehicle.id == id }
+  claim every id, driver in @drivers { driver.id == id }
+  claim every id, coverage in @coverages { coverage.id == id }
 
 pub fn Version.empty() -> Version {
   Version { vehicles: Map(), drivers: Map(), coverages: Map() }
@@ -75,6 +95,19 @@ pub fn Version.has(self, item: Item) -> Bool {
 // Returns the version that the changes lead to, taken in order. It fails at the first one that
 // makes no sense, so a caller never sees some of them without the rest.
 pub fn Version.with_changes(self, changes: [Change]) -> Version fails Clash {
+  // Changes that make sense are applied. They do what they say, and nothing else.
+  claim succeeds == @allows(changes)
+  claim if succeeds {
+    every field: Field { result.value_of(field) == @value_after(changes, field) }
+  }
+
+  // The reason that's given is true of the first change that makes no sense.
+  claim if fails clash {
+    any at, change in changes {
+      @allows(changes[..at]) and @is_clash(changes[..at], change, clash)
+    }
+  }
+
   // Referring to something that's gone is a clash, unless an earlier change has added it back.
   claim every item: Item {
     every at, change in changes {
@@ -92,45 +125,31 @@ pub fn Version.with_changes(self, changes: [Change]) -> Version fails Clash {
       if next.has(item) and not @has(item) { changes[..done].any(earlier => adds(earlier, item)) }
     }
 
+    invariant @allows(changes[..done])
+    invariant every field: Field { next.value_of(field) == @value_after(changes[..done], field) }
+
+    prove every clash: Clash {
+      next.is_clash([], change, clash) == @is_clash(changes[..done], change, clash)
+    }
+
     next.apply(change)
   }
 
   next
 }
 
-// Whether the change speaks of the item as something that the policy already has.
-pub spec fn refers_to(change: Change, item: Item) -> Bool {
-  match item {
-    :vehicle(id) => match change {
-      :remove_vehicle(removed) => removed == id
-      :reclassify_vehicle(new) => new.id == id
-      :assign_driver(assignment) => assignment.vehicle == id
-      else => false
-    }
-    :driver(id) => match change {
-      :add_vehicle(vehicle) => vehicle.driver == id
-      :assign_driver(assignment) => assignment.driver == id
-      :remove_driver(removed) => removed == id
-      :reclassify_driver(new) => new.id == id
-      else => false
-    }
-    :coverage(id) => match change {
-      :remove_coverage(removed) => removed == id
-      :set_limit(coverage) => coverage.id == id
-      else => false
-    }
-  }
-}
-
-pub spec fn adds(change: Change, item: Item) -> Bool {
-  match item {
-    :vehicle(id) => change is :add_vehicle(vehicle) and vehicle.id == id
-    :driver(id) => change is :add_driver(driver) and driver.id == id
-    :coverage(id) => change is :add_coverage(coverage) and coverage.id == id
-  }
-}
-
 fn Version.apply(edit self, change: Change) fails Clash {
+  claim if fails clash { (old self).is_clash([], change, clash) }
+  claim if succeeds {
+    every clash: Clash { not (old self).is_clash([], change, clash) }
+  }
+
+  claim if succeeds {
+    every field: Field {
+      @value_of(field) == changed_value((old self).value_of(field), change, field)
+    }
+  }
+
   claim every item: Item {
     if refers_to(change, item) and not (old self).has(item) { fails }
   }
