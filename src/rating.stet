@@ -1,6 +1,8 @@
 // The insurer's rating tables, and what they charge for a version of a policy.
 import json { Json }
-import ./policy { Change, Coverage, Vehicle, Version }
+import ./policy { Change, Coverage, Field, Vehicle, Version }
+
+part rating_terms
 
 pub type Money = Decimal(2)
 
@@ -43,10 +45,28 @@ Unrated is Shown {
 
 // What this version would cost if it were in force for the whole term.
 pub fn Tables.rate(self, version: Version) -> Rate fails Unrated {
+  claim if succeeds { result.units == @cents_for(version) }
+  claim if fails :too_large { @is_too_large(version) }
+  claim if @lists_version(version) { succeeds or fails :too_large }
+
   var total: Rate = 0
   for _, vehicle in version.vehicles {
+    invariant total.units + _rest.entry_list().sum(left => @vehicle_cents(version, left.value))
+      == @cents_for(version)
+
+    spec later = @cents_for(version) - total.units - @vehicle_cents(version, vehicle)
+    prove later >= 0
+    prove version.value_of(:driver_class(vehicle.driver)) == version.drivers[vehicle.driver].class
+    prove version.value_of(:vehicle_class(vehicle.id)) == vehicle.class
     driver_factor = @driver_factor(version.drivers[vehicle.driver].class)
     for _, coverage in version.coverages {
+      invariant total.units
+          + _rest.entry_list().sum(left => @premium_cents(version, vehicle, left.value))
+          + later
+        == @cents_for(version)
+
+      prove version.value_of(:limit(coverage.id)) == coverage.limit
+      prove total.units + @premium_cents(version, vehicle, coverage) <= @cents_for(version)
       base = @base_rate(vehicle.class, coverage.id)
       premium = apply_factors(base, driver_factor, @limit_factor(coverage)) else fail :too_large
       total = Rate.of(total + premium) else fail :too_large
@@ -59,6 +79,9 @@ pub fn Tables.rate(self, version: Version) -> Rate fails Unrated {
 // Fails if the change names something that the tables don't rate. A vehicle class needs a rate for
 // every coverage, so that no coverage that is backdated later can find it without one.
 pub fn Tables.check(self, change: Change) fails Unrated {
+  claim succeeds == @lists(change)
+  claim never fails :too_large
+
   match change {
     :add_vehicle(vehicle) => @check_vehicle_class(vehicle.class)
     :reclassify_vehicle(new) => @check_vehicle_class(new.class)
@@ -72,6 +95,13 @@ pub fn Tables.check(self, change: Change) fails Unrated {
 
 // The product is rounded once, so the order of the factors doesn't matter.
 fn apply_factors(base: Rate, first: Factor, second: Factor) -> Rate? {
+  spec cents = nearest_cent(base.units * (first.units * second.units))
+  claim if result is some(premium) {
+    premium.units == cents
+  } else {
+    cents > 1_000_000_000_000 or first.units * second.units > Int.max_value()
+  }
+
   both = try first.units.checked_mul(second.units)
   Rate.of(Money.units(try base.units.mul_div(both, 10_000 * 10_000, :half_up)))
 }

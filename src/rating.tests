@@ -19,6 +19,7 @@ test "a driver's factor applies to the vehicles assigned to them" {
 
 test "a premium is rounded once, with half a cent going up" {
   expect apply_factors(100.01, 1.5, 1) == 150.02
+  expect apply_factors(0.03, 1.5, 1) == 0.05
   expect apply_factors(0.01, 1.5, 1.5) == 0.02
   expect apply_factors(333.33, 1.5, 1.2345) == 617.24
 }
@@ -45,5 +46,7 @@ test "a premium that is too large is refused" {
   huge.coverages["liability"].base_rates["cargo"] = 10_000_000_000
   expect huge.rate(car_and_van().with_changes([:remove_vehicle("car")])) == 10_000_000_000
   expect huge.rate(car_and_van()) fails :too_large
+  expect huge.rate(car_and_van()
+    .with_changes([:remove_vehicle("car"), set_limit("liability", "300k")])) fails :too_large
   expect apply_factors(1, 900_000_000_000_000, 900_000_000_000_000) is none
 }
