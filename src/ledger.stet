@@ -2,7 +2,7 @@
 import time { Date }
 import ./conflicts { Conflict }
 import ./period { Period }
-import ./policy { Change, Clash, Coverage, Driver, Vehicle, Version }
+import ./policy { Change, Clash, Coverage, Driver, Field, Vehicle, Version }
 import ./rating { Money, Rate, Tables, Unrated }
 import ./timeline { Repricing, Timeline }
 
@@ -68,9 +68,20 @@ pub type Ledger {
     == @timeline.cents_due()
 
 pub fn Ledger.new(take tables: Tables, issued: Policy) -> Ledger fails Refusal {
+  claim if succeeds {
+    result.timeline.term == issued.term and is_as_issued(result.original, issued)
+  }
+
+  claim if succeeds { identical(result.tables, old tables) }
+  claim if succeeds { result.entries.is_empty() and result.adjustments.is_empty() }
+  claim if succeeds {
+    result.original_premium.units == result.tables.cents_for(result.original)
+  }
+
   changes = issued.as_changes()
   check_rated(tables, changes)
   version = Version.empty().with_changes(changes) catch clash { fail :invalid_policy(clash) }
+  proof issuing(issued, changes, version)
   rate = tables.rate(version) catch unrated { fail :unrated(unrated) }
   timeline = Timeline.new(issued.term, version, rate)
   Ledger {
@@ -217,6 +228,8 @@ fn ids_where(entries: [Entry], is_wanted: fn(Entry) -> Bool) -> List<Text> {
 
 // Building the original from nothing holds it to the same rules as an endorsement.
 fn Policy.as_changes(self) -> List<Change> {
+  claim lists_policy(result, self)
+
   @drivers.map(driver => Change.add_driver(driver))
     + @vehicles.map(vehicle => Change.add_vehicle(vehicle))
     + @coverages.map(coverage => Change.add_coverage(coverage))

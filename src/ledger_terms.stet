@@ -55,3 +55,13 @@ spec fn is_rated_by(timeline: Timeline, tables: Tables) -> Bool {
       and timeline.rate_on(day) == rate.units
   }
 }
+
+// The version has the policy's drivers, vehicles and coverages, and no others.
+pub spec fn is_as_issued(version: Version, issued: Policy) -> Bool {
+  (every driver in issued.drivers { version.drivers.get(driver.id) == driver })
+    and (every vehicle in issued.vehicles { version.vehicles.get(vehicle.id) == vehicle })
+    and (every coverage in issued.coverages { version.coverages.get(coverage.id) == coverage })
+    and (every _, driver in version.drivers { issued.drivers.has(driver) })
+    and (every _, vehicle in version.vehicles { issued.vehicles.has(vehicle) })
+    and (every _, coverage in version.coverages { issued.coverages.has(coverage) })
+}

@@ -58,14 +58,20 @@ spec fn rounded(total: Int, days: Int) -> Int {
 }
 
 pub fn Timeline.new(term: Period, take version: Version, rate: Rate) -> Timeline {
-  claim result.term == term
+  claim result.term == term and result.cents_due() == rate.units
   claim every day: Int {
     if day >= term.start.day_number() {
       identical(result.in_force(day), some(old version)) and result.rate_on(day) == rate.units
     }
   }
 
-  Timeline { term, starts: [Start { date: term.start, version: Frozen.of(version), rate }] }
+  timeline = Timeline {
+    term,
+    starts: [Start { date: term.start, version: Frozen.of(version), rate }],
+  }
+
+  proof stretch_accrues(timeline, 0, term.start.day_number(), term.end.day_number())
+  timeline
 }
 
 // The version that is in force on the term's last day.

@@ -69,3 +69,105 @@ proof fn reapplying(
 
   settles(original, done, next.day())
 }
+
+// The changes add all that the policy has, and do nothing else.
+spec fn lists_policy(changes: [Change], issued: Policy) -> Bool {
+  (every change in changes {
+    match change {
+      :add_driver(driver) => issued.drivers.has(driver)
+      :add_vehicle(vehicle) => issued.vehicles.has(vehicle)
+      :add_coverage(coverage) => issued.coverages.has(coverage)
+      else => false
+    }
+  })
+    and (every driver in issued.drivers { changes.has(:add_driver(driver)) })
+    and (every vehicle in issued.vehicles { changes.has(:add_vehicle(vehicle)) })
+    and (every coverage in issued.coverages { changes.has(:add_coverage(coverage)) })
+}
+
+// The change is an addition, and what it added is still there after the changes.
+spec fn is_kept(start: Version, changes: [Change], addition: Change) -> Bool {
+  match addition {
+    :add_driver(new) => start.value_after(changes, :driver_class(new.id)) == new.class
+    :add_vehicle(new) => start.value_after(changes, :vehicle_class(new.id)) == new.class
+      and start.value_after(changes, :vehicle_driver(new.id)) == new.driver
+    :add_coverage(new) => start.value_after(changes, :limit(new.id)) == new.limit
+    else => false
+  }
+}
+
+// Additions that make sense never replace one another.
+proof fn additions_stay(start: Version, changes: [Change]) {
+  require start.allows(changes)
+  require every change in changes {
+    change is :add_driver(_) | :add_vehicle(_) | :add_coverage(_)
+  }
+
+  claim every change in changes { is_kept(start, changes, change) }
+
+  last = changes.last() else return
+  earlier = changes[..changes.size - 1]
+  prove every at in 0..earlier.size { identical(earlier[..at], changes[..at]) }
+  additions_stay(start, earlier)
+  prove every clash: Clash { not start.is_clash(earlier, last, clash) }
+  match last {
+    :add_driver(new) => prove not start.is_clash(earlier, last, :duplicate(:driver(new.id)))
+    :add_vehicle(new) => prove not start.is_clash(earlier, last, :duplicate(:vehicle(new.id)))
+    :add_coverage(new) => prove not start.is_clash(earlier, last, :duplicate(:coverage(new.id)))
+    else => {}
+  }
+}
+
+// A value is the one that the version began with, or one that a change set.
+proof fn has_a_source(start: Version, changes: [Change]) {
+  claim every field: Field {
+    if start.value_after(changes, field) is some(value) {
+      start.value_of(field) == value
+        or any change in changes { policy.value_set(change, field) == value }
+    }
+  }
+
+  if changes.size > 0 { has_a_source(start, changes[..changes.size - 1]) }
+}
+
+proof fn issuing(issued: Policy, changes: [Change], version: Version) {
+  require lists_policy(changes, issued) and Version.empty().allows(changes)
+  require every field: Field {
+    version.value_of(field) == Version.empty().value_after(changes, field)
+  }
+
+  claim is_as_issued(version, issued)
+
+  additions_stay(Version.empty(), changes)
+  has_a_source(Version.empty(), changes)
+  prove every driver in issued.drivers {
+    version.value_of(:driver_class(driver.id)) == driver.class
+  }
+
+  prove every vehicle in issued.vehicles {
+    version.value_of(:vehicle_class(vehicle.id)) == vehicle.class
+      and version.value_of(:vehicle_driver(vehicle.id)) == vehicle.driver
+  }
+
+  prove every coverage in issued.coverages {
+    version.value_of(:limit(coverage.id)) == coverage.limit
+  }
+
+  prove every id, _ in version.drivers {
+    any driver in issued.drivers { driver.id == id }
+  } by {
+    prove version.value_of(:driver_class(id)) is not none
+  }
+
+  prove every id, _ in version.vehicles {
+    any vehicle in issued.vehicles { vehicle.id == id }
+  } by {
+    prove version.value_of(:vehicle_class(id)) is not none
+  }
+
+  prove every id, _ in version.coverages {
+    any coverage in issued.coverages { coverage.id == id }
+  } by {
+    prove version.value_of(:limit(id)) is not none
+  }
+}
