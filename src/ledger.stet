@@ -62,6 +62,7 @@ pub type Ledger {
   claim follows(@timeline, @original, @entries)
   claim has_true_clashes(@original, @entries)
   claim is_rated_by(@timeline, @tables)
+  claim @tables.lists_version(@original) and are_listed(@tables, @entries)
 
   // What has been billed is the timeline's price, to the cent.
   claim @original_premium.units + @adjustments.sum(adjustment => adjustment.amount.units)
@@ -82,6 +83,7 @@ pub fn Ledger.new(take tables: Tables, issued: Policy) -> Ledger fails Refusal {
   check_rated(tables, changes)
   version = Version.empty().with_changes(changes) catch clash { fail :invalid_policy(clash) }
   proof issuing(issued, changes, version)
+  proof changes_stay_listed(tables, Version.empty(), changes)
   rate = tables.rate(version) catch unrated { fail :unrated(unrated) }
   timeline = Timeline.new(issued.term, version, rate)
   Ledger {
@@ -100,14 +102,28 @@ pub fn Ledger.endorse(edit self, endorsement: Endorsement) -> Adjustment fails R
   spec day = endorsement.effective.day_number()
   claim if fails { identical(self, old self) }
   claim identical(@original, old @original) and @original_premium == old @original_premium
-  claim if succeeds { @adjustments == old @adjustments + [result] }
+  claim identical(@tables, old @tables) and @timeline.term == old @timeline.term
+  claim if succeeds {
+    @adjustments == old @adjustments + [result] and result.endorsement == endorsement.id
+  }
+
+  // A mistake is always refused. Anything else is accepted, unless it would lead to a premium that
+  // is too large.
+  claim if not (old self).accepts(endorsement) { fails }
+  claim if (old self).accepts(endorsement) { succeeds or fails :unrated(:too_large) }
+  claim if fails :unrated(:too_large) { apply failed _ }
 
   // It's filed after all that take effect by its date, and every other endorsement is kept.
   claim if succeeds { @entries.size == (old @entries).size + 1 }
-  claim if succeeds { @entries.any(entry => entry.endorsement == endorsement) }
+  claim if succeeds {
+    @entries.any(
+      entry => entry.endorsement == endorsement and entry.received == (old @entries).size
+    )
+  }
+
   claim if succeeds {
     every at, entry in old @entries {
-      @entries[if entry.day() <= day { at } else { at + 1 }].endorsement == entry.endorsement
+      is_same_filing(@entries[if entry.day() <= day { at } else { at + 1 }], entry)
     }
   }
 
@@ -131,7 +147,7 @@ pub fn Ledger.endorse(edit self, endorsement: Endorsement) -> Adjustment fails R
   proof lifting(@original, @entries, at, day)
   for position, entry in pending {
     invariant corrected.term == @timeline.term and reapplied.size == position
-    invariant every i in 0..position { reapplied[i].endorsement == pending[i].endorsement }
+    invariant every i in 0..position { is_same_filing(reapplied[i], pending[i]) }
     invariant every earlier in corrected.term.start.day_number()..day {
       identical(corrected.in_force(earlier), @timeline.in_force(earlier))
     }
@@ -140,7 +156,17 @@ pub fn Ledger.endorse(edit self, endorsement: Endorsement) -> Adjustment fails R
     invariant follows(corrected, @original, @entries[..at] + reapplied)
     invariant has_true_clashes(@original, @entries[..at] + reapplied)
 
+    invariant are_listed(@tables, @entries[..at] + reapplied)
+
     spec before = corrected
+    proof stays_listed(
+      @tables,
+      @original,
+      @entries[..at] + reapplied,
+      corrected.term.end.day_number() - 1,
+    )
+    prove @tables.lists_version(corrected.latest())
+    prove every change in entry.endorsement.changes { @tables.lists(change) }
     clash = apply(edit corrected, @tables, entry.endorsement)
     next = Entry { ..entry, clash }
     proof reapplying(
@@ -167,12 +193,18 @@ pub fn Ledger.endorse(edit self, endorsement: Endorsement) -> Adjustment fails R
 pub fn Ledger.conflicts(self) -> List<Conflict> { conflicts.find(@entries) }
 
 fn Ledger.check(self, endorsement: Endorsement) fails Refusal {
+  claim succeeds == @accepts(endorsement)
+  claim never fails :unrated(:too_large)
+
   if @entries.any(entry => entry.endorsement.id == endorsement.id) { fail :duplicate_id }
   if not @timeline.term.has(endorsement.effective) { fail :outside_term(endorsement.effective) }
   check_rated(@tables, endorsement.changes)
 }
 
 fn check_rated(tables: Tables, changes: [Change]) fails Refusal {
+  claim succeeds == every change in changes { tables.lists(change) }
+  claim never fails :unrated(:too_large)
+
   for change in changes {
     tables.check(change) catch unrated { fail :unrated(unrated) }
   }
@@ -194,7 +226,17 @@ fn apply(edit timeline: Timeline, tables: Tables, endorsement: Endorsement) -> C
     )
   }
 
+  claim if fails :unrated(:too_large) {
+    endorsed((old timeline).latest(), endorsement) is some(version) and tables.is_too_large(version)
+  }
+
+  claim if tables.lists_version((old timeline).latest())
+      and every change in endorsement.changes { tables.lists(change) } {
+    succeeds or fails :unrated(:too_large)
+  }
+
   version = timeline.latest().with_changes(endorsement.changes) catch clash { return clash }
+  proof changes_stay_listed(tables, timeline.latest(), endorsement.changes)
   rate = tables.rate(version) catch unrated { fail :unrated(unrated) }
   timeline.change_from(endorsement.effective, version, rate)
   none

@@ -94,6 +94,18 @@ test "a refused endorsement changes nothing" {
   expect book == ledger_after([limit_raised()])
 }
 
+test "an id is used up even if it was set aside, and is compared exactly" {
+  var book = ledger_after([van_sold(), bob_takes_van()])
+  expect book.endorse(endorsement("bob", "02-01", [])) fails :duplicate_id
+  expect book.endorse(endorsement(each("Bob", "bob ", ""), "02-01", [])) succeeds
+}
+
+test "a name that the tables lack is refused however far into an endorsement it is" {
+  var book = ledger_after([])
+  changes = List.filled(300, assign_driver("bus", "ann")) + [set_limit("liability", "100K")]
+  expect book.endorse(endorsement("typo", "02-01", changes)) fails :unrated(:limit(_))
+}
+
 test "a premium that only becomes too large beneath a later endorsement changes nothing" {
   var huge = tables()
   huge.coverages["liability"].base_rates["cargo"] = 4_000_000_000

@@ -65,3 +65,23 @@ pub spec fn is_as_issued(version: Version, issued: Policy) -> Bool {
     and (every _, vehicle in version.vehicles { issued.vehicles.has(vehicle) })
     and (every _, coverage in version.coverages { issued.coverages.has(coverage) })
 }
+
+// The endorsement has a new id, a date in the term, and no name that the tables lack.
+pub spec fn Ledger.accepts(self, endorsement: Endorsement) -> Bool {
+  (every entry in @entries { entry.endorsement.id != endorsement.id })
+    and @timeline.term.start.day_number()
+      <= endorsement.effective.day_number()
+      < @timeline.term.end.day_number()
+    and every change in endorsement.changes { @tables.lists(change) }
+}
+
+spec fn are_listed(tables: Tables, entries: [Entry]) -> Bool {
+  every entry in entries {
+    every change in entry.endorsement.changes { tables.lists(change) }
+  }
+}
+
+// The entries differ at most in whether they're in force.
+spec fn is_same_filing(first: Entry, second: Entry) -> Bool {
+  first.endorsement == second.endorsement and first.received == second.received
+}

@@ -171,3 +171,25 @@ proof fn issuing(issued: Policy, changes: [Change], version: Version) {
     prove version.value_of(:limit(id)) is not none
   }
 }
+
+// Changes that the tables list lead to values that they list.
+proof fn changes_stay_listed(tables: Tables, start: Version, changes: [Change]) {
+  claim if tables.lists_version(start) and every change in changes { tables.lists(change) } {
+    every field: Field {
+      if start.value_after(changes, field) is some(value) { tables.lists_value(field, value) }
+    }
+  }
+
+  has_a_source(start, changes)
+}
+
+// So however the entries are ordered, the tables list each version that they lead to.
+proof fn stays_listed(tables: Tables, original: Version, entries: [Entry], day: Int) {
+  require tables.lists_version(original) and are_listed(tables, entries)
+  claim tables.lists_version(on_time(original, entries, day))
+
+  last = entries.last() else return
+  earlier = entries[..entries.size - 1]
+  stays_listed(tables, original, earlier, day)
+  changes_stay_listed(tables, on_time(original, earlier, day), last.endorsement.changes)
+}
