@@ -107,6 +107,8 @@ pub fn Ledger.endorse(edit self, endorsement: Endorsement) -> Adjustment fails R
     @adjustments == old @adjustments + [result] and result.endorsement == endorsement.id
   }
 
+  claim if succeeds { result.repricings == (old @timeline).repricings(@timeline) }
+
   // A mistake is always refused. Anything else is accepted, unless it would lead to a premium that
   // is too large.
   claim if not (old self).accepts(endorsement) { fails }

@@ -5,8 +5,14 @@ import time { Date }
 pub data Period { start: Date, end: Date }
   where start.day_number() < end.day_number(), "must end after it starts"
 
-pub fn Period.days(self) -> Int { @end.day_number() - @start.day_number() }
+pub fn Period.days(self) -> Int {
+  claim @start.plus_days(result) == @end
+
+  @end.day_number() - @start.day_number()
+}
 
 pub fn Period.has(self, date: Date) -> Bool {
+  claim result == (not date.is_before(@start) and date.is_before(@end))
+
   @start.day_number() <= date.day_number() < @end.day_number()
 }

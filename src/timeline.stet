@@ -49,6 +49,49 @@ pub spec fn Timeline.cents_due(self) -> Int {
   rounded(@accrued(@term.end.day_number()), @term.days())
 }
 
+// The sum of the rates on the period's days. Its exact share of the price is that over the term's
+// days.
+pub spec fn Timeline.accrued_in(self, period: Period) -> Int {
+  @accrued(period.end.day_number()) - @accrued(period.start.day_number())
+}
+
+// The amount is less than a cent from `cent_days` divided by the term's days.
+pub spec fn is_within_a_cent(amount: Money, cent_days: Int, term: Period) -> Bool {
+  -term.days() < amount.units * term.days() - cent_days < term.days()
+}
+
+// The line has the old and new rates of each of its days, and charges their share of the
+// difference.
+pub spec fn is_its_own_share(line: Repricing, billed: Timeline, corrected: Timeline) -> Bool {
+  difference = corrected.accrued_in(line.period) - billed.accrued_in(line.period)
+  is_within_a_cent(line.amount, difference, billed.term)
+    and every day in line.period.start.day_number()..line.period.end.day_number() {
+      line.old_rate.units == billed.rate_on(day) and line.new_rate.units == corrected.rate_on(day)
+    }
+}
+
+// Each day before `end` whose rate has changed is on one line, and no other day is on any.
+pub spec fn cover_changed_days(
+  lines: [Repricing],
+  billed: Timeline,
+  corrected: Timeline,
+  end: Date,
+) -> Bool {
+  every date: Date {
+    lines.count(line => line.period.has(date))
+      == if is_repriced(billed, corrected, date.day_number())
+          and date.day_number() < end.day_number() {
+            1
+          } else {
+            0
+          }
+  }
+}
+
+spec fn is_repriced(billed: Timeline, corrected: Timeline, day: Int) -> Bool {
+  day >= billed.term.start.day_number() and billed.rate_on(day) != corrected.rate_on(day)
+}
+
 spec fn rounded(total: Int, days: Int) -> Int {
   if days <= 0 {
     0
@@ -145,6 +188,10 @@ pub fn Timeline.stretches(self) -> List<Stretch> {
 
   claim result.sum(stretch => stretch.price.units) == @cents_due()
 
+  claim every stretch in result {
+    is_within_a_cent(stretch.price, @accrued_in(stretch.period), @term)
+  }
+
   var stretches = List<Stretch>(), total = 0
   for at, start in @starts {
     invariant every date: Date {
@@ -154,12 +201,17 @@ pub fn Timeline.stretches(self) -> List<Stretch> {
 
     invariant total == @accrued(@boundary(at))
     invariant stretches.sum(stretch => stretch.price.units) == rounded(total, @term.days())
+    invariant every stretch in stretches {
+      is_within_a_cent(stretch.price, @accrued_in(stretch.period), @term)
+    }
 
     proof stretch_accrues(self, at, start.day(), @boundary(at + 1))
     period = @period_at(at)
     earlier = to_money(total, @term)
     total += start.rate.units * period.days()
     price = to_money(total, @term) - earlier
+    proof rounding_is_close(@accrued(start.day()), total, @term.days())
+    prove is_within_a_cent(price, @accrued_in(period), @term)
     stretches.push(Stretch { period, version: start.version, rate: start.rate, price })
   }
 
@@ -182,6 +234,9 @@ pub fn Timeline.repricings(self, corrected: Timeline) -> List<Repricing> {
     }
   }
 
+  claim every line in result { is_its_own_share(line, self, corrected) }
+  claim cover_changed_days(result, self, corrected, @term.end)
+
   var repricings = List<Repricing>(), total = @cent_days(), date = @term.start
   while @term.has(date) {
     invariant @term.start.day_number() <= date.day_number() <= @term.end.day_number()
@@ -199,6 +254,9 @@ pub fn Timeline.repricings(self, corrected: Timeline) -> List<Repricing> {
       }
     }
 
+    invariant every line in repricings { is_its_own_share(line, self, corrected) }
+    invariant cover_changed_days(repricings, self, corrected, date)
+
     (old_rate, old_end) = @rate_from(date)
     (new_rate, new_end) = corrected.rate_from(date)
     period = Period { start: date, end: if old_end.is_before(new_end) { old_end } else { new_end } }
@@ -210,10 +268,18 @@ pub fn Timeline.repricings(self, corrected: Timeline) -> List<Repricing> {
       period.end.day_number(),
     )
     proof accrued_grows(self, period.end.day_number(), @term.end.day_number())
+    prove every day in date.day_number()..period.end.day_number() {
+      @rate_on(day) == old_rate.units and corrected.rate_on(day) == new_rate.units
+    }
+
     if new_rate != old_rate {
       earlier = to_money(total, @term)
+      spec before = total
       total += (new_rate.units - old_rate.units) * period.days()
       amount = to_money(total, @term) - earlier
+      proof rounding_is_close(before, total, @term.days())
+      prove total - before == corrected.accrued_in(period) - @accrued_in(period)
+      prove is_within_a_cent(amount, total - before, @term)
       repricings.push(Repricing { period, old_rate, new_rate, amount })
     }
 
