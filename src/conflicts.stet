@@ -4,6 +4,8 @@ import time { Date }
 import ./ledger { Entry }
 import ./policy { Change, Clash, Field }
 
+part conflicts_terms
+
 pub data Conflict is Json { endorsement: Text, effective: Date, reason: Reason }
 
 pub type Reason =
@@ -29,13 +31,6 @@ Reason is Shown {
 // The most recently received word on a field.
 type Instruction { endorsement: Text, received: Int, value: Text }
 
-spec fn reports(conflict: Conflict, entry: Entry) -> Bool {
-  conflict.endorsement == entry.endorsement.id
-    and conflict.effective == entry.endorsement.effective
-    and conflict.reason is :set_aside(clash)
-    and entry.clash == clash
-}
-
 // The entries are in date order, and so is the result.
 pub fn find(entries: [Entry]) -> List<Conflict> {
   // An endorsement is listed as set aside if and only if it's out of force.
@@ -47,14 +42,43 @@ pub fn find(entries: [Entry]) -> List<Conflict> {
     if conflict.reason is :set_aside(_) { entries.any(entry => reports(conflict, entry)) }
   }
 
+  claim has_every_overwrite(result, entries, entries.size)
+  claim has_only_true_overwrites(result, entries)
+
   var conflicts = List<Conflict>(), newest = Map<Field, Instruction>()
-  for entry in entries {
+  for at, entry in entries {
+    invariant every field: Field {
+      newest.get(field) == newest_instruction(entries[..at], field)
+    }
+
+    invariant every earlier in entries[..at] {
+      if earlier.clash is not none { conflicts.any(conflict => reports(conflict, earlier)) }
+    }
+
+    invariant has_every_overwrite(conflicts, entries, at)
+    invariant has_only_true_overwrites(conflicts, entries)
+
     (id, effective) = (entry.endorsement.id, entry.endorsement.effective)
     if entry.clash is some(clash) {
       conflicts.push(Conflict { endorsement: id, effective, reason: :set_aside(clash) })
     } else {
-      for overwrite in record_instructions(edit newest, entry) {
+      spec before = conflicts
+      overwrites = record_instructions(edit newest, entry)
+      for done, overwrite in overwrites {
+        invariant before.is_prefix_of(conflicts) and conflicts.size == before.size + done
+        invariant every i in 0..done {
+          names(conflicts[before.size + i], entry)
+            and conflicts[before.size + i].reason == :overwrites(overwrites[i])
+        }
+
         conflicts.push(Conflict { endorsement: id, effective, reason: :overwrites(overwrite) })
+      }
+
+      prove has_every_overwrite(conflicts, entries, at)
+      prove every overwrite in overwrites {
+        any conflict in conflicts {
+          names(conflict, entry) and conflict.reason == :overwrites(overwrite)
+        }
       }
     }
   }
@@ -64,8 +88,22 @@ pub fn find(entries: [Entry]) -> List<Conflict> {
 
 // Records what the entry sets, and returns where that goes against a newer instruction.
 fn record_instructions(edit newest: Map<Field, Instruction>, entry: Entry) -> List<Overwrite> {
-  // If an endorsement sets a field twice, only its last value is ever in force.
-  values = Map.of_pairs(entry.endorsement.changes.flat_map(fields_set_by))
+  proved require entry.clash is none
+  claim every field: Field {
+    newest.get(field) == newer((old newest).get(field), instruction_in(entry, field))
+  }
+
+  claim every field: Field {
+    if overwrite_by(entry, field, (old newest).get(field)) is some(overwrite) {
+      result.has(overwrite)
+    }
+  }
+
+  claim every overwrite in result {
+    overwrite_by(entry, overwrite.field, (old newest).get(overwrite.field)) == overwrite
+  }
+
+  values = values_set_by(entry.endorsement.changes)
   var overwrites = List<Overwrite>()
   for field, value in values {
     if newest.get(field) is some(other) and other.received > entry.received {
@@ -87,6 +125,20 @@ fn record_instructions(edit newest: Map<Field, Instruction>, entry: Entry) -> Li
   }
 
   overwrites
+}
+
+// If an endorsement sets a field twice, only its last value is ever in force.
+fn values_set_by(changes: [Change]) -> Map<Field, Text> {
+  claim every field: Field { result.get(field) == last_set(changes, field) }
+
+  var values = Map<Field, Text>()
+  for at, change in changes {
+    invariant every field: Field { values.get(field) == last_set(changes[..at], field) }
+
+    for (field, value) in fields_set_by(change) { values[field] = value }
+  }
+
+  values
 }
 
 fn fields_set_by(change: Change) -> List<(Field, Text)> {

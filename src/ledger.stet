@@ -192,7 +192,12 @@ pub fn Ledger.endorse(edit self, endorsement: Endorsement) -> Adjustment fails R
   adjustment
 }
 
-pub fn Ledger.conflicts(self) -> List<Conflict> { conflicts.find(@entries) }
+pub fn Ledger.conflicts(self) -> List<Conflict> {
+  // This carries `find`'s claims on to the report.
+  claim result == conflicts.find(@entries)
+
+  conflicts.find(@entries)
+}
 
 fn Ledger.check(self, endorsement: Endorsement) fails Refusal {
   claim succeeds == @accepts(endorsement)

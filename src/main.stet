@@ -31,18 +31,30 @@ fn load<T: Json + Owned>(file: cli.File) -> T fails BadInput {
   json.decode_strict<T>(contents) catch e { fail BadInput { message: "{file}: {e}" } }
 }
 
+// The ledger has just these endorsements on file, and knows that they came in this order.
+spec fn has_received(book: Ledger, endorsements: [Endorsement]) -> Bool {
+  book.entries.size == endorsements.size and every at, endorsement in endorsements {
+    book.entries.any(entry => entry.endorsement == endorsement and entry.received == at)
+  }
+}
+
 fn replay(take tables: Tables, history: History) -> Ledger fails BadInput {
   claim if succeeds {
-    every endorsement in history.endorsements {
-      result.entries.any(entry => entry.endorsement == endorsement)
-    }
+    ledger.is_as_issued(result.original, history.policy)
+      and result.timeline.term == history.policy.term
   }
+
+  claim if succeeds { has_received(result, history.endorsements) }
 
   var book = Ledger.new(tables, history.policy) catch refusal {
     fail BadInput { message: "the original policy: {refusal}" }
   }
 
-  for endorsement in history.endorsements {
+  for at, endorsement in history.endorsements {
+    invariant ledger.is_as_issued(book.original, history.policy)
+      and book.timeline.term == history.policy.term
+    invariant has_received(book, history.endorsements[..at])
+
     _ = book.endorse(endorsement) catch refusal {
       fail BadInput { message: "endorsement {endorsement.id}: {refusal}" }
     }

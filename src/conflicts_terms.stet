@@ -1,0 +1,83 @@
+// What counts as a conflict, in the terms that claims use. The program calls none of these.
+part of conflicts
+
+spec fn names(conflict: Conflict, entry: Entry) -> Bool {
+  conflict.endorsement == entry.endorsement.id and conflict.effective == entry.endorsement.effective
+}
+
+spec fn reports(conflict: Conflict, entry: Entry) -> Bool {
+  names(conflict, entry) and conflict.reason is :set_aside(clash) and entry.clash == clash
+}
+
+// The last value that any of the changes gives the field.
+spec fn last_set(changes: [Change], field: Field) -> Text? {
+  last = try changes.last()
+  policy.value_set(last, field) else last_set(changes[..changes.size - 1], field)
+}
+
+// What the entry says of the field. One that's set aside says nothing.
+spec fn instruction_in(entry: Entry, field: Field) -> Instruction? {
+  if entry.clash is not none { return none }
+  value = try last_set(entry.endorsement.changes, field)
+  Instruction { endorsement: entry.endorsement.id, received: entry.received, value }
+}
+
+spec fn newest_instruction(entries: [Entry], field: Field) -> Instruction? {
+  // One of the entries gave it, and none that speaks of the field was received later.
+  claim result is none or any entry in entries { instruction_in(entry, field) == result }
+  claim every entry in entries {
+    if instruction_in(entry, field) is not none {
+      result is some(newest) and newest.received >= entry.received
+    }
+  }
+
+  last = try entries.last()
+  newer(newest_instruction(entries[..entries.size - 1], field), instruction_in(last, field))
+}
+
+spec fn newer(first: Instruction?, second: Instruction?) -> Instruction? {
+  if first is some(a) and second is some(b) and a.received > b.received {
+    first
+  } else {
+    second else first
+  }
+}
+
+// How the entry goes against an instruction that comes before it, but was received after it.
+spec fn overwrite_by(entry: Entry, field: Field, standing: Instruction?) -> Overwrite? {
+  (own, backdated) = (try instruction_in(entry, field), try standing)
+  if backdated.received <= own.received or backdated.value == own.value { return none }
+  Overwrite {
+    field,
+    value: own.value,
+    backdated: backdated.endorsement,
+    backdated_value: backdated.value,
+  }
+}
+
+spec fn overwrite_at(entries: [Entry], at: Int, field: Field) -> Overwrite? {
+  overwrite_by(try entries.get(at), field, newest_instruction(entries[..at], field))
+}
+
+// Each overwrite by one of the first `count` entries is among the conflicts.
+spec fn has_every_overwrite(conflicts: [Conflict], entries: [Entry], count: Int) -> Bool {
+  every at, entry in entries {
+    every field: Field {
+      if at < count and overwrite_at(entries, at, field) is some(overwrite) {
+        any conflict in conflicts {
+          names(conflict, entry) and conflict.reason == :overwrites(overwrite)
+        }
+      }
+    }
+  }
+}
+
+spec fn has_only_true_overwrites(conflicts: [Conflict], entries: [Entry]) -> Bool {
+  every conflict in conflicts {
+    if conflict.reason is :overwrites(overwrite) {
+      any at, entry in entries {
+        names(conflict, entry) and overwrite_at(entries, at, overwrite.field) == overwrite
+      }
+    }
+  }
+}
