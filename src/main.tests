@@ -157,6 +157,40 @@ test "a change is never skipped for being misspelled or doubled up" with scenari
   })
 }
 
+test "an unknown name is refused, and not ignored" with scenarios {
+  with_example(() => {
+    run = run_edited(`"id": "E3"`, `"id": "E3", "until": "2026-06-01"`)
+    expect run.exit_code == 2 and run.stdout == ""
+    expect run.stderr.contains("endorsements[2]")
+  })
+}
+
+test "a rate or factor that is out of range or too fine is refused, and not rounded"
+    with scenarios {
+  with_example(() => {
+    (from, to, reason) = each(
+      ("480.00", "480.001", "must have at most 2 digits after the point"),
+      ("480.00", "-0.01", "must be 0 to 10000000000"),
+      ("480.00", "10000000000.01", "must be 0 to 10000000000"),
+      ("1.6", "1.60001", "must have at most 4 digits after the point"),
+      ("1.6", "-0.0001", "must be at least 0"),
+      ("480.00", "10000000000", "the original policy: the premium is too large to work out"),
+    )
+
+    write_file("tables", example_tables.replace(from, to))
+    run = run_command("tables history")
+    expect run.exit_code == 2 and run.stdout == ""
+    expect run.stderr.ends_with(": {reason}\n")
+  })
+}
+
+test "a missing argument exits with 2" with scenarios {
+  with_example(() => {
+    expect run_command("tables")
+      == refused("too few arguments for TABLES HISTORY: expected 2 (see --help)")
+  })
+}
+
 test "damaged input is refused, or else balances" (position: u16, byte: u8) with scenarios {
   var both = concat([example_tables, example_history])
   both[Int(position) % both.size] = byte

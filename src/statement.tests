@@ -1,5 +1,5 @@
 import ./ledger { Endorsement }
-import ./samples { add_vehicle, endorsement, ledger_after }
+import ./samples { add_vehicle, assign_driver, endorsement, ledger_after, reclassify_vehicle }
 
 fn statement_after(received: [Endorsement]) -> Text { render(Report.of(ledger_after(received))) }
 
@@ -17,6 +17,18 @@ test "an endorsement that is restored is named" {
   ])
 
   expect text.contains("sale is set aside\n") and text.contains("sale is restored\n")
+}
+
+test "each endorsement that an adjustment sets aside or restores is named" {
+  text = statement_after([
+    endorsement("class", "05-01", [reclassify_vehicle("van", "cargo")]),
+    endorsement("driver", "06-01", [assign_driver("van", "ann")]),
+    endorsement("sale", "03-01", [:remove_vehicle("van")]),
+    endorsement("back", "04-01", [add_vehicle("van", "cargo", "ann")]),
+  ])
+
+  expect text.contains("    class is set aside\n    driver is set aside\n")
+  expect text.contains("    class is restored\n    driver is restored\n")
 }
 
 test "an id can't forge a line" {

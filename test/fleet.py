@@ -1,6 +1,6 @@
 #!/usr/bin/env python3
 # Runs the built program on a fleet whose endorsements arrive in random order, and checks that the
-# result balances and is the same as when they arrive on time.
+# result balances, is the same as when they arrive on time, and is all in the statement for people.
 # Its optional arguments are the numbers of vehicles and of endorsements.
 import datetime
 import decimal
@@ -62,6 +62,44 @@ endorsements = [
 ]
 
 
+def check_statement(text, report):
+    """Compares the statement with the JSON report, apart from spacing and a conflict's wording."""
+
+    def dates(line):
+        return "{start} until {end}".format(**line["period"])
+
+    expected = ["Timeline"]
+    for stretch in report["timeline"]:
+        start, end = (datetime.date.fromisoformat(stretch["period"][key]) for key in ["start", "end"])
+        days = "1 day" if (end - start).days == 1 else f"{(end - start).days} days"
+        expected.append(f"{dates(stretch)}: {stretch['price']:.2f} for {days} at a rate of {stretch['rate']:.2f}")
+        for title, key, form in [
+            ("drivers", "drivers", "{id} ({class})"),
+            ("vehicles", "vehicles", "{id} ({class}, {driver})"),
+            ("limits", "coverages", "{id} {limit}"),
+        ]:
+            ids = [item["id"] for item in stretch[key]]
+            assert ids == sorted(ids), ids
+            expected.append(f"{title}: " + (", ".join(form.format(**item) for item in stretch[key]) or "none"))
+
+    expected += ["", "Premium", f"original premium {report['original_premium']:.2f}"]
+    for adjustment in report["adjustments"]:
+        expected.append("endorsement {endorsement} {amount:.2f}".format(**adjustment))
+        for line in adjustment["repricings"]:
+            expected.append(dates(line) + ", rate {old_rate:.2f} to {new_rate:.2f} {amount:.2f}".format(**line))
+        expected += [f"{name} is set aside" for name in adjustment["set_aside"]]
+        expected += [f"{name} is restored" for name in adjustment["restored"]]
+    expected += [f"corrected price {report['price']:.2f}", "", "Conflicts"]
+
+    lines = [" ".join(line.split()) for line in text.splitlines()]
+    assert len(lines) == len(expected) + len(report["conflicts"]), len(lines)
+    for line, wanted in zip(lines, expected):
+        assert line == wanted, (line, wanted)
+    for line, conflict in zip(lines[len(expected):], report["conflicts"]):
+        outcome = "set aside" if "set_aside" in conflict["reason"] else "applied"
+        assert line.startswith("{endorsement}, effective {effective}: ".format(**conflict) + outcome), line
+
+
 def run(label, received):
     for name, value in [("tables", tables), ("history", {"policy": policy, "endorsements": received})]:
         with open(f"{name}.json", "w") as file:
@@ -78,6 +116,10 @@ def run(label, received):
     assert [a["endorsement"] for a in report["adjustments"]] == [e["id"] for e in received]
     billed = report["original_premium"] + sum(a["amount"] for a in report["adjustments"])
     assert billed == report["price"] == sum(stretch["price"] for stretch in report["timeline"])
+
+    done = subprocess.run([os.environ["PROGRAM"], "tables.json", "history.json"], capture_output=True)
+    assert done.returncode == 1, (done.returncode, done.stderr)
+    check_statement(done.stdout.decode(), report)
     return report
 
 
