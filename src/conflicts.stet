@@ -51,11 +51,14 @@ pub fn find(entries: [Entry]) -> List<Conflict> {
       newest.get(field) == newest_instruction(entries[..at], field)
     }
 
+    // What was set aside so far is listed.
     invariant every earlier in entries[..at] {
       if earlier.clash is not none { conflicts.any(conflict => reports(conflict, earlier)) }
     }
 
     invariant has_every_overwrite(conflicts, entries, at)
+
+    // Nothing false has been listed.
     invariant has_only_true_overwrites(conflicts, entries)
 
     (id, effective) = (entry.endorsement.id, entry.endorsement.effective)
@@ -74,6 +77,7 @@ pub fn find(entries: [Entry]) -> List<Conflict> {
         conflicts.push(Conflict { endorsement: id, effective, reason: :overwrites(overwrite) })
       }
 
+      // The earlier overwrites are still listed, and now so are this entry's.
       prove has_every_overwrite(conflicts, entries, at)
       prove every overwrite in overwrites {
         any conflict in conflicts {

@@ -171,6 +171,9 @@ pub fn Ledger.endorse(edit self, endorsement: Endorsement) -> Adjustment fails R
     prove every change in entry.endorsement.changes { @tables.lists(change) }
     clash = apply(edit corrected, @tables, entry.endorsement)
     next = Entry { ..entry, clash }
+
+    // The clash is judged against the version that the earlier entries left.
+    prove next.clash == clash_with(before.latest(), next.endorsement)
     proof reapplying(
       @original,
       @entries[..at] + reapplied,

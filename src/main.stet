@@ -51,8 +51,6 @@ fn replay(take tables: Tables, history: History) -> Ledger fails BadInput {
   }
 
   for at, endorsement in history.endorsements {
-    invariant ledger.is_as_issued(book.original, history.policy)
-      and book.timeline.term == history.policy.term
     invariant has_received(book, history.endorsements[..at])
 
     _ = book.endorse(endorsement) catch refusal {

@@ -128,10 +128,6 @@ pub fn Version.with_changes(self, changes: [Change]) -> Version fails Clash {
     invariant @allows(changes[..done])
     invariant every field: Field { next.value_of(field) == @value_after(changes[..done], field) }
 
-    prove every clash: Clash {
-      next.is_clash([], change, clash) == @is_clash(changes[..done], change, clash)
-    }
-
     next.apply(change)
   }
 

@@ -201,9 +201,6 @@ pub fn Timeline.stretches(self) -> List<Stretch> {
 
     invariant total == @accrued(@boundary(at))
     invariant stretches.sum(stretch => stretch.price.units) == rounded(total, @term.days())
-    invariant every stretch in stretches {
-      is_within_a_cent(stretch.price, @accrued_in(stretch.period), @term)
-    }
 
     proof stretch_accrues(self, at, start.day(), @boundary(at + 1))
     period = @period_at(at)
@@ -267,7 +264,6 @@ pub fn Timeline.repricings(self, corrected: Timeline) -> List<Repricing> {
       date.day_number(),
       period.end.day_number(),
     )
-    proof accrued_grows(self, period.end.day_number(), @term.end.day_number())
     prove every day in date.day_number()..period.end.day_number() {
       @rate_on(day) == old_rate.units and corrected.rate_on(day) == new_rate.units
     }

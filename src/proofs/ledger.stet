@@ -107,9 +107,7 @@ proof fn additions_stay(start: Version, changes: [Change]) {
 
   last = changes.last() else return
   earlier = changes[..changes.size - 1]
-  prove every at in 0..earlier.size { identical(earlier[..at], changes[..at]) }
   additions_stay(start, earlier)
-  prove every clash: Clash { not start.is_clash(earlier, last, clash) }
   match last {
     :add_driver(new) => prove not start.is_clash(earlier, last, :duplicate(:driver(new.id)))
     :add_vehicle(new) => prove not start.is_clash(earlier, last, :duplicate(:vehicle(new.id)))
@@ -140,18 +138,6 @@ proof fn issuing(issued: Policy, changes: [Change], version: Version) {
 
   additions_stay(Version.empty(), changes)
   has_a_source(Version.empty(), changes)
-  prove every driver in issued.drivers {
-    version.value_of(:driver_class(driver.id)) == driver.class
-  }
-
-  prove every vehicle in issued.vehicles {
-    version.value_of(:vehicle_class(vehicle.id)) == vehicle.class
-      and version.value_of(:vehicle_driver(vehicle.id)) == vehicle.driver
-  }
-
-  prove every coverage in issued.coverages {
-    version.value_of(:limit(coverage.id)) == coverage.limit
-  }
 
   prove every id, _ in version.drivers {
     any driver in issued.drivers { driver.id == id }
@@ -179,8 +165,6 @@ proof fn changes_stay_listed(tables: Tables, start: Version, changes: [Change]) 
       if start.value_after(changes, field) is some(value) { tables.lists_value(field, value) }
     }
   }
-
-  has_a_source(start, changes)
 }
 
 // So however the entries are ordered, the tables list each version that they lead to.

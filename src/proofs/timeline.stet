@@ -16,19 +16,8 @@ proof fn stretch_accrues(timeline: Timeline, at: Int, from: Int, to: Int) {
   if from < to { stretch_accrues(timeline, at, from, to - 1) }
 }
 
-proof fn accrued_grows(timeline: Timeline, from: Int, to: Int) {
-  require from <= to
-  claim timeline.accrued(from) <= timeline.accrued(to)
-  decreases to - from
-
-  if from < to { accrued_grows(timeline, from, to - 1) }
-}
-
 // Each total is rounded by at most half a cent, and only one way at exactly half.
 proof fn rounding_is_close(before: Int, after: Int, days: Int) {
   require before >= 0 and after >= 0 and days > 0
   claim -days < (rounded(after, days) - rounded(before, days)) * days - (after - before) < days
-
-  prove -days < 2 * (rounded(before, days) * days - before) <= days
-  prove -days < 2 * (rounded(after, days) * days - after) <= days
 }
