@@ -92,6 +92,9 @@ fn main() -> u8 {
 
   claim after replay(_, _) returned _ { deliver called }
   claim every deliver returned code { result == code }
+
+  // With no report, it has either answered its arguments, as for --help, or refused its input.
+  claim deliver called or cli.report called or result == 2
   claim if replay failed _ { result == 2 }
 
   options = cli.read<Options>("backdate") catch e { return cli.report(e) }
