@@ -15,6 +15,10 @@ SPEC.md is a brief, so these were decided without the owner.
 - **What do rating tables look like?** Here a premium is a base rate times a driver factor times a
   limit factor, and one set of tables holds for the whole term. Base rates are for the whole term,
   however long it is. There are no fees, taxes or minimum premiums.
+- **Should a premium that is too large be refused, if a late report would have brought it down?**
+  Here the cap is judged on what's known when an endorsement arrives. So a purchase can be refused
+  because an earlier sale hasn't been reported yet, and has to be sent again afterward. Rule 4 is
+  about the endorsements that were accepted.
 
 ## Rules that must always hold
 1. Every day of the term has exactly one version of the policy.
@@ -45,6 +49,7 @@ SPEC.md is a brief, so these were decided without the owner.
 - A stretch's price, or a line of an adjustment, can be a cent away from its own share, so that they
   add up. A correction can therefore move a cent between later stretches.
 - Amounts have at most two decimal places and factors four, and neither is negative. A rate above
-  10,000,000,000.00 is refused, which keeps exact prices inside 64 bits for any term.
+  10,000,000,000.00 is refused, which keeps exact prices inside 64 bits for any term. So is a
+  driver factor and a limit factor whose product is above about 92,000,000,000.
 - Ids, classes and limits are compared exactly. An id that's removed and added again is taken to be
   the same thing.

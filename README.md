@@ -61,25 +61,57 @@ flagged too.
 
 ## What's proved
 
-For every call that returns:
+These hold for every call that returns. The terms that the claims use are in `src/*_terms.stet` and
+at the top of [src/timeline.stet](src/timeline.stet).
 
-- Each day of the term is in exactly one stretch.
-- Each day has the version that comes of applying the endorsements in date order, however late they
-  were received, and is charged at that version's rate. Days before an endorsement keep their
-  version.
-- Every accepted endorsement stays on file. It's applied whole, or else not at all and listed as a
-  conflict. It's always a conflict if it refers to something that's gone and doesn't add it back
-  first.
-- The original premium plus all adjustments equals the price worked out day by day, and so does the
-  sum of the stretches' prices. No line of an adjustment charges for a rate that fell, or refunds
-  one that rose.
+**Coverage**
+- A new ledger has the term, drivers, vehicles and coverages of the policy as issued, and no others.
+- Each day of the term is in exactly one stretch. It has the version that comes of applying the
+  accepted endorsements in date order, however late they were received. Days before an endorsement
+  keep their version.
+- An endorsement is applied whole if each of its changes makes sense, and otherwise not at all. Each
+  change sets or removes what it names, and nothing else.
 - Every vehicle's driver is on the policy.
+
+**Conflicts**
+- Every accepted endorsement stays on file. It's listed as set aside just when it isn't applied, with
+  a reason that is true of its first change that makes no sense. That always happens if it refers to
+  something that's gone and doesn't add it back first.
+- Every overwrite is listed, with its field and both values, and no false one is.
+- The report has all of those conflicts. The JSON that's printed means that report, and the statement
+  ends with a line for each conflict.
+- Once it has read its files and accepted their contents, the command exits with 3 if it couldn't
+  write the report, or else with 1 if there is a conflict of either kind, and 0 if there's none.
+
+**Money**
+- Each day is charged at the rate that the tables give its version, as described under Prices. The
+  original premium is the rate of the policy as issued.
+- The original premium plus all adjustments equals the price worked out day by day, and so does the
+  sum of the stretches' prices, both in the ledger and in its report.
+- An adjustment's lines cover just the days whose rate changed, once each, with their old and new
+  rates. None charges for a rate that fell, or refunds one that rose.
+- A stretch's price, or a line of an adjustment, is less than a cent from its exact share.
+
+**Refusals**
+- An endorsement is refused if its id has been used, its date is outside the term, or it names
+  something that the tables lack. Any other is accepted, unless applying it or reapplying a later one
+  gives a premium that is too large.
 - A refused endorsement changes nothing.
 
 ## What's only tested
 
-What each kind of change does, that one which makes sense is accepted and applied, the rate that the
-tables give a version, the finding of overwrites, and which days and endorsements an adjustment
-names. These are compared with a separate day-by-day model on generated histories. Refusals, reading
-the files and printing the report are tested by examples. Arithmetic is checked for overflow at run
-time.
+- **Against a separate day-by-day model,** on generated histories: which endorsements an adjustment
+  names as set aside or restored, where stretches start, and each conflict's wording. So are the
+  conflicts' order, that none is listed twice, and which reason is given if several are true.
+- **On thousands of small policies:** that an original policy which makes sense is accepted.
+- **By examples:** reading the arguments and the files, passing what was read to the ledger, and
+  which reason a refusal gives.
+- **On the built program,** with 100 vehicles and 500 endorsements: that the statement's Timeline and
+  Premium sections say what the JSON does, and that each list is in order of id. It's also run with
+  a closed pipe and a full disk.
+
+## What's checked at run time
+
+It isn't proved that a call returns. Some arithmetic, indexes and preconditions are checked as the
+program runs, and it would panic if one failed. A period's dates, and the range of each rate and
+factor, are checked as they're read.

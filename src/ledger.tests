@@ -118,6 +118,16 @@ test "a premium that only becomes too large beneath a later endorsement changes 
   expect book == before
 }
 
+test "a premium that is too large until a sale is reported is accepted when it's sent again" {
+  var huge = tables()
+  huge.coverages["liability"].base_rates["cargo"] = 6_000_000_000
+  purchase = endorsement("bus", "05-01", [add_vehicle("bus", "cargo", "ann")])
+  var late = Ledger.new(huge, issued()), on_time = Ledger.new(huge, issued())
+  expect late.endorse(purchase) fails :unrated(:too_large)
+  for next in [van_sold(), purchase] { expect late.endorse(next) == on_time.endorse(next) }
+  expect late == on_time
+}
+
 test "an original policy that makes no sense is refused" {
   expect Ledger.new(tables(), Policy { ..issued(), drivers: [] }) fails :invalid_policy(
     :missing(:driver("ann"))
