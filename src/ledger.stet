@@ -157,31 +157,14 @@ pub fn Ledger.endorse(edit self, endorsement: Endorsement) -> Adjustment fails R
     invariant is_rated_by(corrected, @tables)
     invariant follows(corrected, @original, @entries[..at] + reapplied)
     invariant has_true_clashes(@original, @entries[..at] + reapplied)
-
     invariant are_listed(@tables, @entries[..at] + reapplied)
 
     spec before = corrected
-    proof stays_listed(
-      @tables,
-      @original,
-      @entries[..at] + reapplied,
-      corrected.term.end.day_number() - 1,
-    )
-    prove @tables.lists_version(corrected.latest())
+    proof latest_is_listed(@tables, @original, @entries[..at] + reapplied, corrected)
     prove every change in entry.endorsement.changes { @tables.lists(change) }
     clash = apply(edit corrected, @tables, entry.endorsement)
     next = Entry { ..entry, clash }
-
-    // The clash is judged against the version that the earlier entries left.
-    prove next.clash == clash_with(before.latest(), next.endorsement)
-    proof reapplying(
-      @original,
-      @entries[..at] + reapplied,
-      next,
-      before.latest(),
-      before,
-      corrected,
-    )
+    proof reapplying(@original, @entries[..at] + reapplied, next, before, corrected)
     prove identical(@entries[..at] + reapplied + [next], @entries[..at] + (reapplied + [next]))
     reapplied.push(next)
   }
@@ -226,14 +209,11 @@ fn apply(edit timeline: Timeline, tables: Tables, endorsement: Endorsement) -> C
   require timeline.term.has(endorsement.effective)
   claim timeline.term == old timeline.term
   claim if is_rated_by(old timeline, tables) { is_rated_by(timeline, tables) }
-  claim if succeeds { result == clash_with((old timeline).latest(), endorsement) }
-  claim if succeeds {
-    is_applied(
-      old timeline,
-      timeline,
-      endorsement.effective.day_number(),
-      endorsed((old timeline).latest(), endorsement),
-    )
+  claim if succeeds { is_outcome(old timeline, endorsement, timeline, result) }
+  claim every day: Int {
+    if day < endorsement.effective.day_number() {
+      identical(timeline.in_force(day), (old timeline).in_force(day))
+    }
   }
 
   claim if fails :unrated(:too_large) {

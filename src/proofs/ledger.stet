@@ -49,21 +49,33 @@ spec fn is_applied(before: Timeline, after: Timeline, from: Int, version: Versio
   }
 }
 
+// What comes of applying an endorsement on top of `before`. It's opaque, since looking inside it
+// makes `endorse` much slower to prove.
+spec fn is_outcome(
+  before: Timeline,
+  endorsement: Endorsement,
+  after: Timeline,
+  clash: Clash?,
+) -> Bool {
+  opaque
+
+  latest = before.in_force(before.term.end.day_number() - 1) else return false
+  clash == clash_with(latest, endorsement)
+    and is_applied(before, after, endorsement.effective.day_number(), endorsed(latest, endorsement))
+}
+
 // Applying the next entry keeps the timeline and the clashes right.
 proof fn reapplying(
   original: Version,
   done: [Entry],
   next: Entry,
-  latest: Version,
   before: Timeline,
   after: Timeline,
 ) {
   require after.term == before.term and before.term.has(next.endorsement.effective)
   require every entry in done { entry.day() <= next.day() }
   require follows(before, original, done) and has_true_clashes(original, done)
-  require identical(before.in_force(before.term.end.day_number() - 1), some(latest))
-  require next.clash == clash_with(latest, next.endorsement)
-  require is_applied(before, after, next.day(), endorsed(latest, next.endorsement))
+  require is_outcome(before, next.endorsement, after, next.clash)
   claim follows(after, original, done + [next])
   claim has_true_clashes(original, done + [next])
 
@@ -176,4 +188,12 @@ proof fn stays_listed(tables: Tables, original: Version, entries: [Entry], day: 
   earlier = entries[..entries.size - 1]
   stays_listed(tables, original, earlier, day)
   changes_stay_listed(tables, on_time(original, earlier, day), last.endorsement.changes)
+}
+
+proof fn latest_is_listed(tables: Tables, original: Version, entries: [Entry], timeline: Timeline) {
+  require tables.lists_version(original) and are_listed(tables, entries)
+  require follows(timeline, original, entries)
+  claim tables.lists_version(timeline.latest())
+
+  stays_listed(tables, original, entries, timeline.term.end.day_number() - 1)
 }
