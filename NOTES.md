@@ -10,8 +10,8 @@ SPEC.md is a brief, so these were decided without the owner.
 - **Does the rest of an endorsement apply when one of its changes can't?** Here none of it does, as
   half of a vehicle swap is something that nobody asked for. That can take away cover which the
   other half gave, until an underwriter issues that half again.
-- **How is a conflict settled?** Here the underwriter issues a further endorsement. Nothing withdraws
-  one or marks it as settled, so a conflict is listed for as long as its cause is there.
+- **How is a conflict settled?** Here the underwriter issues a further endorsement. Nothing
+  withdraws one or marks it as settled, so a conflict is listed for as long as its cause is there.
 - **What do rating tables look like?** Here a premium is a base rate times a driver factor times a
   limit factor, and one set of tables holds for the whole term. Base rates are for the whole term,
   however long it is. There are no fees, taxes or minimum premiums.

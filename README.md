@@ -74,12 +74,12 @@ at the top of [src/timeline.stet](src/timeline.stet).
 - Every vehicle's driver is on the policy.
 
 **Conflicts**
-- Every accepted endorsement stays on file. It's listed as set aside just when it isn't applied, with
-  a reason that is true of its first change that makes no sense. That always happens if it refers to
-  something that's gone and doesn't add it back first.
+- Every accepted endorsement stays on file. It's listed as set aside just when it isn't applied,
+  with a reason that is true of its first change that makes no sense. That always happens if it
+  refers to something that's gone and doesn't add it back first.
 - Every overwrite is listed, with its field and both values, and no false one is.
-- The report has all of those conflicts. The JSON that's printed means that report, and the statement
-  ends with a line for each conflict.
+- The report has all of those conflicts. The JSON that's printed means that report, and the
+  statement ends with a line for each conflict.
 - Once it has read its files and accepted their contents, the command exits with 3 if it couldn't
   write the report, or else with 1 if there is a conflict of either kind, and 0 if there's none.
 
@@ -94,8 +94,8 @@ at the top of [src/timeline.stet](src/timeline.stet).
 
 **Refusals**
 - An endorsement is refused if its id has been used, its date is outside the term, or it names
-  something that the tables lack. Any other is accepted, unless applying it or reapplying a later one
-  gives a premium that is too large.
+  something that the tables lack. Any other is accepted, unless applying it or reapplying a later
+  one gives a premium that is too large.
 - A refused endorsement changes nothing.
 
 ## What's only tested
@@ -106,9 +106,9 @@ at the top of [src/timeline.stet](src/timeline.stet).
 - **On thousands of small policies:** that an original policy which makes sense is accepted.
 - **By examples:** reading the arguments and the files, passing what was read to the ledger, and
   which reason a refusal gives.
-- **On the built program,** with 100 vehicles and 500 endorsements: that the statement's Timeline and
-  Premium sections say what the JSON does, and that each list is in order of id. It's also run with
-  a closed pipe and a full disk.
+- **On the built program,** with 100 vehicles and 500 endorsements: that the statement's Timeline
+  and Premium sections say what the JSON does, and that each list is in order of id. It's also run
+  with a closed pipe and a full disk.
 
 ## What's checked at run time
 
