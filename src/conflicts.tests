@@ -75,6 +75,20 @@ test "a backdated change that was itself corrected no longer counts" {
   ]).is_empty()
 }
 
+test "an overwrite stays listed when a still earlier change is reported" {
+  february = each("300k", "100k")
+  expect conflicts_after([
+    liability("may", "05-01", "300k"),
+    liability("march", "03-01", "500k"),
+    liability("february", "02-01", february),
+  ])
+    == [
+      "march: applied, but it sets the liability limit to 500k "
+        + "where backdated february set it to {february}",
+      "may: applied, but it sets the liability limit to 300k where backdated march set it to 500k",
+    ]
+}
+
 test "removing what a backdated endorsement changed is no conflict" {
   expect conflicts_after([
     endorsement("sale", "05-01", [:remove_vehicle("van")]),
