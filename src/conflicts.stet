@@ -45,6 +45,22 @@ pub fn find(entries: [Entry]) -> List<Conflict> {
   claim has_every_overwrite(result, entries, entries.size)
   claim has_only_true_overwrites(result, entries)
 
+  // Whatever else is on file, no backdated value is replaced unnoticed by an endorsement that was
+  // written without knowing of it.
+  claim every at, entry in entries {
+    every from in 0..at {
+      every field: Field {
+        if instruction_in(entries[from], field) is some(backdated)
+            and is_left_alone(entries, from + 1, at, field)
+            and overwrite_by(entry, field, backdated) is some(overwrite) {
+          any conflict in result {
+            names(conflict, entry) and conflict.reason == :overwrites(overwrite)
+          }
+        }
+      }
+    }
+  }
+
   var conflicts = List<Conflict>(), newest = Map<Field, Instruction>()
   for at, entry in entries {
     invariant every field: Field {

@@ -22,6 +22,13 @@ spec fn instruction_in(entry: Entry, field: Field) -> Instruction? {
   Instruction { endorsement: entry.endorsement.id, received: entry.received, value }
 }
 
+// None of the entries from `start` until `end` sets the field.
+spec fn is_left_alone(entries: [Entry], start: Int, end: Int, field: Field) -> Bool {
+  every at, entry in entries {
+    if start <= at < end { instruction_in(entry, field) is none }
+  }
+}
+
 spec fn newest_instruction(entries: [Entry], field: Field) -> Instruction? {
   // One of the entries gave it, and none that speaks of the field was received later.
   claim result is none or any entry in entries { instruction_in(entry, field) == result }
