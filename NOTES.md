@@ -37,8 +37,9 @@ SPEC.md is a brief, so these were decided without the owner.
 - An endorsement that makes no sense as it arrives is a conflict too, and its adjustment is zero.
 - One that was set aside comes back into force, and is billed, if a further backdated endorsement
   makes sense of it. That adjustment names it as restored.
-- An overwrite is judged against the most recently received value, among the endorsements in force
-  before it. Adding something counts as setting its values. Removing it doesn't.
+- An overwrite is judged against the value that it replaces. If that's no conflict, it's judged
+  against the most recently received value among the endorsements in force before it. Adding
+  something counts as setting its values. Removing it doesn't.
 - An endorsement is refused, and not kept as a conflict, if its date is outside the term, its id has
   been used, or it names a class, coverage or limit that the tables lack. The command then prints no
   report.

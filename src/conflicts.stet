@@ -28,7 +28,7 @@ Reason is Shown {
   }
 }
 
-// The most recently received word on a field.
+// What one endorsement sets a field to.
 type Instruction { endorsement: Text, received: Int, value: Text }
 
 // The entries are in date order, and so is the result.
@@ -61,8 +61,12 @@ pub fn find(entries: [Entry]) -> List<Conflict> {
     }
   }
 
-  var conflicts = List<Conflict>(), newest = Map<Field, Instruction>()
+  // Of the instructions so far, each field has one that took effect last and one that was received
+  // last.
+  var last = Map<Field, Instruction>(), newest = Map<Field, Instruction>()
+  var conflicts = List<Conflict>()
   for at, entry in entries {
+    invariant every field: Field { last.get(field) == last_instruction(entries[..at], field) }
     invariant every field: Field {
       newest.get(field) == newest_instruction(entries[..at], field)
     }
@@ -82,7 +86,7 @@ pub fn find(entries: [Entry]) -> List<Conflict> {
       conflicts.push(Conflict { endorsement: id, effective, reason: :set_aside(clash) })
     } else {
       spec before = conflicts
-      overwrites = record_instructions(edit newest, entry)
+      overwrites = record_instructions(edit last, edit newest, entry)
       for done, overwrite in overwrites {
         invariant before.is_prefix_of(conflicts) and conflicts.size == before.size + done
         invariant every i in 0..done {
@@ -106,45 +110,54 @@ pub fn find(entries: [Entry]) -> List<Conflict> {
   conflicts
 }
 
-// Records what the entry sets, and returns where that goes against a newer instruction.
-fn record_instructions(edit newest: Map<Field, Instruction>, entry: Entry) -> List<Overwrite> {
+// Records what the entry sets, and returns where that goes against a newer instruction: the one
+// that it replaces, or else the newest.
+fn record_instructions(
+  edit last: Map<Field, Instruction>,
+  edit newest: Map<Field, Instruction>,
+  entry: Entry,
+) -> List<Overwrite> {
   proved require entry.clash is none
+  claim every field: Field {
+    last.get(field) == (instruction_in(entry, field) else (old last).get(field))
+  }
+
   claim every field: Field {
     newest.get(field) == newer((old newest).get(field), instruction_in(entry, field))
   }
 
   claim every field: Field {
-    if overwrite_by(entry, field, (old newest).get(field)) is some(overwrite) {
+    if overwrite_of_either(entry, field, (old last).get(field), (old newest).get(field))
+        is some(overwrite) {
       result.has(overwrite)
     }
   }
 
   claim every overwrite in result {
-    overwrite_by(entry, overwrite.field, (old newest).get(overwrite.field)) == overwrite
+    field = overwrite.field
+    overwrite_of_either(entry, field, (old last).get(field), (old newest).get(field)) == overwrite
   }
 
   values = values_set_by(entry.endorsement.changes)
   var overwrites = List<Overwrite>()
   for field, value in values {
-    if newest.get(field) is some(other) and other.received > entry.received {
-      if other.value != value {
-        overwrites.push(Overwrite {
-          field,
-          value,
-          backdated: other.endorsement,
-          backdated_value: other.value,
-        })
-      }
-    } else {
-      newest[field] = Instruction {
-        endorsement: entry.endorsement.id,
-        received: entry.received,
-        value,
-      }
+    own = Instruction { endorsement: entry.endorsement.id, received: entry.received, value }
+    found = own.overwrite_of(field, last.get(field)) else own.overwrite_of(field, newest.get(field))
+    if found is some(overwrite) { overwrites.push(overwrite) }
+    if not (newest.get(field) is some(other) and other.received > own.received) {
+      newest[field] = own
     }
+
+    last[field] = own
   }
 
   overwrites
+}
+
+fn Instruction.overwrite_of(self, field: Field, earlier: read Instruction?) -> Overwrite? {
+  other = try earlier
+  if other.received <= @received or other.value == @value { return none }
+  Overwrite { field, value: @value, backdated: other.endorsement, backdated_value: other.value }
 }
 
 // If an endorsement sets a field twice, only its last value is ever in force.

@@ -89,6 +89,18 @@ test "an overwrite stays listed when a still earlier change is reported" {
     ]
 }
 
+test "each endorsement that was written without knowing of a backdated value is flagged" {
+  expect conflicts_after([
+    liability("april", "04-01", "300k"),
+    liability("may", "05-01", "100k"),
+    liability("march", "03-01", "500k"),
+  ])
+    == [
+      "april: applied, but it sets the liability limit to 300k where backdated march set it to 500k",
+      "may: applied, but it sets the liability limit to 100k where backdated march set it to 500k",
+    ]
+}
+
 test "removing what a backdated endorsement changed is no conflict" {
   expect conflicts_after([
     endorsement("sale", "05-01", [:remove_vehicle("van")]),

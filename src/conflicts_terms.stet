@@ -29,6 +29,19 @@ spec fn is_left_alone(entries: [Entry], start: Int, end: Int, field: Field) -> B
   }
 }
 
+spec fn last_instruction(entries: [Entry], field: Field) -> Instruction? {
+  // An instruction stands until another entry sets the field.
+  claim every at, entry in entries {
+    if instruction_in(entry, field) is not none
+        and is_left_alone(entries, at + 1, entries.size, field) {
+      result == instruction_in(entry, field)
+    }
+  }
+
+  last = try entries.last()
+  instruction_in(last, field) else last_instruction(entries[..entries.size - 1], field)
+}
+
 spec fn newest_instruction(entries: [Entry], field: Field) -> Instruction? {
   // One of the entries gave it, and none that speaks of the field was received later.
   claim result is none or any entry in entries { instruction_in(entry, field) == result }
@@ -62,8 +75,24 @@ spec fn overwrite_by(entry: Entry, field: Field, standing: Instruction?) -> Over
   }
 }
 
+spec fn overwrite_of_either(
+  entry: Entry,
+  field: Field,
+  last: Instruction?,
+  newest: Instruction?,
+) -> Overwrite? {
+  overwrite_by(entry, field, last) else overwrite_by(entry, field, newest)
+}
+
 spec fn overwrite_at(entries: [Entry], at: Int, field: Field) -> Overwrite? {
-  overwrite_by(try entries.get(at), field, newest_instruction(entries[..at], field))
+  entry = try entries.get(at)
+  before = entries[..at]
+  overwrite_of_either(
+    entry,
+    field,
+    last_instruction(before, field),
+    newest_instruction(before, field),
+  )
 }
 
 // Each overwrite by one of the first `count` entries is among the conflicts.

@@ -211,14 +211,19 @@ fn values_set(request: Request) -> Facts {
   values
 }
 
-// Says where a request goes against a newer one that was applied before it.
+// Says where a request goes against a newer one that was applied before it. That's the one whose
+// value it replaces, or else the newest.
 fn overwrites(requests: [Request], applied: [Int], position: Int) -> List<Text> {
   var found = List<Text>()
   for name, value in values_set(requests[position]) {
-    newest = applied.filter(other => values_set(requests[other]).has(name)).max() else continue
-    backdated = values_set(requests[newest])[name]
-    if newest > position and backdated != value {
-      found.push("it sets {name} to {value} where backdated {newest} set it to {backdated}")
+    setters = applied.filter(other => values_set(requests[other]).has(name))
+    for candidate in [setters.last(), setters.max()] {
+      other = candidate else continue
+      backdated = values_set(requests[other])[name]
+      if other > position and backdated != value {
+        found.push("it sets {name} to {value} where backdated {other} set it to {backdated}")
+        break
+      }
     }
   }
 
