@@ -108,6 +108,23 @@ test "removing what a backdated endorsement changed is no conflict" {
   ]).is_empty()
 }
 
+test "a value that its own endorsement goes on to remove is no conflict" {
+  hire = endorsement("hire", "01-01", [add_driver("bob", "young")])
+  sale = [assign_driver("van", "ann"), Change.remove_driver("bob"), :remove_vehicle("van")]
+  expect conflicts_after([
+    hire,
+    endorsement("sale", "05-01", sale),
+    endorsement("march", "03-01", [assign_driver("van", "bob")]),
+  ]).is_empty()
+
+  expect conflicts_after([
+    hire,
+    endorsement("sale", "03-01", [:remove_vehicle("van")]),
+    endorsement("back", "05-01", [add_vehicle("van", "cargo", "bob")]),
+    endorsement("loan", "04-01", [add_vehicle("van", "cargo", "ann"), :remove_vehicle("van")]),
+  ]).is_empty()
+}
+
 test "an overwrite is found however far into either endorsement it is" {
   hires = List.filled_by(300, n => add_driver("driver {n}", "young"))
   dismissals = List.filled_by(300, n => Change.remove_driver("driver {n}"))
