@@ -2,7 +2,7 @@
 import json { Json }
 import time { Date }
 import ./ledger { Entry }
-import ./policy { Change, Clash, Field }
+import ./policy { Change, Clash, Field, Version }
 
 part conflicts_terms
 
@@ -44,6 +44,14 @@ pub fn find(entries: [Entry]) -> List<Conflict> {
 
   claim has_every_overwrite(result, entries, entries.size)
   claim has_only_true_overwrites(result, entries)
+
+  // Both of an overwrite's values are really on the policy once their endorsements have applied.
+  claim every conflict in result {
+    if conflict.reason is :overwrites(overwrite) {
+      leaves(entries, conflict.endorsement, overwrite.field, overwrite.value)
+        and leaves(entries, overwrite.backdated, overwrite.field, overwrite.backdated_value)
+    }
+  }
 
   // Whatever else is on file, no backdated value is replaced unnoticed by an endorsement that was
   // written without knowing of it.

@@ -9,6 +9,16 @@ spec fn reports(conflict: Conflict, entry: Entry) -> Bool {
   names(conflict, entry) and conflict.reason is :set_aside(clash) and entry.clash == clash
 }
 
+// The endorsement is in force, and leaves the field with this value, whatever version it applies
+// to.
+spec fn leaves(entries: [Entry], id: Text, field: Field, value: Text) -> Bool {
+  any entry in entries {
+    entry.endorsement.id == id and entry.clash is none and every version: Version {
+      version.value_after(entry.endorsement.changes, field) == value
+    }
+  }
+}
+
 // The last value that any of the changes gives the field.
 spec fn last_set(changes: [Change], field: Field) -> Text? {
   last = try changes.last()
