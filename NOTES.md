@@ -39,7 +39,8 @@ SPEC.md is a brief, so these were decided without the owner.
   makes sense of it. That adjustment names it as restored.
 - An overwrite is judged against the value that it replaces. If that's no conflict, it's judged
   against the most recently received value among the endorsements in force before it. Adding
-  something counts as setting its values. Removing it doesn't.
+  something counts as setting its values. Removing it doesn't, and nor does setting a value that the
+  same endorsement goes on to remove.
 - An endorsement is refused, and not kept as a conflict, if its date is outside the term, its id has
   been used, or it names a class, coverage or limit that the tables lack. The command then prints no
   report.

@@ -168,7 +168,7 @@ fn Instruction.overwrite_of(self, field: Field, earlier: read Instruction?) -> O
   Overwrite { field, value: @value, backdated: other.endorsement, backdated_value: other.value }
 }
 
-// If an endorsement sets a field twice, only its last value is ever in force.
+// A value that the same endorsement goes on to replace or remove is never in force.
 fn values_set_by(changes: [Change]) -> Map<Field, Text> {
   claim every field: Field { result.get(field) == last_set(changes, field) }
 
@@ -177,6 +177,7 @@ fn values_set_by(changes: [Change]) -> Map<Field, Text> {
     invariant every field: Field { values.get(field) == last_set(changes[..at], field) }
 
     for (field, value) in fields_set_by(change) { values[field] = value }
+    for field in fields_removed_by(change) { values.swap_remove(field) }
   }
 
   values
@@ -194,5 +195,14 @@ fn fields_set_by(change: Change) -> List<(Field, Text)> {
     :reclassify_driver(new) => [(:driver_class(new.id), new.class)]
     :add_coverage(coverage) | :set_limit(coverage) => [(:limit(coverage.id), coverage.limit)]
     :remove_vehicle(_) | :remove_driver(_) | :remove_coverage(_) => []
+  }
+}
+
+fn fields_removed_by(change: Change) -> List<Field> {
+  match change {
+    :remove_vehicle(id) => [:vehicle_class(id), :vehicle_driver(id)]
+    :remove_driver(id) => [:driver_class(id)]
+    :remove_coverage(id) => [:limit(id)]
+    else => []
   }
 }

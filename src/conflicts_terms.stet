@@ -19,9 +19,14 @@ spec fn leaves(entries: [Entry], id: Text, field: Field, value: Text) -> Bool {
   }
 }
 
-// The last value that any of the changes gives the field.
+// The last value that any of the changes gives the field, unless a later one removes it.
 spec fn last_set(changes: [Change], field: Field) -> Text? {
+  claim every version: Version {
+    result is none or version.value_after(changes, field) == result
+  }
+
   last = try changes.last()
+  if policy.removes(last, field) { return none }
   policy.value_set(last, field) else last_set(changes[..changes.size - 1], field)
 }
 
@@ -40,7 +45,8 @@ spec fn is_left_alone(entries: [Entry], start: Int, end: Int, field: Field) -> B
 }
 
 spec fn last_instruction(entries: [Entry], field: Field) -> Instruction? {
-  // An instruction stands until another entry sets the field.
+  // One of the entries gave it, and it stands until another sets the field.
+  claim result is none or any entry in entries { instruction_in(entry, field) == result }
   claim every at, entry in entries {
     if instruction_in(entry, field) is not none
         and is_left_alone(entries, at + 1, entries.size, field) {
@@ -95,6 +101,10 @@ spec fn overwrite_of_either(
 }
 
 spec fn overwrite_at(entries: [Entry], at: Int, field: Field) -> Overwrite? {
+  claim if result is some(overwrite) {
+    leaves(entries, overwrite.backdated, field, overwrite.backdated_value)
+  }
+
   entry = try entries.get(at)
   before = entries[..at]
   overwrite_of_either(

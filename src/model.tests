@@ -205,7 +205,7 @@ fn Outcome.price_in_cents(self) -> Int {
 fn values_set(request: Request) -> Facts {
   var values = Facts()
   for (name, value) in request.steps.flat_map(effects) {
-    if value is some(text) { values[name] = text }
+    if value is some(text) { values[name] = text } else { values.swap_remove(name) }
   }
 
   values
