@@ -1,0 +1,76 @@
+#!/usr/bin/env python3
+# Adds the library to a new project, as an insurer would, and calls it from there.
+import pathlib
+import subprocess
+import tempfile
+
+library = pathlib.Path(__file__).resolve().parent.parent
+
+caller = """
+import time { Date }
+import acme/backdate {
+  Coverage, CoverageTable, Driver, Endorsement, Factor, Ledger, Period, Policy, Rate, Tables, Vehicle,
+}
+import ./sample { report_sale }
+
+fn main() {
+  liability = CoverageTable {
+    base_rates: Map<Text, Rate>.of_pairs([("cargo", 730)]),
+    limit_factors: Map<Text, Factor>.of_pairs([("100k", 1)]),
+  }
+
+  tables = Tables {
+    driver_factors: Map<Text, Factor>.of_pairs([("standard", 1)]),
+    coverages: Map.of_pairs([("liability", liability)]),
+  }
+
+  start = Date { year: 2026, month: 1, day: 1 }
+  var book = Ledger.new(tables, Policy {
+    term: Period { start, end: Date { ..start, year: 2027 } },
+    drivers: [Driver { id: "ann", class: "standard" }],
+    vehicles: [Vehicle { id: "van", class: "cargo", driver: "ann" }],
+    coverages: [Coverage { id: "liability", limit: "100k" }],
+  })
+
+  may = Date { ..start, month: 5 }
+  _ = book.endorse(Endorsement { id: "E2", effective: may, changes: [:remove_vehicle("van")] })
+  report_sale(edit book)
+}
+"""
+
+sample = """
+import time { Date }
+import acme/backdate { Endorsement, Ledger }
+
+pub fn report_sale(edit book: Ledger) {
+  march = Date { year: 2026, month: 3, day: 15 }
+  sale = Endorsement { id: "E3", effective: march, changes: [:remove_vehicle("van")] }
+  Console.print("adjustment: {book.endorse(sale).amount}")
+  for stretch in book.timeline.stretches() {
+    Console.print("{stretch.period.start}: {stretch.price}")
+  }
+
+  for conflict in book.conflicts() { Console.print("{conflict.endorsement}: {conflict.reason}") }
+}
+"""
+
+with tempfile.TemporaryDirectory() as project:
+
+    def stet(*args):
+        done = subprocess.run(["stet", *args], cwd=project, capture_output=True, text=True)
+        assert done.returncode == 0, (args, done.stdout, done.stderr)
+        return done.stdout
+
+    stet("new", ".", "tool", "empty", "--name", "insurer")
+    stet("add", library, "acme/backdate")
+    pathlib.Path(project, "src/main.stet").write_text(caller)
+    pathlib.Path(project, "src/sample.stet").write_text(sample)
+    printed = stet("run")
+
+# The van costs 2.00 a day, and the sale moves from May 1 back to March 15.
+assert printed.splitlines() == [
+    "adjustment: -94.00",
+    "2026-01-01: 146.00",
+    "2026-03-15: 0.00",
+    "E2: set aside, because vehicle van is not on the policy",
+], printed
