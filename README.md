@@ -33,9 +33,9 @@ Start from [src/ledger.stet](src/ledger.stet). It reads no files and no clock.
 
 ```stet
 import time { Date }
-import ./ledger { Endorsement, Ledger }
+import acme/backdate { Endorsement, Ledger }
 
-fn report_sale(edit book: Ledger) {  // from Ledger.new(tables, policy)
+pub fn report_sale(edit book: Ledger) {  // from Ledger.new(tables, policy)
   march = Date { year: 2026, month: 3, day: 15 }
   sale = Endorsement { id: "E3", effective: march, changes: [:remove_vehicle("van")] }
   Console.print("adjustment: {book.endorse(sale).amount}")

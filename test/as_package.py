@@ -1,6 +1,8 @@
 #!/usr/bin/env python3
-# Adds the library to a new project, as an insurer would, and calls it from there.
+# Adds the library to a new project, as an insurer would, and runs README.md's sample there. That
+# project also names every public type, so that none is left out of the package.
 import pathlib
+import re
 import subprocess
 import tempfile
 
@@ -38,21 +40,12 @@ fn main() {
 }
 """
 
-sample = """
-import time { Date }
-import acme/backdate { Endorsement, Ledger }
+[sample] = re.findall(r"```stet\n(.*?)```", (library / "README.md").read_text(), re.DOTALL)
 
-pub fn report_sale(edit book: Ledger) {
-  march = Date { year: 2026, month: 3, day: 15 }
-  sale = Endorsement { id: "E3", effective: march, changes: [:remove_vehicle("van")] }
-  Console.print("adjustment: {book.endorse(sale).amount}")
-  for stretch in book.timeline.stretches() {
-    Console.print("{stretch.period.start}: {stretch.price}")
-  }
-
-  for conflict in book.conflicts() { Console.print("{conflict.endorsement}: {conflict.reason}") }
-}
-"""
+sources = "".join(module.read_text() for module in sorted(library.glob("src/*.stet")))
+types = re.findall(r"^pub (?:type|data) (\w+)", sources, re.MULTILINE)
+assert "Ledger" in types, types
+aliases = "".join(f"pub type Their{name} = backdate.{name}\n" for name in types)
 
 with tempfile.TemporaryDirectory() as project:
 
@@ -63,7 +56,7 @@ with tempfile.TemporaryDirectory() as project:
 
     stet("new", ".", "tool", "empty", "--name", "insurer")
     stet("add", library, "acme/backdate")
-    pathlib.Path(project, "src/main.stet").write_text(caller)
+    pathlib.Path(project, "src/main.stet").write_text(caller + aliases)
     pathlib.Path(project, "src/sample.stet").write_text(sample)
     printed = stet("run")
 
