@@ -6,9 +6,9 @@ premium adjustments and the conflicts for an underwriter. A small command drives
 
 ## The command
 
-    stet build
-    tmp/main example/tables.json example/van.json
-    tmp/main --json example/tables.json example/van.json
+    stet build src/backdate/main.stet -o tmp/backdate
+    tmp/backdate example/tables.json example/van.json
+    tmp/backdate --json example/tables.json example/van.json
 
 In the example, a van's sale in March is reported after two later changes.
 [example/van.txt](example/van.txt) is what it prints. The exit code is 0 with no conflicts, 1 with
@@ -29,7 +29,9 @@ changes:
 
 ## The library
 
-Start from [src/ledger.stet](src/ledger.stet). It reads no files and no clock.
+Add it to your project with `stet add DIR acme/backdate`, where DIR is this folder and `acme` is a
+scope of your choice. [backdate.stet](backdate.stet) lists its types, and
+[src/ledger.stet](src/ledger.stet) is the one to start from. It reads no files and no clock.
 
 ```stet
 import time { Date }

@@ -1,4 +1,4 @@
-// The library's entry point: a policy, every endorsement to it, and what has been billed.
+// The heart of the library: a policy, every endorsement to it, and what has been billed.
 import time { Date }
 import ./conflicts { Conflict }
 import ./period { Period }

@@ -9,7 +9,11 @@ import os
 import random
 import subprocess
 import sys
+import tempfile
 import time
+
+scratch = tempfile.TemporaryDirectory()  # A package's scripts start in the project's folder.
+os.chdir(scratch.name)
 
 vehicle_count, endorsement_count = map(int, sys.argv[1:] or [100, 500])
 rng = random.Random(1)

@@ -3,6 +3,10 @@
 import json
 import os
 import subprocess
+import tempfile
+
+scratch = tempfile.TemporaryDirectory()  # A package's scripts start in the project's folder.
+os.chdir(scratch.name)
 
 tables = {"driver_factors": {}, "coverages": {}}
 term = {"start": "2026-01-01", "end": "2027-01-01"}

@@ -5,9 +5,9 @@ import cli
 import io
 import json { Json }
 import system
-import ./ledger { Endorsement, Ledger, Policy }
-import ./rating { Tables }
-import ./report { Report }
+import ../ledger { Endorsement, Ledger, Policy }
+import ../rating { Tables }
+import ../report { Report }
 import ./statement
 
 // Reprices a policy whose endorsements may be backdated. Exits with 1 if there are conflicts.

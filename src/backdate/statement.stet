@@ -1,10 +1,10 @@
 // A report as text, for a person to read.
 import printf
 import unicode
-import ./conflicts { Conflict }
-import ./ledger { Adjustment }
-import ./period { Period }
-import ./report { ListedStretch, Report }
+import ../conflicts { Conflict }
+import ../ledger { Adjustment }
+import ../period { Period }
+import ../report { ListedStretch, Report }
 
 pub fn render(outcome: Report) -> Text {
   claim result.ends_with("\n" + conflicts_section(outcome.conflicts))

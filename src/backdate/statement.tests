@@ -1,5 +1,5 @@
-import ./ledger { Endorsement }
-import ./samples { add_vehicle, assign_driver, endorsement, ledger_after, reclassify_vehicle }
+import ../ledger { Endorsement }
+import ../samples { add_vehicle, assign_driver, endorsement, ledger_after, reclassify_vehicle }
 
 fn statement_after(received: [Endorsement]) -> Text { render(Report.of(ledger_after(received))) }
 

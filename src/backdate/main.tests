@@ -1,12 +1,12 @@
 // These tests run the real main on a simulated machine.
 import server/scenarios { CommandResult, run_command, start_command, write_file }
-import ./samples {
+import ../samples {
   add_driver, assign_driver, endorsement, reclassify_driver, reclassify_vehicle, set_limit,
 }
 
-const example_tables: [u8] = embed "../example/tables.json"
-const example_history: [u8] = embed "../example/van.json"
-const example_statement: [u8] = embed "../example/van.txt"
+const example_tables: [u8] = embed "../../example/tables.json"
+const example_history: [u8] = embed "../../example/van.json"
+const example_statement: [u8] = embed "../../example/van.txt"
 
 fn with_example(scene: fn()) {
   scenarios.run(main, autostart: false, () => {
