@@ -12,21 +12,36 @@ SPEC.md is a brief, so these were decided without the owner.
   other half gave, until an underwriter issues that half again.
 - **How is a conflict settled?** Here the underwriter issues a further endorsement. Nothing
   withdraws one or marks it as settled, so a conflict is listed for as long as its cause is there.
+  Even if May's limit is put right from its first day, May's stays listed and the command goes on
+  exiting with 1. The alternative is a change that withdraws or confirms an endorsement.
+- **Is an id that's removed and added again the same thing?** Here it is, so that a sale which was
+  reported by mistake can be undone. But if a late report swaps the van for another that is also
+  called "van", a later sale of the old van removes the new one, with no conflict. That's safe only
+  if ids are never reused, as with VINs. The alternative is to flag whatever was written before the
+  swap was known.
+- **Can two endorsements with the same date clash?** Here the one received later is taken as a
+  correction. If both set a limit, it wins, with no conflict, even if it's an older request that
+  was held up. Telling those apart would need the time at which each was written.
 - **What do rating tables look like?** Here a premium is a base rate times a driver factor times a
   limit factor, and one set of tables holds for the whole term. Base rates are for the whole term,
-  however long it is. There are no fees, taxes or minimum premiums.
+  however long it is. There are no fees, taxes or minimum premiums. A vehicle class needs a base
+  rate for every coverage in the tables, even one that the policy doesn't have, so a class that
+  can't have a coverage needs a rate of zero for it.
 - **Should a premium that is too large be refused, if a late report would have brought it down?**
   Here the cap is judged on what's known when an endorsement arrives. So a purchase can be refused
   because an earlier sale hasn't been reported yet, and has to be sent again afterward. Rule 4 is
   about the endorsements that were accepted.
+- **Will a large fleet's history be loaded out of date order?** The time then grows with the number
+  of vehicles times the square of the number of endorsements. README.md has figures. Making that
+  fast would need versions that share their data, and rates that are updated a vehicle at a time.
 
 ## Rules that must always hold
 1. Every day of the term has exactly one version of the policy.
 2. No endorsement is silently dropped. One that refers to something since removed is flagged as a
    conflict.
 3. The original premium plus all adjustments equals the corrected timeline's price, to the cent.
-4. Reporting a change late gives the same coverage and price as reporting it on time, and leaves the
-   days before it alone.
+4. Reporting a change late gives the same coverage and price as reporting it on time, after any
+   others of its date that are on file, and leaves the days before it alone.
 5. An endorsement applies whole or not at all, and never leaves a vehicle with a driver who isn't on
    the policy.
 6. An endorsement that is refused changes nothing.
@@ -44,7 +59,6 @@ SPEC.md is a brief, so these were decided without the owner.
 - An endorsement is refused, and not kept as a conflict, if its date is outside the term, its id has
   been used, or it names a class, coverage or limit that the tables lack. The command then prints no
   report.
-- A vehicle class needs a base rate for every coverage in the tables.
 - Limits are for the whole policy. A driver with no vehicle costs nothing, and so does a policy with
   no vehicle or no coverage.
 - Each date on which an endorsement applies starts a stretch, even if the version is the same.
@@ -53,5 +67,4 @@ SPEC.md is a brief, so these were decided without the owner.
 - Amounts have at most two decimal places and factors four, and neither is negative. A rate above
   10,000,000,000.00 is refused, which keeps exact prices inside 64 bits for any term. So is a
   driver factor and a limit factor whose product is above about 92,000,000,000.
-- Ids, classes and limits are compared exactly. An id that's removed and added again is taken to be
-  the same thing.
+- Ids, classes and limits are compared exactly.

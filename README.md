@@ -12,7 +12,7 @@ premium adjustments and the conflicts for an underwriter. A small command drives
 
 In the example, a van's sale in March is reported after two later changes.
 [example/van.txt](example/van.txt) is what it prints. The exit code is 0 with no conflicts, 1 with
-some, 2 for bad input and 3 if the output couldn't be written.
+some, 2 for bad input and 3 if the report couldn't be written.
 
 The [first file](example/tables.json) has the rating tables. The [second](example/van.json) has the
 original policy, and its endorsements **in the order they were received**. A term, like every
@@ -59,7 +59,8 @@ policy on its date, adds something that is, or removes a driver who still has a 
 flagged too.
 
 **Speed.** Each endorsement that is reapplied copies and rates the policy once. With 1,000 vehicles,
-2,000 endorsements take about a second in date order, and two minutes in random order.
+2,000 endorsements take about a second in date order, eight seconds if each is up to a month late,
+and two minutes in random order.
 
 ## What's proved
 
@@ -69,8 +70,8 @@ at the top of [src/timeline.stet](src/timeline.stet).
 **Coverage**
 - A new ledger has the term, drivers, vehicles and coverages of the policy as issued, and no others.
 - Each day of the term is in exactly one stretch. It has the version that comes of applying the
-  accepted endorsements in date order, however late they were received. Days before an endorsement
-  keep their version.
+  accepted endorsements in date order, however late they were received. Those with the same date
+  apply in the order received. Days before an endorsement keep their version.
 - An endorsement is applied whole if each of its changes makes sense, and otherwise not at all. Each
   change sets or removes what it names, and nothing else.
 - Every vehicle's driver is on the policy.
@@ -78,10 +79,14 @@ at the top of [src/timeline.stet](src/timeline.stet).
 **Conflicts**
 - Every accepted endorsement stays on file. It's listed as set aside just when it isn't applied,
   with a reason that is true of its first change that makes no sense. That always happens if it
-  refers to something that's gone and doesn't add it back first.
-- Every overwrite is listed, with its field and both values, and no false one is.
+  refers to an id that's gone, unless it or an earlier endorsement has added that id back.
+- An endorsement that changes a backdated value, which was received after it, is listed as an
+  overwrite. That covers the value that it replaces, and the most recently received of those set
+  before it. No other overwrite is listed.
+- An overwrite gives its field and both values, and each value is one that its endorsement really
+  left on the policy.
 - The report has all of those conflicts. The JSON that's printed means that report, and the
-  statement ends with a line for each conflict.
+  statement ends with a line for each conflict. What that line says is only tested.
 - Once it has read its files and accepted their contents, the command exits with 3 if it couldn't
   write the report, or else with 1 if there is a conflict of either kind, and 0 if there's none.
 
@@ -111,6 +116,8 @@ at the top of [src/timeline.stet](src/timeline.stet).
 - **On the built program,** with 100 vehicles and 500 endorsements: that the statement's Timeline
   and Premium sections say what the JSON does, and that each list is in order of id. It's also run
   with a closed pipe and a full disk.
+- **From another project:** that it can add the library, name each of its types and run the sample
+  above.
 
 ## What's checked at run time
 
