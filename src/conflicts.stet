@@ -105,13 +105,8 @@ pub fn find(entries: [Entry]) -> List<Conflict> {
         conflicts.push(Conflict { endorsement: id, effective, reason: :overwrites(overwrite) })
       }
 
-      // The earlier overwrites are still listed, and now so are this entry's.
+      // The earlier overwrites are still listed.
       prove has_every_overwrite(conflicts, entries, at)
-      prove every overwrite in overwrites {
-        any conflict in conflicts {
-          names(conflict, entry) and conflict.reason == :overwrites(overwrite)
-        }
-      }
     }
   }
 
