@@ -168,14 +168,18 @@ fn values_set_by(changes: [Change]) -> Map<Field, Text> {
   claim every field: Field { result.get(field) == last_set(changes, field) }
 
   var values = Map<Field, Text>()
-  for at, change in changes {
-    invariant every field: Field { values.get(field) == last_set(changes[..at], field) }
-
-    for (field, value) in fields_set_by(change) { values[field] = value }
-    for field in fields_removed_by(change) { values.swap_remove(field) }
-  }
+  for change in changes { record_change(edit values, change) }
 
   values
+}
+
+fn record_change(edit values: Map<Field, Text>, change: Change) {
+  claim every field: Field {
+    values.get(field) == policy.changed_value((old values).get(field), change, field)
+  }
+
+  for (field, value) in fields_set_by(change) { values[field] = value }
+  for field in fields_removed_by(change) { values.swap_remove(field) }
 }
 
 fn fields_set_by(change: Change) -> List<(Field, Text)> {
