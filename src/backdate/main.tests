@@ -1,7 +1,9 @@
 // These tests run the real main on a simulated machine.
 import server/scenarios { CommandResult, run_command, start_command, write_file }
+import ../policy { Change }
 import ../samples {
-  add_driver, assign_driver, endorsement, reclassify_driver, reclassify_vehicle, set_limit,
+  add_coverage, add_driver, add_vehicle, assign_driver, endorsement, reclassify_driver,
+  reclassify_vehicle, set_limit,
 }
 
 const example_tables: [u8] = embed "../../example/tables.json"
@@ -113,6 +115,144 @@ test "every kind of conflict reaches the underwriter, in date order" with scenar
     printed = json.decode_strict<Report>(run_command("--json tables history").stdout)
     expect printed.conflicts.map(conflict => conflict.endorsement)
       == ["E4", "E3", "E3", "E3", "E2", "E1"]
+  })
+}
+
+fn sell() -> List<Change> { [:remove_vehicle("van")] }
+fn buy() -> List<Change> { [add_vehicle("van", "cargo", "ann")] }
+fn swap_van() -> List<Change> { sell() + buy() }
+fn hand_over() -> List<Change> { [assign_driver("van", "bob")] }
+
+fn printed_report(exit_code: Int) -> Report {
+  run = run_command("--json tables history")
+  expect run.exit_code == exit_code and run.stderr == ""
+  json.decode_strict<Report>(run.stdout)
+}
+
+fn reused(item: Str, backdated: Str) -> Text {
+  "applied, but it refers to {item}, which backdated {backdated} removed "
+    + "and which was then added again"
+}
+
+test "a sale that now removes the van's replacement is flagged" with scenarios {
+  with_example(() => {
+    write_history([endorsement("E1", "05-10", sell()), endorsement("E2", "03-15", swap_van())])
+    printed = printed_report(exit_code: 1)
+    expect printed.adjustments.map(adjustment => adjustment.amount) == [-465.53, 0]
+    expect printed.price == 734.47
+    expect json.encode(printed.conflicts)
+      == `[{"endorsement":"E1","effective":"2026-05-10","reason":`
+        + `{"reused_id":{"item":{"vehicle":"van"},"backdated":"E2"}}}]`
+    expect printed_conflicts() == [
+      "E1, effective 2026-05-10: applied, but it refers to vehicle van, "
+        + "which backdated E2 removed and which was then added again",
+    ]
+  })
+}
+
+test "a sale that was written knowing of the swap is no conflict" with scenarios {
+  with_example(() => {
+    write_history([endorsement("E1", "03-15", swap_van()), endorsement("E2", "05-10", sell())])
+    printed = printed_report(exit_code: 0)
+    expect printed.price == 734.47 and printed.conflicts.is_empty()
+  })
+}
+
+test "an endorsement that is restored by putting the van back is flagged" with scenarios {
+  with_example(() => {
+    write_history([
+      endorsement("E1", "05-10", hand_over()),
+      endorsement("E2", "03-15", sell()),
+      endorsement("E3", "03-15", buy()),
+    ])
+
+    printed = printed_report(exit_code: 1)
+    expect printed.adjustments.map(adjustment => adjustment.amount) == [279.32, -855.32, 855.32]
+    expect printed.adjustments[1].set_aside == ["E1"] and printed.adjustments[2].restored == ["E1"]
+    expect printed.price == 1479.32
+    expect printed_conflicts() == [
+      "E1, effective 2026-05-10: " + reused("vehicle van", "E2"),
+      "E1, effective 2026-05-10: applied, but it sets the driver of vehicle van to bob "
+        + "where backdated E3 set it to ann",
+    ]
+  })
+}
+
+test "an assignment's vehicle is flagged, then its driver, then its overwrite" with scenarios {
+  with_example(() => {
+    swap_bob: List<Change> = [:remove_driver("bob"), add_driver("bob", "standard")]
+    write_history([
+      endorsement("E1", "05-10", hand_over()),
+      endorsement("E2", "03-15", swap_bob + swap_van()),
+    ])
+
+    printed = printed_report(exit_code: 1)
+    expect printed.price == 1200
+    expect printed_conflicts() == [
+      "E1, effective 2026-05-10: " + reused("vehicle van", "E2"),
+      "E1, effective 2026-05-10: " + reused("driver bob", "E2"),
+      "E1, effective 2026-05-10: applied, but it sets the driver of vehicle van to bob "
+        + "where backdated E2 set it to ann",
+    ]
+
+    expect json.encode(printed.conflicts[1].reason)
+      == `{"reused_id":{"item":{"driver":"bob"},"backdated":"E2"}}`
+  })
+}
+
+test "a reused id is listed once, with the backdated removal that applies last" with scenarios {
+  with_example(() => {
+    write_history([
+      endorsement("E1", "05-10", hand_over() + sell()),
+      endorsement("E2", "04-01", swap_van()),
+      endorsement("E3", "03-15", swap_van()),
+    ])
+
+    expect printed_report(exit_code: 1).price == 734.47
+    expect printed_conflicts() == [
+      "E2, effective 2026-04-01: " + reused("vehicle van", "E3"),
+      "E1, effective 2026-05-10: " + reused("vehicle van", "E2"),
+    ]
+  })
+}
+
+test "a swap that is set aside removes nothing" with scenarios {
+  with_example(() => {
+    write_history([
+      endorsement("E1", "05-10", sell()),
+      endorsement("E2", "03-15", swap_van() + [:remove_vehicle("bus")]),
+    ])
+
+    expect printed_report(exit_code: 1).price == 734.47
+    expect printed_conflicts()
+      == ["E2, effective 2026-03-15: set aside, because vehicle bus is not on the policy"]
+  })
+}
+
+test "an endorsement isn't flagged for a van that it added itself" with scenarios {
+  with_example(() => {
+    write_history([
+      endorsement("E1", "05-10", buy() + hand_over()),
+      endorsement("E2", "03-15", sell()),
+    ])
+
+    printed = printed_report(exit_code: 0)
+    expect printed.adjustments.map(adjustment => adjustment.amount) == [0, 168.85]
+    expect printed.adjustments[0].set_aside == ["E1"] and printed.adjustments[1].restored == ["E1"]
+    expect printed.price == 1368.85 and printed.conflicts.is_empty()
+  })
+}
+
+test "a coverage that is removed and added again is the same coverage" with scenarios {
+  with_example(() => {
+    drop = Change.remove_coverage("liability")
+    write_history([
+      endorsement("E1", "05-10", [drop]),
+      endorsement("E2", "03-15", [drop, add_coverage("liability", "100/300")]),
+    ])
+
+    printed = printed_report(exit_code: 0)
+    expect printed.price == 424.11 and printed.conflicts.is_empty()
   })
 }
 
