@@ -1,7 +1,7 @@
 // What counts as a conflict, in the terms that claims use. The program calls none of these.
 part of conflicts
 
-spec fn names(conflict: Conflict, entry: Entry) -> Bool {
+pub spec fn names(conflict: Conflict, entry: Entry) -> Bool {
   conflict.endorsement == entry.endorsement.id and conflict.effective == entry.endorsement.effective
 }
 

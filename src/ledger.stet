@@ -2,7 +2,7 @@
 import time { Date }
 import ./conflicts { Conflict }
 import ./period { Period }
-import ./policy { Change, Clash, Coverage, Driver, Field, Vehicle, Version }
+import ./policy { Change, Clash, Coverage, Driver, Field, Item, Vehicle, Version }
 import ./rating { Money, Rate, Tables, Unrated }
 import ./timeline { Repricing, Timeline }
 
@@ -181,6 +181,18 @@ pub fn Ledger.endorse(edit self, endorsement: Endorsement) -> Adjustment fails R
 pub fn Ledger.conflicts(self) -> List<Conflict> {
   // This carries `find`'s claims on to the report.
   claim result == conflicts.find(@entries)
+
+  // No endorsement is applied without a conflict to a vehicle or driver that a backdated one
+  // removed, whatever has been added since.
+  claim every entry in @entries {
+    every backdated in @entries {
+      every item: Item {
+        if missed_removal(entry, backdated, item) {
+          any conflict in result { conflicts.names(conflict, entry) }
+        }
+      }
+    }
+  }
 
   conflicts.find(@entries)
 }

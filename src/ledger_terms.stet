@@ -85,3 +85,14 @@ spec fn are_listed(tables: Tables, entries: [Entry]) -> Bool {
 spec fn is_same_filing(first: Entry, second: Entry) -> Bool {
   first.endorsement == second.endorsement and first.received == second.received
 }
+
+// Both are in force, and the entry refers to a vehicle or driver that `backdated` had removed by
+// then, though that wasn't yet known.
+spec fn missed_removal(entry: Entry, backdated: Entry, item: Item) -> Bool {
+  entry.clash is none
+    and backdated.clash is none
+    and backdated.day() < entry.day()
+    and backdated.received > entry.received
+    and policy.relies_on(entry.endorsement.changes, item)
+    and policy.frees_id(backdated.endorsement.changes, item)
+}

@@ -179,7 +179,8 @@ fn replay(requests: [Request], term_days: Int) -> Outcome {
         continue
       }
 
-      for words in overwrites(requests, outcome.applied, position) {
+      reused = reused_ids(requests, outcome.applied, position)
+      for words in reused + overwrites(requests, outcome.applied, position) {
         outcome.conflicts.push("{heading}: applied, but {words}")
       }
 
@@ -200,6 +201,30 @@ fn Outcome.cent_days(self, days: Period) -> Int {
 fn Outcome.price_in_cents(self) -> Int {
   exact = @days.sum(facts => rate_in_cents(facts))
   exact / @days.size + if exact % @days.size * 2 >= @days.size { 1 } else { 0 }
+}
+
+// The vehicles and drivers that a request refers to, in the order in which it first does.
+fn references(request: Request) -> List<Need> {
+  var found = List<Need>(), added = List<Text>()
+  for need in request.steps.flat_map(needs) {
+    if need.item.starts_with("coverage") { continue }
+    if not need.is_on { added.push(need.item) }
+    if not added.has(need.item) { found.push_unique(need) }
+  }
+
+  found
+}
+
+// Says what a request refers to that a backdated one removed.
+fn reused_ids(requests: [Request], applied: [Int], position: Int) -> List<Text> {
+  request = requests[position]
+  backdated = applied.filter(other => requests[other].day < request.day and other > position)
+  references(request).filter_map(need => {
+    remover = try backdated.last_where(
+      other => requests[other].steps.flat_map(effects).has((need.fact, none))
+    )
+    "it refers to {need.item}, which backdated {remover} removed and which was then added again"
+  })
 }
 
 fn values_set(request: Request) -> Facts {
@@ -329,10 +354,7 @@ fn expect_adjustment(adjustment: Adjustment, before: Outcome, after: Outcome) {
   }
 }
 
-test "after each endorsement, the ledger is as if all had been reported on time" (
-  term_days: TermDays,
-  drafts: List<Draft>,
-) {
+fn expect_history(term_days: TermDays, drafts: [Draft]) {
   term = Period { start: date_of(0), end: date_of(term_days) }
   var book = Ledger.new(samples.tables(), Policy { ..samples.issued(), term })
   var requests = List<Request>(), before = replay([], term_days)
@@ -348,4 +370,29 @@ test "after each endorsement, the ledger is as if all had been reported on time"
     expect_ledger(book, requests, after)
     before = after
   }
+}
+
+test "after each endorsement, the ledger is as if all had been reported on time" (
+  term_days: TermDays,
+  drafts: List<Draft>,
+) {
+  expect_history(term_days, drafts)
+}
+
+// An addition first removes whatever has its id.
+fn as_replacement(step: Step) -> List<Step> {
+  match step {
+    :add_vehicle(vehicle, _, _) => [:remove_vehicle(vehicle), step]
+    :add_driver(person, _) => [:remove_driver(person), step]
+    :add_coverage(limit) => [:remove_coverage(limit), step]
+    else => [step]
+  }
+}
+
+test "the ledger agrees with the model when ids are reused often" (drafts: List<Draft>) {
+  expect_history(longest_term, drafts.map(draft => Draft {
+    day: draft.day,
+    steps: draft.steps.flat_map(as_replacement),
+    is_careful: true,
+  }))
 }

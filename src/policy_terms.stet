@@ -111,3 +111,20 @@ pub spec fn adds(change: Change, item: Item) -> Bool {
     :coverage(id) => change is :add_coverage(coverage) and coverage.id == id
   }
 }
+
+// Whether the changes speak of the item as something that the policy had before any of them.
+pub spec fn relies_on(changes: [Change], item: Item) -> Bool {
+  any at, change in changes {
+    refers_to(change, item) and not changes[..at].any(earlier => adds(earlier, item))
+  }
+}
+
+// Whether the item is a vehicle or a driver, and one of the changes removes it. Its id may mean
+// another one from then on, whereas the tables fix what a coverage's means.
+pub spec fn frees_id(changes: [Change], item: Item) -> Bool {
+  match item {
+    :vehicle(id) => changes.has(:remove_vehicle(id))
+    :driver(id) => changes.has(:remove_driver(id))
+    :coverage(_) => false
+  }
+}
