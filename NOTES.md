@@ -14,11 +14,6 @@ SPEC.md is a brief, so these were decided without the owner.
   withdraws one or marks it as settled, so a conflict is listed for as long as its cause is there.
   Even if May's limit is put right from its first day, May's stays listed and the command goes on
   exiting with 1. The alternative is a change that withdraws or confirms an endorsement.
-- **Is an id that's removed and added again the same thing?** Here it is, so that a sale which was
-  reported by mistake can be undone. But if a late report swaps the van for another that is also
-  called "van", a later sale of the old van removes the new one, with no conflict. That's safe only
-  if ids are never reused, as with VINs. The alternative is to flag whatever was written before the
-  swap was known.
 - **Can two endorsements with the same date clash?** Here the one received later is taken as a
   correction. If both set a limit, it wins, with no conflict, even if it's an older request that
   was held up. Telling those apart would need the time at which each was written.
@@ -45,6 +40,10 @@ SPEC.md is a brief, so these were decided without the owner.
 5. An endorsement applies whole or not at all, and never leaves a vehicle with a driver who isn't on
    the policy.
 6. An endorsement that is refused changes nothing.
+7. No endorsement is applied without a conflict to a vehicle or driver that a backdated endorsement
+   removed, even if that id has been added again.
+8. Each conflict over a reused id names a removal that's really in force. A history received in date
+   order has none.
 
 ## Other rules
 - Endorsements with the same date apply in the order received, and so do the changes within one. So
@@ -56,6 +55,16 @@ SPEC.md is a brief, so these were decided without the owner.
   against the most recently received value among the endorsements in force before it. Adding
   something counts as setting its values. Removing it doesn't, and nor does setting a value that the
   same endorsement goes on to remove.
+- For a reused id, an endorsement refers to a vehicle or driver that it removes, reclassifies or
+  names in an assignment, and to the driver of a vehicle that it adds. A change doesn't refer to an
+  id that an earlier change of the same endorsement added.
+- Any removal by a backdated endorsement counts, even of an id that it added itself. It doesn't
+  matter which endorsement added the id again, or with what values.
+- A reused id is listed once for each endorsement in force that refers to it, and names the
+  backdated removal that applies last. An endorsement that's set aside has no other conflict.
+- Conflicts are in the order in which their endorsements apply. Within one, reused ids come before
+  overwrites, in the order in which it first refers to them, with an assignment's vehicle before its
+  driver.
 - An endorsement is refused, and not kept as a conflict, if its date is outside the term, its id has
   been used, or it names a class, coverage or limit that the tables lack. The command then prints no
   report.

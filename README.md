@@ -56,7 +56,15 @@ force, and the total is rounded once. Half a cent goes up.
 **Conflicts.** An endorsement is *set aside*, all of it, if it refers to something that isn't on the
 policy on its date, adds something that is, or removes a driver who still has a vehicle. One that
 *overwrites* a limit, class or driver that a backdated endorsement set stays in force, and is
-flagged too.
+flagged too. The same goes for one that refers to a *reused id*: a vehicle or driver that a
+backdated endorsement removed, and whose id was then added again. Backdated means in force, dated
+before it and received after it.
+
+The input can't tell a replacement from the same vehicle or driver put back after a mistaken
+removal, so both are flagged. A coverage is never a reused id, since the tables fix what its id
+means. In JSON, the reason looks like this:
+
+    {"reused_id": {"item": {"vehicle": "van"}, "backdated": "E2"}}
 
 **Speed.** Each endorsement that is reapplied copies and rates the policy once. With 1,000 vehicles,
 2,000 endorsements take about a second in date order, eight seconds if each is up to a month late,
@@ -85,10 +93,13 @@ at the top of [src/timeline.stet](src/timeline.stet).
   before it. No other overwrite is listed.
 - An overwrite gives its field and both values, and each value is one that its endorsement really
   left on the policy.
+- An endorsement in force is listed with each vehicle or driver that it refers to and that a
+  backdated endorsement removed, even if that id has been added again. Changes that follow its own
+  addition of the id don't count.
 - The report has all of those conflicts. The JSON that's printed means that report, and the
   statement ends with a line for each conflict. What that line says is only tested.
 - Once it has read its files and accepted their contents, the command exits with 3 if it couldn't
-  write the report, or else with 1 if there is a conflict of either kind, and 0 if there's none.
+  write the report, or else with 1 if there is a conflict of any kind, and 0 if there's none.
 
 **Money**
 - Each day is charged at the rate that the tables give its version, as described under Prices. The

@@ -47,6 +47,7 @@ pub type Conflict = conflicts.Conflict
 pub type Reason = conflicts.Reason
 pub type Clash = policy.Clash
 pub type Item = policy.Item
+pub type ReusedId = conflicts.ReusedId
 pub type Overwrite = conflicts.Overwrite
 pub type Field = policy.Field
 

@@ -2,7 +2,7 @@
 import json { Json }
 import time { Date }
 import ./ledger { Entry }
-import ./policy { Change, Clash, Field, Version }
+import ./policy { Change, Clash, Field, Item, Version }
 
 part conflicts_terms
 
@@ -11,10 +11,15 @@ pub data Conflict is Json { endorsement: Text, effective: Date, reason: Reason }
 pub type Reason =
   | set_aside(Clash)       // It couldn't be applied, and none of it is in force.
   | overwrites(Overwrite)  // It's in force, and undoes part of a backdated endorsement.
+  | reused_id(ReusedId)    // It's in force, but perhaps on another vehicle or driver than it meant.
 
 // `backdated` takes effect earlier but was received later, so the endorsement that overwrites it
 // was written without knowing of it.
 pub data Overwrite { field: Field, value: Text, backdated: Text, backdated_value: Text }
+
+// `backdated` removed this vehicle or driver, and its id was then added again. The input can't tell
+// a replacement from the same one put back.
+pub data ReusedId { item: Item, backdated: Text }
 
 Reason is Json
 
@@ -24,12 +29,18 @@ Reason is Shown {
       :set_aside(clash) => "set aside, because {clash}"
       :overwrites(clash) => "applied, but it sets {clash.field} to {clash.value} "
         + "where backdated {clash.backdated} set it to {clash.backdated_value}"
+      :reused_id(reused) => "applied, but it refers to {reused.item}, "
+        + "which backdated {reused.backdated} removed and which was then added again"
     }
   }
 }
 
 // What one endorsement sets a field to.
 type Instruction { endorsement: Text, received: Int, value: Text }
+
+// For each vehicle and driver, the endorsements that removed it, in the order in which they apply.
+type Removals = Map<Item, List<Removal>>
+type Removal { endorsement: Text, received: Int }
 
 // The entries are in date order, and so is the result.
 pub fn find(entries: [Entry]) -> List<Conflict> {
@@ -44,6 +55,8 @@ pub fn find(entries: [Entry]) -> List<Conflict> {
 
   claim has_every_overwrite(result, entries, entries.size)
   claim has_only_true_overwrites(result, entries)
+  claim has_every_reused_id(result, entries, entries.size)
+  claim has_only_true_reused_ids(result, entries)
 
   // Both of an overwrite's values are really on the policy once their endorsements have applied.
   claim every conflict in result {
@@ -72,11 +85,18 @@ pub fn find(entries: [Entry]) -> List<Conflict> {
   // Of the instructions so far, each field has one that took effect last and one that was received
   // last.
   var last = Map<Field, Instruction>(), newest = Map<Field, Instruction>()
+  var removals = Removals()
   var conflicts = List<Conflict>()
   for at, entry in entries {
     invariant every field: Field { last.get(field) == last_instruction(entries[..at], field) }
     invariant every field: Field {
       newest.get(field) == newest_instruction(entries[..at], field)
+    }
+
+    invariant every item: Item {
+      every received: Int {
+        remover_after(removals, item, received) == last_remover(entries[..at], item, received)
+      }
     }
 
     // What was set aside so far is listed.
@@ -85,25 +105,23 @@ pub fn find(entries: [Entry]) -> List<Conflict> {
     }
 
     invariant has_every_overwrite(conflicts, entries, at)
+    invariant has_every_reused_id(conflicts, entries, at)
 
     // Nothing false has been listed.
     invariant has_only_true_overwrites(conflicts, entries)
+    invariant has_only_true_reused_ids(conflicts, entries)
 
-    (id, effective) = (entry.endorsement.id, entry.endorsement.effective)
     if entry.clash is some(clash) {
-      conflicts.push(Conflict { endorsement: id, effective, reason: :set_aside(clash) })
+      flag(edit conflicts, entry, [:set_aside(clash)])
     } else {
-      spec before = conflicts
-      overwrites = record_instructions(edit last, edit newest, entry)
-      for done, overwrite in overwrites {
-        invariant before.is_prefix_of(conflicts) and conflicts.size == before.size + done
-        invariant every i in 0..done {
-          names(conflicts[before.size + i], entry)
-            and conflicts[before.size + i].reason == :overwrites(overwrites[i])
-        }
+      reused = reused_ids(removals, entry)
+      flag(edit conflicts, entry, reused.map(found => Reason.reused_id(found)))
+      record_removals(edit removals, entry)
+      prove has_every_reused_id(conflicts, entries, at + 1)
+      prove has_every_overwrite(conflicts, entries, at)
 
-        conflicts.push(Conflict { endorsement: id, effective, reason: :overwrites(overwrite) })
-      }
+      overwrites = record_instructions(edit last, edit newest, entry)
+      flag(edit conflicts, entry, overwrites.map(found => Reason.overwrites(found)))
 
       // The earlier overwrites are still listed.
       prove has_every_overwrite(conflicts, entries, at)
@@ -111,6 +129,117 @@ pub fn find(entries: [Entry]) -> List<Conflict> {
   }
 
   conflicts
+}
+
+// Adds a conflict of the entry's for each reason.
+fn flag(edit conflicts: List<Conflict>, entry: Entry, reasons: [Reason]) {
+  claim (old conflicts).is_prefix_of(conflicts)
+  claim conflicts.size == (old conflicts).size + reasons.size
+  claim every at, reason in reasons {
+    added = conflicts[(old conflicts).size + at]
+    names(added, entry) and added.reason == reason
+  }
+
+  (id, effective) = (entry.endorsement.id, entry.endorsement.effective)
+  for reason in reasons {
+    conflicts.push(Conflict { endorsement: id, effective, reason })
+  }
+}
+
+// What the entry refers to that a backdated endorsement removed. Of several, this names the last.
+// One that applies earlier and was received later is backdated, since ties apply as received.
+fn reused_ids(removals: Removals, entry: Entry) -> List<ReusedId> {
+  claim every reused: ReusedId {
+    result.has(reused)
+      == (policy.relies_on(entry.endorsement.changes, reused.item)
+        and remover_after(removals, reused.item, entry.received) == reused.backdated)
+  }
+
+  items_relied_on(entry.endorsement.changes).filter_map(item => {
+    ReusedId { item, backdated: try remover_after(removals, item, entry.received) }
+  })
+}
+
+// The last endorsement to remove the item, of those that were received after `received`.
+fn remover_after(removals: Removals, item: Item, received: Int) -> Text? {
+  (try removals.get(item)).last_where(removal => removal.received > received)?.endorsement
+}
+
+// Coverages are left out, since the tables fix what their ids mean.
+fn record_removals(edit removals: Removals, entry: Entry) {
+  proved require entry.clash is none
+  claim every item: Item {
+    every received: Int {
+      remover_after(removals, item, received)
+        == if removes_after(entry, item, received) {
+          some(entry.endorsement.id)
+        } else {
+          remover_after(old removals, item, received)
+        }
+    }
+  }
+
+  (id, changes) = (entry.endorsement.id, entry.endorsement.changes)
+  for done, change in changes {
+    invariant every item: Item {
+      every received: Int {
+        is_removed = entry.received > received and policy.frees_id(changes[..done], item)
+        remover_after(removals, item, received)
+          == if is_removed { some(id) } else { remover_after(old removals, item, received) }
+      }
+    }
+
+    removed: Item = match change {
+      :remove_vehicle(vehicle) => :vehicle(vehicle)
+      :remove_driver(driver) => :driver(driver)
+      else => continue
+    }
+
+    removals.get_or_insert(removed, []).push(Removal { endorsement: id, received: entry.received })
+  }
+}
+
+// What the changes refer to without having added it, in the order in which they first do.
+fn items_relied_on(changes: [Change]) -> Set<Item> {
+  claim every item: Item { result.has(item) == policy.relies_on(changes, item) }
+
+  var items = Set<Item>(), added = Set<Item>()
+  for done, change in changes {
+    invariant every item: Item { items.has(item) == policy.relies_on(changes[..done], item) }
+    invariant every item: Item {
+      added.has(item) == changes[..done].any(earlier => policy.adds(earlier, item))
+    }
+
+    items.extend(items_referred_to_by(change).filter(item => not added.has(item)))
+    if item_added_by(change) is some(item) { added.add(item) }
+  }
+
+  items
+}
+
+fn items_referred_to_by(change: Change) -> List<Item> {
+  claim every item: Item { result.has(item) == policy.refers_to(change, item) }
+
+  match change {
+    :add_vehicle(new) => [:driver(new.driver)]
+    :remove_vehicle(id) => [:vehicle(id)]
+    :reclassify_vehicle(new) => [:vehicle(new.id)]
+    :assign_driver(assignment) => [:vehicle(assignment.vehicle), :driver(assignment.driver)]
+    :remove_driver(id) => [:driver(id)]
+    :reclassify_driver(new) => [:driver(new.id)]
+    :remove_coverage(id) => [:coverage(id)]
+    :set_limit(coverage) => [:coverage(coverage.id)]
+    :add_driver(_) | :add_coverage(_) => []
+  }
+}
+
+fn item_added_by(change: Change) -> Item? {
+  match change {
+    :add_vehicle(new) => :vehicle(new.id)
+    :add_driver(new) => :driver(new.id)
+    :add_coverage(new) => :coverage(new.id)
+    else => none
+  }
 }
 
 // Records what the entry sets, and returns where that goes against a newer instruction: the one

@@ -136,3 +136,44 @@ test "an overwrite is found however far into either endorsement it is" {
       "may: applied, but it sets the liability limit to 300k where backdated march set it to 500k",
     ]
 }
+
+fn swap_van(id: Str, month_and_day: Str) -> Endorsement {
+  endorsement(id, month_and_day, [:remove_vehicle("van"), add_vehicle("van", "cargo", "ann")])
+}
+
+// Each flagged endorsement, with what it refers to and the endorsement that removed that.
+fn reused_after(received: [Endorsement]) -> List<Text> {
+  ledger_after(received).conflicts().filter_map(conflict => {
+    :reused_id(reused) = conflict.reason else return none
+    "{conflict.endorsement}: {reused.item}, {reused.backdated}"
+  })
+}
+
+test "a swap that was known doesn't hide an earlier one that wasn't" {
+  sale = endorsement("sale", "05-01", [:remove_vehicle("van")])
+  expect reused_after([swap_van("april", "04-01"), sale, swap_van("march", "03-01")])
+    == ["april: vehicle van, march", "sale: vehicle van, march"]
+}
+
+test "a swap with the same date isn't backdated" {
+  class = endorsement("class", "05-01", [reclassify_vehicle("van", "sedan")])
+  expect conflicts_after([class, swap_van("swap", "05-01")]).is_empty()
+  expect conflicts_after([swap_van("swap", "05-01"), class]).is_empty()
+}
+
+test "a backdated endorsement removes an id even if it added that id itself" {
+  expect reused_after([
+    endorsement("sale", "03-01", [:remove_vehicle("van")]),
+    endorsement("back", "05-01", [add_vehicle("van", "cargo", "ann")]),
+    endorsement("class", "06-01", [reclassify_vehicle("van", "sedan")]),
+    endorsement("loan", "04-01", [add_vehicle("van", "cargo", "ann"), :remove_vehicle("van")]),
+  ]) == ["class: vehicle van, loan"]
+}
+
+test "a driver isn't taken for a vehicle with the same id" {
+  expect reused_after([
+    endorsement("hire", "04-01", [add_driver("van", "young"), assign_driver("van", "van")]),
+    endorsement("class", "05-01", [reclassify_driver("van", "standard")]),
+    swap_van("march", "03-01"),
+  ]) == ["hire: vehicle van, march"]
+}

@@ -137,3 +137,59 @@ spec fn has_only_true_overwrites(conflicts: [Conflict], entries: [Entry]) -> Boo
     }
   }
 }
+
+// The entry is in force, removes the vehicle or driver, and was received after `received`.
+spec fn removes_after(entry: Entry, item: Item, received: Int) -> Bool {
+  entry.clash is none
+    and entry.received > received
+    and policy.frees_id(entry.endorsement.changes, item)
+}
+
+spec fn last_remover(entries: [Entry], item: Item, received: Int) -> Text? {
+  // If any of the entries removes the item, it's the last that does.
+  claim every entry in entries {
+    if removes_after(entry, item, received) { result is not none }
+  }
+
+  claim result is none or any at, entry in entries {
+    entry.endorsement.id == result
+      and removes_after(entry, item, received)
+      and every later in at + 1..entries.size { not removes_after(entries[later], item, received) }
+  }
+
+  last = try entries.last()
+  if removes_after(last, item, received) { return last.endorsement.id }
+  last_remover(entries[..entries.size - 1], item, received)
+}
+
+spec fn reused_id_at(entries: [Entry], at: Int, item: Item) -> ReusedId? {
+  entry = try entries.get(at)
+  if entry.clash is not none or not policy.relies_on(entry.endorsement.changes, item) {
+    return none
+  }
+
+  ReusedId { item, backdated: try last_remover(entries[..at], item, entry.received) }
+}
+
+// Each reused id that one of the first `count` entries refers to is among the conflicts.
+spec fn has_every_reused_id(conflicts: [Conflict], entries: [Entry], count: Int) -> Bool {
+  every at, entry in entries {
+    every item: Item {
+      if at < count and reused_id_at(entries, at, item) is some(reused) {
+        any conflict in conflicts {
+          names(conflict, entry) and conflict.reason == :reused_id(reused)
+        }
+      }
+    }
+  }
+}
+
+spec fn has_only_true_reused_ids(conflicts: [Conflict], entries: [Entry]) -> Bool {
+  every conflict in conflicts {
+    if conflict.reason is :reused_id(reused) {
+      any at, entry in entries {
+        names(conflict, entry) and reused_id_at(entries, at, reused.item) == reused
+      }
+    }
+  }
+}

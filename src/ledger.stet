@@ -188,7 +188,11 @@ pub fn Ledger.conflicts(self) -> List<Conflict> {
     every backdated in @entries {
       every item: Item {
         if missed_removal(entry, backdated, item) {
-          any conflict in result { conflicts.names(conflict, entry) }
+          any conflict in result {
+            conflicts.names(conflict, entry)
+              and conflict.reason is :reused_id(reused)
+              and reused.item == item
+          }
         }
       }
     }
