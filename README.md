@@ -96,6 +96,8 @@ at the top of [src/timeline.stet](src/timeline.stet).
 - An endorsement in force is listed with each vehicle or driver that it refers to and that a
   backdated endorsement removed, even if that id has been added again. Changes that follow its own
   addition of the id don't count.
+- No other reused id is listed, so a history received in date order has none. Each names a backdated
+  endorsement that removed it, and of several, the one that applies last.
 - The report has all of those conflicts. The JSON that's printed means that report, and the
   statement ends with a line for each conflict. What that line says is only tested.
 - Once it has read its files and accepted their contents, the command exits with 3 if it couldn't

@@ -58,6 +58,8 @@ pub type Ledger {
   pub readonly adjustments: List<Adjustment>,  // one for each endorsement, as received
 }
   claim is_in_date_order(@entries)
+  claim has_ties_as_received(@entries)
+  claim every entry in @entries { entry.received < @entries.size }
   claim every entry in @entries { @timeline.term.has(entry.endorsement.effective) }
   claim follows(@timeline, @original, @entries)
   claim has_true_clashes(@original, @entries)
@@ -196,6 +198,23 @@ pub fn Ledger.conflicts(self) -> List<Conflict> {
         }
       }
     }
+  }
+
+  // A reused id is only listed for a backdated removal that's in force, so never if nothing was
+  // reported late.
+  claim every conflict in result {
+    if conflict.reason is :reused_id(reused) {
+      any entry in @entries {
+        conflicts.names(conflict, entry) and any backdated in @entries {
+          backdated.endorsement.id == reused.backdated
+            and missed_removal(entry, backdated, reused.item)
+        }
+      }
+    }
+  }
+
+  claim if were_received_in_date_order(@entries) {
+    every conflict in result { conflict.reason is not :reused_id(_) }
   }
 
   conflicts.find(@entries)

@@ -29,6 +29,22 @@ spec fn is_in_date_order(entries: [Entry]) -> Bool {
   }
 }
 
+spec fn has_ties_as_received(entries: [Entry]) -> Bool {
+  every i in 0..entries.size {
+    every j in 0..i {
+      if entries[j].day() == entries[i].day() { entries[j].received < entries[i].received }
+    }
+  }
+}
+
+spec fn were_received_in_date_order(entries: [Entry]) -> Bool {
+  every first in entries {
+    every second in entries {
+      if first.received < second.received { first.day() <= second.day() }
+    }
+  }
+}
+
 // Each day has the version that on-time reporting would give it.
 spec fn follows(timeline: Timeline, original: Version, entries: [Entry]) -> Bool {
   every day in timeline.term.start.day_number()..timeline.term.end.day_number() {
