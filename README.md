@@ -66,6 +66,10 @@ means. In JSON, the reason looks like this:
 
     {"reused_id": {"item": {"vehicle": "van"}, "backdated": "E2"}}
 
+An underwriter puts a conflict right by issuing a further endorsement. Nothing withdraws one or
+marks a conflict as settled, so it's listed, and the command exits with 1, for as long as its cause
+is there.
+
 **Speed.** Each endorsement that is reapplied copies and rates the policy once. With 1,000 vehicles,
 2,000 endorsements take about a second in date order, eight seconds if each is up to a month late,
 and two minutes in random order.
