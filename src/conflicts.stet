@@ -109,7 +109,7 @@ pub fn find(entries: [Entry]) -> List<Conflict> {
 
     // Nothing false has been listed.
     invariant has_only_true_overwrites(conflicts, entries)
-    invariant has_only_true_reused_ids(conflicts, entries)
+      and has_only_true_reused_ids(conflicts, entries)
 
     if entry.clash is some(clash) {
       flag(edit conflicts, entry, [:set_aside(clash)])
@@ -118,7 +118,6 @@ pub fn find(entries: [Entry]) -> List<Conflict> {
       flag(edit conflicts, entry, reused.map(found => Reason.reused_id(found)))
       record_removals(edit removals, entry)
       prove has_every_reused_id(conflicts, entries, at + 1)
-      prove has_every_overwrite(conflicts, entries, at)
 
       overwrites = record_instructions(edit last, edit newest, entry)
       flag(edit conflicts, entry, overwrites.map(found => Reason.overwrites(found)))
