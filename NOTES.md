@@ -1,24 +1,28 @@
 # Notes
 
 ## Open questions
-- **Does it count as a removal if a backdated endorsement adds an id and then removes it?** Here it
-  does, since rule 7 makes no exception for that. So a later endorsement that refers to the id is
-  flagged, though the vehicle or driver that it meant wasn't touched.
+- **Should `left_off` list something that the same endorsement adds and then removes?** Here it
+  does, since the endorsement adds it. So a set-aside loan of a truck says that it leaves the truck
+  off, though applying it would have too.
 
 ## Rules that must always hold
 1. Every day of the term has exactly one version of the policy.
 2. No endorsement is silently dropped. One that refers to something since removed is flagged as a
-   conflict.
-3. The original premium plus all adjustments equals the corrected timeline's price, to the cent.
+   conflict. Only an underwriter's decision withdraws one, and it then stays on file.
+3. An adjustment, once made, never changes. The original premium plus all adjustments equals the
+   corrected timeline's price, to the cent.
 4. Reporting a change late gives the same coverage and price as reporting it on time, after any
    others of its date that are on file, and leaves the days before it alone.
 5. An endorsement applies whole or not at all, and never leaves a vehicle with a driver who isn't on
    the policy.
-6. An endorsement that is refused changes nothing.
-7. No endorsement is applied without a conflict to a vehicle or driver that a backdated endorsement
-   removed, even if that id has been added again.
+6. An endorsement or a decision that is refused changes nothing.
+7. No endorsement is applied without a conflict, open or accepted, to a vehicle or driver that a
+   backdated endorsement removed, even if that id has been added again.
 8. Each conflict over a reused id names a removal that's really in force. A history received in date
    order has none.
+9. No conflict is hidden unless an underwriter accepted that very conflict.
+10. Coverage, price and conflicts (open or accepted) are those of the same history without the
+    withdrawn and replaced endorsements.
 
 ## Other rules
 - Endorsements with the same date apply in the order received, and so do the changes within one. So
@@ -34,15 +38,27 @@
 - For a reused id, an endorsement refers to a vehicle or driver that it removes, reclassifies or
   names in an assignment, and to the driver of a vehicle that it adds. A change doesn't refer to an
   id that an earlier change of the same endorsement added.
-- It doesn't matter which endorsement added a reused id again, or with what values.
+- It doesn't matter which endorsement added a reused id again, or with what values. One that adds an
+  id and then removes it counts as removing it.
 - A reused id is listed once for each endorsement in force that refers to it, and names the
   backdated removal that applies last. An endorsement that's set aside has no other conflict.
 - Conflicts are in the order in which their endorsements apply. Within one, reused ids come before
   overwrites, in the order in which it first refers to them, with an assignment's vehicle before its
   driver.
 - An endorsement is refused, and not kept as a conflict, if its date is outside the term, its id has
-  been used, or it names a class, coverage or limit that the tables lack. The command then prints no
-  report.
+  been used by an endorsement or a decision, or it names a class, coverage or limit that the tables
+  lack. The command then prints no report.
+- A withdrawn or replaced endorsement's id stays used. A decision can't be decided on, so an
+  acceptance can't be taken back, though the endorsement can still be withdrawn or replaced.
+- A replacement is received now, so it applies after the others of its date, and nothing received
+  before it counts as backdated against it.
+- A decision's adjustment never names the withdrawn endorsement as set aside or restored. It names a
+  replacement that makes no sense as set aside.
+- A decision's list of conflicts is a record of that moment, and never changes.
+- `left_off` is judged against the version in force on the endorsement's date, once all of that
+  date's endorsements have applied. It goes by id alone, and has each item once, in the order first
+  added.
+- A note of only spaces isn't empty. An ordinary endorsement can't have a note.
 - One set of tables holds for the whole term, and base rates are for the whole term, however long it
   is. There are no fees, taxes or minimum premiums.
 - A vehicle class needs a base rate for every coverage in the tables, even one that the policy
@@ -57,6 +73,9 @@
   driver factor and a limit factor whose product is above about 92,000,000,000.
 - The rate cap is judged on what's known when an endorsement arrives. So a purchase can be refused
   because an earlier sale hasn't been reported yet, and has to be sent again afterward. Rule 4 is
-  about the endorsements that were accepted.
+  about the endorsements that weren't refused.
+- A decision is refused if any endorsement that it reapplies would break the rate cap, even if
+  another of the same date brings the rate down again. A replacement is judged whole, so the
+  withdrawal alone needn't be under the cap.
 - Ids, classes and limits are compared exactly.
 - A history that's out of date order may take as long as README.md says under Speed.
