@@ -3,10 +3,16 @@ import json { Json }
 import time { Date }
 import ./ledger { Entry }
 import ./policy { Change, Clash, Field, Item, Version }
+import ./timeline { Timeline }
 
 part conflicts_terms
 
-pub data Conflict is Json { endorsement: Text, effective: Date, reason: Reason }
+pub data Conflict is Json {
+  endorsement: Text,
+  effective: Date,
+  reason: Reason,
+  left_off: List<Item>,  // if it's set aside, what it adds that the policy lacks on its date
+}
 
 pub type Reason =
   | set_aside(Clash)       // It couldn't be applied, and none of it is in force.
@@ -42,8 +48,8 @@ type Instruction { endorsement: Text, received: Int, value: Text }
 type Removals = Map<Item, List<Removal>>
 type Removal { endorsement: Text, received: Int }
 
-// The entries are in date order, and so is the result.
-pub fn find(entries: [Entry]) -> List<Conflict> {
+// The entries are in date order, and so is the result. The timeline is the one that they lead to.
+pub fn find(entries: [Entry], timeline: Timeline) -> List<Conflict> {
   // An endorsement is listed as set aside if and only if it's out of force.
   claim every entry in entries {
     if entry.clash is not none { result.any(conflict => reports(conflict, entry)) }
@@ -53,6 +59,7 @@ pub fn find(entries: [Entry]) -> List<Conflict> {
     if conflict.reason is :set_aside(_) { entries.any(entry => reports(conflict, entry)) }
   }
 
+  claim has_true_left_off(result, entries, timeline)
   claim has_every_overwrite(result, entries, entries.size)
   claim has_only_true_overwrites(result, entries)
   claim has_every_reused_id(result, entries, entries.size)
@@ -111,8 +118,10 @@ pub fn find(entries: [Entry]) -> List<Conflict> {
     invariant has_only_true_overwrites(conflicts, entries)
       and has_only_true_reused_ids(conflicts, entries)
 
+    invariant has_true_left_off(conflicts, entries, timeline)
+
     if entry.clash is some(clash) {
-      flag(edit conflicts, entry, [:set_aside(clash)])
+      flag(edit conflicts, entry, [:set_aside(clash)], items_left_off(entry, timeline))
     } else {
       reused = reused_ids(removals, entry)
       flag(edit conflicts, entry, reused.map(found => Reason.reused_id(found)))
@@ -131,18 +140,27 @@ pub fn find(entries: [Entry]) -> List<Conflict> {
 }
 
 // Adds a conflict of the entry's for each reason.
-fn flag(edit conflicts: List<Conflict>, entry: Entry, reasons: [Reason]) {
+fn flag(edit conflicts: List<Conflict>, entry: Entry, reasons: [Reason], left_off: [Item] = []) {
   claim (old conflicts).is_prefix_of(conflicts)
   claim conflicts.size == (old conflicts).size + reasons.size
   claim every at, reason in reasons {
     added = conflicts[(old conflicts).size + at]
-    names(added, entry) and added.reason == reason
+    names(added, entry) and added.reason == reason and added.left_off == left_off
   }
 
   (id, effective) = (entry.endorsement.id, entry.endorsement.effective)
   for reason in reasons {
-    conflicts.push(Conflict { endorsement: id, effective, reason })
+    conflicts.push(Conflict { endorsement: id, effective, reason, left_off })
   }
+}
+
+// What the entry adds that isn't on the policy on its date, in the order in which it first does.
+fn items_left_off(entry: Entry, timeline: Timeline) -> List<Item> {
+  claim every item: Item { result.has(item) == is_left_off(item, entry, timeline) }
+
+  version = timeline.version_on(entry.endorsement.effective) else panic("it's dated in the term")
+  added = Set.of(entry.endorsement.changes.filter_map(item_added_by))
+  added.keys().filter(item => not version.has(item))
 }
 
 // What the entry refers to that a backdated endorsement removed. Of several, this names the last.

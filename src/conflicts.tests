@@ -1,7 +1,7 @@
 import ./ledger { Endorsement }
 import ./samples {
-  add_driver, add_vehicle, assign_driver, day, endorsement, ledger_after, reclassify_driver,
-  reclassify_vehicle, set_limit,
+  add_coverage, add_driver, add_vehicle, assign_driver, day, endorsement, ledger_after,
+  reclassify_driver, reclassify_vehicle, set_limit,
 }
 
 fn conflicts_after(received: [Endorsement]) -> List<Text> {
@@ -19,7 +19,8 @@ test "an endorsement to a vehicle that has since been removed is a conflict" {
   ])
 
   reason = Reason.set_aside(:missing(:vehicle("van")))
-  expect book.conflicts() == [Conflict { endorsement: "class", effective: day("05-01"), reason }]
+  expect book.conflicts()
+    == [Conflict { endorsement: "class", effective: day("05-01"), reason, left_off: [] }]
 }
 
 test "a limit on a coverage that has since been removed doesn't bring it back" {
@@ -176,4 +177,31 @@ test "a driver isn't taken for a vehicle with the same id" {
     endorsement("class", "05-01", [reclassify_driver("van", "standard")]),
     swap_van("march", "03-01"),
   ]) == ["hire: vehicle van, march"]
+}
+
+test "what is left off is listed once, in the order first added, unless the policy has it" {
+  book = ledger_after([
+    endorsement("E1", "05-01", [
+      add_vehicle("truck", "cargo", "ann"),
+      add_vehicle("van", "cargo", "ann"),
+      add_coverage("collision", "20k"),
+      :remove_vehicle("truck"),
+      add_driver("truck", "young"),
+      add_vehicle("truck", "sedan", "ann"),
+    ]),
+  ])
+
+  expect book.conflicts()[0].left_off
+    == [:vehicle("truck"), :coverage("collision"), :driver("truck")]
+}
+
+test "what is left off is judged on the endorsement's own date" {
+  truck = add_vehicle("truck", "cargo", "ann")
+  (bought, is_left_off) = each(("04-30", false), ("05-01", false), ("05-02", true))
+  book = ledger_after([
+    endorsement("swap", "05-01", [:remove_vehicle("bus"), truck]),
+    endorsement("purchase", bought, [truck]),
+  ])
+
+  expect book.conflicts()[0].left_off.has(:vehicle("truck")) == is_left_off
 }

@@ -9,6 +9,27 @@ spec fn reports(conflict: Conflict, entry: Entry) -> Bool {
   names(conflict, entry) and conflict.reason is :set_aside(clash) and entry.clash == clash
 }
 
+// The entry adds the item, and the policy lacks it on the entry's date.
+spec fn is_left_off(item: Item, entry: Entry, timeline: Timeline) -> Bool {
+  (any change in entry.endorsement.changes { policy.adds(change, item) })
+    and timeline.in_force(entry.endorsement.effective.day_number()) is some(version)
+    and not version.has(item)
+}
+
+spec fn has_true_left_off(conflicts: [Conflict], entries: [Entry], timeline: Timeline) -> Bool {
+  every conflict in conflicts {
+    if conflict.reason is :set_aside(_) {
+      any entry in entries {
+        reports(conflict, entry) and every item: Item {
+          conflict.left_off.has(item) == is_left_off(item, entry, timeline)
+        }
+      }
+    } else {
+      conflict.left_off.is_empty()
+    }
+  }
+}
+
 // The endorsement is in force, and leaves the field with this value, whatever version it applies
 // to.
 spec fn leaves(entries: [Entry], id: Text, field: Field, value: Text) -> Bool {

@@ -182,7 +182,7 @@ pub fn Ledger.endorse(edit self, endorsement: Endorsement) -> Adjustment fails R
 
 pub fn Ledger.conflicts(self) -> List<Conflict> {
   // This carries `find`'s claims on to the report.
-  claim result == conflicts.find(@entries)
+  claim result == conflicts.find(@entries, @timeline)
 
   // No endorsement is applied without a conflict to a vehicle or driver that a backdated one
   // removed, whatever has been added since.
@@ -217,7 +217,7 @@ pub fn Ledger.conflicts(self) -> List<Conflict> {
     every conflict in result { conflict.reason is not :reused_id(_) }
   }
 
-  conflicts.find(@entries)
+  conflicts.find(@entries, @timeline)
 }
 
 fn Ledger.check(self, endorsement: Endorsement) fails Refusal {

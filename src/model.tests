@@ -1,6 +1,7 @@
 // Compares the ledger with a model that starts again from the original policy each time, and prices
 // one day at a time. The model calls nothing of the library's.
 import time { Date }
+import ./conflicts { Conflict }
 import ./ledger { Adjustment, Endorsement, Ledger, Policy }
 import ./period { Period }
 import ./policy { Change, Version }
@@ -164,8 +165,10 @@ type Outcome {
   days: List<Facts> = [],
   applied: List<Int> = [],
   set_aside: List<Int> = [],
-  conflicts: List<Text> = [],
+  conflicts: List<Finding> = [],
 }
+
+type Finding { position: Int, words: Text, left_off: List<Text> = [] }
 
 fn replay(requests: [Request], term_days: Int) -> Outcome {
   var outcome = Outcome {}, facts = issued_facts()
@@ -175,19 +178,33 @@ fn replay(requests: [Request], term_days: Int) -> Outcome {
       heading = "{position} on {date_of(day)}"
       facts = facts_after(facts, request.steps) catch objection {
         outcome.set_aside.push(position)
-        outcome.conflicts.push("{heading}: set aside, because {objection.words}")
+        outcome.conflicts.push(Finding {
+          position,
+          words: "{heading}: set aside, because {objection.words}",
+        })
+
         continue
       }
 
       reused = reused_ids(requests, outcome.applied, position)
       for words in reused + overwrites(requests, outcome.applied, position) {
-        outcome.conflicts.push("{heading}: applied, but {words}")
+        outcome.conflicts.push(Finding { position, words: "{heading}: applied, but {words}" })
       }
 
       outcome.applied.push(position)
     }
 
     outcome.days.push(facts)
+  }
+
+  for edit finding in outcome.conflicts {
+    if not outcome.set_aside.has(finding.position) { continue }
+    request = requests[finding.position]
+    for need in request.steps.flat_map(needs) {
+      if not need.is_on and not outcome.days[request.day].has(need.fact) {
+        finding.left_off.push_unique(need.item)
+      }
+    }
   }
 
   outcome
@@ -304,6 +321,14 @@ fn facts_of(version: Version) -> Facts {
   facts
 }
 
+fn finding_of(conflict: Conflict) -> Finding {
+  Finding {
+    position: conflict.endorsement.to_int() else panic("an id is a position"),
+    words: "{conflict.endorsement} on {conflict.effective}: {conflict.reason}",
+    left_off: conflict.left_off.map(item => "{item}"),
+  }
+}
+
 fn ids_of(positions: [Int]) -> List<Text> { positions.map(position => "{position}") }
 
 fn is_within_a_cent(amount: Money, cent_days: Int, term_days: Int) -> Bool {
@@ -330,9 +355,7 @@ fn expect_ledger(book: Ledger, requests: [Request], outcome: Outcome) {
   expect billed.units == outcome.price_in_cents()
   expect stretches.sum(stretch => stretch.price) == billed
 
-  conflicts =
-    book.conflicts().map(found => "{found.endorsement} on {found.effective}: {found.reason}")
-  expect conflicts == outcome.conflicts
+  expect book.conflicts().map(finding_of) == outcome.conflicts
 }
 
 fn expect_adjustment(adjustment: Adjustment, before: Outcome, after: Outcome) {

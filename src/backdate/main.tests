@@ -38,7 +38,8 @@ test "the example's JSON report, with a conflict, exits with 1" with scenarios {
     expect printed.original_premium == 1200 and printed.price == 714.41
     expect printed.adjustments.map(adjustment => adjustment.amount) == [226.03, 349.15, -1060.77]
     expect json.encode(printed.conflicts)
-      == `[{"endorsement":"E2","effective":"2026-05-10","reason":{"set_aside":{"missing":{"vehicle":"van"}}}}]`
+      == `[{"endorsement":"E2","effective":"2026-05-10","reason":`
+        + `{"set_aside":{"missing":{"vehicle":"van"}}},"left_off":[]}]`
   })
 }
 
@@ -79,7 +80,8 @@ test "an overwrite alone is printed, and exits with 1" with scenarios {
     expect run.exit_code == 1
     expect json.encode(json.decode_strict<Report>(run.stdout).conflicts)
       == `[{"endorsement":"may","effective":"2026-05-01","reason":{"overwrites":{"field":`
-        + `{"limit":"liability"},"value":"250/500","backdated":"march","backdated_value":"500/1000"}}}]`
+        + `{"limit":"liability"},"value":"250/500","backdated":"march",`
+        + `"backdated_value":"500/1000"}},"left_off":[]}]`
   })
 }
 
@@ -142,7 +144,7 @@ test "a sale that now removes the van's replacement is flagged" with scenarios {
     expect printed.price == 734.47
     expect json.encode(printed.conflicts)
       == `[{"endorsement":"E1","effective":"2026-05-10","reason":`
-        + `{"reused_id":{"item":{"vehicle":"van"},"backdated":"E2"}}}]`
+        + `{"reused_id":{"item":{"vehicle":"van"},"backdated":"E2"}},"left_off":[]}]`
     expect printed_conflicts() == [
       "E1, effective 2026-05-10: applied, but it refers to vehicle van, "
         + "which backdated E2 removed and which was then added again",

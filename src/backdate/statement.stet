@@ -79,7 +79,10 @@ fn adjustment_rows(adjustment: Adjustment) -> List<List<Text>> {
 }
 
 fn conflict_line(conflict: Conflict) -> Text {
-  "{conflict.endorsement}, effective {conflict.effective}: {conflict.reason}"
+  line = "{conflict.endorsement}, effective {conflict.effective}: {conflict.reason}"
+  if conflict.left_off.is_empty() { return line }
+  items = conflict.left_off.map(item => "{item}")
+  "{line}; this leaves off {listing(items)}"
 }
 
 fn dates(days: Period) -> Text { "{days.start} until {days.end}" }

@@ -1,5 +1,7 @@
 import ../ledger { Endorsement }
-import ../samples { add_vehicle, assign_driver, endorsement, ledger_after, reclassify_vehicle }
+import ../samples {
+  add_driver, add_vehicle, assign_driver, endorsement, ledger_after, reclassify_vehicle,
+}
 
 fn statement_after(received: [Endorsement]) -> Text { render(Report.of(ledger_after(received))) }
 
@@ -29,6 +31,18 @@ test "each endorsement that an adjustment sets aside or restores is named" {
 
   expect text.contains("    class is set aside\n    driver is set aside\n")
   expect text.contains("    class is restored\n    driver is restored\n")
+}
+
+test "a conflict's line ends with what it leaves off" {
+  text = statement_after([
+    endorsement("E1", "05-01", [
+      :remove_vehicle("bus"),
+      add_vehicle("truck", "cargo", "ann"),
+      add_driver("cy", "young"),
+    ]),
+  ])
+
+  expect text.ends_with("bus is not on the policy; this leaves off vehicle truck, driver cy\n")
 }
 
 test "an id can't forge a line" {
