@@ -64,6 +64,7 @@ pub type Ledger {
   claim follows(@timeline, @original, @entries)
   claim has_true_clashes(@original, @entries)
   claim is_rated_by(@timeline, @tables)
+  claim rate_of(@tables, @original) is some(rate) and rate.units == @original_premium.units
   claim @tables.lists_version(@original) and are_listed(@tables, @entries)
 
   // What has been billed is the timeline's price, to the cent.
@@ -103,12 +104,8 @@ pub fn Ledger.new(take tables: Tables, issued: Policy) -> Ledger fails Refusal {
 pub fn Ledger.endorse(edit self, endorsement: Endorsement) -> Adjustment fails Refusal {
   spec day = endorsement.effective.day_number()
   claim if fails { identical(self, old self) }
-  claim identical(@original, old @original) and @original_premium == old @original_premium
-  claim identical(@tables, old @tables) and @timeline.term == old @timeline.term
-  claim if succeeds {
-    @adjustments == old @adjustments + [result] and result.endorsement == endorsement.id
-  }
-
+  claim @has_same_basis(old self)
+  claim if succeeds { @has_billed(old self, endorsement.id, result) }
   claim if succeeds { result.repricings == (old @timeline).repricings(@timeline) }
 
   // A mistake is always refused. Anything else is accepted, unless it would lead to a premium that
@@ -138,46 +135,12 @@ pub fn Ledger.endorse(edit self, endorsement: Endorsement) -> Adjustment fails R
 
   @check(endorsement)
 
-  // This works on a copy, since a premium may still turn out to be too large.
   at = @entries.partition_point(
     entry => not entry.endorsement.effective.is_after(endorsement.effective)
   )
-  lifted = @entries[at..]
-  var corrected = copy @timeline
-  corrected.lift_after(endorsement.effective)
   var pending: List<Entry> = [Entry { endorsement, received: @entries.size, clash: none }]
-  pending.extend(lifted)
-  var reapplied = List<Entry>()
-  proof lifting(@original, @entries, at, day)
-  for position, entry in pending {
-    invariant corrected.term == @timeline.term and reapplied.size == position
-    invariant every i in 0..position { is_same_filing(reapplied[i], pending[i]) }
-    invariant every earlier in corrected.term.start.day_number()..day {
-      identical(corrected.in_force(earlier), @timeline.in_force(earlier))
-    }
-
-    invariant is_rated_by(corrected, @tables)
-    invariant follows(corrected, @original, @entries[..at] + reapplied)
-    invariant has_true_clashes(@original, @entries[..at] + reapplied)
-    invariant are_listed(@tables, @entries[..at] + reapplied)
-
-    spec before = corrected
-    proof latest_is_listed(@tables, @original, @entries[..at] + reapplied, corrected)
-    prove every change in entry.endorsement.changes { @tables.lists(change) }
-    clash = apply(edit corrected, @tables, entry.endorsement)
-    next = Entry { ..entry, clash }
-    proof reapplying(@original, @entries[..at] + reapplied, next, before, corrected)
-    prove identical(@entries[..at] + reapplied + [next], @entries[..at] + (reapplied + [next]))
-    reapplied.push(next)
-  }
-
-  repricings = @timeline.repricings(corrected)
-  adjustment = Adjustment.of(endorsement.id, repricings, lifted, reapplied)
-  @timeline = corrected
-  @entries.truncate(at)
-  @entries.append(reapplied)
-  @adjustments.push(adjustment)
-  adjustment
+  pending.extend(@entries[at..])
+  @refile(endorsement.id, at, pending)
 }
 
 pub fn Ledger.conflicts(self) -> List<Conflict> {
@@ -218,6 +181,69 @@ pub fn Ledger.conflicts(self) -> List<Conflict> {
   }
 
   conflicts.find(@entries, @timeline)
+}
+
+// Lifts off the entries from `at` on, applies `pending` in their place, and bills the difference.
+fn Ledger.refile(edit self, id: Str, at: Int, pending: [Entry]) -> Adjustment fails Refusal {
+  proved require is_between_dates(@entries, at)
+  proved require @could_file(@entries[..at] + pending)
+  claim if fails { identical(self, old self) }
+  claim succeeds or fails :unrated(:too_large)
+  claim if fails :unrated(:too_large) { apply failed _ }
+  claim @has_same_basis(old self)
+  claim if succeeds { @has_billed(old self, id, result) }
+  claim if succeeds { result.repricings == (old @timeline).repricings(@timeline) }
+  claim if succeeds { are_same_filings(@entries, (old @entries)[..at] + pending) }
+  claim every day in @timeline.term.start.day_number()..@timeline.term.end.day_number() {
+    if are_after((old @entries)[at..], day) and are_after(pending, day) {
+      identical(@timeline.in_force(day), (old @timeline).in_force(day))
+    }
+  }
+
+  // This works on a copy, since a premium may still turn out to be too large.
+  var corrected = @timeline_before(at)
+  var reapplied = List<Entry>()
+  for position, entry in pending {
+    invariant corrected.term == @timeline.term and reapplied.size == position
+    invariant every i in 0..position { is_same_filing(reapplied[i], pending[i]) }
+    invariant is_rated_by(corrected, @tables)
+    invariant follows(corrected, @original, @entries[..at] + reapplied)
+    invariant has_true_clashes(@original, @entries[..at] + reapplied)
+    invariant are_listed(@tables, @entries[..at] + reapplied)
+
+    spec before = corrected
+    proof latest_is_listed(@tables, @original, @entries[..at] + reapplied, corrected)
+    prove every change in entry.endorsement.changes { @tables.lists(change) }
+    clash = apply(edit corrected, @tables, entry.endorsement)
+    next = Entry { ..entry, clash }
+    proof reapplying(@original, @entries[..at] + reapplied, next, before, corrected)
+    prove identical(@entries[..at] + reapplied + [next], @entries[..at] + (reapplied + [next]))
+    reapplied.push(next)
+  }
+
+  adjustment = Adjustment.of(id, @timeline.repricings(corrected), @entries[at..], reapplied)
+  @timeline = corrected
+  @entries.truncate(at)
+  @entries.append(reapplied)
+  @adjustments.push(adjustment)
+  adjustment
+}
+
+// The timeline that the entries before `at` lead to.
+fn Ledger.timeline_before(self, at: Int) -> Timeline {
+  proved require is_between_dates(@entries, at)
+  claim result.term == @timeline.term and is_rated_by(result, @tables)
+  claim follows(result, @original, @entries[..at])
+
+  if at == 0 {
+    return Timeline.new(@timeline.term, @original, @original_premium)
+  }
+
+  last = @entries[at - 1].endorsement.effective
+  proof lifting(@original, @entries, at, last.day_number())
+  var earlier = copy @timeline
+  earlier.lift_after(last)
+  earlier
 }
 
 fn Ledger.check(self, endorsement: Endorsement) fails Refusal {

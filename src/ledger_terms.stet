@@ -102,6 +102,42 @@ spec fn is_same_filing(first: Entry, second: Entry) -> Bool {
   first.endorsement == second.endorsement and first.received == second.received
 }
 
+spec fn are_same_filings(first: [Entry], second: [Entry]) -> Bool {
+  first.size == second.size and every at, entry in first { is_same_filing(entry, second[at]) }
+}
+
+spec fn are_after(entries: [Entry], day: Int) -> Bool {
+  every entry in entries { entry.day() > day }
+}
+
+// No date has entries on both sides of the position.
+spec fn is_between_dates(entries: [Entry], at: Int) -> Bool {
+  0 <= at <= entries.size and (at == 0 or are_after(entries[at..], entries[at - 1].day()))
+}
+
+// Whether these could be the entries after the next adjustment, whichever of them are in force.
+spec fn Ledger.could_file(self, entries: [Entry]) -> Bool {
+  is_in_date_order(entries)
+    and has_ties_as_received(entries)
+    and are_listed(@tables, entries)
+    and every entry in entries {
+      entry.received < entries.size and @timeline.term.has(entry.endorsement.effective)
+    }
+}
+
+// The tables and the policy as issued are the same in both.
+spec fn Ledger.has_same_basis(self, other: Ledger) -> Bool {
+  identical(@original, other.original)
+    and @original_premium == other.original_premium
+    and identical(@tables, other.tables)
+    and @timeline.term == other.timeline.term
+}
+
+// There's one more adjustment than before, under this id, and the others are as they were.
+spec fn Ledger.has_billed(self, before: Ledger, id: Str, adjustment: Adjustment) -> Bool {
+  @adjustments == before.adjustments + [adjustment] and adjustment.endorsement == id
+}
+
 // Both are in force, and the entry refers to a vehicle or driver that `backdated` had removed by
 // then, though that wasn't yet known.
 spec fn missed_removal(entry: Entry, backdated: Entry, item: Item) -> Bool {
