@@ -3,6 +3,7 @@
 pub module
 
 import ./src/conflicts
+import ./src/decision
 import ./src/ledger
 import ./src/period
 import ./src/policy
@@ -50,6 +51,10 @@ pub type Item = policy.Item
 pub type ReusedId = conflicts.ReusedId
 pub type Overwrite = conflicts.Overwrite
 pub type Field = policy.Field
+
+// What the underwriter has decided.
+pub type Decision = decision.Decision
+pub type Action = decision.Action
 
 // All of that in one value, which can be written as JSON.
 pub type Report = report.Report

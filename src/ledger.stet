@@ -1,6 +1,7 @@
 // The heart of the library: a policy, every endorsement to it, and what has been billed.
 import time { Date }
 import ./conflicts { Conflict }
+import ./decision { Action, Decision }
 import ./period { Period }
 import ./policy { Change, Clash, Coverage, Driver, Field, Item, Vehicle, Version }
 import ./rating { Money, Rate, Tables, Unrated }
@@ -19,16 +20,16 @@ pub data Policy {
 // The changes apply in order from the start of the effective date, either all of them or none.
 pub data Endorsement { id: Text, effective: Date, changes: List<Change> }
 
-// An endorsement on file. It's in force unless it has a clash.
+// An endorsement that hasn't been withdrawn. It's in force unless it has a clash.
 pub data Entry {
   endorsement: Endorsement,
-  received: Int,  // how many were received before it
+  received: Int,  // how many endorsements and decisions were received before it
   clash: Clash?,
 }
 
-// What came of receiving one endorsement. A negative amount is a refund.
+// What came of receiving one endorsement or decision. A negative amount is a refund.
 pub data Adjustment {
-  endorsement: Text,
+  endorsement: Text,  // its id, even if it's a decision
   amount: Money,
   repricings: List<Repricing>,
   set_aside: List<Text>,  // endorsements that it took out of force, or itself if it never applied
@@ -36,7 +37,15 @@ pub data Adjustment {
 }
 
 // A mistake in the input. Unlike a conflict, it isn't kept for an underwriter.
-pub type Refusal = invalid_policy(Clash) | unrated(Unrated) | outside_term(Date) | duplicate_id
+pub type Refusal =
+  | invalid_policy(Clash)
+  | unrated(Unrated)
+  | outside_term(Date)
+  | duplicate_id
+  | id_of_decision
+  | no_note
+  | unknown_endorsement(Text)
+  | already_withdrawn(Text)
 
 Refusal is Shown {
   fn text(self) -> Text {
@@ -45,6 +54,10 @@ Refusal is Shown {
       :unrated(unrated) => "{unrated}"
       :outside_term(date) => "{date} is outside the term"
       :duplicate_id => "an earlier endorsement has the same id"
+      :id_of_decision => "an earlier decision has the same id"
+      :no_note => "its note is missing or empty"
+      :unknown_endorsement(id) => "no endorsement {id} has been received"
+      :already_withdrawn(id) => "endorsement {id} has already been withdrawn or replaced"
     }
   }
 }
@@ -55,17 +68,22 @@ pub type Ledger {
   pub readonly original_premium: Money,
   pub readonly timeline: Timeline,
   pub readonly entries: List<Entry>,           // by effective date, and within a date as received
-  pub readonly adjustments: List<Adjustment>,  // one for each endorsement, as received
+  pub readonly withdrawn: List<Endorsement>,   // on file, but never to apply again
+  pub readonly decisions: List<Decision>,      // as received
+  pub readonly adjustments: List<Adjustment>,  // one for each endorsement or decision, as received
 }
   claim is_in_date_order(@entries)
   claim has_ties_as_received(@entries)
-  claim every entry in @entries { entry.received < @entries.size }
+  claim every entry in @entries { entry.received < @adjustments.size }
   claim every entry in @entries { @timeline.term.has(entry.endorsement.effective) }
   claim follows(@timeline, @original, @entries)
   claim has_true_clashes(@original, @entries)
   claim is_rated_by(@timeline, @tables)
   claim rate_of(@tables, @original) is some(rate) and rate.units == @original_premium.units
   claim @tables.lists_version(@original) and are_listed(@tables, @entries)
+
+  // An id means one endorsement, so one that has been withdrawn never applies again.
+  claim have_distinct_ids(@entries) and are_none_of(@entries, @withdrawn)
 
   // What has been billed is the timeline's price, to the cent.
   claim @original_premium.units + @adjustments.sum(adjustment => adjustment.amount.units)
@@ -78,6 +96,7 @@ pub fn Ledger.new(take tables: Tables, issued: Policy) -> Ledger fails Refusal {
 
   claim if succeeds { identical(result.tables, old tables) }
   claim if succeeds { result.entries.is_empty() and result.adjustments.is_empty() }
+  claim if succeeds { result.withdrawn.is_empty() and result.decisions.is_empty() }
   claim if succeeds {
     result.original_premium.units == result.tables.cents_for(result.original)
   }
@@ -95,6 +114,8 @@ pub fn Ledger.new(take tables: Tables, issued: Policy) -> Ledger fails Refusal {
     original_premium: timeline.price(),
     timeline,
     entries: [],
+    withdrawn: [],
+    decisions: [],
     adjustments: [],
   }
 }
@@ -105,6 +126,7 @@ pub fn Ledger.endorse(edit self, endorsement: Endorsement) -> Adjustment fails R
   spec day = endorsement.effective.day_number()
   claim if fails { identical(self, old self) }
   claim @has_same_basis(old self)
+  claim @withdrawn == old @withdrawn and @decisions == old @decisions
   claim if succeeds { @has_billed(old self, endorsement.id, result) }
   claim if succeeds { result.repricings == (old @timeline).repricings(@timeline) }
 
@@ -118,7 +140,7 @@ pub fn Ledger.endorse(edit self, endorsement: Endorsement) -> Adjustment fails R
   claim if succeeds { @entries.size == (old @entries).size + 1 }
   claim if succeeds {
     @entries.any(
-      entry => entry.endorsement == endorsement and entry.received == (old @entries).size
+      entry => entry.endorsement == endorsement and entry.received == (old @adjustments).size
     )
   }
 
@@ -138,9 +160,39 @@ pub fn Ledger.endorse(edit self, endorsement: Endorsement) -> Adjustment fails R
   at = @entries.partition_point(
     entry => not entry.endorsement.effective.is_after(endorsement.effective)
   )
-  var pending: List<Entry> = [Entry { endorsement, received: @entries.size, clash: none }]
+  var pending: List<Entry> = [Entry { endorsement, received: @adjustments.size, clash: none }]
   pending.extend(@entries[at..])
   @refile(endorsement.id, at, pending)
+}
+
+// Takes an endorsement back, as if it had never been received, and bills the difference under `id`.
+pub fn Ledger.withdraw(edit self, id: Str, endorsement: Str, note: Str) -> Adjustment
+    fails Refusal {
+  claim if fails { identical(self, old self) }
+  claim @has_same_basis(old self)
+  claim if succeeds { @has_billed(old self, id, result) }
+  claim if succeeds { result.repricings == (old @timeline).repricings(@timeline) }
+  claim if succeeds { @has_recorded(old self, id, :withdraws, endorsement, note) }
+
+  claim if not (old self).can_decide(id, endorsement, note) { fails }
+  claim if (old self).can_decide(id, endorsement, note) { succeeds or fails :unrated(:too_large) }
+  claim if fails :unrated(:too_large) { apply failed _ }
+
+  // It stays on file, and the entries are just the others.
+  claim if succeeds { @has_withdrawn(old self, endorsement) }
+  claim if succeeds { @entries.size == (old @entries).size - 1 }
+  claim if succeeds { are_among(@entries, old @entries) }
+
+  target = @check_decision(id, endorsement, note)
+  decision = @decision(id, :withdraws, endorsement, note)
+  withdrawn = copy @entries[target].endorsement
+
+  // Its whole date is lifted off, so that no stretch starts there on its account.
+  at = @first_from(withdrawn.effective)
+  adjustment = @refile(id, at, @entries[at..target] + @entries[target + 1..])
+  @withdrawn.push(withdrawn)
+  @decisions.push(decision)
+  adjustment
 }
 
 pub fn Ledger.conflicts(self) -> List<Conflict> {
@@ -191,6 +243,7 @@ fn Ledger.refile(edit self, id: Str, at: Int, pending: [Entry]) -> Adjustment fa
   claim succeeds or fails :unrated(:too_large)
   claim if fails :unrated(:too_large) { apply failed _ }
   claim @has_same_basis(old self)
+  claim @withdrawn == old @withdrawn and @decisions == old @decisions
   claim if succeeds { @has_billed(old self, id, result) }
   claim if succeeds { result.repricings == (old @timeline).repricings(@timeline) }
   claim if succeeds { are_same_filings(@entries, (old @entries)[..at] + pending) }
@@ -250,9 +303,48 @@ fn Ledger.check(self, endorsement: Endorsement) fails Refusal {
   claim succeeds == @accepts(endorsement)
   claim never fails :unrated(:too_large)
 
-  if @entries.any(entry => entry.endorsement.id == endorsement.id) { fail :duplicate_id }
+  @check_id(endorsement.id)
   if not @timeline.term.has(endorsement.effective) { fail :outside_term(endorsement.effective) }
   check_rated(@tables, endorsement.changes)
+}
+
+// Returns the position of the entry that's decided on.
+fn Ledger.check_decision(self, id: Str, endorsement: Str, note: Str) -> Int fails Refusal {
+  claim succeeds == @can_decide(id, endorsement, note)
+  claim if succeeds {
+    0 <= result < @entries.size and @entries[result].endorsement.id == endorsement
+  }
+
+  claim never fails :unrated(:too_large)
+
+  @check_id(id)
+  if note.is_empty() { fail :no_note }
+  if @is_withdrawn(endorsement) { fail :already_withdrawn(endorsement) }
+  @entries.find_where(entry => entry.endorsement.id == endorsement)
+    else fail :unknown_endorsement(endorsement)
+}
+
+fn Ledger.check_id(self, id: Str) fails Refusal {
+  claim succeeds == @is_new_id(id)
+  claim never fails :unrated(:too_large)
+
+  if @entries.any(entry => entry.endorsement.id == id) or @is_withdrawn(id) { fail :duplicate_id }
+  if @decisions.any(decision => decision.id == id) { fail :id_of_decision }
+}
+
+fn Ledger.is_withdrawn(self, id: Str) -> Bool {
+  @withdrawn.any(endorsement => endorsement.id == id)
+}
+
+// The record of a decision that is about to take effect.
+fn Ledger.decision(self, id: Str, action: Action, endorsement: Str, note: Str) -> Decision {
+  conflicts = @conflicts().filter(conflict => conflict.endorsement == endorsement)
+  Decision { id, action, endorsement, note, conflicts }
+}
+
+// The position of the first entry that takes effect on the date or later.
+fn Ledger.first_from(self, date: Date) -> Int {
+  @entries.partition_point(entry => entry.endorsement.effective.is_before(date))
 }
 
 fn check_rated(tables: Tables, changes: [Change]) fails Refusal {

@@ -187,3 +187,69 @@ test "an original policy is accepted if its ids differ and it has each vehicle's
     expect Ledger.new(tables(), policy) fails :invalid_policy(_)
   }
 }
+
+test "withdrawing a mistaken sale restores what it set aside, and charges the refund back" {
+  var book = ledger_after([limit_raised(), bob_takes_van(), van_sold()])
+  billed = copy book.adjustments
+  adjustment = book.withdraw("S1", "sale", "wrong van")
+  expect adjustment.endorsement == "S1" and adjustment.amount == 1652
+  expect adjustment.restored == ["bob"] and adjustment.set_aside.is_empty()
+  expect book.adjustments == billed + [adjustment]
+  expect book.timeline == ledger_after([limit_raised(), bob_takes_van()]).timeline
+  expect book.withdrawn == [van_sold()]
+}
+
+test "a withdrawn endorsement isn't restored by one that makes sense of it" {
+  var book = ledger_after([bob_takes_van(), van_sold()])
+  conflicts = book.conflicts()
+  _ = book.withdraw("S1", "bob", "van was sold")
+  expect book.decisions == [
+    Decision { id: "S1", action: :withdraws, endorsement: "bob", note: "van was sold", conflicts },
+  ]
+  expect book.withdraw("S2", "sale", "wrong van").restored.is_empty()
+  expect book.prices() == ["2026-01-01 1095.00"] and book.conflicts().is_empty()
+}
+
+test "an endorsement can be withdrawn from the first day, or from among others of its date" {
+  date = each("01-01", "03-01")
+  received: List<Endorsement> = [
+    endorsement("0", date, [reclassify_vehicle("van", "sedan")]),
+    endorsement("1", date, [set_limit("liability", "500k")]),
+    endorsement("2", date, [:remove_vehicle("car")]),
+  ]
+
+  id = each("0", "1", "2")
+  var book = ledger_after(received)
+  _ = book.withdraw("S1", id, "mistake")
+  expect book.timeline == ledger_after(received.filter(other => other.id != id)).timeline
+}
+
+test "a refused withdrawal changes nothing" {
+  var book = ledger_after([limit_raised(), van_sold()])
+  _ = book.withdraw("S1", "sale", "wrong van")
+  before = copy book
+  expect book.withdraw(each("limit", "sale"), "limit", "note") fails :duplicate_id
+  expect book.withdraw("S1", "limit", "note") fails :id_of_decision
+  expect book.withdraw("S2", "limit", "") fails :no_note
+  expect book.withdraw("S2", each("E9", "S1", "S2"), "note") fails :unknown_endorsement(_)
+  expect book.withdraw("S2", "sale", "note") fails :already_withdrawn("sale")
+  expect book.endorse(van_sold()) fails :duplicate_id
+  expect book.endorse(endorsement("S1", "02-01", [])) fails :id_of_decision
+  expect book == before
+}
+
+// The van is sold and a bus bought. The two together would be over the rate cap.
+fn near_the_cap() -> Ledger {
+  var huge = tables()
+  huge.coverages["liability"].base_rates["cargo"] = 6_000_000_000
+  var book = Ledger.new(huge, issued())
+  _ = book.endorse(van_sold())
+  _ = book.endorse(endorsement("bus", "05-01", [add_vehicle("bus", "cargo", "ann")]))
+  book
+}
+
+test "a withdrawal that would break the rate cap changes nothing" {
+  var book = near_the_cap()
+  expect book.withdraw("S1", "sale", "wrong van") fails :unrated(:too_large)
+  expect book == near_the_cap()
+}

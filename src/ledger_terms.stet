@@ -84,11 +84,34 @@ pub spec fn is_as_issued(version: Version, issued: Policy) -> Bool {
 
 // The endorsement has a new id, a date in the term, and no name that the tables lack.
 pub spec fn Ledger.accepts(self, endorsement: Endorsement) -> Bool {
-  (every entry in @entries { entry.endorsement.id != endorsement.id })
+  @is_new_id(endorsement.id)
     and @timeline.term.start.day_number()
       <= endorsement.effective.day_number()
       < @timeline.term.end.day_number()
     and every change in endorsement.changes { @tables.lists(change) }
+}
+
+// The decision has a new id and a note, and is about an endorsement that hasn't been withdrawn.
+pub spec fn Ledger.can_decide(self, id: Str, endorsement: Str, note: Str) -> Bool {
+  @is_new_id(id) and note != "" and any entry in @entries { entry.endorsement.id == endorsement }
+}
+
+spec fn Ledger.is_new_id(self, id: Str) -> Bool {
+  (every entry in @entries { entry.endorsement.id != id })
+    and (every endorsement in @withdrawn { endorsement.id != id })
+    and every decision in @decisions { decision.id != id }
+}
+
+spec fn have_distinct_ids(entries: [Entry]) -> Bool {
+  every i in 0..entries.size {
+    every j in 0..i { entries[j].endorsement.id != entries[i].endorsement.id }
+  }
+}
+
+spec fn are_none_of(entries: [Entry], withdrawn: [Endorsement]) -> Bool {
+  every entry in entries {
+    every endorsement in withdrawn { entry.endorsement.id != endorsement.id }
+  }
 }
 
 spec fn are_listed(tables: Tables, entries: [Entry]) -> Bool {
@@ -106,6 +129,12 @@ spec fn are_same_filings(first: [Entry], second: [Entry]) -> Bool {
   first.size == second.size and every at, entry in first { is_same_filing(entry, second[at]) }
 }
 
+spec fn are_among(entries: [Entry], others: [Entry]) -> Bool {
+  every entry in entries {
+    any other in others { is_same_filing(entry, other) }
+  }
+}
+
 spec fn are_after(entries: [Entry], day: Int) -> Bool {
   every entry in entries { entry.day() > day }
 }
@@ -120,8 +149,10 @@ spec fn Ledger.could_file(self, entries: [Entry]) -> Bool {
   is_in_date_order(entries)
     and has_ties_as_received(entries)
     and are_listed(@tables, entries)
+    and have_distinct_ids(entries)
+    and are_none_of(entries, @withdrawn)
     and every entry in entries {
-      entry.received < entries.size and @timeline.term.has(entry.endorsement.effective)
+      entry.received <= @adjustments.size and @timeline.term.has(entry.endorsement.effective)
     }
 }
 
@@ -136,6 +167,40 @@ spec fn Ledger.has_same_basis(self, other: Ledger) -> Bool {
 // There's one more adjustment than before, under this id, and the others are as they were.
 spec fn Ledger.has_billed(self, before: Ledger, id: Str, adjustment: Adjustment) -> Bool {
   @adjustments == before.adjustments + [adjustment] and adjustment.endorsement == id
+}
+
+// There's one more decision than before, which has the conflicts that its endorsement had open.
+spec fn Ledger.has_recorded(
+  self,
+  before: Ledger,
+  id: Str,
+  action: Action,
+  endorsement: Str,
+  note: Str,
+) -> Bool {
+  decision = @decisions.last() else return false
+  @decisions == before.decisions + [decision]
+    and decision.id == id
+    and decision.action == action
+    and decision.endorsement == endorsement
+    and decision.note == note
+    and every conflict: Conflict {
+      decision.conflicts.has(conflict)
+        == (before.is_open(conflict) and conflict.endorsement == endorsement)
+    }
+}
+
+spec fn Ledger.is_open(self, conflict: Conflict) -> Bool { @conflicts().has(conflict) }
+
+// The endorsement with this id has moved to the withdrawn ones, and every other is still an entry.
+spec fn Ledger.has_withdrawn(self, before: Ledger, id: Str) -> Bool {
+  every entry in before.entries {
+    if entry.endorsement.id == id {
+      @withdrawn == before.withdrawn + [entry.endorsement]
+    } else {
+      any kept in @entries { is_same_filing(kept, entry) }
+    }
+  }
 }
 
 // Both are in force, and the entry refers to a vehicle or driver that `backdated` had removed by

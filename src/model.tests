@@ -160,7 +160,9 @@ fn rate_in_cents(facts: Facts) -> Int {
   cents
 }
 
-// Requests are known by their positions in the order received.
+// Requests are known by their positions in the order received. A withdrawn one is just left out.
+type Requests = Map<Int, Request>
+
 type Outcome {
   days: List<Facts> = [],
   applied: List<Int> = [],
@@ -170,7 +172,7 @@ type Outcome {
 
 type Finding { position: Int, words: Text, left_off: List<Text> = [] }
 
-fn replay(requests: [Request], term_days: Int) -> Outcome {
+fn replay(requests: Requests, term_days: Int) -> Outcome {
   var outcome = Outcome {}, facts = issued_facts()
   for day in 0..term_days {
     for position, request in requests {
@@ -233,7 +235,7 @@ fn references(request: Request) -> List<Need> {
 }
 
 // Says what a request refers to that a backdated one removed.
-fn reused_ids(requests: [Request], applied: [Int], position: Int) -> List<Text> {
+fn reused_ids(requests: Requests, applied: [Int], position: Int) -> List<Text> {
   request = requests[position]
   backdated = applied.filter(other => requests[other].day < request.day and other > position)
   references(request).filter_map(need => {
@@ -255,7 +257,7 @@ fn values_set(request: Request) -> Facts {
 
 // Says where a request goes against a newer one that was applied before it. That's the one whose
 // value it replaces, or else the newest.
-fn overwrites(requests: [Request], applied: [Int], position: Int) -> List<Text> {
+fn overwrites(requests: Requests, applied: [Int], position: Int) -> List<Text> {
   var found = List<Text>()
   for name, value in values_set(requests[position]) {
     setters = applied.filter(other => values_set(requests[other]).has(name))
@@ -335,7 +337,7 @@ fn is_within_a_cent(amount: Money, cent_days: Int, term_days: Int) -> Bool {
   (amount.units * term_days - cent_days).abs() < term_days
 }
 
-fn expect_ledger(book: Ledger, requests: [Request], outcome: Outcome) {
+fn expect_ledger(book: Ledger, requests: Requests, outcome: Outcome) {
   stretches = book.timeline.stretches()
   for day, facts in outcome.days {
     covering =
@@ -377,22 +379,73 @@ fn expect_adjustment(adjustment: Adjustment, before: Outcome, after: Outcome) {
   }
 }
 
-fn expect_history(term_days: TermDays, drafts: [Draft]) {
-  term = Period { start: date_of(0), end: date_of(term_days) }
-  var book = Ledger.new(samples.tables(), Policy { ..samples.issued(), term })
-  var requests = List<Request>(), before = replay([], term_days)
-  expect_ledger(book, requests, before)
-  for position, draft in drafts {
-    request = draft.request(before)
-    (id, effective) = ("{position}", date_of(request.day))
-    adjustment = book.endorse(Endorsement { id, effective, changes: request.steps.map(change_of) })
-    requests.push(request)
-    after = replay(requests, term_days)
-    expect adjustment.endorsement == id
-    expect_adjustment(adjustment, before, after)
-    expect_ledger(book, requests, after)
-    before = after
+// A decision names one of the positions so far, whether or not that can be decided on.
+type Event = endorse(Draft) | withdraw(u8)
+
+type Trial { book: Ledger, requests: Requests, outcome: Outcome, position: Int = 0 }
+
+fn Trial.endorsement(self, request: Request) -> Endorsement {
+  Endorsement {
+    id: "{@position}",
+    effective: date_of(request.day),
+    changes: request.steps.map(change_of),
   }
+}
+
+// Gives the event to the ledger and to the model. It returns none if both refuse it.
+fn Trial.receive(edit self, event: Event) -> Adjustment? {
+  match event {
+    :endorse(draft) => {
+      request = draft.request(@outcome)
+      @requests[@position] = request
+      @book.endorse(@endorsement(request))
+    }
+    :withdraw(pick) => {
+      target = Int(pick) % (@position + 1)
+      if not @requests.has(target) {
+        expect @book.withdraw("{@position}", "{target}", "note") fails
+        return none
+      }
+
+      @requests.retain((position, _) => position != target)
+      adjustment = @book.withdraw("{@position}", "{target}", "note")
+      @expect_decision(target)
+      adjustment
+    }
+  }
+}
+
+fn Trial.expect_decision(self, target: Int) {
+  decision = @book.decisions.last() else panic("it wasn't recorded")
+  expect decision.id == "{@position}" and decision.endorsement == "{target}"
+  expect decision.conflicts.map(finding_of)
+    == @outcome.conflicts.filter(finding => finding.position == target)
+}
+
+fn expect_events(term_days: TermDays, events: [Event]) {
+  term = Period { start: date_of(0), end: date_of(term_days) }
+  book = Ledger.new(samples.tables(), Policy { ..samples.issued(), term })
+  var trial = Trial { book, requests: Requests(), outcome: replay(Requests(), term_days) }
+  expect_ledger(trial.book, trial.requests, trial.outcome)
+  for event in events {
+    before = copy trial.book
+    adjustment = trial.receive(event) else {
+      expect trial.book == before
+      continue
+    }
+
+    after = replay(trial.requests, term_days)
+    expect adjustment.endorsement == "{trial.position}"
+    expect trial.book.adjustments == before.adjustments + [adjustment]
+    expect_adjustment(adjustment, trial.outcome, after)
+    expect_ledger(trial.book, trial.requests, after)
+    trial.outcome = after
+    trial.position += 1
+  }
+}
+
+fn expect_history(term_days: TermDays, drafts: [Draft]) {
+  expect_events(term_days, drafts.map(draft => Event.endorse(draft)))
 }
 
 test "after each endorsement, the ledger is as if all had been reported on time" (
@@ -418,4 +471,12 @@ test "the ledger agrees with the model when ids are reused often" (drafts: List<
     steps: draft.steps.flat_map(as_replacement),
     is_careful: true,
   }))
+}
+
+test "after each decision, the ledger is as if what's withdrawn had never been received" (
+  term_days: TermDays,
+  drafts: List<Draft>,
+  events: List<Event>,
+) {
+  expect_events(term_days, drafts.map(draft => Event.endorse(draft)) + events)
 }
