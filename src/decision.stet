@@ -2,7 +2,7 @@
 import json { Json }
 import ./conflicts { Conflict }
 
-pub type Action = withdraws
+pub type Action = withdraws | replaces
 
 pub data Decision is Json {
   id: Text,

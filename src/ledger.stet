@@ -157,9 +157,7 @@ pub fn Ledger.endorse(edit self, endorsement: Endorsement) -> Adjustment fails R
 
   @check(endorsement)
 
-  at = @entries.partition_point(
-    entry => not entry.endorsement.effective.is_after(endorsement.effective)
-  )
+  at = first_after(@entries, endorsement.effective)
   var pending: List<Entry> = [Entry { endorsement, received: @adjustments.size, clash: none }]
   pending.extend(@entries[at..])
   @refile(endorsement.id, at, pending)
@@ -188,8 +186,56 @@ pub fn Ledger.withdraw(edit self, id: Str, endorsement: Str, note: Str) -> Adjus
   withdrawn = copy @entries[target].endorsement
 
   // Its whole date is lifted off, so that no stretch starts there on its account.
-  at = @first_from(withdrawn.effective)
+  at = first_from(@entries, withdrawn.effective)
   adjustment = @refile(id, at, @entries[at..target] + @entries[target + 1..])
+  @withdrawn.push(withdrawn)
+  @decisions.push(decision)
+  adjustment
+}
+
+// Withdraws an endorsement and files another in one step, which is billed under the new one's id.
+pub fn Ledger.replace(
+  edit self,
+  endorsement: Str,
+  replacement: Endorsement,
+  note: Str,
+) -> Adjustment fails Refusal {
+  spec is_sound =
+    (old self).can_decide(replacement.id, endorsement, note) and (old self).accepts(replacement)
+  claim if fails { identical(self, old self) }
+  claim @has_same_basis(old self)
+  claim if succeeds { @has_billed(old self, replacement.id, result) }
+  claim if succeeds { result.repricings == (old @timeline).repricings(@timeline) }
+  claim if succeeds {
+    @has_recorded(old self, replacement.id, :replaces, endorsement, note)
+  }
+
+  claim if not is_sound { fails }
+  claim if is_sound { succeeds or fails :unrated(:too_large) }
+  claim if fails :unrated(:too_large) { apply failed _ }
+
+  // The old one stays on file, and the entries are just the others and the new one, received now.
+  spec filed = Entry { endorsement: replacement, received: (old @adjustments).size, clash: none }
+  claim if succeeds { @has_withdrawn(old self, endorsement) }
+  claim if succeeds { @entries.size == (old @entries).size }
+  claim if succeeds {
+    are_among([filed], @entries) and are_among(@entries, old @entries + [filed])
+  }
+
+  target = @check_decision(replacement.id, endorsement, note)
+  @check(replacement)
+  decision = @decision(replacement.id, :replaces, endorsement, note)
+  withdrawn = copy @entries[target].endorsement
+
+  at = min(first_from(@entries, withdrawn.effective), first_from(@entries, replacement.effective))
+  var pending = @entries[at..target] + @entries[target + 1..]
+  pending.insert(first_after(pending, replacement.effective), Entry {
+    endorsement: replacement,
+    received: @adjustments.size,
+    clash: none,
+  })
+
+  adjustment = @refile(replacement.id, at, pending)
   @withdrawn.push(withdrawn)
   @decisions.push(decision)
   adjustment
@@ -343,8 +389,13 @@ fn Ledger.decision(self, id: Str, action: Action, endorsement: Str, note: Str) -
 }
 
 // The position of the first entry that takes effect on the date or later.
-fn Ledger.first_from(self, date: Date) -> Int {
-  @entries.partition_point(entry => entry.endorsement.effective.is_before(date))
+fn first_from(entries: [Entry], date: Date) -> Int {
+  entries.partition_point(entry => entry.endorsement.effective.is_before(date))
+}
+
+// Where an endorsement with this date is filed, after any others of its date.
+fn first_after(entries: [Entry], date: Date) -> Int {
+  entries.partition_point(entry => not entry.endorsement.effective.is_after(date))
 }
 
 fn check_rated(tables: Tables, changes: [Change]) fails Refusal {

@@ -253,3 +253,53 @@ test "a withdrawal that would break the rate cap changes nothing" {
   expect book.withdraw("S1", "sale", "wrong van") fails :unrated(:too_large)
   expect book == near_the_cap()
 }
+
+test "a replacement has one adjustment, and withdrawing it doesn't bring the old one back" {
+  var book = ledger_after([bob_takes_van(), van_sold()])
+  june = endorsement("june", "06-01", [:remove_vehicle("van")])
+  adjustment = book.replace("sale", june, "wrong date")
+  expect adjustment.endorsement == "june" and adjustment.restored == ["bob"]
+  expect adjustment.amount == 61 * 2 + 31 * 3 and book.adjustments.size == 3
+  expect book.timeline == ledger_after([bob_takes_van(), june]).timeline
+
+  _ = book.withdraw("S1", "june", "not sold")
+  expect book.timeline == ledger_after([bob_takes_van()]).timeline
+  expect book.withdrawn == [van_sold(), june]
+}
+
+test "a replacement is received now, so it follows the others of its date" {
+  reclassified = endorsement("class", "03-01", [reclassify_vehicle("van", "sedan")])
+  var book = ledger_after([reclassified, van_sold()])
+  expect book.replace("class", Endorsement { ..reclassified, id: "again" }, "resent").set_aside
+    == ["again"]
+}
+
+test "a refused replacement withdraws nothing" {
+  var book = ledger_after([van_sold()])
+  expect book.replace("sale", van_sold(), "note") fails :duplicate_id
+  expect book.replace("sale", limit_raised(), "") fails :no_note
+  expect book.replace("limit", limit_raised(), "note") fails :unknown_endorsement("limit")
+  expect book.replace(
+    "sale",
+    Endorsement { ..limit_raised(), effective: year().end },
+    "note",
+  ) fails :outside_term(_)
+  expect book.replace(
+    "sale",
+    endorsement("typo", "02-01", [set_limit("liability", "1")]),
+    "note",
+  ) fails :unrated(:limit(_))
+  expect book == ledger_after([van_sold()])
+}
+
+test "a replacement is judged whole against the rate cap" {
+  var book = near_the_cap()
+  (date, is_allowed) = each(("05-01", false), ("05-02", false), ("04-30", true))
+  moved = endorsement("moved", date, [:remove_vehicle("van")])
+  if is_allowed {
+    expect book.replace("sale", moved, "wrong date") succeeds
+  } else {
+    expect book.replace("sale", moved, "wrong date") fails :unrated(:too_large)
+    expect book == near_the_cap()
+  }
+}

@@ -380,7 +380,7 @@ fn expect_adjustment(adjustment: Adjustment, before: Outcome, after: Outcome) {
 }
 
 // A decision names one of the positions so far, whether or not that can be decided on.
-type Event = endorse(Draft) | withdraw(u8)
+type Event = endorse(Draft) | withdraw(u8) | replace(u8, Draft)
 
 type Trial { book: Ledger, requests: Requests, outcome: Outcome, position: Int = 0 }
 
@@ -409,6 +409,20 @@ fn Trial.receive(edit self, event: Event) -> Adjustment? {
 
       @requests.retain((position, _) => position != target)
       adjustment = @book.withdraw("{@position}", "{target}", "note")
+      @expect_decision(target)
+      adjustment
+    }
+    :replace(pick, draft) => {
+      (target, request) = (Int(pick) % (@position + 1), draft.request(@outcome))
+      replacement = @endorsement(request)
+      if not @requests.has(target) {
+        expect @book.replace("{target}", replacement, "note") fails
+        return none
+      }
+
+      @requests.retain((position, _) => position != target)
+      @requests[@position] = request
+      adjustment = @book.replace("{target}", replacement, "note")
       @expect_decision(target)
       adjustment
     }
