@@ -5,7 +5,7 @@ pub spec fn names(conflict: Conflict, entry: Entry) -> Bool {
   conflict.endorsement == entry.endorsement.id and conflict.effective == entry.endorsement.effective
 }
 
-spec fn reports(conflict: Conflict, entry: Entry) -> Bool {
+pub spec fn reports(conflict: Conflict, entry: Entry) -> Bool {
   names(conflict, entry) and conflict.reason is :set_aside(clash) and entry.clash == clash
 }
 

@@ -2,7 +2,7 @@
 import json { Json }
 import ./conflicts { Conflict }
 
-pub type Action = withdraws | replaces
+pub type Action = withdraws | replaces | accepts
 
 pub data Decision is Json {
   id: Text,

@@ -46,6 +46,8 @@ pub type Refusal =
   | no_note
   | unknown_endorsement(Text)
   | already_withdrawn(Text)
+  | not_in_force(Text)
+  | no_open_conflict(Text)
 
 Refusal is Shown {
   fn text(self) -> Text {
@@ -58,6 +60,8 @@ Refusal is Shown {
       :no_note => "its note is missing or empty"
       :unknown_endorsement(id) => "no endorsement {id} has been received"
       :already_withdrawn(id) => "endorsement {id} has already been withdrawn or replaced"
+      :not_in_force(id) => "endorsement {id} is set aside, so it can't be accepted"
+      :no_open_conflict(id) => "endorsement {id} has no open conflict"
     }
   }
 }
@@ -84,6 +88,8 @@ pub type Ledger {
 
   // An id means one endorsement, so one that has been withdrawn never applies again.
   claim have_distinct_ids(@entries) and are_none_of(@entries, @withdrawn)
+
+  claim have_accepted_nothing_set_aside(@decisions)
 
   // What has been billed is the timeline's price, to the cent.
   claim @original_premium.units + @adjustments.sum(adjustment => adjustment.amount.units)
@@ -241,7 +247,76 @@ pub fn Ledger.replace(
   adjustment
 }
 
+// Settles the conflicts that an endorsement in force has open now, and no others.
+pub fn Ledger.accept(edit self, id: Str, endorsement: Str, note: Str) -> Adjustment fails Refusal {
+  claim if fails { identical(self, old self) }
+  claim identical(self, Ledger { ..old self, decisions: @decisions, adjustments: @adjustments })
+  claim if succeeds {
+    @has_billed(old self, id, result) and result.amount.units == 0
+  }
+
+  claim if succeeds {
+    result.repricings.is_empty() and result.set_aside.is_empty() and result.restored.is_empty()
+  }
+
+  claim if succeeds { @has_recorded(old self, id, :accepts, endorsement, note) }
+  claim succeeds
+    == ((old self).can_decide(id, endorsement, note) and (old self).can_accept(endorsement))
+
+  claim if succeeds {
+    every conflict: Conflict {
+      @is_open(conflict) == ((old self).is_open(conflict) and conflict.endorsement != endorsement)
+    }
+  }
+
+  target = @check_decision(id, endorsement, note)
+  if @entries[target].clash is not none { fail :not_in_force(endorsement) }
+  decision = @decision(id, :accepts, endorsement, note)
+  if decision.conflicts.is_empty() { fail :no_open_conflict(endorsement) }
+
+  adjustment = Adjustment {
+    endorsement: id,
+    amount: 0,
+    repricings: [],
+    set_aside: [],
+    restored: [],
+  }
+
+  @decisions.push(decision)
+  @adjustments.push(adjustment)
+  adjustment
+}
+
+// The conflicts that are open.
 pub fn Ledger.conflicts(self) -> List<Conflict> {
+  // No conflict is hidden unless an underwriter accepted that very conflict.
+  claim every conflict: Conflict { result.has(conflict) == @is_open(conflict) }
+  claim if @decisions.is_empty() { result == @all_conflicts() }
+
+  // Whatever has been decided, an endorsement that isn't in force is never out of sight.
+  claim every entry in @entries {
+    if entry.clash is not none {
+      any conflict in result { conflicts.reports(conflict, entry) }
+    }
+  }
+
+  accepted = accepted_in(@decisions)
+  @all_conflicts().filter(conflict => not accepted.has(conflict))
+}
+
+fn accepted_in(decisions: [Decision]) -> Set<Conflict> {
+  claim every conflict: Conflict { result.has(conflict) == was_accepted(decisions, conflict) }
+
+  var accepted = Set<Conflict>()
+  for decision in decisions {
+    if decision.action is :accepts { accepted.extend(decision.conflicts) }
+  }
+
+  accepted
+}
+
+// The conflicts that the entries have, whether they're open or accepted.
+fn Ledger.all_conflicts(self) -> List<Conflict> {
   // This carries `find`'s claims on to the report.
   claim result == conflicts.find(@entries, @timeline)
 

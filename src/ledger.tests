@@ -303,3 +303,55 @@ test "a replacement is judged whole against the rate cap" {
     expect book == near_the_cap()
   }
 }
+
+fn liability(id: Str, month_and_day: Str, limit: Str) -> Endorsement {
+  endorsement(id, month_and_day, [set_limit("liability", limit)])
+}
+
+// May's limit overwrites March's, and that has been accepted.
+fn after_an_acceptance() -> Ledger {
+  var book = ledger_after([liability("may", "05-01", "300k"), liability("march", "03-01", "500k")])
+  (timeline, conflicts) = (copy book.timeline, book.conflicts())
+  expect book.accept("S1", "may", "checked")
+    == Adjustment { endorsement: "S1", amount: 0, repricings: [], set_aside: [], restored: [] }
+  expect conflicts.size == 1 and book.decisions[0].conflicts == conflicts
+  expect book.conflicts().is_empty() and book.timeline == timeline
+  book
+}
+
+test "an acceptance doesn't cover the same value from another backdated endorsement" {
+  var book = after_an_acceptance()
+  _ = book.replace("march", liability("april", "04-01", "500k"), "wrong date")
+  expect book.conflicts().map(conflict => conflict.endorsement) == ["may"]
+}
+
+test "an accepted endorsement that is set aside is open until it's restored" {
+  var book = after_an_acceptance()
+  _ = book.endorse(endorsement("drop", "04-01", [:remove_coverage("liability")]))
+  expect book.conflicts().map(conflict => conflict.reason)
+    == [:set_aside(:missing(:coverage("liability")))]
+  _ = book.withdraw("S2", "drop", "mistake")
+  expect book.conflicts().is_empty()
+}
+
+test "a second acceptance records just what was open, and the first still holds" {
+  var book = after_an_acceptance()
+  _ = book.endorse(liability("april", "04-01", "100k"))
+  conflicts = book.conflicts()
+  _ = book.accept("S2", "may", "checked again")
+  expect conflicts.size == 1 and book.decisions[1].conflicts == conflicts
+  _ = book.withdraw("S3", "april", "mistake")
+  expect book.conflicts().is_empty()
+}
+
+test "a refused acceptance changes nothing" {
+  var book = after_an_acceptance()
+  _ = book.endorse(endorsement("bus", "06-01", [:remove_vehicle("bus")]))
+  before = copy book
+  expect book.accept("S2", each("may", "march"), "note") fails :no_open_conflict(_)
+  expect book.accept("S2", "bus", "note") fails :not_in_force("bus")
+  expect book.accept("S2", "S1", "note") fails :unknown_endorsement("S1")
+  expect book.accept("S1", "may", "note") fails :id_of_decision
+  expect book.accept("S2", "may", "") fails :no_note
+  expect book == before
+}

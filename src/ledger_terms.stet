@@ -190,7 +190,29 @@ spec fn Ledger.has_recorded(
     }
 }
 
-spec fn Ledger.is_open(self, conflict: Conflict) -> Bool { @conflicts().has(conflict) }
+spec fn Ledger.is_open(self, conflict: Conflict) -> Bool {
+  conflicts.find(@entries, @timeline).has(conflict) and not was_accepted(@decisions, conflict)
+}
+
+spec fn was_accepted(decisions: [Decision], conflict: Conflict) -> Bool {
+  any decision in decisions {
+    decision.action is :accepts and decision.conflicts.has(conflict)
+  }
+}
+
+spec fn have_accepted_nothing_set_aside(decisions: [Decision]) -> Bool {
+  every decision in decisions {
+    every conflict in decision.conflicts {
+      if decision.action is :accepts { conflict.reason is not :set_aside(_) }
+    }
+  }
+}
+
+// The endorsement is in force, and has an open conflict.
+spec fn Ledger.can_accept(self, id: Str) -> Bool {
+  (any entry in @entries { entry.endorsement.id == id and entry.clash is none })
+    and any conflict: Conflict { @is_open(conflict) and conflict.endorsement == id }
+}
 
 // The endorsement with this id has moved to the withdrawn ones, and every other is still an entry.
 spec fn Ledger.has_withdrawn(self, before: Ledger, id: Str) -> Bool {

@@ -337,7 +337,7 @@ fn is_within_a_cent(amount: Money, cent_days: Int, term_days: Int) -> Bool {
   (amount.units * term_days - cent_days).abs() < term_days
 }
 
-fn expect_ledger(book: Ledger, requests: Requests, outcome: Outcome) {
+fn expect_ledger(book: Ledger, requests: Requests, outcome: Outcome, open: [Finding]) {
   stretches = book.timeline.stretches()
   for day, facts in outcome.days {
     covering =
@@ -357,7 +357,7 @@ fn expect_ledger(book: Ledger, requests: Requests, outcome: Outcome) {
   expect billed.units == outcome.price_in_cents()
   expect stretches.sum(stretch => stretch.price) == billed
 
-  expect book.conflicts().map(finding_of) == outcome.conflicts
+  expect book.conflicts().map(finding_of) == open
 }
 
 fn expect_adjustment(adjustment: Adjustment, before: Outcome, after: Outcome) {
@@ -379,10 +379,25 @@ fn expect_adjustment(adjustment: Adjustment, before: Outcome, after: Outcome) {
   }
 }
 
-// A decision names one of the positions so far, whether or not that can be decided on.
-type Event = endorse(Draft) | withdraw(u8) | replace(u8, Draft)
+// A decision names one of the positions so far, whether or not that can be decided on. Few have a
+// conflict to accept, so an acceptance may go by the open conflicts instead.
+type Event = endorse(Draft) | withdraw(u8) | replace(u8, Draft) | accept(u8) | accept_open(u8)
 
-type Trial { book: Ledger, requests: Requests, outcome: Outcome, position: Int = 0 }
+type Trial {
+  book: Ledger,
+  requests: Requests,
+  outcome: Outcome,
+  accepted: List<Finding> = [],
+  position: Int = 0,
+}
+
+fn Trial.open(self) -> List<Finding> {
+  @outcome.conflicts.filter(finding => not @accepted.has(finding))
+}
+
+fn Trial.open_for(self, target: Int) -> List<Finding> {
+  @open().filter(finding => finding.position == target)
+}
 
 fn Trial.endorsement(self, request: Request) -> Endorsement {
   Endorsement {
@@ -426,21 +441,37 @@ fn Trial.receive(edit self, event: Event) -> Adjustment? {
       @expect_decision(target)
       adjustment
     }
+    :accept(pick) => @accept(Int(pick) % (@position + 1))
+    :accept_open(pick) => {
+      open = @open()
+      if open.is_empty() { none } else { @accept(open[Int(pick) % open.size].position) }
+    }
   }
+}
+
+fn Trial.accept(edit self, target: Int) -> Adjustment? {
+  if @outcome.set_aside.has(target) or @open_for(target).is_empty() {
+    expect @book.accept("{@position}", "{target}", "note") fails
+    return none
+  }
+
+  adjustment = @book.accept("{@position}", "{target}", "note")
+  @expect_decision(target)
+  @accepted.append(@open_for(target))
+  adjustment
 }
 
 fn Trial.expect_decision(self, target: Int) {
   decision = @book.decisions.last() else panic("it wasn't recorded")
   expect decision.id == "{@position}" and decision.endorsement == "{target}"
-  expect decision.conflicts.map(finding_of)
-    == @outcome.conflicts.filter(finding => finding.position == target)
+  expect decision.conflicts.map(finding_of) == @open_for(target)
 }
 
 fn expect_events(term_days: TermDays, events: [Event]) {
   term = Period { start: date_of(0), end: date_of(term_days) }
   book = Ledger.new(samples.tables(), Policy { ..samples.issued(), term })
   var trial = Trial { book, requests: Requests(), outcome: replay(Requests(), term_days) }
-  expect_ledger(trial.book, trial.requests, trial.outcome)
+  expect_ledger(trial.book, trial.requests, trial.outcome, [])
   for event in events {
     before = copy trial.book
     adjustment = trial.receive(event) else {
@@ -452,8 +483,8 @@ fn expect_events(term_days: TermDays, events: [Event]) {
     expect adjustment.endorsement == "{trial.position}"
     expect trial.book.adjustments == before.adjustments + [adjustment]
     expect_adjustment(adjustment, trial.outcome, after)
-    expect_ledger(trial.book, trial.requests, after)
     trial.outcome = after
+    expect_ledger(trial.book, trial.requests, after, trial.open())
     trial.position += 1
   }
 }
@@ -479,12 +510,12 @@ fn as_replacement(step: Step) -> List<Step> {
   }
 }
 
+fn with_reused_ids(draft: Draft) -> Draft {
+  Draft { day: draft.day, steps: draft.steps.flat_map(as_replacement), is_careful: true }
+}
+
 test "the ledger agrees with the model when ids are reused often" (drafts: List<Draft>) {
-  expect_history(longest_term, drafts.map(draft => Draft {
-    day: draft.day,
-    steps: draft.steps.flat_map(as_replacement),
-    is_careful: true,
-  }))
+  expect_history(longest_term, drafts.map(with_reused_ids))
 }
 
 test "after each decision, the ledger is as if what's withdrawn had never been received" (
@@ -493,4 +524,11 @@ test "after each decision, the ledger is as if what's withdrawn had never been r
   events: List<Event>,
 ) {
   expect_events(term_days, drafts.map(draft => Event.endorse(draft)) + events)
+}
+
+test "decisions agree with the model when many endorsements in force have conflicts" (
+  drafts: List<Draft>,
+  events: List<Event>,
+) {
+  expect_events(longest_term, drafts.map(draft => Event.endorse(with_reused_ids(draft))) + events)
 }
