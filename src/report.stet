@@ -2,6 +2,7 @@
 import json { Json }
 import time { Date }
 import ./conflicts { Conflict }
+import ./decision { Decision }
 import ./ledger { Adjustment, Ledger }
 import ./period { Period }
 import ./policy { Coverage, Driver, Vehicle }
@@ -13,7 +14,8 @@ pub data Report is Json {
   original_premium: Money,
   adjustments: List<Adjustment>,
   price: Money,
-  conflicts: List<Conflict>,
+  decisions: List<Decision>,
+  conflicts: List<Conflict>,  // just the open ones
 }
 
 // A stretch with its version written out, each list in order of id.
@@ -28,7 +30,7 @@ pub data ListedStretch {
 
 pub fn Report.of(book: Ledger) -> Report {
   claim result.timeline == book.timeline.stretches().map(listed)
-  claim result.conflicts == book.conflicts()
+  claim result.conflicts == book.conflicts() and result.decisions == book.decisions
   claim result.original_premium == book.original_premium and result.adjustments == book.adjustments
 
   // The figures that are printed balance.
@@ -51,6 +53,7 @@ pub fn Report.of(book: Ledger) -> Report {
     original_premium: book.original_premium,
     adjustments: book.adjustments,
     price: book.timeline.price(),
+    decisions: book.decisions,
     conflicts: book.conflicts(),
   }
 }

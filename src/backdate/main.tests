@@ -33,6 +33,7 @@ test "the example's JSON report, with a conflict, exits with 1" with scenarios {
     run = run_command("--json tables history")
     expect run.exit_code == 1 and run.stderr == ""
     printed = json.decode_strict<Report>(run.stdout)
+    expect run.stdout.contains(`"decisions": []`)
     expect printed.timeline.map(stretch => stretch.price) == [240, 22.36, 452.05]
     expect printed.timeline[0].vehicles.map(vehicle => vehicle.id) == ["car", "van"]
     expect printed.original_premium == 1200 and printed.price == 714.41

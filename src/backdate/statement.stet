@@ -2,6 +2,7 @@
 import printf
 import unicode
 import ../conflicts { Conflict }
+import ../decision { Decision }
 import ../ledger { Adjustment }
 import ../period { Period }
 import ../report { ListedStretch, Report }
@@ -12,7 +13,16 @@ pub fn render(outcome: Report) -> Text {
   timeline = section("Timeline", outcome.timeline.flat_map(stretch_lines))
   premium = section("Premium", premium_table(outcome).lines().map(line => Text(line)))
   conflicts = conflicts_section(outcome.conflicts)
-  "{timeline}\n{premium}\n{conflicts}"
+  "{timeline}\n{premium}{decisions_section(outcome.decisions)}\n{conflicts}"
+}
+
+// This starts with its own blank line, since it's left out if there are none.
+fn decisions_section(decisions: [Decision]) -> Text {
+  if decisions.is_empty() {
+    ""
+  } else {
+    "\n" + section("Decisions", decisions.flat_map(decision_lines))
+  }
 }
 
 fn conflicts_section(conflicts: [Conflict]) -> Text {
@@ -62,13 +72,24 @@ fn stretch_lines(stretch: ListedStretch) -> List<Text> {
 
 fn premium_table(outcome: Report) -> Text {
   var rows: List<List<Text>> = [["original premium", "", "{outcome.original_premium}"]]
-  for adjustment in outcome.adjustments { rows.append(adjustment_rows(adjustment)) }
+
+  // A replacement is billed as the endorsement that it files.
+  decided = Set.of(
+    outcome.decisions
+      .filter(decision => decision.action is not :replaces)
+      .map(decision => decision.id)
+  )
+  for adjustment in outcome.adjustments {
+    kind = if decided.has(adjustment.endorsement) { "decision" } else { "endorsement" }
+    rows.append(adjustment_rows(kind, adjustment))
+  }
+
   rows.push(["corrected price", "", "{outcome.price}"])
   unicode.format_table(rows, [:left, :right, :right])
 }
 
-fn adjustment_rows(adjustment: Adjustment) -> List<List<Text>> {
-  var rows: List<List<Text>> = [["endorsement {adjustment.endorsement}", "", "{adjustment.amount}"]]
+fn adjustment_rows(kind: Str, adjustment: Adjustment) -> List<List<Text>> {
+  var rows: List<List<Text>> = [["{kind} {adjustment.endorsement}", "", "{adjustment.amount}"]]
   for line in adjustment.repricings {
     rows.push(["  {dates(line.period)}, rate {line.old_rate} to {line.new_rate}", "{line.amount}"])
   }
@@ -76,6 +97,14 @@ fn adjustment_rows(adjustment: Adjustment) -> List<List<Text>> {
   for id in adjustment.set_aside { rows.push(["  {id} is set aside"]) }
   for id in adjustment.restored { rows.push(["  {id} is restored"]) }
   rows
+}
+
+fn decision_lines(decision: Decision) -> List<Text> {
+  var lines: List<Text> = [
+    "{decision.id} {decision.action.name} {decision.endorsement}: {decision.note}",
+  ]
+  for conflict in decision.conflicts { lines.push("  {conflict_line(conflict)}") }
+  lines
 }
 
 fn conflict_line(conflict: Conflict) -> Text {

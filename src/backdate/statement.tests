@@ -49,3 +49,37 @@ test "an id can't forge a line" {
   text = statement_after([endorsement("a\nforged", "05-01", [:remove_vehicle("b\nforged")])])
   expect not text.lines().any(line => line.trim().starts_with("forged"))
 }
+
+test "decisions are listed as received, and a replacement is billed as an endorsement" {
+  var book = ledger_after([
+    endorsement("E1", "05-01", [reclassify_vehicle("van", "cargo")]),
+    endorsement("E2", "03-01", [reclassify_vehicle("van", "sedan")]),
+  ])
+
+  _ = book.accept("S2", "E1", "checked")
+  _ = book.replace("E2", endorsement("E3", "04-01", []), "wrong van")
+  _ = book.withdraw("S1", "E3", "empty")
+  text = render(Report.of(book))
+  expect text.ends_with("""
+    1095.00
+
+    Decisions
+      S2 accepts E1: checked
+        E1, effective 2026-05-01: applied, but it sets the class of vehicle van to cargo where backdated E2 set it to sedan
+      E3 replaces E2: wrong van
+      S1 withdraws E3: empty
+
+    Conflicts
+      none
+
+    """)
+  expect ["decision S2 ", "endorsement E3 ", "decision S1 "].all(
+    label => text.contains("\n  {label}")
+  )
+}
+
+test "a note can't forge a line" {
+  var book = ledger_after([endorsement("E1", "05-01", [])])
+  _ = book.withdraw("S1\nforged", "E1", "a\nforged")
+  expect not render(Report.of(book)).lines().any(line => line.trim().starts_with("forged"))
+}
