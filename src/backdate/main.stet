@@ -1,16 +1,18 @@
 // backdate [--json] TABLES HISTORY
 //
-// Passes a policy's endorsements to a ledger in the order received, and prints its report.
+// Passes a policy's endorsements and decisions to a ledger in the order received, and prints its
+// report.
 import cli
 import io
 import json { Json }
 import system
-import ../ledger { Endorsement, Ledger, Policy }
+import ../ledger { Adjustment, Ledger, Refusal }
 import ../rating { Tables }
 import ../report { Report }
+import ./history { History, Request, WrittenHistory }
 import ./statement
 
-// Reprices a policy whose endorsements may be backdated. Exits with 1 if there are conflicts.
+// Reprices a policy whose endorsements may be backdated. Exits with 1 if a conflict is open.
 data Options {
   as_json: Bool,      // print the report as JSON
   tables: cli.File,   // the rating tables, as JSON
@@ -21,8 +23,6 @@ Options is cli.Cli {
   as_json as "--json", tables as "TABLES", history as "HISTORY"
 }
 
-data History is Json { policy: Policy, endorsements: List<Endorsement> }
-
 type BadInput { message: Text }
 
 // An unknown name is refused, since skipping a misspelled one could lose a change.
@@ -31,11 +31,32 @@ fn load<T: Json + Owned>(file: cli.File) -> T fails BadInput {
   json.decode_strict<T>(contents) catch e { fail BadInput { message: "{file}: {e}" } }
 }
 
-// The ledger has just these endorsements on file, and knows that they came in this order.
-spec fn has_received(book: Ledger, endorsements: [Endorsement]) -> Bool {
-  book.entries.size == endorsements.size and every at, endorsement in endorsements {
-    book.entries.any(entry => entry.endorsement == endorsement and entry.received == at)
-  }
+fn load_history(file: cli.File) -> History fails BadInput {
+  written = load<WrittenHistory>(file)
+  History.of(written) catch e { fail BadInput { message: "{file}: {e}" } }
+}
+
+// The ledger has just these endorsements on file, and knows that they came in this order. Those
+// that it has withdrawn are the ones that a request took back, and it has made no other decision.
+spec fn has_received(book: Ledger, requests: [Request]) -> Bool {
+  book.adjustments.size == requests.size
+    and book.entries.size + book.withdrawn.size
+      == requests.count(request => request.files() is not none)
+    and (every at, request in requests {
+      if request.files() is some(endorsement) {
+        book.entries.any(entry => entry.endorsement == endorsement and entry.received == at)
+          or (book.withdrawn.has(endorsement)
+            and requests.any(other => other.takes_back() == endorsement.id))
+      }
+    })
+    and (every request in requests {
+      if request.takes_back() is some(id) {
+        book.withdrawn.any(endorsement => endorsement.id == id)
+      }
+    })
+    and every decision in book.decisions {
+      requests.any(request => request.is_recorded_as(decision))
+    }
 }
 
 fn replay(take tables: Tables, history: History) -> Ledger fails BadInput {
@@ -44,21 +65,31 @@ fn replay(take tables: Tables, history: History) -> Ledger fails BadInput {
       and result.timeline.term == history.policy.term
   }
 
-  claim if succeeds { has_received(result, history.endorsements) }
+  claim if succeeds { has_received(result, history.requests) }
 
   var book = Ledger.new(tables, history.policy) catch refusal {
     fail BadInput { message: "the original policy: {refusal}" }
   }
 
-  for at, endorsement in history.endorsements {
-    invariant has_received(book, history.endorsements[..at])
+  for at, request in history.requests {
+    invariant has_received(book, history.requests[..at])
 
-    _ = book.endorse(endorsement) catch refusal {
-      fail BadInput { message: "endorsement {endorsement.id}: {refusal}" }
+    _ = submit(edit book, request) catch refusal {
+      kind = if request is :endorse(_) { "endorsement" } else { "decision" }
+      fail BadInput { message: "{kind} {request.id()}: {refusal}" }
     }
   }
 
   book
+}
+
+fn submit(edit book: Ledger, request: Request) -> Adjustment fails Refusal {
+  match request {
+    :endorse(endorsement) => book.endorse(endorsement)
+    :withdraw(id, endorsement, note) => book.withdraw(id, endorsement, note)
+    :replace(endorsement, replacement, note) => book.replace(endorsement, replacement, note)
+    :accept(id, endorsement, note) => book.accept(id, endorsement, note)
+  }
 }
 
 fn formatted(outcome: Report, as_json: Bool) -> Text {
@@ -98,7 +129,7 @@ fn main() -> u8 {
   claim if replay failed _ { result == 2 }
 
   options = cli.read<Options>("backdate") catch e { return cli.report(e) }
-  book = replay(load<Tables>(options.tables), load<History>(options.history)) catch bad {
+  book = replay(load<Tables>(options.tables), load_history(options.history)) catch bad {
     return io.report(2, "backdate: {system.unquoted_line(bad.message)}")
   }
 

@@ -1,5 +1,7 @@
 // These tests run the real main on a simulated machine.
 import server/scenarios { CommandResult, run_command, start_command, write_file }
+import ./history { WrittenRequest }
+import ../ledger { Endorsement }
 import ../policy { Change }
 import ../samples {
   add_coverage, add_driver, add_vehicle, assign_driver, endorsement, reclassify_driver,
@@ -52,9 +54,15 @@ test "the example's statement" with scenarios {
 }
 
 // The example's policy, with other endorsements.
-fn write_history(endorsements: [Endorsement]) {
-  example = json.decode_strict<History>(example_history)
-  write_file("history", json.encode(History { ..example, endorsements }))
+fn write_history(endorsements: [Endorsement]) { write_requests(endorsements.map(written)) }
+
+fn write_requests(endorsements: [WrittenRequest]) {
+  example = json.decode_strict<WrittenHistory>(example_history)
+  write_file("history", json.encode(WrittenHistory { ..example, endorsements }))
+}
+
+fn written(filed: Endorsement) -> WrittenRequest {
+  WrittenRequest { id: filed.id, effective: filed.effective, changes: filed.changes }
 }
 
 // Returns the lines of the statement's last section.
@@ -348,5 +356,109 @@ test "damaged input is refused, or else balances" (position: u16, byte: u8) with
       expect printed.original_premium + printed.adjustments.sum(adjustment => adjustment.amount)
         == printed.timeline.sum(stretch => stretch.price)
     }
+  })
+}
+
+// Runs the example with more after its three endorsements.
+fn run_with_more(more: Str) -> CommandResult { run_edited(`"van"}]}`, `"van"}]}, ` + more) }
+
+test "withdrawing the endorsement that is set aside settles the example" with scenarios {
+  with_example(() => {
+    run = run_with_more(`{"id": "S1", "withdraws": "E2", "note": "van was sold"}`)
+    expect run.exit_code == 0 and run.stdout.ends_with("""
+          E2 is set aside
+        decision S1                                                          0.00
+        corrected price                                                    714.41
+
+      Decisions
+        S1 withdraws E2: van was sold
+          E2, effective 2026-05-10: set aside, because vehicle van is not on the policy
+
+      Conflicts
+        none
+
+      """)
+
+    run_as_json = run_command("--json tables edited")
+    expect run_as_json.exit_code == 0
+    expect json.parse(run_as_json.stdout).at("decisions").json()
+      == `[{"id":"S1","action":"withdraws","endorsement":"E2","note":"van was sold","conflicts":`
+        + `[{"endorsement":"E2","effective":"2026-05-10","reason":`
+        + `{"set_aside":{"missing":{"vehicle":"van"}}},"left_off":[]}]}]`
+  })
+}
+
+test "a refused decision prints no report, and says which and why" with scenarios {
+  with_example(() => {
+    withdrawal = `{"id": "S1", "withdraws": "E2", "note": "sold"}, `
+    cases: List<(Text, Text)> = [
+      (
+        `{"id": "S1", "accepts": "E2", "note": "n"}`,
+        "decision S1: endorsement E2 is set aside, so it can't be accepted",
+      ),
+      (
+        `{"id": "S1", "accepts": "E1", "note": "n"}`,
+        "decision S1: endorsement E1 has no open conflict",
+      ),
+      (
+        `{"id": "S1", "withdraws": "E9", "note": "n"}`,
+        "decision S1: no endorsement E9 has been received",
+      ),
+      (
+        `{"id": "E1", "withdraws": "E2", "note": "n"}`,
+        "decision E1: an earlier endorsement has the same id",
+      ),
+      (`{"id": "S1", "withdraws": "E2", "note": ""}`, "decision S1: its note is missing or empty"),
+      (`{"id": "S1", "withdraws": "E2"}`, "decision S1: its note is missing or empty"),
+      (
+        `{"id": "E4", "replaces": "E3", "note": "n", "effective": "2027-01-01", `
+          + `"changes": [{"remove_vehicle": "van"}]}`,
+        "decision E4: 2027-01-01 is outside the term",
+      ),
+      (
+        withdrawal + `{"id": "S2", "withdraws": "E2", "note": "n"}`,
+        "decision S2: endorsement E2 has already been withdrawn or replaced",
+      ),
+      (
+        withdrawal + `{"id": "S2", "withdraws": "S1", "note": "n"}`,
+        "decision S2: no endorsement S1 has been received",
+      ),
+      (
+        withdrawal + `{"id": "S1", "effective": "2026-06-01", "changes": []}`,
+        "endorsement S1: an earlier decision has the same id",
+      ),
+    ]
+
+    for (more, message) in cases { expect run_with_more(more) == refused(message) }
+  })
+}
+
+test "a request that mixes the forms is refused" with scenarios {
+  with_example(() => {
+    fields = each(
+      `"withdraws": "E2", "accepts": "E2"`,
+      `"withdraws": "E2", "effective": "2026-06-01"`,
+      `"accepts": "E2", "changes": []`,
+      `"withdraws": "E2", "replaces": "E3", "effective": "2026-06-01", "changes": []`,
+      `"accepts": "E2", "replaces": "E3", "effective": "2026-06-01", "changes": []`,
+      `"effective": "2026-06-01", "changes": []`,
+    )
+
+    expect run_with_more(`{"id": "S1", "note": "n", ` + fields + "}") == refused(
+      "edited: S1 mixes the forms of an endorsement, a withdrawal, a replacement or an acceptance"
+    )
+  })
+}
+
+test "a field that is missing or null is refused" with scenarios {
+  with_example(() => {
+    expect run_with_more(`{"id": "E4", "changes": []}`)
+      == refused(`edited: "endorsements[3].effective": is needed`)
+    expect run_with_more(`{"id": "E4", "effective": "2026-06-01"}`)
+      == refused(`edited: "endorsements[3].changes": is needed`)
+    expect run_with_more(`{"id": "E4", "replaces": "E3", "note": "n", "changes": []}`)
+      == refused("edited: decision E4: a replacement needs an effective date and changes")
+    expect run_edited(`"id": "E3"`, `"id": "E3", "replaces": null`)
+      == refused(`edited: "endorsements[2].replaces": is null`)
   })
 }
