@@ -462,3 +462,153 @@ test "a field that is missing or null is refused" with scenarios {
       == refused(`edited: "endorsements[2].replaces": is null`)
   })
 }
+
+fn filing(id: Str, month_and_day: Str, changes: [Change]) -> WrittenRequest {
+  written(endorsement(id, month_and_day, changes))
+}
+
+fn withdrawing(id: Str, target: Str) -> WrittenRequest {
+  WrittenRequest { id, withdraws: target, note: "n" }
+}
+
+fn accepting(id: Str, target: Str) -> WrittenRequest {
+  WrittenRequest { id, accepts: target, note: "n" }
+}
+
+fn replacing(target: Str, replacement: WrittenRequest) -> WrittenRequest {
+  WrittenRequest { ..replacement, replaces: target, note: "n" }
+}
+
+fn example_requests() -> List<WrittenRequest> {
+  json.decode_strict<WrittenHistory>(example_history).endorsements
+}
+
+fn buy_truck() -> List<Change> { [add_vehicle("truck", "cargo", "ann")] }
+
+fn report_after(requests: [WrittenRequest], exit_code: Int) -> Report {
+  write_requests(requests)
+  printed_report(exit_code)
+}
+
+test "withdrawing the sale restores what it set aside" with scenarios {
+  with_example(() => {
+    printed = report_after(example_requests() + [withdrawing("S1", "E3")], exit_code: 0)
+    expect printed.adjustments.map(adjustment => adjustment.amount)
+      == [226.03, 349.15, -1060.77, 1060.77]
+    expect printed.adjustments[3].restored == ["E2"] and printed.price == 1775.18
+    expect printed.timeline.map(stretch => "{stretch.period.start}")
+      == ["2026-01-01", "2026-04-01", "2026-05-10"]
+    expect printed.decisions[0].conflicts.is_empty()
+  })
+}
+
+test "the sale is replaced by one in June, which is then withdrawn" with scenarios {
+  with_example(() => {
+    requests = example_requests() + [replacing("E3", filing("E4", "06-01", sell()))]
+    replaced = report_after(requests, exit_code: 0)
+    expect replaced.adjustments.size == 4 and replaced.adjustments[3].amount == 216.49
+    expect replaced.adjustments[3].restored == ["E2"] and replaced.price == 930.90
+
+    withdrawn = report_after(requests + [withdrawing("S1", "E4")], exit_code: 0)
+    expect withdrawn.adjustments[4].amount == 844.28 and withdrawn.price == 1775.18
+  })
+}
+
+test "an accepted conflict that goes away is still accepted when it returns" with scenarios {
+  with_example(() => {
+    var requests: List<WrittenRequest> = [
+      filing("E1", "05-10", [set_limit("liability", "250/500")]),
+      filing("E2", "03-15", [set_limit("liability", "500/1000")]),
+      accepting("S1", "E1"),
+    ]
+
+    expect report_after(requests, exit_code: 0).price == 1476.82
+
+    requests.push(filing("E3", "04-01", [set_limit("liability", "100/300")]))
+    expect report_after(requests, exit_code: 1).price == 1419.12
+    expect printed_conflicts() == [
+      "E1, effective 2026-05-10: applied, but it sets the liability limit to 250/500 "
+        + "where backdated E3 set it to 100/300",
+    ]
+
+    requests.push(withdrawing("S2", "E3"))
+    expect report_after(requests, exit_code: 0).adjustments[4].amount == 57.70
+  })
+}
+
+test "a truck that a swap leaves off is shown, and is added by a replacement" with scenarios {
+  with_example(() => {
+    var requests: List<WrittenRequest> = [
+      filing("E1", "05-10", sell() + buy_truck()),
+      filing("E2", "03-15", sell()),
+    ]
+    before = report_after(requests, exit_code: 1)
+    expect before.price == 624
+    expect json.encode(before.conflicts[0].left_off) == `[{"vehicle":"truck"}]`
+    expect printed_conflicts() == [
+      "E1, effective 2026-05-10: set aside, because vehicle van is not on the policy; "
+        + "this leaves off vehicle truck",
+    ]
+
+    requests.push(replacing("E1", filing("E3", "05-10", buy_truck())))
+    after = report_after(requests, exit_code: 0)
+    expect after.adjustments[2].amount == 465.53 and after.price == 1089.53
+    expect after.decisions[0].conflicts == before.conflicts
+  })
+}
+
+test "withdrawing a purchase sets aside what depends on it" with scenarios {
+  with_example(() => {
+    requests: List<WrittenRequest> = [
+      filing("E1", "04-01", buy_truck()),
+      filing("E2", "05-10", [assign_driver("truck", "bob")]),
+      withdrawing("S1", "E1"),
+    ]
+
+    printed = report_after(requests, exit_code: 1)
+    expect printed.adjustments[2].amount == -821.79 and printed.adjustments[2].set_aside == ["E2"]
+    expect printed.timeline.map(stretch => stretch.price) == [1200]
+    expect printed_conflicts()
+      == ["E2, effective 2026-05-10: set aside, because vehicle truck is not on the policy"]
+  })
+}
+
+test "one acceptance settles a reused id and an overwrite" with scenarios {
+  with_example(() => {
+    requests: List<WrittenRequest> = [
+      filing("E1", "05-10", hand_over()),
+      filing("E2", "03-15", swap_van()),
+      accepting("S1", "E1"),
+    ]
+
+    printed = report_after(requests, exit_code: 0)
+    expect printed.price == 1479.32
+    expect printed.decisions[0].conflicts.map(conflict => "{conflict.reason}") == [
+      reused("vehicle van", "E2"),
+      "applied, but it sets the driver of vehicle van to bob where backdated E2 set it to ann",
+    ]
+  })
+}
+
+test "a decision that is refused after the example leaves its ledger as it was" {
+  example = History.of(json.decode_strict<WrittenHistory>(example_history))
+  var book = replay(json.decode_strict<Tables>(example_tables), example)
+  next_year = Endorsement { id: "E4", effective: example.policy.term.end, changes: sell() }
+  refusals: List<Request> = [
+    :accept("S1", "E2", "n"),
+    :accept("S1", "E1", "n"),
+    :withdraw("S1", "E9", "n"),
+    :withdraw("E1", "E2", "n"),
+    :withdraw("S1", "E2", ""),
+    :replace("E3", next_year, "n"),
+  ]
+
+  before = copy book
+  for request in refusals { expect submit(edit book, request) fails }
+  expect book == before
+
+  _ = book.withdraw("S1", "E2", "n")
+  settled = copy book
+  expect book.withdraw("S2", each("E2", "S1"), "n") fails
+  expect book == settled
+}
