@@ -1,6 +1,7 @@
 #!/usr/bin/env python3
 # Runs the built program on a fleet whose endorsements arrive in random order, and checks that the
 # result balances, is the same as when they arrive on time, and is all in the statement for people.
+# It then decides on some of them, and compares that with a history that lacks the withdrawn ones.
 # Its optional arguments are the numbers of vehicles and of endorsements.
 import datetime
 import decimal
@@ -87,21 +88,35 @@ def check_statement(text, report):
             expected.append(f"{title}: " + (", ".join(form.format(**item) for item in stretch[key]) or "none"))
 
     expected += ["", "Premium", f"original premium {report['original_premium']:.2f}"]
+    decided = {decision["id"] for decision in report["decisions"] if decision["action"] != "replaces"}
     for adjustment in report["adjustments"]:
-        expected.append("endorsement {endorsement} {amount:.2f}".format(**adjustment))
+        kind = "decision" if adjustment["endorsement"] in decided else "endorsement"
+        expected.append(kind + " {endorsement} {amount:.2f}".format(**adjustment))
         for line in adjustment["repricings"]:
             expected.append(dates(line) + ", rate {old_rate:.2f} to {new_rate:.2f} {amount:.2f}".format(**line))
         expected += [f"{name} is set aside" for name in adjustment["set_aside"]]
         expected += [f"{name} is restored" for name in adjustment["restored"]]
-    expected += [f"corrected price {report['price']:.2f}", "", "Conflicts"]
+    expected.append(f"corrected price {report['price']:.2f}")
+    if report["decisions"]:
+        expected += ["", "Decisions"]
+    for decision in report["decisions"]:
+        expected += ["{id} {action} {endorsement}: {note}".format(**decision), *decision["conflicts"]]
+    expected += ["", "Conflicts", *report["conflicts"]]
 
     lines = [" ".join(line.split()) for line in text.splitlines()]
-    assert len(lines) == len(expected) + len(report["conflicts"]), len(lines)
+    assert len(lines) == len(expected), len(lines)
     for line, wanted in zip(lines, expected):
-        assert line == wanted, (line, wanted)
-    for line, conflict in zip(lines[len(expected):], report["conflicts"]):
-        outcome = "set aside" if "set_aside" in conflict["reason"] else "applied"
-        assert line.startswith("{endorsement}, effective {effective}: ".format(**conflict) + outcome), line
+        if isinstance(wanted, str):
+            assert line == wanted, (line, wanted)
+        else:
+            check_conflict_line(line, wanted)
+
+
+def check_conflict_line(line, conflict):
+    outcome = "set aside" if "set_aside" in conflict["reason"] else "applied"
+    assert line.startswith("{endorsement}, effective {effective}: ".format(**conflict) + outcome), line
+    left_off = [f"{kind} {name}" for item in conflict["left_off"] for kind, name in item.items()]
+    assert line.partition("; this leaves off ")[2] == ", ".join(left_off), line
 
 
 def run(label, received):
@@ -131,3 +146,22 @@ late = run("in random order", endorsements)
 on_time = run("on time", sorted(endorsements, key=lambda e: e["effective"]))
 assert late["timeline"] == on_time["timeline"]
 assert [c for c in late["conflicts"] if "set_aside" in c["reason"]] == on_time["conflicts"]
+
+in_force = sorted({c["endorsement"] for c in late["conflicts"] if "set_aside" not in c["reason"]})
+decisions = [{"id": f"A{name}", "accepts": name, "note": "checked"} for name in in_force[::2]]
+accepted = [c for c in late["conflicts"] if c["endorsement"] in in_force[::2]]
+standing = list(endorsements)
+for n in range(endorsement_count // 5):
+    target = standing.pop(rng.randrange(len(standing)))["id"]
+    if n % 2 == 0:
+        decisions.append({"id": f"S{n}", "withdraws": target, "note": "mistake"})
+    else:
+        standing.append({"id": f"R{n}", "effective": rng.choice(endorsements)["effective"], "changes": [change()]})
+        decisions.append({**standing[-1], "replaces": target, "note": "corrected"})
+
+settled = run(f"with {len(decisions)} decisions", endorsements + decisions)
+without = run("without the withdrawn", standing)
+assert [d["id"] for d in settled["decisions"]] == [d["id"] for d in decisions]
+assert settled["adjustments"][:endorsement_count] == late["adjustments"]
+assert settled["timeline"] == without["timeline"]
+assert settled["conflicts"] == [c for c in without["conflicts"] if c not in accepted] != without["conflicts"]
