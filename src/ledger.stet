@@ -194,6 +194,12 @@ pub fn Ledger.withdraw(edit self, id: Str, endorsement: Str, note: Str) -> Adjus
   // Its whole date is lifted off, so that no stretch starts there on its account.
   at = first_from(@entries, withdrawn.effective)
   adjustment = @refile(id, at, @entries[at..target] + @entries[target + 1..])
+  prove every i, entry in old @entries {
+    if i != target {
+      is_same_filing(@entries[if i < target { i } else { i - 1 }], entry)
+    }
+  }
+
   @withdrawn.push(withdrawn)
   @decisions.push(decision)
   adjustment
@@ -235,13 +241,20 @@ pub fn Ledger.replace(
 
   at = min(first_from(@entries, withdrawn.effective), first_from(@entries, replacement.effective))
   var pending = @entries[at..target] + @entries[target + 1..]
-  pending.insert(first_after(pending, replacement.effective), Entry {
+  place = first_after(pending, replacement.effective)
+  pending.insert(place, Entry {
     endorsement: replacement,
     received: @adjustments.size,
     clash: none,
   })
 
   adjustment = @refile(replacement.id, at, pending)
+  prove every i, entry in old @entries {
+    closed_up = if i < target { i } else { i - 1 }
+    moved = if closed_up < at + place { closed_up } else { closed_up + 1 }
+    if i != target { is_same_filing(@entries[moved], entry) }
+  }
+
   @withdrawn.push(withdrawn)
   @decisions.push(decision)
   adjustment
@@ -300,8 +313,13 @@ pub fn Ledger.conflicts(self) -> List<Conflict> {
     }
   }
 
-  accepted = accepted_in(@decisions)
-  @all_conflicts().filter(conflict => not accepted.has(conflict))
+  (found, accepted) = (@all_conflicts(), accepted_in(@decisions))
+  open = found.filter(conflict => not accepted.has(conflict))
+  prove every conflict in found {
+    if conflict.reason is :set_aside(_) { open.has(conflict) }
+  }
+
+  open
 }
 
 fn accepted_in(decisions: [Decision]) -> Set<Conflict> {
@@ -319,6 +337,11 @@ fn accepted_in(decisions: [Decision]) -> Set<Conflict> {
 fn Ledger.all_conflicts(self) -> List<Conflict> {
   // This carries `find`'s claims on to the report.
   claim result == conflicts.find(@entries, @timeline)
+  claim every entry in @entries {
+    if entry.clash is not none {
+      any conflict in result { conflicts.reports(conflict, entry) }
+    }
+  }
 
   // No endorsement is applied without a conflict to a vehicle or driver that a backdated one
   // removed, whatever has been added since.
@@ -395,6 +418,7 @@ fn Ledger.refile(edit self, id: Str, at: Int, pending: [Entry]) -> Adjustment fa
     reapplied.push(next)
   }
 
+  proof earlier_days_stay(@original, @entries, at, reapplied)
   adjustment = Adjustment.of(id, @timeline.repricings(corrected), @entries[at..], reapplied)
   @timeline = corrected
   @entries.truncate(at)

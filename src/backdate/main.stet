@@ -74,22 +74,60 @@ fn replay(take tables: Tables, history: History) -> Ledger fails BadInput {
   for at, request in history.requests {
     invariant has_received(book, history.requests[..at])
 
+    spec before = book
     _ = submit(edit book, request) catch refusal {
       kind = if request is :endorse(_) { "endorsement" } else { "decision" }
       fail BadInput { message: "{kind} {request.id()}: {refusal}" }
     }
+
+    proof receiving(history.requests, at, before, book)
   }
 
   book
 }
 
 fn submit(edit book: Ledger, request: Request) -> Adjustment fails Refusal {
+  claim identical(book.original, old book.original) and book.timeline.term == old book.timeline.term
+  claim if succeeds { is_next(old book, request, book) }
+
   match request {
     :endorse(endorsement) => book.endorse(endorsement)
     :withdraw(id, endorsement, note) => book.withdraw(id, endorsement, note)
     :replace(endorsement, replacement, note) => book.replace(endorsement, replacement, note)
     :accept(id, endorsement, note) => book.accept(id, endorsement, note)
   }
+}
+
+// `after` is what `before` has on file once it has received the request.
+spec fn is_next(before: Ledger, request: Request, after: Ledger) -> Bool {
+  after.adjustments.size == before.adjustments.size + 1
+    and after.entries.size + after.withdrawn.size
+      == before.entries.size + before.withdrawn.size + if request.files() is none { 0 } else { 1 }
+    and (request.files() is not some(filed)
+      or after.entries.any(
+        entry => entry.endorsement == filed and entry.received == before.adjustments.size
+      ))
+    and (request.takes_back() is not some(id)
+      or after.withdrawn.any(endorsement => endorsement.id == id))
+    and before.withdrawn.is_prefix_of(after.withdrawn)
+    and (every entry in before.entries {
+      if request.takes_back() == entry.endorsement.id {
+        after.withdrawn.has(entry.endorsement)
+      } else {
+        after.entries.any(
+          kept => kept.endorsement == entry.endorsement and kept.received == entry.received
+        )
+      }
+    })
+    and every decision in after.decisions {
+      before.decisions.has(decision) or request.is_recorded_as(decision)
+    }
+}
+
+proof fn receiving(requests: [Request], at: Int, before: Ledger, after: Ledger) {
+  require 0 <= at < requests.size
+  require has_received(before, requests[..at]) and is_next(before, requests[at], after)
+  claim has_received(after, requests[..at + 1])
 }
 
 fn formatted(outcome: Report, as_json: Bool) -> Text {

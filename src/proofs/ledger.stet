@@ -39,6 +39,19 @@ proof fn lifting(original: Version, entries: [Entry], at: Int, until: Int) {
   later_is_ignored(original, entries, at, until)
 }
 
+// Putting other entries in place of those from `at` on leaves the days before them all alone.
+proof fn earlier_days_stay(original: Version, entries: [Entry], at: Int, others: [Entry]) {
+  require 0 <= at <= entries.size
+  claim every day: Int {
+    if are_after(entries[at..], day) and are_after(others, day) {
+      identical(on_time(original, entries[..at] + others, day), on_time(original, entries, day))
+    }
+  } by {
+    later_is_ignored(original, entries, at, day)
+    later_is_ignored(original, entries[..at] + others, at, day)
+  }
+}
+
 // `after` is `before` with this version, if there is one, in force from a day on.
 spec fn is_applied(before: Timeline, after: Timeline, from: Int, version: Version?) -> Bool {
   every day: Int {
