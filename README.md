@@ -2,7 +2,7 @@
 
 A library that files a late endorsement beneath the later ones on an insurance policy, reapplies
 those that still make sense, and reprices each stretch of coverage. It gives back the timeline, the
-premium adjustments and the conflicts for an underwriter. A small command drives it.
+premium adjustments and the conflicts for an underwriter to settle. A small command drives it.
 
 ## The command
 
@@ -11,8 +11,8 @@ premium adjustments and the conflicts for an underwriter. A small command drives
     tmp/backdate --json example/tables.json example/van.json
 
 In the example, a van's sale in March is reported after two later changes.
-[example/van.txt](example/van.txt) is what it prints. The exit code is 0 with no conflicts, 1 with
-some, 2 for bad input and 3 if the report couldn't be written.
+[example/van.txt](example/van.txt) is what it prints. The exit code is 0 with no open conflicts, 1
+with some, 2 for bad input and 3 if the report couldn't be written.
 
 The [first file](example/tables.json) has the rating tables. The [second](example/van.json) has the
 original policy, and its endorsements **in the order they were received**. A term, like every
@@ -26,6 +26,15 @@ changes:
 | `assign_driver` | `{"vehicle", "driver"}` |
 | `add_coverage`, `set_limit` | `{"id", "limit"}`, with the coverage's id |
 | `remove_vehicle`, `remove_driver`, `remove_coverage` | the id |
+
+An underwriter's decisions go among the endorsements, also in the order received:
+
+    {"id": "S1", "withdraws": "E2", "note": "van was sold"}
+    {"id": "E4", "replaces": "E3", "note": "wrong date", "effective": "2026-06-01", "changes": [...]}
+    {"id": "S2", "accepts": "E1", "note": "checked"}
+
+The report lists them under `decisions`, each with the conflicts that its endorsement had open just
+before. If one is refused, the command says which and why, prints no report and exits with 2.
 
 ## The library
 
@@ -66,13 +75,23 @@ means. In JSON, the reason looks like this:
 
     {"reused_id": {"item": {"vehicle": "van"}, "backdated": "E2"}}
 
-An underwriter puts a conflict right by issuing a further endorsement. Nothing withdraws one or
-marks a conflict as settled, so it's listed, and the command exits with 1, for as long as its cause
-is there.
+If an endorsement is set aside, its conflict's `left_off` has each vehicle, driver or coverage that
+it adds and that the policy lacks on its date.
+
+**Decisions.** `book.conflicts()` has just the open conflicts. Each of these returns one adjustment,
+under the decision's own id, and is recorded in `book.decisions`:
+
+| Call | What it does |
+|-|-|
+| `book.withdraw(id, endorsement, note)` | Moves any endorsement to `book.withdrawn`. Coverage and conflicts become as if it had never been received, so others may be set aside or restored. |
+| `book.replace(endorsement, replacement, note)` | Withdraws one and files a new one, received now, in a single step. The decision has the new one's id. Withdrawing that doesn't bring the old one back. |
+| `book.accept(id, endorsement, note)` | Settles the conflicts that an endorsement in force has open now, for 0.00. It covers exactly those, with every detail of their reasons, even if they go away and return. |
 
 **Speed.** Each endorsement that is reapplied copies and rates the policy once. With 1,000 vehicles,
 2,000 endorsements take about a second in date order, eight seconds if each is up to a month late,
-and two minutes in random order.
+and two minutes in random order. A withdrawal or a replacement costs about as much as an endorsement
+backdated to the earliest date that it touches. Every decision also looks through the whole history
+for conflicts.
 
 ## What's proved
 
@@ -82,16 +101,20 @@ at the top of [src/timeline.stet](src/timeline.stet).
 **Coverage**
 - A new ledger has the term, drivers, vehicles and coverages of the policy as issued, and no others.
 - Each day of the term is in exactly one stretch. It has the version that comes of applying the
-  accepted endorsements in date order, however late they were received. Those with the same date
-  apply in the order received. Days before an endorsement keep their version.
+  endorsements that were neither refused nor withdrawn, in date order, however late they were
+  received. Those with the same date apply in the order received. Days before an endorsement keep
+  their version when it's filed.
 - An endorsement is applied whole if each of its changes makes sense, and otherwise not at all. Each
   change sets or removes what it names, and nothing else.
 - Every vehicle's driver is on the policy.
 
-**Conflicts**
-- Every accepted endorsement stays on file. It's listed as set aside just when it isn't applied,
-  with a reason that is true of its first change that makes no sense. That always happens if it
-  refers to an id that's gone, unless it or an earlier endorsement has added that id back.
+**Conflicts.** These are about the endorsements that haven't been withdrawn, and a conflict that's
+"listed" is one that is either open or accepted.
+- An endorsement is listed as set aside just when it isn't applied, with a reason that is true of
+  its first change that makes no sense. That always happens if it refers to an id that's gone,
+  unless it or an earlier endorsement has added that id back. Such a conflict is always open.
+- Its `left_off` has just what it adds and the policy lacks on its date. Any other conflict's is
+  empty.
 - An endorsement that changes a backdated value, which was received after it, is listed as an
   overwrite. That covers the value that it replaces, and the most recently received of those set
   before it. No other overwrite is listed.
@@ -102,14 +125,24 @@ at the top of [src/timeline.stet](src/timeline.stet).
   addition of the id don't count.
 - No other reused id is listed, so a history received in date order has none. Each names a backdated
   endorsement that removed it, and of several, the one that applies last.
-- The report has all of those conflicts. The JSON that's printed means that report, and the
-  statement ends with a line for each conflict. What that line says is only tested.
+- The report has the ledger's open conflicts and its decisions. The JSON that's printed means that
+  report, and the statement ends with a line for each open conflict. What that line says is only
+  tested.
 - Once it has read its files and accepted their contents, the command exits with 3 if it couldn't
-  write the report, or else with 1 if there is a conflict of any kind, and 0 if there's none.
+  write the report, or else with 1 if there is an open conflict, and 0 if there's none.
+
+**Decisions**
+- A conflict is open unless an acceptance recorded that very conflict. An acceptance closes just the
+  open conflicts of its endorsement, changes no coverage and costs nothing.
+- Every endorsement that wasn't refused stays on file. It's withdrawn only by a decision that names
+  it, and then never applies again. The others keep their order of receipt, and a replacement comes
+  after them all. Coverage, price and conflicts are worked out from those alone.
+- Each decision is recorded once, with its note and just the conflicts that its endorsement had open.
 
 **Money**
 - Each day is charged at the rate that the tables give its version, as described under Prices. The
   original premium is the rate of the policy as issued.
+- Each endorsement or decision adds one adjustment, under its own id, and changes no earlier one.
 - The original premium plus all adjustments equals the price worked out day by day, and so does the
   sum of the stretches' prices, both in the ledger and in its report.
 - An adjustment's lines cover just the days whose rate changed, once each, with their old and new
@@ -117,24 +150,30 @@ at the top of [src/timeline.stet](src/timeline.stet).
 - A stretch's price, or a line of an adjustment, is less than a cent from its exact share.
 
 **Refusals**
-- An endorsement is refused if its id has been used, its date is outside the term, or it names
-  something that the tables lack. Any other is accepted, unless applying it or reapplying a later
-  one gives a premium that is too large.
-- A refused endorsement changes nothing.
+- An endorsement, or a replacement, is refused if its id has been used, its date is outside the term,
+  or it names something that the tables lack.
+- A decision is refused if its id has been used, its note is empty, or it names no endorsement that
+  has been received and not withdrawn. So is accepting one that is set aside or has no open conflict.
+- Nothing else is refused, unless applying or reapplying an endorsement gives a premium that is too
+  large.
+- A refused endorsement or decision changes nothing.
 
 ## What's only tested
 
-- **Against a separate day-by-day model,** on generated histories: which endorsements an adjustment
-  names as set aside or restored, where stretches start, and each conflict's wording. So are the
-  conflicts' order, that none is listed twice, and which reason is given if several are true.
+- **Against a separate day-by-day model,** on generated histories with and without decisions: which
+  endorsements an adjustment names as set aside or restored, where stretches start, and each
+  conflict's wording. So are the order of the conflicts and of `left_off`, that neither has repeats,
+  and which reason is given if several are true.
 - **On thousands of small policies:** that an original policy which makes sense is accepted.
-- **By examples:** reading the arguments and the files, passing what was read to the ledger, and
-  which reason a refusal gives.
-- **On the built program,** with 100 vehicles and 500 endorsements: that the statement's Timeline
-  and Premium sections say what the JSON does, and that each list is in order of id. It's also run
-  with a closed pipe and a full disk.
-- **From another project:** that it can add the library, name each of its types and run the sample
-  above.
+- **By examples:** reading the arguments and the files, refusing a decision that mixes the forms,
+  passing what was read to the ledger, and which reason a refusal gives.
+- **On the built program,** with 100 vehicles and 500 endorsements: that the statement's Timeline,
+  Premium and Decisions sections say what the JSON does, and that each list is in order of id. So is
+  that a history with decisions has the same stretches and conflicts, apart from accepted ones, as a
+  second history without the withdrawn endorsements. It's also run with a closed pipe and a full
+  disk.
+- **From another project:** that it can add the library, name each of its types, run the sample
+  above and withdraw an endorsement.
 
 ## What's checked at run time
 

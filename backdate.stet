@@ -1,5 +1,6 @@
 // Files a late endorsement beneath the later ones on an insurance policy, and reprices each stretch
-// of coverage. Start from `Ledger.new` and `Ledger.endorse`.
+// of coverage. Start from `Ledger.new` and `Ledger.endorse`, and settle conflicts with
+// `Ledger.withdraw`, `Ledger.replace` and `Ledger.accept`.
 pub module
 
 import ./src/conflicts

@@ -37,6 +37,7 @@ fn main() {
   may = Date { ..start, month: 5 }
   _ = book.endorse(Endorsement { id: "E2", effective: may, changes: [:remove_vehicle("van")] })
   report_sale(edit book)
+  Console.print("withdrawal: {book.withdraw("S1", "E3", "wrong date").amount}")
 }
 """
 
@@ -66,4 +67,5 @@ assert printed.splitlines() == [
     "2026-01-01: 146.00",
     "2026-03-15: 0.00",
     "E2: set aside, because vehicle van is not on the policy",
+    "withdrawal: 94.00",
 ], printed
