@@ -118,8 +118,6 @@ pub fn find(entries: [Entry], timeline: Timeline) -> List<Conflict> {
     invariant has_only_true_overwrites(conflicts, entries)
       and has_only_true_reused_ids(conflicts, entries)
 
-    invariant has_true_left_off(conflicts, entries, timeline)
-
     if entry.clash is some(clash) {
       flag(edit conflicts, entry, [:set_aside(clash)], items_left_off(entry, timeline))
     } else {

@@ -403,18 +403,18 @@ fn Ledger.refile(edit self, id: Str, at: Int, pending: [Entry]) -> Adjustment fa
   for position, entry in pending {
     invariant corrected.term == @timeline.term and reapplied.size == position
     invariant every i in 0..position { is_same_filing(reapplied[i], pending[i]) }
-    invariant is_rated_by(corrected, @tables)
     invariant follows(corrected, @original, @entries[..at] + reapplied)
-    invariant has_true_clashes(@original, @entries[..at] + reapplied)
-    invariant are_listed(@tables, @entries[..at] + reapplied)
+
+    // The ledger's other claims hold of what has been reapplied so far.
+    invariant is_rated_by(corrected, @tables)
+      and has_true_clashes(@original, @entries[..at] + reapplied)
+      and are_listed(@tables, @entries[..at] + reapplied)
 
     spec before = corrected
     proof latest_is_listed(@tables, @original, @entries[..at] + reapplied, corrected)
-    prove every change in entry.endorsement.changes { @tables.lists(change) }
     clash = apply(edit corrected, @tables, entry.endorsement)
     next = Entry { ..entry, clash }
     proof reapplying(@original, @entries[..at] + reapplied, next, before, corrected)
-    prove identical(@entries[..at] + reapplied + [next], @entries[..at] + (reapplied + [next]))
     reapplied.push(next)
   }
 

@@ -72,6 +72,7 @@ fn replay(take tables: Tables, history: History) -> Ledger fails BadInput {
   }
 
   for at, request in history.requests {
+    // The ledger is as the requests so far have left it.
     invariant has_received(book, history.requests[..at])
 
     spec before = book

@@ -34,12 +34,6 @@ fn conflicts_section(conflicts: [Conflict]) -> Text {
   }
 
   lines = conflicts.map(conflict_line)
-  proof flat_map_same(
-    lines,
-    line => indented(line).bytes,
-    conflicts,
-    conflict => indented(conflict_line(conflict)).bytes,
-  )
   section("Conflicts", lines)
 }
 
