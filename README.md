@@ -137,7 +137,8 @@ at the top of [src/timeline.stet](src/timeline.stet).
 - Every endorsement that wasn't refused stays on file. It's withdrawn only by a decision that names
   it, and then never applies again. The others keep their order of receipt, and a replacement comes
   after them all. Coverage, price and conflicts are worked out from those alone.
-- Each decision is recorded once, with its note and just the conflicts that its endorsement had open.
+- Each decision is recorded once, with its note and just the conflicts that its endorsement had
+  open.
 
 **Money**
 - Each day is charged at the rate that the tables give its version, as described under Prices. The
@@ -150,12 +151,13 @@ at the top of [src/timeline.stet](src/timeline.stet).
 - A stretch's price, or a line of an adjustment, is less than a cent from its exact share.
 
 **Refusals**
-- An endorsement, or a replacement, is refused if its id has been used, its date is outside the term,
-  or it names something that the tables lack.
+- An endorsement, or a replacement, is refused if its id has been used, its date is outside the
+  term, or it names something that the tables lack.
 - A decision is refused if its id has been used, its note is empty, or it names no endorsement that
-  has been received and not withdrawn. So is accepting one that is set aside or has no open conflict.
-- Nothing else is refused, unless applying or reapplying an endorsement gives a premium that is too
-  large.
+  has been received and not withdrawn. So is accepting one that is set aside or has no open
+  conflict.
+- The ledger refuses no other endorsement or decision, unless applying or reapplying an endorsement
+  gives a premium that is too large.
 - A refused endorsement or decision changes nothing.
 
 ## What's only tested
