@@ -1,9 +1,10 @@
 # Notes
 
 ## Open questions
-- **Should `left_off` list something that the same endorsement adds and then removes?** Here it
-  does, since the endorsement adds it. So a set-aside loan of a truck says that it leaves the truck
-  off, though applying it would have too.
+- **What should happen to a different endorsement under an id that's on file?** The ticket on
+  repeats goes by the id alone, and so would skip it. But then a corrected date, or another purchase
+  under a mistyped id, would be lost with nothing to show for it, against rule 2. So it's still
+  refused, and stops the run. Should it be kept for an underwriter instead?
 
 ## Rules that must always hold
 1. Every day of the term has exactly one version of the policy.
@@ -23,6 +24,9 @@
 9. No conflict is hidden unless an underwriter accepted that very conflict.
 10. Coverage, price and conflicts (open or accepted) are those of the same history without the
     withdrawn and replaced endorsements.
+11. An endorsement is billed once, however often it's sent.
+12. Sending an endorsement again never brings back one that was withdrawn or replaced, and never
+    changes its place in the order received.
 
 ## Other rules
 - Endorsements with the same date apply in the order received, and so do the changes within one. So
@@ -45,9 +49,14 @@
 - Conflicts are in the order in which their endorsements apply. Within one, reused ids come before
   overwrites, in the order in which it first refers to them, with an assignment's vehicle before its
   driver.
+- A repeat has the id, the date and the changes, in the same order, of an endorsement on file,
+  whether that's in force, set aside, withdrawn or replaced. It's skipped, and doesn't count as
+  received. The library returns an adjustment of 0.00 for it, which isn't recorded.
+- A decision is never a repeat, and nor is an endorsement that has a replacement's id.
 - An endorsement is refused, and not kept as a conflict, if its date is outside the term, its id has
-  been used by an endorsement or a decision, or it names a class, coverage or limit that the tables
-  lack. The command then prints no report.
+  been used by a different endorsement or by a decision, or it names a class, coverage or limit that
+  the tables lack. The command then prints no report. It isn't on file, so it's judged afresh if
+  it's sent again.
 - A withdrawn or replaced endorsement's id stays used. A decision can't be decided on, so an
   acceptance can't be taken back, though the endorsement can still be withdrawn or replaced.
 - A replacement is received now, so it applies after the others of its date, and nothing received
@@ -57,7 +66,7 @@
 - A decision's list of conflicts is a record of that moment, and never changes.
 - `left_off` is judged against the version in force on the endorsement's date, once all of that
   date's endorsements have applied. It goes by id alone, and has each item once, in the order first
-  added.
+  added. It lists something that the endorsement adds and then removes, such as a loan.
 - A note of only spaces isn't empty. An ordinary endorsement can't have a note.
 - One set of tables holds for the whole term, and base rates are for the whole term, however long it
   is. There are no fees, taxes or minimum premiums.
