@@ -127,7 +127,7 @@ pub fn Ledger.new(take tables: Tables, issued: Policy) -> Ledger fails Refusal {
 }
 
 // Files an endorsement beneath any that take effect later, reapplies those, and bills the
-// difference.
+// difference. A repeat changes nothing, and gets an adjustment of zero that isn't recorded.
 pub fn Ledger.endorse(edit self, endorsement: Endorsement) -> Adjustment fails Refusal {
   spec day = endorsement.effective.day_number()
   claim if fails { identical(self, old self) }
@@ -161,7 +161,14 @@ pub fn Ledger.endorse(edit self, endorsement: Endorsement) -> Adjustment fails R
     identical(@timeline.in_force(earlier), (old @timeline).in_force(earlier))
   }
 
-  @check(endorsement)
+  // Only a used id can be a repeat, so a new one is spared the search.
+  @check(endorsement) catch refusal {
+    if refusal is :duplicate_id and @is_repeat(endorsement) {
+      return Adjustment.zero(endorsement.id)
+    }
+
+    fail refusal
+  }
 
   at = first_after(@entries, endorsement.effective)
   var pending: List<Entry> = [Entry { endorsement, received: @adjustments.size, clash: none }]
@@ -287,14 +294,7 @@ pub fn Ledger.accept(edit self, id: Str, endorsement: Str, note: Str) -> Adjustm
   decision = @decision(id, :accepts, endorsement, note)
   if decision.conflicts.is_empty() { fail :no_open_conflict(endorsement) }
 
-  adjustment = Adjustment {
-    endorsement: id,
-    amount: 0,
-    repricings: [],
-    set_aside: [],
-    restored: [],
-  }
-
+  adjustment = Adjustment.zero(id)
   @decisions.push(decision)
   @adjustments.push(adjustment)
   adjustment
@@ -477,6 +477,13 @@ fn Ledger.check_id(self, id: Str) fails Refusal {
   if @decisions.any(decision => decision.id == id) { fail :id_of_decision }
 }
 
+// It takes more than the id to match, since skipping a different endorsement would silently drop
+// it. A replacement is on file too, but its id is a decision's.
+fn Ledger.is_repeat(self, endorsement: Endorsement) -> Bool {
+  (@entries.any(entry => entry.endorsement == endorsement) or @withdrawn.has(endorsement))
+    and not @decisions.any(decision => decision.id == endorsement.id)
+}
+
 fn Ledger.is_withdrawn(self, id: Str) -> Bool {
   @withdrawn.any(endorsement => endorsement.id == id)
 }
@@ -555,6 +562,10 @@ fn Adjustment.of(
       entry => entry.clash is none and were_aside.has(entry.endorsement.id),
     ),
   }
+}
+
+fn Adjustment.zero(id: Str) -> Adjustment {
+  Adjustment { endorsement: id, amount: 0, repricings: [], set_aside: [], restored: [] }
 }
 
 fn ids_where(entries: [Entry], is_wanted: fn(Entry) -> Bool) -> List<Text> {

@@ -233,7 +233,7 @@ test "a refused withdrawal changes nothing" {
   expect book.withdraw("S2", "limit", "") fails :no_note
   expect book.withdraw("S2", each("E9", "S1", "S2"), "note") fails :unknown_endorsement(_)
   expect book.withdraw("S2", "sale", "note") fails :already_withdrawn("sale")
-  expect book.endorse(van_sold()) fails :duplicate_id
+  expect book.endorse(endorsement("sale", "02-01", [])) fails :duplicate_id
   expect book.endorse(endorsement("S1", "02-01", [])) fails :id_of_decision
   expect book == before
 }
@@ -354,4 +354,58 @@ test "a refused acceptance changes nothing" {
   expect book.accept("S1", "may", "note") fails :id_of_decision
   expect book.accept("S2", "may", "") fails :no_note
   expect book == before
+}
+
+// The limit is in force, Bob is set aside, the purchase is withdrawn, and May's sale is replaced by
+// the one in March.
+fn with_each_state() -> Ledger {
+  var book = ledger_after([limit_raised(), bob_takes_van(), bus_bought(), sold_in_may()])
+  _ = book.withdraw("S1", "bus", "not bought")
+  _ = book.replace("may", van_sold(), "wrong date")
+  expect book.clashes() == ["bob: vehicle van is not on the policy"]
+  book
+}
+
+fn bus_bought() -> Endorsement {
+  endorsement("bus", "02-01", [add_vehicle("bus", "cargo", "ann")])
+}
+
+fn sold_in_may() -> Endorsement { endorsement("may", "05-20", [:remove_vehicle("van")]) }
+
+test "a repeat costs nothing and changes nothing, whatever became of the first" {
+  var book = with_each_state()
+  again = each(limit_raised(), bob_takes_van(), bus_bought(), sold_in_may())
+  expect book.endorse(again)
+    == Adjustment { endorsement: again.id, amount: 0, repricings: [], set_aside: [], restored: [] }
+  expect book == with_each_state()
+}
+
+test "a different endorsement under an id on file is refused, and not silently dropped" {
+  var book = with_each_state()
+  first = each(limit_raised(), bob_takes_van(), bus_bought(), sold_in_may())
+  different = each(
+    Endorsement { ..first, effective: day("06-01") },
+    Endorsement { ..first, effective: year().end },
+    Endorsement { ..first, changes: [] },
+    Endorsement { ..first, changes: first.changes + [:remove_vehicle("car")] },
+    Endorsement { ..bob_takes_van(), changes: bob_takes_van().changes.reversed() },
+  )
+
+  expect book.endorse(different) fails :duplicate_id
+  expect book == with_each_state()
+}
+
+test "a replacement is never a repeat, even once it's withdrawn" {
+  var book = with_each_state()
+  if each(false, true) { _ = book.withdraw("S2", "sale", "not sold") }
+  before = copy book
+  expect book.endorse(van_sold()) fails :duplicate_id
+  expect book.replace(each("may", "limit"), van_sold(), "wrong date") fails :duplicate_id
+  expect book == before
+}
+
+test "a repeat isn't judged against the rate cap" {
+  var book = near_the_cap()
+  expect book.endorse(book.entries[1].endorsement).amount == 0
+  expect book == near_the_cap()
 }
