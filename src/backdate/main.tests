@@ -612,3 +612,129 @@ test "a decision that is refused after the example leaves its ledger as it was" 
   expect book.withdraw("S2", each("E2", "S1"), "n") fails
   expect book == settled
 }
+
+test "a repeat leaves the example's statement and JSON exactly as they were" with scenarios {
+  with_example(() => {
+    command = each("tables history", "--json tables history")
+    without = run_command(command)
+    again = example_requests()[each(0..3)]
+    expect report_after(example_requests() + [again], exit_code: 1).adjustments.size == 3
+    expect run_command(command) == without
+  })
+}
+
+fn example_ledger() -> Ledger {
+  example = History.of(json.decode_strict<WrittenHistory>(example_history))
+  replay(json.decode_strict<Tables>(example_tables), example)
+}
+
+test "a repeat after the example returns 0.00, and leaves its ledger as it was" {
+  var book = example_ledger()
+  for again in [
+    endorsement("E1", "04-01", [set_limit("liability", "250/500")]),
+    endorsement("E2", "05-10", hand_over()),
+  ] {
+    expect book.endorse(again) == Adjustment {
+      endorsement: again.id,
+      amount: 0,
+      repricings: [],
+      set_aside: [],
+      restored: [],
+    }
+
+    expect book == example_ledger()
+  }
+}
+
+test "a purchase sent three times is billed once, but another id is no repeat" with scenarios {
+  with_example(() => {
+    thrice = List.filled(3, filing("E1", "04-01", buy_truck()))
+    printed = report_after(thrice, exit_code: 0)
+    expect printed.adjustments.map(adjustment => adjustment.amount) == [542.47]
+    expect printed.price == 1742.47
+
+    write_requests(thrice + [filing("E2", "04-01", buy_truck())])
+    expect printed_conflicts()
+      == ["E2, effective 2026-04-01: set aside, because vehicle truck is already on the policy"]
+  })
+}
+
+test "a repeat neither settles an overwrite nor reopens it" with scenarios {
+  with_example(() => {
+    may = filing("E1", "05-10", [set_limit("liability", "250/500")])
+    requests: List<WrittenRequest> = [
+      may,
+      filing("E2", "03-15", [set_limit("liability", "500/1000")]),
+      may,
+    ]
+    expect report_after(requests, exit_code: 1).price == 1476.82
+    expect printed_conflicts() == [
+      "E1, effective 2026-05-10: applied, but it sets the liability limit to 250/500 "
+        + "where backdated E2 set it to 500/1000",
+    ]
+
+    expect report_after(requests + [accepting("S1", "E1"), may], exit_code: 0).price == 1476.82
+  })
+}
+
+test "a repeat doesn't undo a correction of the same date" with scenarios {
+  with_example(() => {
+    first = filing("E1", "05-10", [set_limit("liability", "250/500")])
+    correction = filing("E2", "05-10", [set_limit("liability", "500/1000")])
+    printed = report_after([first, correction, first], exit_code: 0)
+    expect printed.timeline.map(stretch => "{stretch.period.start} {stretch.coverages[0].limit}")
+      == ["2026-01-01 100/300", "2026-05-10 500/1000"]
+    expect printed.price == 1549.15
+  })
+}
+
+test "a repeat doesn't bring back a sale that was withdrawn or replaced" with scenarios {
+  with_example(() => {
+    sale = filing("E3", "03-15", sell())
+    withdrawn = report_after(example_requests() + [withdrawing("S1", "E3"), sale], exit_code: 0)
+    expect withdrawn.adjustments.size == 4 and withdrawn.price == 1775.18
+
+    june = replacing("E3", filing("E4", "06-01", sell()))
+    replaced = report_after(example_requests() + [june, sale], exit_code: 0)
+    expect replaced.adjustments.size == 4 and replaced.price == 930.90
+  })
+}
+
+test "nothing with a decision's id is a repeat" with scenarios {
+  with_example(() => {
+    (withdrawal, june) = (withdrawing("S1", "E2"), filing("E4", "06-01", sell()))
+    (decision, next, message) = each(
+      (withdrawal, withdrawal, "decision S1: an earlier decision has the same id"),
+      (
+        withdrawal,
+        filing("S1", "06-01", buy_truck()),
+        "endorsement S1: an earlier decision has the same id",
+      ),
+      (
+        replacing("E3", june),
+        replacing("E3", june),
+        "decision E4: an earlier endorsement has the same id",
+      ),
+      (replacing("E3", june), june, "endorsement E4: an earlier endorsement has the same id"),
+    )
+
+    write_requests(example_requests() + [decision, next])
+    expect run_command("tables history") == refused(message)
+  })
+}
+
+test "a purchase under the sale's id stops the run, and isn't silently dropped" with scenarios {
+  with_example(() => {
+    write_requests(example_requests() + [filing("E3", "06-01", buy_truck())])
+    expect run_command("tables history")
+      == refused("endorsement E3: an earlier endorsement has the same id")
+  })
+}
+
+test "an endorsement that was refused is judged afresh when it's sent again" {
+  var book = example_ledger()
+  june = endorsement("E4", "06-01", buy_truck())
+  next_year = Endorsement { ..june, effective: book.timeline.term.end }
+  for _ in 0..2 { expect book.endorse(next_year) fails :outside_term(_) }
+  expect book.endorse(june).amount == 527.67 and book.adjustments.size == 4
+}
