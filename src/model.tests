@@ -381,13 +381,21 @@ fn expect_adjustment(adjustment: Adjustment, before: Outcome, after: Outcome) {
 
 // A decision names one of the positions so far, whether or not that can be decided on. Few have a
 // conflict to accept, so an acceptance may go by the open conflicts instead.
-type Event = endorse(Draft) | withdraw(u8) | replace(u8, Draft) | accept(u8) | accept_open(u8)
+type Event =
+  | endorse(Draft)
+  | withdraw(u8)
+  | replace(u8, Draft)
+  | accept(u8)
+  | accept_open(u8)
+  | resend(u8, Draft?)  // under an earlier position's id, with what that had unless there's a draft
 
 type Trial {
   book: Ledger,
   requests: Requests,
   outcome: Outcome,
   accepted: List<Finding> = [],
+  on_file: Requests = Requests(),  // even those that were withdrawn
+  decided: List<Int> = [],         // the positions of the decisions
   position: Int = 0,
 }
 
@@ -407,12 +415,13 @@ fn Trial.endorsement(self, request: Request) -> Endorsement {
   }
 }
 
-// Gives the event to the ledger and to the model. It returns none if both refuse it.
+// Gives the event to the ledger and to the model. It returns none if both refuse or skip it.
 fn Trial.receive(edit self, event: Event) -> Adjustment? {
   match event {
     :endorse(draft) => {
       request = draft.request(@outcome)
       @requests[@position] = request
+      @on_file[@position] = request
       @book.endorse(@endorsement(request))
     }
     :withdraw(pick) => {
@@ -437,6 +446,7 @@ fn Trial.receive(edit self, event: Event) -> Adjustment? {
 
       @requests.retain((position, _) => position != target)
       @requests[@position] = request
+      @on_file[@position] = request
       adjustment = @book.replace("{target}", replacement, "note")
       @expect_decision(target)
       adjustment
@@ -446,6 +456,23 @@ fn Trial.receive(edit self, event: Event) -> Adjustment? {
       open = @open()
       if open.is_empty() { none } else { @accept(open[Int(pick) % open.size].position) }
     }
+    :resend(pick, draft) => {
+      if @position > 0 { @resend(Int(pick) % @position, draft) }
+      none
+    }
+  }
+}
+
+fn Trial.resend(edit self, target: Int, draft: Draft?) {
+  first = @on_file.get(target) else Request { day: 0, steps: [] }
+  request = draft.map(other => other.request(@outcome)) else first
+  id = "{target}"
+  again = Endorsement { ..@endorsement(request), id }
+  if @decided.has(target) or again != Endorsement { ..@endorsement(first), id } {
+    expect @book.endorse(again) fails
+  } else {
+    expect @book.endorse(again)
+      == Adjustment { endorsement: id, amount: 0, repricings: [], set_aside: [], restored: [] }
   }
 }
 
@@ -485,6 +512,7 @@ fn expect_events(term_days: TermDays, events: [Event]) {
     expect_adjustment(adjustment, trial.outcome, after)
     trial.outcome = after
     expect_ledger(trial.book, trial.requests, after, trial.open())
+    if event is not :endorse(_) { trial.decided.push(trial.position) }
     trial.position += 1
   }
 }

@@ -2,6 +2,7 @@
 # Runs the built program on a fleet whose endorsements arrive in random order, and checks that the
 # result balances, is the same as when they arrive on time, and is all in the statement for people.
 # It then decides on some of them, and compares that with a history that lacks the withdrawn ones.
+# Last, it sends endorsements again throughout that history, and expects the same report.
 # Its optional arguments are the numbers of vehicles and of endorsements.
 import datetime
 import decimal
@@ -132,7 +133,7 @@ def run(label, received):
 
     periods = [stretch["period"] for stretch in report["timeline"]]
     assert [p["start"] for p in periods] + ["2027-01-01"] == ["2026-01-01"] + [p["end"] for p in periods]
-    assert [a["endorsement"] for a in report["adjustments"]] == [e["id"] for e in received]
+    assert [a["endorsement"] for a in report["adjustments"]] == list(dict.fromkeys(e["id"] for e in received))
     billed = report["original_premium"] + sum(a["amount"] for a in report["adjustments"])
     assert billed == report["price"] == sum(stretch["price"] for stretch in report["timeline"])
 
@@ -165,3 +166,8 @@ assert [d["id"] for d in settled["decisions"]] == [d["id"] for d in decisions]
 assert settled["adjustments"][:endorsement_count] == late["adjustments"]
 assert settled["timeline"] == without["timeline"]
 assert settled["conflicts"] == [c for c in without["conflicts"] if c not in accepted] != without["conflicts"]
+
+resent = []
+for at, request in enumerate(endorsements + decisions):
+    resent += [request, endorsements[rng.randrange(min(at + 1, endorsement_count))]]
+assert run("with repeats", resent + endorsements) == settled
