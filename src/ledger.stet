@@ -130,27 +130,55 @@ pub fn Ledger.new(take tables: Tables, issued: Policy) -> Ledger fails Refusal {
 // difference. A repeat changes nothing, and gets an adjustment of zero that isn't recorded.
 pub fn Ledger.endorse(edit self, endorsement: Endorsement) -> Adjustment fails Refusal {
   spec day = endorsement.effective.day_number()
+  spec is_repeat = (old self).was_sent(endorsement)
   claim if fails { identical(self, old self) }
   claim @has_same_basis(old self)
   claim @withdrawn == old @withdrawn and @decisions == old @decisions
-  claim if succeeds { @has_billed(old self, endorsement.id, result) }
-  claim if succeeds { result.repricings == (old @timeline).repricings(@timeline) }
+  claim if succeeds and not is_repeat { @has_billed(old self, endorsement.id, result) }
+  claim if succeeds and not is_repeat { result.repricings == (old @timeline).repricings(@timeline) }
+
+  // A repeat is skipped, and whatever is filed is a repeat from then on.
+  claim if is_repeat {
+    succeeds
+      and identical(self, old self)
+      and result == Adjustment {
+        endorsement: endorsement.id,
+        amount: 0,
+        repricings: [],
+        set_aside: [],
+        restored: [],
+      }
+  }
+
+  claim if succeeds {
+    every other: Endorsement {
+      @was_sent(other) == ((old self).was_sent(other) or other == endorsement)
+    }
+  }
+
+  // Whatever is sent under a used id, nothing is billed, brought back or moved.
+  claim if not (old self).is_new_id(endorsement.id) {
+    identical(self, old self) and (fails or result.amount.units == 0)
+  }
+
+  // Nothing is silently dropped: unless the caller is told, this very endorsement is on file.
+  claim fails or @has_on_file(endorsement)
 
   // A mistake is always refused. Anything else is accepted, unless it would lead to a premium that
   // is too large.
-  claim if not (old self).accepts(endorsement) { fails }
+  claim if not is_repeat and not (old self).accepts(endorsement) { fails }
   claim if (old self).accepts(endorsement) { succeeds or fails :unrated(:too_large) }
   claim if fails :unrated(:too_large) { apply failed _ }
 
   // It's filed after all that take effect by its date, and every other endorsement is kept.
-  claim if succeeds { @entries.size == (old @entries).size + 1 }
-  claim if succeeds {
+  claim if succeeds and not is_repeat { @entries.size == (old @entries).size + 1 }
+  claim if succeeds and not is_repeat {
     @entries.any(
       entry => entry.endorsement == endorsement and entry.received == (old @adjustments).size
     )
   }
 
-  claim if succeeds {
+  claim if succeeds and not is_repeat {
     every at, entry in old @entries {
       is_same_filing(@entries[if entry.day() <= day { at } else { at + 1 }], entry)
     }
@@ -184,6 +212,7 @@ pub fn Ledger.withdraw(edit self, id: Str, endorsement: Str, note: Str) -> Adjus
   claim if succeeds { @has_billed(old self, id, result) }
   claim if succeeds { result.repricings == (old @timeline).repricings(@timeline) }
   claim if succeeds { @has_recorded(old self, id, :withdraws, endorsement, note) }
+  claim @has_same_repeats(old self)
 
   claim if not (old self).can_decide(id, endorsement, note) { fails }
   claim if (old self).can_decide(id, endorsement, note) { succeeds or fails :unrated(:too_large) }
@@ -228,6 +257,8 @@ pub fn Ledger.replace(
   claim if succeeds {
     @has_recorded(old self, replacement.id, :replaces, endorsement, note)
   }
+
+  claim @has_same_repeats(old self)
 
   claim if not is_sound { fails }
   claim if is_sound { succeeds or fails :unrated(:too_large) }
@@ -280,6 +311,7 @@ pub fn Ledger.accept(edit self, id: Str, endorsement: Str, note: Str) -> Adjustm
   }
 
   claim if succeeds { @has_recorded(old self, id, :accepts, endorsement, note) }
+  claim @has_same_repeats(old self)
   claim succeeds
     == ((old self).can_decide(id, endorsement, note) and (old self).can_accept(endorsement))
 
@@ -446,6 +478,7 @@ fn Ledger.timeline_before(self, at: Int) -> Timeline {
 
 fn Ledger.check(self, endorsement: Endorsement) fails Refusal {
   claim succeeds == @accepts(endorsement)
+  claim if @has_on_file(endorsement) { fails :duplicate_id }
   claim never fails :unrated(:too_large)
 
   @check_id(endorsement.id)
@@ -480,6 +513,8 @@ fn Ledger.check_id(self, id: Str) fails Refusal {
 // It takes more than the id to match, since skipping a different endorsement would silently drop
 // it. A replacement is on file too, but its id is a decision's.
 fn Ledger.is_repeat(self, endorsement: Endorsement) -> Bool {
+  claim result == @was_sent(endorsement)
+
   (@entries.any(entry => entry.endorsement == endorsement) or @withdrawn.has(endorsement))
     and not @decisions.any(decision => decision.id == endorsement.id)
 }

@@ -91,6 +91,21 @@ pub spec fn Ledger.accepts(self, endorsement: Endorsement) -> Bool {
     and every change in endorsement.changes { @tables.lists(change) }
 }
 
+// This very endorsement is in force, set aside, withdrawn or replaced.
+spec fn Ledger.has_on_file(self, endorsement: Endorsement) -> Bool {
+  (any entry in @entries { entry.endorsement == endorsement }) or @withdrawn.has(endorsement)
+}
+
+// It's on file, and didn't get there as a replacement, so sending it now would be a repeat.
+pub spec fn Ledger.was_sent(self, endorsement: Endorsement) -> Bool {
+  @has_on_file(endorsement) and every decision in @decisions { decision.id != endorsement.id }
+}
+
+// The same endorsements would be repeats in both.
+spec fn Ledger.has_same_repeats(self, other: Ledger) -> Bool {
+  every endorsement: Endorsement { @was_sent(endorsement) == other.was_sent(endorsement) }
+}
+
 // The decision has a new id and a note, and is about an endorsement that hasn't been withdrawn.
 pub spec fn Ledger.can_decide(self, id: Str, endorsement: Str, note: Str) -> Bool {
   @is_new_id(id) and note != "" and any entry in @entries { entry.endorsement.id == endorsement }

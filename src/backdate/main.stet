@@ -6,7 +6,7 @@ import cli
 import io
 import json { Json }
 import system
-import ../ledger { Adjustment, Ledger, Refusal }
+import ../ledger { Adjustment, Endorsement, Ledger, Refusal }
 import ../rating { Tables }
 import ../report { Report }
 import ./history { History, Request, WrittenHistory }
@@ -59,13 +59,27 @@ spec fn has_received(book: Ledger, requests: [Request]) -> Bool {
     }
 }
 
+// The requests that count as received, which leaves out an endorsement that has come before.
+spec fn without_repeats(requests: [Request]) -> [Request] {
+  last = requests.last() else return []
+  earlier = without_repeats(requests[..requests.size - 1])
+  if last is :endorse(_) and earlier.has(last) { earlier } else { earlier + [last] }
+}
+
+// The ledger would skip just the endorsements that are among the requests.
+spec fn knows_repeats(book: Ledger, requests: [Request]) -> Bool {
+  every endorsement: Endorsement {
+    book.was_sent(endorsement) == requests.has(:endorse(endorsement))
+  }
+}
+
 fn replay(take tables: Tables, history: History) -> Ledger fails BadInput {
   claim if succeeds {
     ledger.is_as_issued(result.original, history.policy)
       and result.timeline.term == history.policy.term
   }
 
-  claim if succeeds { has_received(result, history.requests) }
+  claim if succeeds { has_received(result, without_repeats(history.requests)) }
 
   var book = Ledger.new(tables, history.policy) catch refusal {
     fail BadInput { message: "the original policy: {refusal}" }
@@ -73,7 +87,8 @@ fn replay(take tables: Tables, history: History) -> Ledger fails BadInput {
 
   for at, request in history.requests {
     // The ledger is as the requests so far have left it.
-    invariant has_received(book, history.requests[..at])
+    invariant has_received(book, without_repeats(history.requests[..at]))
+    invariant knows_repeats(book, without_repeats(history.requests[..at]))
 
     spec before = book
     _ = submit(edit book, request) catch refusal {
@@ -81,7 +96,7 @@ fn replay(take tables: Tables, history: History) -> Ledger fails BadInput {
       fail BadInput { message: "{kind} {request.id()}: {refusal}" }
     }
 
-    proof receiving(history.requests, at, before, book)
+    proof receiving(without_repeats(history.requests[..at]), request, before, book)
   }
 
   book
@@ -89,7 +104,20 @@ fn replay(take tables: Tables, history: History) -> Ledger fails BadInput {
 
 fn submit(edit book: Ledger, request: Request) -> Adjustment fails Refusal {
   claim identical(book.original, old book.original) and book.timeline.term == old book.timeline.term
-  claim if succeeds { is_next(old book, request, book) }
+  claim if succeeds {
+    if request is :endorse(endorsement) and (old book).was_sent(endorsement) {
+      identical(book, old book)
+    } else {
+      is_next(old book, request, book)
+    }
+  }
+
+  claim if succeeds {
+    every endorsement: Endorsement {
+      book.was_sent(endorsement)
+        == ((old book).was_sent(endorsement) or request == :endorse(endorsement))
+    }
+  }
 
   match request {
     :endorse(endorsement) => book.endorse(endorsement)
@@ -125,10 +153,9 @@ spec fn is_next(before: Ledger, request: Request, after: Ledger) -> Bool {
     }
 }
 
-proof fn receiving(requests: [Request], at: Int, before: Ledger, after: Ledger) {
-  require 0 <= at < requests.size
-  require has_received(before, requests[..at]) and is_next(before, requests[at], after)
-  claim has_received(after, requests[..at + 1])
+proof fn receiving(earlier: [Request], request: Request, before: Ledger, after: Ledger) {
+  require has_received(before, earlier)
+  claim if is_next(before, request, after) { has_received(after, earlier + [request]) }
 }
 
 fn formatted(outcome: Report, as_json: Bool) -> Text {
