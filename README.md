@@ -27,6 +27,11 @@ changes:
 | `add_coverage`, `set_limit` | `{"id", "limit"}`, with the coverage's id |
 | `remove_vehicle`, `remove_driver`, `remove_coverage` | the id |
 
+An endorsement that's sent again, with the same id, date and changes, is a *repeat*. It's skipped,
+even if the first was set aside, withdrawn or replaced, and the report and the exit code are as if
+it weren't there. A different endorsement under a used id is refused, since skipping that would lose
+it. So is anything that has a decision's id, even a replacement's.
+
 An underwriter's decisions go among the endorsements, also in the order received:
 
     {"id": "S1", "withdraws": "E2", "note": "van was sold"}
@@ -57,6 +62,9 @@ pub fn report_sale(edit book: Ledger) {  // from Ledger.new(tables, policy)
   for conflict in book.conflicts() { Console.print("{conflict.endorsement}: {conflict.reason}") }
 }
 ```
+
+**Repeats.** For a repeat, `book.endorse` changes nothing, and returns an adjustment of 0.00 under
+its id, which isn't recorded. So you can bill whatever comes back.
 
 **Prices.** A version's *rate* is its price for the whole term: for each vehicle and coverage, base
 rate × driver factor × limit factor, rounded to the cent. Each day costs its share of the rate in
@@ -96,7 +104,8 @@ for conflicts.
 ## What's proved
 
 These hold for every call that returns. The terms that the claims use are in `src/*_terms.stet` and
-at the top of [src/timeline.stet](src/timeline.stet).
+at the top of [src/timeline.stet](src/timeline.stet). A repeat doesn't count as received, and only
+the lines under Repeats are about one.
 
 **Coverage**
 - A new ledger has the term, drivers, vehicles and coverages of the policy as issued, and no others.
@@ -140,6 +149,17 @@ at the top of [src/timeline.stet](src/timeline.stet).
 - Each decision is recorded once, with its note and just the conflicts that its endorsement had
   open.
 
+**Repeats**
+- Once an endorsement has been filed, other than as a replacement, sending it again is always a
+  repeat, whatever has been filed or decided since. Nothing else is a repeat.
+- A repeat isn't refused, and leaves the ledger exactly as it was. Its adjustment is 0.00, under its
+  id, with no lines and nothing set aside or restored.
+- So an endorsement is billed once. Nothing that's sent under a used id is billed, brings back one
+  that was withdrawn or replaced, or changes the order received.
+- If `endorse` doesn't refuse an endorsement, that very one is on file, with its date and changes.
+- The command's ledger has received just the history without its repeats. That it prints the same
+  report for both is only tested.
+
 **Money**
 - Each day is charged at the rate that the tables give its version, as described under Prices. The
   original premium is the rate of the policy as issued.
@@ -162,18 +182,18 @@ at the top of [src/timeline.stet](src/timeline.stet).
 
 ## What's only tested
 
-- **Against a separate day-by-day model,** on generated histories with and without decisions: which
-  endorsements an adjustment names as set aside or restored, where stretches start, and each
-  conflict's wording. So are the order of the conflicts and of `left_off`, that neither has repeats,
-  and which reason is given if several are true.
+- **Against a separate day-by-day model,** on generated histories with and without decisions and
+  repeats: which endorsements an adjustment names as set aside or restored, where stretches start,
+  and each conflict's wording. So are the order of the conflicts and of `left_off`, that neither
+  lists anything twice, and which reason is given if several are true.
 - **On thousands of small policies:** that an original policy which makes sense is accepted.
 - **By examples:** reading the arguments and the files, refusing a decision that mixes the forms,
   passing what was read to the ledger, and which reason a refusal gives.
 - **On the built program,** with 100 vehicles and 500 endorsements: that the statement's Timeline,
   Premium and Decisions sections say what the JSON does, and that each list is in order of id. So is
   that a history with decisions has the same stretches and conflicts, apart from accepted ones, as a
-  second history without the withdrawn endorsements. It's also run with a closed pipe and a full
-  disk.
+  second history without the withdrawn endorsements, and the same report with repeats as without.
+  It's also run with a closed pipe and a full disk.
 - **From another project:** that it can add the library, name each of its types, run the sample
   above and withdraw an endorsement.
 
