@@ -104,8 +104,8 @@ for conflicts.
 ## What's proved
 
 These hold for every call that returns. The terms that the claims use are in `src/*_terms.stet` and
-at the top of [src/timeline.stet](src/timeline.stet). A repeat doesn't count as received, and only
-the lines under Repeats are about one.
+at the top of [src/timeline.stet](src/timeline.stet). Repeats have their own heading, and the rules
+under the other headings don't apply to them.
 
 **Coverage**
 - A new ledger has the term, drivers, vehicles and coverages of the policy as issued, and no others.
@@ -118,15 +118,19 @@ the lines under Repeats are about one.
 - Every vehicle's driver is on the policy.
 
 **Conflicts.** These are about the endorsements that haven't been withdrawn, and a conflict that's
-"listed" is one that is either open or accepted.
+"listed" is one that is either open or accepted. The rules on overwrites and reused ids only protect
+an endorsement from one that's *backdated*: in force, dated before it and received after it. Being
+restored doesn't make an endorsement backdated. So if a swap of the van for another with the same id
+is restored, a sale that was received while it was set aside removes the new van, with no conflict.
 - An endorsement is listed as set aside just when it isn't applied, with a reason that is true of
-  its first change that makes no sense. That always happens if it refers to an id that's gone,
-  unless it or an earlier endorsement has added that id back. Such a conflict is always open.
-- Its `left_off` has just what it adds and the policy lacks on its date. Any other conflict's is
-  empty.
-- An endorsement that changes a backdated value, which was received after it, is listed as an
-  overwrite. That covers the value that it replaces, and the most recently received of those set
-  before it. No other overwrite is listed.
+  its first change that makes no sense. Such a conflict is always open.
+- An endorsement that refers to something since removed is set aside, unless that id is back on the
+  policy by the time that the change applies.
+- A set-aside endorsement's `left_off` has just the ids that it adds and the policy lacks on its
+  date. So it misses a new van that has the old one's id. Any other conflict's `left_off` is empty.
+- An endorsement is listed as an overwrite if it replaces a backdated endorsement's limit, class or
+  driver with a different one. Failing that, it's judged in the same way against the most recently
+  received value of those set before it. Nothing else is an overwrite, not even a removal.
 - An overwrite gives its field and both values, and each value is one that its endorsement really
   left on the policy.
 - An endorsement in force is listed with each vehicle or driver that it refers to and that a
@@ -144,8 +148,9 @@ the lines under Repeats are about one.
 - A conflict is open unless an acceptance recorded that very conflict. An acceptance closes just the
   open conflicts of its endorsement, changes no coverage and costs nothing.
 - Every endorsement that wasn't refused stays on file. It's withdrawn only by a decision that names
-  it, and then never applies again. The others keep their order of receipt, and a replacement comes
-  after them all. Coverage, price and conflicts are worked out from those alone.
+  it, and then never applies again.
+- Coverage, price and conflicts are worked out from just the endorsements that haven't been
+  withdrawn. They keep their order of receipt, and a replacement counts as received when it's made.
 - Each decision is recorded once, with its note and just the conflicts that its endorsement had
   open.
 
@@ -157,8 +162,8 @@ the lines under Repeats are about one.
 - So an endorsement is billed once. Nothing that's sent under a used id is billed, brings back one
   that was withdrawn or replaced, or changes the order received.
 - If `endorse` doesn't refuse an endorsement, that very one is on file, with its date and changes.
-- The command's ledger has received just the history without its repeats. That it prints the same
-  report for both is only tested.
+- If the command accepts a history, it has filed each of its endorsements once, and no others. That
+  it makes the decisions in order, and prints the same report without the repeats, is only tested.
 
 **Money**
 - Each day is charged at the rate that the tables give its version, as described under Prices. The
@@ -177,7 +182,7 @@ the lines under Repeats are about one.
   has been received and not withdrawn. So is accepting one that is set aside or has no open
   conflict.
 - The ledger refuses no other endorsement or decision, unless applying or reapplying an endorsement
-  gives a premium that is too large.
+  gives a rate above 10,000,000,000.00, or two factors whose product is above about 92 billion.
 - A refused endorsement or decision changes nothing.
 
 ## What's only tested
@@ -201,4 +206,4 @@ the lines under Repeats are about one.
 
 It isn't proved that a call returns. Some arithmetic, indexes and preconditions are checked as the
 program runs, and it would panic if one failed. A period's dates, and the range of each rate and
-factor, are checked as they're read.
+factor, are checked as the command reads them. In your own code, building one that's invalid panics.
