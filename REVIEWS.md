@@ -64,3 +64,73 @@ Each of these follows README.md or NOTES.md, but could hurt a user. *Sell* remov
 - The library from another project: repeats, a refused replacement, a copied ledger and its JSON.
 - Speed. With 1,000 vehicles, 2,000 endorsements take 0.4 s in date order and 7 s up to a month
   late, as README.md says. With 10,000 vehicles, they take 4 s and 1.1 GB in date order.
+
+## 2027-01-06, at 0291aa8
+
+A second look, where the review above didn't go. One more bug, also of speed, and no wrong price,
+lost endorsement or crash. No code has changed since that review, so its bug is still open. The
+cases use the example's tables, and are in the order received. Dates are in 2026.
+
+### Bug: an endorsement that removes many drivers makes each one beneath it very slow
+
+**Input.** The policy is the example's, but its vehicles are v1 to vN, of class cargo, and each has
+its own standard driver, d1 to dN. X, 1 December, hands the fleet to new drivers: for each vehicle
+in turn it adds a standard driver and assigns them, and then it removes d1 to dN. After X come M
+endorsements, effective 15 November, each of which makes one vehicle a sedan.
+
+| N | M | The whole run | If X makes d1 to dN young, and doesn't remove them |
+|-|-|-|-|
+| 1,000 | 1,000 | **47 s** | 0.9 s |
+| 5,000 | 100 | **121 s** | 0.5 s |
+
+Both forms of X have as many changes, and give the same price. Selling half the fleet and removing
+those drivers is slow too. With N = 5,000, and 200 endorsements beneath it that are spread over the
+year, it takes 60 s, against 0.9 s if the drivers stay.
+
+**The right answer** is about a second. README.md says that "each endorsement that is reapplied
+copies and rates the policy once", and allows eight seconds for 1,000 vehicles and 2,000
+endorsements that are up to a month late. Here only X is ever reapplied, so this isn't the slowness
+out of date order that the owner has accepted.
+
+### For the owner to decide
+
+Each of these follows README.md or NOTES.md, but could hurt a user. They use the example's original
+policy. *Sell* and *buy* are as above.
+
+1. **An acceptance also covers a vehicle that the underwriter never saw.** E1, 10 May: sell. E2,
+   15 March: sell. E3, 15 March: buy, which puts the same van back. S1 rightly accepts E1's reused
+   id. Then E4 replaces E3 with: 1 April, add a sedan "van". E1 now removes that sedan, which is
+   uninsured for 236 days, and the exit code is 0. The conflict names the removal but not the
+   purchase, so it counts as the one accepted. Should it open again?
+2. **A sale can land on another vehicle when its own purchase is set aside.** E1, 1 June: add a
+   sedan "t". E2, 15 June: remove t. E3, 1 March: add a cargo "t". E1 is set aside as a duplicate,
+   but E2 isn't flagged, and removes E3's vehicle, which is uninsured for 200 days. If E4 settles
+   the conflict by replacing E1 with the same sedan as "u", the exit code is 0, with the wrong one
+   of the two still on the policy.
+3. **Correcting or withdrawing a swap moves later changes to the old van.** E1, 15 March: sell, and
+   add a sedan "van". E2, 1 April: assign bob to the van. E3 replaces E1 with the same swap on
+   1 May. Bob now drives the old van for a month, and never the new one. Likewise, if E2 is a sale
+   and E1 is withdrawn, E2 removes the old van. Neither has a conflict.
+4. **Correcting one detail can take a vehicle off the policy.** E1, 1 June: add driver cy. E2,
+   1 June: add a truck with driver cy. E3 replaces E1, changing just cy's class. It applies after
+   E2, so the truck is left off and 422.14 is refunded. That's flagged, but as "driver cy is not on
+   the policy", while the timeline has cy on that date. Should a replacement that keeps its date
+   keep its place? That would settle case 5 above too.
+5. **A replacement clears conflicts over changes that it only copies.** E1, 10 May: sell, and add a
+   truck. E2, 15 March: sell, and buy. E1 is flagged for the reused id. E3 replaces E1, changing
+   just the truck's class. The sale still removes the new van, and the exit code is 0. The conflict
+   is then only in E3's record under Decisions. An overwrite goes the same way.
+
+### What I tried
+- About 60 odd inputs: two changes in one object, lists for objects, stray and escaped names, empty
+  ids, numbers with exponents or in quotes, a byte-order mark, UTF-16, deep nesting, a history
+  inside another, and the report as input. Each was read rightly or refused with exit code 2.
+- Wide, joined and right-to-left text in ids and notes. None forged a line of the statement.
+- A reader and a writer that stall for a minute, a non-blocking pipe, a limit on file size, signals
+  during output, a link, and wrong arguments. No report was cut short without exit code 3.
+- About 20 histories by hand, mostly with a decision followed by a further change to the same id.
+- The library from another project, in a leap year: `version_on` at each edge of the term,
+  `repricings` both ways, rating a version directly, and stretches kept across later changes.
+- Size. 100,000 vehicles take 0.6 s. 10,000 vehicles with a change every day give 618 MB of JSON in
+  4 s and 1.9 GB. 20,000 swaps of one id take 3 s, or 5 s if each is sent twice. Accepting 3,000
+  conflicts one by one takes 18 s.
