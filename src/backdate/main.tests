@@ -738,3 +738,58 @@ test "an endorsement that was refused is judged afresh when it's sent again" {
   for _ in 0..2 { expect book.endorse(next_year) fails :outside_term(_) }
   expect book.endorse(june).amount == 527.67 and book.adjustments.size == 4
 }
+
+fn hire_cy(class: Str) -> List<Change> { [add_driver("cy", class)] }
+fn liability(limit: Str) -> List<Change> { [set_limit("liability", limit)] }
+
+test "correcting a new driver's class keeps the truck that was added that day" with scenarios {
+  with_example(() => {
+    var requests: List<WrittenRequest> = [
+      filing("E1", "06-01", hire_cy("standard")),
+      filing("E2", "06-01", [add_vehicle("truck", "cargo", "cy")]),
+      replacing("E1", filing("E3", "06-01", hire_cy("young"))),
+    ]
+
+    young = report_after(requests, exit_code: 0)
+    expect young.adjustments[2].amount == 253.28 and young.adjustments[2].set_aside.is_empty()
+    expect young.price == 1875.42
+
+    requests.push(replacing("E3", filing("E4", "06-01", hire_cy("standard"))))
+    standard = report_after(requests, exit_code: 0)
+    expect standard.adjustments[3].amount == -253.28
+    expect standard.timeline[1].vehicles.map(vehicle => vehicle.id) == ["car", "truck", "van"]
+  })
+}
+
+test "correcting a truck's class keeps that day's later limit, and flags it" with scenarios {
+  with_example(() => {
+    sedan = add_vehicle("truck", "sedan", "ann")
+    requests: List<WrittenRequest> = [
+      filing("E1", "03-15", liability("250/500") + buy_truck()),
+      filing("E2", "03-15", liability("500/1000")),
+      replacing("E1", filing("E3", "03-15", liability("250/500") + [sedan])),
+    ]
+
+    printed = report_after(requests, exit_code: 1)
+    expect printed.adjustments[2].amount == -278.40 and printed.price == 2188.80
+    expect printed.timeline[1].coverages[0].limit == "500/1000"
+    expect printed_conflicts() == [
+      "E2, effective 2026-03-15: applied, but it sets the liability limit to 500/1000 "
+        + "where backdated E3 set it to 250/500",
+    ]
+
+    expect report_after(requests + [accepting("S1", "E2")], exit_code: 0).price == 2188.80
+  })
+}
+
+test "a replacement with a new date goes last on that date" with scenarios {
+  with_example(() => {
+    requests: List<WrittenRequest> = [
+      filing("E1", "04-01", liability("250/500")),
+      filing("E2", "03-15", liability("500/1000")),
+      replacing("E1", filing("E3", "03-15", liability("250/500"))),
+    ]
+
+    expect report_after(requests, exit_code: 0).price == 1440
+  })
+}
