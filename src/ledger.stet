@@ -272,6 +272,11 @@ pub fn Ledger.replace(
     are_among([filed], @entries) and are_among(@entries, old @entries + [filed])
   }
 
+  // A replacement that corrects nothing disturbs nothing.
+  claim if succeeds and (old self).has_twin(endorsement, replacement) {
+    have_same_coverage(@timeline, old @timeline) and result.amount.units == 0
+  }
+
   target = @check_decision(replacement.id, endorsement, note)
   @check(replacement)
   decision = @decision(replacement.id, :replaces, endorsement, note)

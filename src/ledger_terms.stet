@@ -179,6 +179,23 @@ spec fn Ledger.has_same_basis(self, other: Ledger) -> Bool {
     and @timeline.term == other.timeline.term
 }
 
+// The entry with this id has the other endorsement's date and changes.
+spec fn Ledger.has_twin(self, id: Str, other: Endorsement) -> Bool {
+  any entry in @entries {
+    entry.endorsement.id == id and are_twins(entry.endorsement, other)
+  }
+}
+
+spec fn are_twins(first: Endorsement, second: Endorsement) -> Bool {
+  first.effective == second.effective and first.changes == second.changes
+}
+
+spec fn have_same_coverage(first: Timeline, second: Timeline) -> Bool {
+  every day in first.term.start.day_number()..first.term.end.day_number() {
+    identical(first.in_force(day), second.in_force(day))
+  }
+}
+
 // There's one more adjustment than before, under this id, and the others are as they were.
 spec fn Ledger.has_billed(self, before: Ledger, id: Str, adjustment: Adjustment) -> Bool {
   @adjustments == before.adjustments + [adjustment] and adjustment.endorsement == id

@@ -160,8 +160,24 @@ fn rate_in_cents(facts: Facts) -> Int {
   cents
 }
 
-// Requests are known by their positions in the order received. A withdrawn one is just left out.
+// Requests are known by their positions in the order received, and those of one day apply in the
+// map's order. A withdrawn one is just left out.
 type Requests = Map<Int, Request>
+
+// A replacement that keeps the day stands in the old one's place, and any other goes last.
+fn with_replacement(requests: Requests, target: Int, position: Int, request: Request) -> Requests {
+  var next = Requests()
+  for other, standing in requests {
+    if other != target {
+      next[other] = standing
+    } else if standing.day == request.day {
+      next[position] = request
+    }
+  }
+
+  if not next.has(position) { next[position] = request }
+  next
+}
 
 type Outcome {
   days: List<Facts> = [],
@@ -236,9 +252,8 @@ fn references(request: Request) -> List<Need> {
 
 // Says what a request refers to that a backdated one removed.
 fn reused_ids(requests: Requests, applied: [Int], position: Int) -> List<Text> {
-  request = requests[position]
-  backdated = applied.filter(other => requests[other].day < request.day and other > position)
-  references(request).filter_map(need => {
+  backdated = applied.filter(other => other > position)
+  references(requests[position]).filter_map(need => {
     remover = try backdated.last_where(
       other => requests[other].steps.flat_map(effects).has((need.fact, none))
     )
@@ -385,6 +400,7 @@ type Event =
   | endorse(Draft)
   | withdraw(u8)
   | replace(u8, Draft)
+  | correct(u8, List<Step>)  // a replacement that keeps the date and the steps, and adds these
   | accept(u8)
   | accept_open(u8)
   | resend(u8, Draft?)  // under an earlier position's id, with what that had unless there's a draft
@@ -436,20 +452,11 @@ fn Trial.receive(edit self, event: Event) -> Adjustment? {
       @expect_decision(target)
       adjustment
     }
-    :replace(pick, draft) => {
-      (target, request) = (Int(pick) % (@position + 1), draft.request(@outcome))
-      replacement = @endorsement(request)
-      if not @requests.has(target) {
-        expect @book.replace("{target}", replacement, "note") fails
-        return none
-      }
-
-      @requests.retain((position, _) => position != target)
-      @requests[@position] = request
-      @on_file[@position] = request
-      adjustment = @book.replace("{target}", replacement, "note")
-      @expect_decision(target)
-      adjustment
+    :replace(pick, draft) => @replace(Int(pick) % (@position + 1), draft.request(@outcome))
+    :correct(pick, more) => {
+      target = Int(pick) % (@position + 1)
+      first = @requests.get(target) else return none
+      @replace(target, Request { day: first.day, steps: first.steps + more })
     }
     :accept(pick) => @accept(Int(pick) % (@position + 1))
     :accept_open(pick) => {
@@ -461,6 +468,20 @@ fn Trial.receive(edit self, event: Event) -> Adjustment? {
       none
     }
   }
+}
+
+fn Trial.replace(edit self, target: Int, request: Request) -> Adjustment? {
+  replacement = @endorsement(request)
+  if not @requests.has(target) {
+    expect @book.replace("{target}", replacement, "note") fails
+    return none
+  }
+
+  @requests = with_replacement(@requests, target, @position, request)
+  @on_file[@position] = request
+  adjustment = @book.replace("{target}", replacement, "note")
+  @expect_decision(target)
+  adjustment
 }
 
 fn Trial.resend(edit self, target: Int, draft: Draft?) {
@@ -494,7 +515,7 @@ fn Trial.expect_decision(self, target: Int) {
   expect decision.conflicts.map(finding_of) == @open_for(target)
 }
 
-fn expect_events(term_days: TermDays, events: [Event]) {
+fn expect_events(term_days: TermDays, events: [Event]) -> ignorable Ledger {
   term = Period { start: date_of(0), end: date_of(term_days) }
   book = Ledger.new(samples.tables(), Policy { ..samples.issued(), term })
   var trial = Trial { book, requests: Requests(), outcome: replay(Requests(), term_days) }
@@ -515,6 +536,8 @@ fn expect_events(term_days: TermDays, events: [Event]) {
     if event is not :endorse(_) { trial.decided.push(trial.position) }
     trial.position += 1
   }
+
+  trial.book
 }
 
 fn expect_history(term_days: TermDays, drafts: [Draft]) {
@@ -559,4 +582,20 @@ test "decisions agree with the model when many endorsements in force have confli
   events: List<Event>,
 ) {
   expect_events(longest_term, drafts.map(draft => Event.endorse(with_reused_ids(draft))) + events)
+}
+
+test "replacing any endorsement with a copy of itself changes no coverage, and costs nothing" (
+  term_days: TermDays,
+  drafts: List<Draft>,
+) {
+  var book = expect_events(term_days, drafts.map(draft => Event.endorse(with_reused_ids(draft))))
+  before = copy book
+  for entry in before.entries {
+    first = entry.endorsement
+    id = "copy of {first.id}"
+    adjustment = book.replace(first.id, Endorsement { ..first, id }, "note")
+    expect book.timeline == before.timeline
+    expect adjustment.amount == 0 and adjustment.restored.is_empty()
+    expect adjustment.set_aside.all(other => other == id)
+  }
 }
