@@ -1,10 +1,7 @@
 # Notes
 
 ## Open questions
-- **What should happen to a different endorsement under an id that's on file?** The ticket on
-  repeats goes by the id alone, and so would skip it. But then a corrected date, or another purchase
-  under a mistyped id, would be lost with nothing to show for it, against rule 2. So it's still
-  refused, and stops the run. Should it be kept for an underwriter instead?
+None.
 
 ## Rules that must always hold
 1. Every day of the term has exactly one version of the policy.
@@ -20,18 +17,23 @@
 7. No endorsement is applied without a conflict, open or accepted, to a vehicle or driver that a
    backdated endorsement removed, even if that id has been added again.
 8. Each conflict over a reused id names a removal that's really in force. A history received in date
-   order has none.
+   order has none, unless it has a replacement.
 9. No conflict is hidden unless an underwriter accepted that very conflict.
-10. Coverage, price and conflicts (open or accepted) are those of the same history without the
-    withdrawn and replaced endorsements.
+10. Coverage and price are those of the same history without the withdrawn and replaced
+    endorsements, with each replacement that kept its date standing in the old one's place.
+    Conflicts (open or accepted) come from those same endorsements, judged by when each was really
+    received.
 11. An endorsement is billed once, however often it's sent.
 12. Sending an endorsement again never brings back one that was withdrawn or replaced, and never
     changes its place in the order received.
+13. Replacing an endorsement with the same date and changes alters no day's coverage, and costs 0.00.
 
 ## Other rules
-- Endorsements with the same date apply in the order received, and so do the changes within one. So
-  reassign a driver's vehicles before removing the driver.
-- Of two values with the same date, the one received later is a correction, and no conflict.
+- Endorsements with the same date apply in the order received, apart from replacements that keep
+  their places. The changes within one apply in order too, so reassign a driver's vehicles before
+  removing the driver.
+- Of two values with the same date, the one received later is a correction, and no conflict, unless
+  it's in a replacement that applies first.
 - An endorsement that makes no sense as it arrives is a conflict too, and its adjustment is zero.
 - One that was set aside comes back into force, and is billed, if a further backdated endorsement
   makes sense of it. That adjustment names it as restored.
@@ -59,8 +61,9 @@
   it's sent again.
 - A withdrawn or replaced endorsement's id stays used. A decision can't be decided on, so an
   acceptance can't be taken back, though the endorsement can still be withdrawn or replaced.
-- A replacement is received now, so it applies after the others of its date, and nothing received
-  before it counts as backdated against it.
+- A replacement is received now, so nothing received before it counts as backdated against it, and
+  it doesn't inherit the old endorsement's conflicts. Even one that changes nothing can get a later
+  endorsement flagged, or reopen a conflict that was accepted under the old one's id.
 - A decision's adjustment never names the withdrawn endorsement as set aside or restored. It names a
   replacement that makes no sense as set aside.
 - A decision's list of conflicts is a record of that moment, and never changes.

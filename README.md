@@ -74,7 +74,7 @@ force, and the total is rounded once. Half a cent goes up.
 policy on its date, adds something that is, or removes a driver who still has a vehicle. One that
 *overwrites* a limit, class or driver that a backdated endorsement set stays in force, and is
 flagged too. The same goes for one that refers to a *reused id*: a vehicle or driver that a
-backdated endorsement removed, and whose id was then added again. Backdated means in force, dated
+backdated endorsement removed, and whose id was then added again. Backdated means in force, applied
 before it and received after it.
 
 The input can't tell a replacement from the same vehicle or driver put back after a mistaken
@@ -92,7 +92,7 @@ under the decision's own id, and is recorded in `book.decisions`:
 | Call | What it does |
 |-|-|
 | `book.withdraw(id, endorsement, note)` | Moves any endorsement to `book.withdrawn`. Coverage and conflicts become as if it had never been received, so others may be set aside or restored. |
-| `book.replace(endorsement, replacement, note)` | Withdraws one and files a new one, received now, in a single step. The decision has the new one's id. Withdrawing that doesn't bring the old one back. |
+| `book.replace(endorsement, replacement, note)` | Withdraws one and files a new one, received now, in a single step. If it keeps the date, it keeps the old one's place among that date's endorsements, even if that one was set aside, and so is backdated against the later ones. With another date, it goes last. The decision has the new one's id. Withdrawing that doesn't bring the old one back. |
 | `book.accept(id, endorsement, note)` | Settles the conflicts that an endorsement in force has open now, for 0.00. It covers exactly those, with every detail of their reasons, even if they go away and return. |
 
 **Speed.** Each endorsement that is reapplied copies and rates the policy once. With 1,000 vehicles,
@@ -111,15 +111,16 @@ under the other headings don't apply to them.
 - A new ledger has the term, drivers, vehicles and coverages of the policy as issued, and no others.
 - Each day of the term is in exactly one stretch. It has the version that comes of applying the
   endorsements that were neither refused nor withdrawn, in date order, however late they were
-  received. Those with the same date apply in the order received. Days before an endorsement keep
-  their version when it's filed.
+  received. Those with the same date apply in the order received, except that a replacement which
+  keeps the date stands in the old one's place. Days before an endorsement keep their version when
+  it's filed.
 - An endorsement is applied whole if each of its changes makes sense, and otherwise not at all. Each
   change sets or removes what it names, and nothing else.
 - Every vehicle's driver is on the policy.
 
 **Conflicts.** These are about the endorsements that haven't been withdrawn, and a conflict that's
 "listed" is one that is either open or accepted. The rules on overwrites and reused ids only protect
-an endorsement from one that's *backdated*: in force, dated before it and received after it. Being
+an endorsement from one that's *backdated*: in force, applied before it and received after it. Being
 restored doesn't make an endorsement backdated. So if a swap of the van for another with the same id
 is restored, a sale that was received while it was set aside removes the new van, with no conflict.
 - An endorsement is listed as set aside just when it isn't applied, with a reason that is true of
@@ -136,8 +137,9 @@ is restored, a sale that was received while it was set aside removes the new van
 - An endorsement in force is listed with each vehicle or driver that it refers to and that a
   backdated endorsement removed, even if that id has been added again. Changes that follow its own
   addition of the id don't count.
-- No other reused id is listed, so a history received in date order has none. Each names a backdated
-  endorsement that removed it, and of several, the one that applies last.
+- No other reused id is listed, so a history received in date order has none, unless it has a
+  replacement. Each names a backdated endorsement that removed it, and of several, the one that
+  applies last.
 - The report has the ledger's open conflicts and its decisions. The JSON that's printed means that
   report, and the statement ends with a line for each open conflict. What that line says is only
   tested.
@@ -150,7 +152,9 @@ is restored, a sale that was received while it was set aside removes the new van
 - Every endorsement that wasn't refused stays on file. It's withdrawn only by a decision that names
   it, and then never applies again.
 - Coverage, price and conflicts are worked out from just the endorsements that haven't been
-  withdrawn. They keep their order of receipt, and a replacement counts as received when it's made.
+  withdrawn. They keep their places and their order of receipt, and a replacement counts as received
+  when it's made.
+- Replacing an endorsement with the same date and changes alters no day's coverage, and costs 0.00.
 - Each decision is recorded once, with its note and just the conflicts that its endorsement had
   open.
 

@@ -19,7 +19,7 @@ pub type Reason =
   | overwrites(Overwrite)  // It's in force, and undoes part of a backdated endorsement.
   | reused_id(ReusedId)    // It's in force, but perhaps on another vehicle or driver than it meant.
 
-// `backdated` takes effect earlier but was received later, so the endorsement that overwrites it
+// `backdated` applies earlier but was received later, so the endorsement that overwrites it
 // was written without knowing of it.
 pub data Overwrite { field: Field, value: Text, backdated: Text, backdated_value: Text }
 
@@ -162,7 +162,6 @@ fn items_left_off(entry: Entry, timeline: Timeline) -> List<Item> {
 }
 
 // What the entry refers to that a backdated endorsement removed. Of several, this names the last.
-// One that applies earlier and was received later is backdated, since ties apply as received.
 fn reused_ids(removals: Removals, entry: Entry) -> List<ReusedId> {
   claim every reused: ReusedId {
     result.has(reused)

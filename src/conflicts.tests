@@ -162,6 +162,15 @@ test "a swap with the same date isn't backdated" {
   expect conflicts_after([swap_van("swap", "05-01"), class]).is_empty()
 }
 
+test "a replacement is backdated against the later endorsements of its date" {
+  class = endorsement("class", "05-01", [reclassify_vehicle("van", "cargo")])
+  var book = ledger_after([swap_van("swap", "05-01"), class])
+  _ = book.replace("swap", swap_van("again", "05-01"), "note")
+  [conflict] = book.conflicts() else panic("there should be just one")
+  expect conflict.endorsement == "class"
+  expect conflict.reason is :reused_id(reused) and reused.backdated == "again"
+}
+
 test "a backdated endorsement removes an id even if it added that id itself" {
   expect reused_after([
     endorsement("sale", "03-01", [:remove_vehicle("van")]),

@@ -24,6 +24,7 @@ pub data Endorsement { id: Text, effective: Date, changes: List<Change> }
 pub data Entry {
   endorsement: Endorsement,
   received: Int,  // how many endorsements and decisions were received before it
+  place: Int,     // the same, except that a replacement which keeps the date has the old one's
   clash: Clash?,
 }
 
@@ -71,14 +72,14 @@ pub type Ledger {
   pub readonly original: Version,
   pub readonly original_premium: Money,
   pub readonly timeline: Timeline,
-  pub readonly entries: List<Entry>,           // by effective date, and within a date as received
+  pub readonly entries: List<Entry>,           // by effective date, and within a date by place
   pub readonly withdrawn: List<Endorsement>,   // on file, but never to apply again
   pub readonly decisions: List<Decision>,      // as received
   pub readonly adjustments: List<Adjustment>,  // one for each endorsement or decision, as received
 }
   claim is_in_date_order(@entries)
-  claim has_ties_as_received(@entries)
-  claim every entry in @entries { entry.received < @adjustments.size }
+  claim has_ties_by_place(@entries)
+  claim every entry in @entries { entry.place <= entry.received < @adjustments.size }
   claim every entry in @entries { @timeline.term.has(entry.endorsement.effective) }
   claim follows(@timeline, @original, @entries)
   claim has_true_clashes(@original, @entries)
@@ -173,9 +174,7 @@ pub fn Ledger.endorse(edit self, endorsement: Endorsement) -> Adjustment fails R
   // It's filed after all that take effect by its date, and every other endorsement is kept.
   claim if succeeds and not is_repeat { @entries.size == (old @entries).size + 1 }
   claim if succeeds and not is_repeat {
-    @entries.any(
-      entry => entry.endorsement == endorsement and entry.received == (old @adjustments).size
-    )
+    @entries.any(entry => is_same_filing(entry, (old self).new_entry(endorsement)))
   }
 
   claim if succeeds and not is_repeat {
@@ -199,7 +198,7 @@ pub fn Ledger.endorse(edit self, endorsement: Endorsement) -> Adjustment fails R
   }
 
   at = first_after(@entries, endorsement.effective)
-  var pending: List<Entry> = [Entry { endorsement, received: @adjustments.size, clash: none }]
+  var pending: List<Entry> = [@new_entry(endorsement)]
   pending.extend(@entries[at..])
   @refile(endorsement.id, at, pending)
 }
@@ -242,6 +241,7 @@ pub fn Ledger.withdraw(edit self, id: Str, endorsement: Str, note: Str) -> Adjus
 }
 
 // Withdraws an endorsement and files another in one step, which is billed under the new one's id.
+// If that keeps the date, it keeps the old one's place too.
 pub fn Ledger.replace(
   edit self,
   endorsement: Str,
@@ -265,11 +265,20 @@ pub fn Ledger.replace(
   claim if fails :unrated(:too_large) { apply failed _ }
 
   // The old one stays on file, and the entries are just the others and the new one, received now.
-  spec filed = Entry { endorsement: replacement, received: (old @adjustments).size, clash: none }
   claim if succeeds { @has_withdrawn(old self, endorsement) }
   claim if succeeds { @entries.size == (old @entries).size }
-  claim if succeeds {
-    are_among([filed], @entries) and are_among(@entries, old @entries + [filed])
+  claim every replaced in old @entries {
+    if succeeds and replaced.endorsement.id == endorsement {
+      now = (old @adjustments).size
+      place = if replaced.day() == replacement.effective.day_number() {
+        replaced.place
+      } else {
+        now
+      }
+
+      filed = Entry { endorsement: replacement, received: now, place, clash: none }
+      are_among([filed], @entries) and are_among(@entries, old @entries + [filed])
+    }
   }
 
   // A replacement that corrects nothing disturbs nothing.
@@ -284,17 +293,25 @@ pub fn Ledger.replace(
 
   at = min(first_from(@entries, withdrawn.effective), first_from(@entries, replacement.effective))
   var pending = @entries[at..target] + @entries[target + 1..]
-  place = first_after(pending, replacement.effective)
-  pending.insert(place, Entry {
-    endorsement: replacement,
-    received: @adjustments.size,
-    clash: none,
-  })
+  var filed = @new_entry(replacement), position = first_after(pending, replacement.effective)
+  if replacement.effective == withdrawn.effective {
+    filed.place = @entries[target].place
+    position = target - at
+  }
 
+  pending.insert(position, filed)
   adjustment = @refile(replacement.id, at, pending)
+  prove if (old self).has_twin(endorsement, replacement) {
+    have_same_coverage(@timeline, old @timeline)
+      and @timeline.cents_due() == (old @timeline).cents_due()
+  } by {
+    twins_agree(@original, @entries, old @entries)
+    timeline.same_rates_accrue(@timeline, old @timeline, @timeline.term.end.day_number())
+  }
+
   prove every i, entry in old @entries {
     closed_up = if i < target { i } else { i - 1 }
-    moved = if closed_up < at + place { closed_up } else { closed_up + 1 }
+    moved = if closed_up < at + position { closed_up } else { closed_up + 1 }
     if i != target { is_same_filing(@entries[moved], entry) }
   }
 
@@ -397,7 +414,7 @@ fn Ledger.all_conflicts(self) -> List<Conflict> {
   }
 
   // A reused id is only listed for a backdated removal that's in force, so never if nothing was
-  // reported late.
+  // reported late or replaced.
   claim every conflict in result {
     if conflict.reason is :reused_id(reused) {
       any entry in @entries {
@@ -409,7 +426,7 @@ fn Ledger.all_conflicts(self) -> List<Conflict> {
     }
   }
 
-  claim if were_received_in_date_order(@entries) {
+  claim if were_received_in_date_order(@entries) and are_placed_as_received(@entries) {
     every conflict in result { conflict.reason is not :reused_id(_) }
   }
 
@@ -526,6 +543,14 @@ fn Ledger.is_repeat(self, endorsement: Endorsement) -> Bool {
 
 fn Ledger.is_withdrawn(self, id: Str) -> Bool {
   @withdrawn.any(endorsement => endorsement.id == id)
+}
+
+// An endorsement that is received now, and goes last on its date.
+fn Ledger.new_entry(self, endorsement: Endorsement) -> Entry {
+  claim result.endorsement == endorsement
+  claim result.received == @adjustments.size and result.place == @adjustments.size
+
+  Entry { endorsement, received: @adjustments.size, place: @adjustments.size, clash: none }
 }
 
 // The record of a decision that is about to take effect.

@@ -267,11 +267,23 @@ test "a replacement has one adjustment, and withdrawing it doesn't bring the old
   expect book.withdrawn == [van_sold(), june]
 }
 
-test "a replacement is received now, so it follows the others of its date" {
-  reclassified = endorsement("class", "03-01", [reclassify_vehicle("van", "sedan")])
-  var book = ledger_after([reclassified, van_sold()])
-  expect book.replace("class", Endorsement { ..reclassified, id: "again" }, "resent").set_aside
-    == ["again"]
+test "a replacement keeps its place if it keeps its date, and otherwise goes last" {
+  (date, set_aside) = each(("03-01", false), ("02-01", true), ("04-01", true))
+  changes = [reclassify_vehicle("van", "sedan")]
+  var book = ledger_after([endorsement("class", date, changes), van_sold()])
+  adjustment = book.replace("class", endorsement("again", "03-01", changes), "resent")
+  expect adjustment.set_aside == if set_aside { ["again"] } else { [] }
+}
+
+test "a replacement keeps the place of an endorsement that was set aside" {
+  var book = ledger_after([
+    endorsement("hire", "06-01", [add_driver("cy", "young"), :remove_vehicle("bus")]),
+    endorsement("truck", "06-01", [add_vehicle("truck", "cargo", "cy")]),
+  ])
+
+  hire = endorsement("again", "06-01", [add_driver("cy", "young")])
+  expect book.replace("hire", hire, "no bus").restored == ["truck"]
+  expect book.conflicts().is_empty()
 }
 
 test "a refused replacement withdraws nothing" {

@@ -29,10 +29,10 @@ spec fn is_in_date_order(entries: [Entry]) -> Bool {
   }
 }
 
-spec fn has_ties_as_received(entries: [Entry]) -> Bool {
+spec fn has_ties_by_place(entries: [Entry]) -> Bool {
   every i in 0..entries.size {
     every j in 0..i {
-      if entries[j].day() == entries[i].day() { entries[j].received < entries[i].received }
+      if entries[j].day() == entries[i].day() { entries[j].place < entries[i].place }
     }
   }
 }
@@ -43,6 +43,11 @@ spec fn were_received_in_date_order(entries: [Entry]) -> Bool {
       if first.received < second.received { first.day() <= second.day() }
     }
   }
+}
+
+// None of them is a replacement that has kept an older endorsement's place.
+spec fn are_placed_as_received(entries: [Entry]) -> Bool {
+  every entry in entries { entry.place == entry.received }
 }
 
 // Each day has the version that on-time reporting would give it.
@@ -137,7 +142,9 @@ spec fn are_listed(tables: Tables, entries: [Entry]) -> Bool {
 
 // The entries differ at most in whether they're in force.
 spec fn is_same_filing(first: Entry, second: Entry) -> Bool {
-  first.endorsement == second.endorsement and first.received == second.received
+  first.endorsement == second.endorsement
+    and first.received == second.received
+    and first.place == second.place
 }
 
 spec fn are_same_filings(first: [Entry], second: [Entry]) -> Bool {
@@ -162,12 +169,13 @@ spec fn is_between_dates(entries: [Entry], at: Int) -> Bool {
 // Whether these could be the entries after the next adjustment, whichever of them are in force.
 spec fn Ledger.could_file(self, entries: [Entry]) -> Bool {
   is_in_date_order(entries)
-    and has_ties_as_received(entries)
+    and has_ties_by_place(entries)
     and are_listed(@tables, entries)
     and have_distinct_ids(entries)
     and are_none_of(entries, @withdrawn)
     and every entry in entries {
-      entry.received <= @adjustments.size and @timeline.term.has(entry.endorsement.effective)
+      entry.place <= entry.received <= @adjustments.size
+        and @timeline.term.has(entry.endorsement.effective)
     }
 }
 
@@ -257,12 +265,16 @@ spec fn Ledger.has_withdrawn(self, before: Ledger, id: Str) -> Bool {
   }
 }
 
+spec fn applies_before(first: Entry, second: Entry) -> Bool {
+  first.day() < second.day() or (first.day() == second.day() and first.place < second.place)
+}
+
 // Both are in force, and the entry refers to a vehicle or driver that `backdated` had removed by
 // then, though that wasn't yet known.
 spec fn missed_removal(entry: Entry, backdated: Entry, item: Item) -> Bool {
   entry.clash is none
     and backdated.clash is none
-    and backdated.day() < entry.day()
+    and applies_before(backdated, entry)
     and backdated.received > entry.received
     and policy.relies_on(entry.endorsement.changes, item)
     and policy.frees_id(backdated.endorsement.changes, item)

@@ -2,6 +2,7 @@
 # Runs the built program on a fleet whose endorsements arrive in random order, and checks that the
 # result balances, is the same as when they arrive on time, and is all in the statement for people.
 # It then decides on some of them, and compares that with a history that lacks the withdrawn ones.
+# It does the same for corrections that keep their dates.
 # Last, it sends endorsements again throughout that history, and expects the same report.
 # Its optional arguments are the numbers of vehicles and of endorsements.
 import datetime
@@ -153,12 +154,14 @@ decisions = [{"id": f"A{name}", "accepts": name, "note": "checked"} for name in 
 accepted = [c for c in late["conflicts"] if c["endorsement"] in in_force[::2]]
 standing = list(endorsements)
 for n in range(endorsement_count // 5):
-    target = standing.pop(rng.randrange(len(standing)))["id"]
+    target = standing.pop(rng.randrange(len(standing)))
     if n % 2 == 0:
-        decisions.append({"id": f"S{n}", "withdraws": target, "note": "mistake"})
+        decisions.append({"id": f"S{n}", "withdraws": target["id"], "note": "mistake"})
     else:
-        standing.append({"id": f"R{n}", "effective": rng.choice(endorsements)["effective"], "changes": [change()]})
-        decisions.append({**standing[-1], "replaces": target, "note": "corrected"})
+        # With a new date, it's just like an endorsement that's received now.
+        effective = rng.choice([e["effective"] for e in endorsements if e["effective"] != target["effective"]])
+        standing.append({"id": f"R{n}", "effective": effective, "changes": [change()]})
+        decisions.append({**standing[-1], "replaces": target["id"], "note": "corrected"})
 
 settled = run(f"with {len(decisions)} decisions", endorsements + decisions)
 without = run("without the withdrawn", standing)
@@ -166,6 +169,16 @@ assert [d["id"] for d in settled["decisions"]] == [d["id"] for d in decisions]
 assert settled["adjustments"][:endorsement_count] == late["adjustments"]
 assert settled["timeline"] == without["timeline"]
 assert settled["conflicts"] == [c for c in without["conflicts"] if c not in accepted] != without["conflicts"]
+
+# Corrections that keep their dates stand in the old ones' places.
+in_place, corrections = list(endorsements), []
+for n in range(endorsement_count // 5):
+    at = rng.randrange(endorsement_count)
+    target, in_place[at] = in_place[at]["id"], {**in_place[at], "id": f"C{n}", "changes": [change()]}
+    corrections.append({**in_place[at], "replaces": target, "note": "corrected"})
+
+corrected = run(f"with {len(corrections)} corrections", endorsements + corrections)
+assert corrected["timeline"] == run("with those in place", in_place)["timeline"]
 
 resent = []
 for at, request in enumerate(endorsements + decisions):

@@ -52,6 +52,19 @@ proof fn earlier_days_stay(original: Version, entries: [Entry], at: Int, others:
   }
 }
 
+// Coverage goes by the entries' dates and changes alone.
+proof fn twins_agree(original: Version, first: [Entry], second: [Entry]) {
+  require first.size == second.size
+  require every at, entry in first { are_twins(entry.endorsement, second[at].endorsement) }
+  claim every day: Int {
+    identical(on_time(original, first, day), on_time(original, second, day))
+  }
+
+  if first.size > 0 {
+    twins_agree(original, first[..first.size - 1], second[..second.size - 1])
+  }
+}
+
 // `after` is `before` with this version, if there is one, in force from a day on.
 spec fn is_applied(before: Timeline, after: Timeline, from: Int, version: Version?) -> Bool {
   every day: Int {

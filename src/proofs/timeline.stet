@@ -21,3 +21,16 @@ proof fn rounding_is_close(before: Int, after: Int, days: Int) {
   require before >= 0 and after >= 0 and days > 0
   claim -days < (rounded(after, days) - rounded(before, days)) * days - (after - before) < days
 }
+
+// Timelines that have the same rate on each day cost the same, wherever their stretches start.
+pub proof fn same_rates_accrue(first: Timeline, second: Timeline, until: Int) {
+  require first.term == second.term
+  require every day in first.term.start.day_number()..until {
+    first.rate_on(day) == second.rate_on(day)
+  }
+
+  claim first.accrued(until) == second.accrued(until)
+  decreases until - first.term.start.day_number()
+
+  if until > first.term.start.day_number() { same_rates_accrue(first, second, until - 1) }
+}
