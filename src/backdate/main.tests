@@ -793,3 +793,27 @@ test "a replacement with a new date goes last on that date" with scenarios {
     expect report_after(requests, exit_code: 0).price == 1440
   })
 }
+
+test "an accepted reused id is open again when another vehicle takes that id" with scenarios {
+  with_example(() => {
+    var requests: List<WrittenRequest> = [
+      filing("E1", "05-10", sell()),
+      filing("E2", "03-15", sell()),
+      filing("E3", "03-15", buy()),
+      accepting("S1", "E1"),
+    ]
+
+    accepted = report_after(requests, exit_code: 0).decisions[0].conflicts
+    requests.push(replacing("E3", filing("E4", "04-01", [add_vehicle("van", "sedan", "ann")])))
+    printed = report_after(requests, exit_code: 1)
+    expect printed.price == 675.29
+    expect json.encode(accepted.map(conflict => conflict.reason))
+      == `[{"reused_id":{"item":{"vehicle":"van"},"backdated":"E2","added_by":"E3"}}]`
+    expect json.encode(printed.conflicts.map(conflict => conflict.reason))
+      == `[{"reused_id":{"item":{"vehicle":"van"},"backdated":"E2","added_by":"E4"}}]`
+    expect printed_conflicts() == [
+      "E1, effective 2026-05-10: applied, but it refers to vehicle van, "
+        + "which backdated E2 removed and E4 then added again",
+    ]
+  })
+}
