@@ -27,6 +27,8 @@ None.
 12. Sending an endorsement again never brings back one that was withdrawn or replaced, and never
     changes its place in the order received.
 13. Replacing an endorsement with the same date and changes alters no day's coverage, and costs 0.00.
+14. An accepted reused id is open again while a different endorsement is the last to have added that
+    id.
 
 ## Other rules
 - Endorsements with the same date apply in the order received, apart from replacements that keep
@@ -44,8 +46,8 @@ None.
 - For a reused id, an endorsement refers to a vehicle or driver that it removes, reclassifies or
   names in an assignment, and to the driver of a vehicle that it adds. A change doesn't refer to an
   id that an earlier change of the same endorsement added.
-- It doesn't matter which endorsement added a reused id again, or with what values. One that adds an
-  id and then removes it counts as removing it.
+- A reused id is a conflict whichever endorsement added it again, and with whatever values. One that
+  adds an id and then removes it counts as removing it.
 - A reused id is listed once for each endorsement in force that refers to it, and names the
   backdated removal that applies last. An endorsement that's set aside has no other conflict.
 - Conflicts are in the order in which their endorsements apply. Within one, reused ids come before

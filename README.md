@@ -81,7 +81,10 @@ The input can't tell a replacement from the same vehicle or driver put back afte
 removal, so both are flagged. A coverage is never a reused id, since the tables fix what its id
 means. In JSON, the reason looks like this:
 
-    {"reused_id": {"item": {"vehicle": "van"}, "backdated": "E2"}}
+    {"reused_id": {"item": {"vehicle": "van"}, "backdated": "E2", "added_by": "E4"}}
+
+`added_by` is the last endorsement in force to add that id before the flagged one applies. So an
+accepted reused id is open again while a different endorsement is the last to have added it.
 
 If an endorsement is set aside, its conflict's `left_off` has each vehicle, driver or coverage that
 it adds and that the policy lacks on its date.
@@ -139,7 +142,7 @@ is restored, a sale that was received while it was set aside removes the new van
   addition of the id don't count.
 - No other reused id is listed, so a history received in date order has none, unless it has a
   replacement. Each names a backdated endorsement that removed it, and of several, the one that
-  applies last.
+  applies last. It also names the last endorsement in force to add the id before the flagged one.
 - The report has the ledger's open conflicts and its decisions. The JSON that's printed means that
   report, and the statement ends with a line for each open conflict. What that line says is only
   tested.
@@ -149,6 +152,7 @@ is restored, a sale that was received while it was set aside removes the new van
 **Decisions**
 - A conflict is open unless an acceptance recorded that very conflict. An acceptance closes just the
   open conflicts of its endorsement, changes no coverage and costs nothing.
+- A reused id is open unless it was accepted with the `added_by` that it has now.
 - Every endorsement that wasn't refused stays on file. It's withdrawn only by a decision that names
   it, and then never applies again.
 - Coverage, price and conflicts are worked out from just the endorsements that haven't been

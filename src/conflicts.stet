@@ -23,9 +23,9 @@ pub type Reason =
 // was written without knowing of it.
 pub data Overwrite { field: Field, value: Text, backdated: Text, backdated_value: Text }
 
-// `backdated` removed this vehicle or driver, and its id was then added again. The input can't tell
-// a replacement from the same one put back.
-pub data ReusedId { item: Item, backdated: Text }
+// `backdated` removed this vehicle or driver, and `added_by` was the last to add its id again. The
+// input can't tell a replacement from the same one put back.
+pub data ReusedId { item: Item, backdated: Text, added_by: Text }
 
 Reason is Json
 
@@ -36,7 +36,7 @@ Reason is Shown {
       :overwrites(clash) => "applied, but it sets {clash.field} to {clash.value} "
         + "where backdated {clash.backdated} set it to {clash.backdated_value}"
       :reused_id(reused) => "applied, but it refers to {reused.item}, "
-        + "which backdated {reused.backdated} removed and which was then added again"
+        + "which backdated {reused.backdated} removed and {reused.added_by} then added again"
     }
   }
 }
@@ -47,6 +47,9 @@ type Instruction { endorsement: Text, received: Int, value: Text }
 // For each vehicle and driver, the endorsements that removed it, in the order in which they apply.
 type Removals = Map<Item, List<Removal>>
 type Removal { endorsement: Text, received: Int }
+
+// For each item, the last endorsement to add it.
+type Adders = Map<Item, Text>
 
 // The entries are in date order, and so is the result. The timeline is the one that they lead to.
 pub fn find(entries: [Entry], timeline: Timeline) -> List<Conflict> {
@@ -92,7 +95,7 @@ pub fn find(entries: [Entry], timeline: Timeline) -> List<Conflict> {
   // Of the instructions so far, each field has one that took effect last and one that was received
   // last.
   var last = Map<Field, Instruction>(), newest = Map<Field, Instruction>()
-  var removals = Removals()
+  var removals = Removals(), adders = Adders()
   var conflicts = List<Conflict>()
   for at, entry in entries {
     invariant every field: Field { last.get(field) == last_instruction(entries[..at], field) }
@@ -105,6 +108,8 @@ pub fn find(entries: [Entry], timeline: Timeline) -> List<Conflict> {
         remover_after(removals, item, received) == last_remover(entries[..at], item, received)
       }
     }
+
+    invariant every item: Item { adders.get(item) == last_adder(entries[..at], item) }
 
     // What was set aside so far is listed.
     invariant every earlier in entries[..at] {
@@ -121,10 +126,23 @@ pub fn find(entries: [Entry], timeline: Timeline) -> List<Conflict> {
     if entry.clash is some(clash) {
       flag(edit conflicts, entry, [:set_aside(clash)], items_left_off(entry, timeline))
     } else {
-      reused = reused_ids(removals, entry)
+      reused = reused_ids(removals, adders, entry)
       flag(edit conflicts, entry, reused.map(found => Reason.reused_id(found)))
-      record_removals(edit removals, entry)
+      prove every item: Item {
+        if missed_remover(entries, at, item) is some(backdated) {
+          adders.get(item) is some(added_by) and reused.has(ReusedId { item, backdated, added_by })
+        }
+      }
+
+      prove every item: Item {
+        if missed_remover(entries, at, item) is not none {
+          any conflict in conflicts { reports_reuse(conflict, entries, at, item) }
+        }
+      }
+
       prove has_every_reused_id(conflicts, entries, at + 1)
+      record_removals(edit removals, entry)
+      record_additions(edit adders, entry)
 
       overwrites = record_instructions(edit last, edit newest, entry)
       flag(edit conflicts, entry, overwrites.map(found => Reason.overwrites(found)))
@@ -162,15 +180,25 @@ fn items_left_off(entry: Entry, timeline: Timeline) -> List<Item> {
 }
 
 // What the entry refers to that a backdated endorsement removed. Of several, this names the last.
-fn reused_ids(removals: Removals, entry: Entry) -> List<ReusedId> {
+fn reused_ids(removals: Removals, adders: Adders, entry: Entry) -> List<ReusedId> {
   claim every reused: ReusedId {
     result.has(reused)
       == (policy.relies_on(entry.endorsement.changes, reused.item)
-        and remover_after(removals, reused.item, entry.received) == reused.backdated)
+        and remover_after(removals, reused.item, entry.received) == reused.backdated
+        and adders.get(reused.item) == reused.added_by)
+  }
+
+  claim every item: Item {
+    if policy.relies_on(entry.endorsement.changes, item)
+        and remover_after(removals, item, entry.received) is not none {
+      adders.has(item)
+    }
   }
 
   items_relied_on(entry.endorsement.changes).filter_map(item => {
-    ReusedId { item, backdated: try remover_after(removals, item, entry.received) }
+    backdated = try remover_after(removals, item, entry.received)
+    added_by = adders.get(item) else panic("the entry applied, so the id was added again")
+    ReusedId { item, backdated, added_by }
   })
 }
 
@@ -210,6 +238,24 @@ fn record_removals(edit removals: Removals, entry: Entry) {
     }
 
     removals.get_or_insert(removed, []).push(Removal { endorsement: id, received: entry.received })
+  }
+}
+
+fn record_additions(edit adders: Adders, entry: Entry) {
+  proved require entry.clash is none
+  claim every item: Item {
+    adders.get(item)
+      == if is_adder(entry, item) { some(entry.endorsement.id) } else { (old adders).get(item) }
+  }
+
+  (id, changes) = (entry.endorsement.id, entry.endorsement.changes)
+  for done, change in changes {
+    invariant every item: Item {
+      is_added = changes[..done].any(earlier => policy.adds(earlier, item))
+      adders.get(item) == if is_added { some(id) } else { (old adders).get(item) }
+    }
+
+    if item_added_by(change) is some(item) { adders[item] = id }
   }
 }
 

@@ -180,6 +180,24 @@ test "a backdated endorsement removes an id even if it added that id itself" {
   ]) == ["class: vehicle van, loan"]
 }
 
+test "a reused id names the last endorsement in force to add it before the flagged one" {
+  van = add_vehicle("van", "cargo", "ann")
+  book = ledger_after([
+    swap_van("known", "04-01"),
+    endorsement("twice", "04-15", [van]),
+    swap_van("may", "05-01"),
+    swap_van("june", "06-01"),
+    swap_van("march", "03-01"),
+  ])
+
+  adders = book.conflicts().filter_map(conflict => {
+    :reused_id(reused) = conflict.reason else return none
+    "{conflict.endorsement}: {reused.added_by}"
+  })
+
+  expect adders == ["known: march", "may: known", "june: may"]
+}
+
 test "a driver isn't taken for a vehicle with the same id" {
   expect reused_after([
     endorsement("hire", "04-01", [add_driver("van", "young"), assign_driver("van", "van")]),

@@ -183,23 +183,51 @@ spec fn last_remover(entries: [Entry], item: Item, received: Int) -> Text? {
   last_remover(entries[..entries.size - 1], item, received)
 }
 
-spec fn reused_id_at(entries: [Entry], at: Int, item: Item) -> ReusedId? {
+// The entry is in force, and adds the item.
+spec fn is_adder(entry: Entry, item: Item) -> Bool {
+  entry.clash is none and any change in entry.endorsement.changes { policy.adds(change, item) }
+}
+
+spec fn last_adder(entries: [Entry], item: Item) -> Text? {
+  // It adds the item, and none of the entries after it does.
+  claim result is none or any at, entry in entries {
+    entry.endorsement.id == result
+      and is_adder(entry, item)
+      and every later in at + 1..entries.size { not is_adder(entries[later], item) }
+  }
+
+  last = try entries.last()
+  if is_adder(last, item) { return last.endorsement.id }
+  last_adder(entries[..entries.size - 1], item)
+}
+
+// The entry at this position is in force, and refers to an item that this backdated one removed.
+pub spec fn missed_remover(entries: [Entry], at: Int, item: Item) -> Text? {
   entry = try entries.get(at)
   if entry.clash is not none or not policy.relies_on(entry.endorsement.changes, item) {
     return none
   }
 
-  ReusedId { item, backdated: try last_remover(entries[..at], item, entry.received) }
+  last_remover(entries[..at], item, entry.received)
+}
+
+// The conflict is that entry's over the item, and names the last to remove it and the last to add
+// it.
+pub spec fn reports_reuse(conflict: Conflict, entries: [Entry], at: Int, item: Item) -> Bool {
+  entry = entries.get(at) else return false
+  names(conflict, entry)
+    and conflict.reason is :reused_id(reused)
+    and reused.item == item
+    and missed_remover(entries, at, item) == reused.backdated
+    and last_adder(entries[..at], item) == reused.added_by
 }
 
 // Each reused id that one of the first `count` entries refers to is among the conflicts.
 spec fn has_every_reused_id(conflicts: [Conflict], entries: [Entry], count: Int) -> Bool {
-  every at, entry in entries {
+  every at in 0..entries.size {
     every item: Item {
-      if at < count and reused_id_at(entries, at, item) is some(reused) {
-        any conflict in conflicts {
-          names(conflict, entry) and conflict.reason == :reused_id(reused)
-        }
+      if at < count and missed_remover(entries, at, item) is not none {
+        any conflict in conflicts { reports_reuse(conflict, entries, at, item) }
       }
     }
   }
@@ -208,9 +236,7 @@ spec fn has_every_reused_id(conflicts: [Conflict], entries: [Entry], count: Int)
 spec fn has_only_true_reused_ids(conflicts: [Conflict], entries: [Entry]) -> Bool {
   every conflict in conflicts {
     if conflict.reason is :reused_id(reused) {
-      any at, entry in entries {
-        names(conflict, entry) and reused_id_at(entries, at, reused.item) == reused
-      }
+      any at in 0..entries.size { reports_reuse(conflict, entries, at, reused.item) }
     }
   }
 }

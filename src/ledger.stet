@@ -367,6 +367,19 @@ pub fn Ledger.conflicts(self) -> List<Conflict> {
     }
   }
 
+  // A reused id is only hidden by an acceptance that named the endorsement which is now the last to
+  // have added it, so never for a vehicle or driver that the underwriter didn't see.
+  claim every at in 0..@entries.size {
+    every item: Item {
+      if conflicts.missed_remover(@entries, at, item) is not none {
+        any conflict in @all_conflicts() {
+          conflicts.reports_reuse(conflict, @entries, at, item)
+            and (result.has(conflict) or was_accepted(@decisions, conflict))
+        }
+      }
+    }
+  }
+
   (found, accepted) = (@all_conflicts(), accepted_in(@decisions))
   open = found.filter(conflict => not accepted.has(conflict))
   prove every conflict in found {

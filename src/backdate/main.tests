@@ -140,9 +140,9 @@ fn printed_report(exit_code: Int) -> Report {
   json.decode_strict<Report>(run.stdout)
 }
 
-fn reused(item: Str, backdated: Str) -> Text {
+fn reused(item: Str, backdated: Str, added_by: Str) -> Text {
   "applied, but it refers to {item}, which backdated {backdated} removed "
-    + "and which was then added again"
+    + "and {added_by} then added again"
 }
 
 test "a sale that now removes the van's replacement is flagged" with scenarios {
@@ -153,10 +153,10 @@ test "a sale that now removes the van's replacement is flagged" with scenarios {
     expect printed.price == 734.47
     expect json.encode(printed.conflicts)
       == `[{"endorsement":"E1","effective":"2026-05-10","reason":`
-        + `{"reused_id":{"item":{"vehicle":"van"},"backdated":"E2"}},"left_off":[]}]`
+        + `{"reused_id":{"item":{"vehicle":"van"},"backdated":"E2","added_by":"E2"}},"left_off":[]}]`
     expect printed_conflicts() == [
       "E1, effective 2026-05-10: applied, but it refers to vehicle van, "
-        + "which backdated E2 removed and which was then added again",
+        + "which backdated E2 removed and E2 then added again",
     ]
   })
 }
@@ -182,7 +182,7 @@ test "an endorsement that is restored by putting the van back is flagged" with s
     expect printed.adjustments[1].set_aside == ["E1"] and printed.adjustments[2].restored == ["E1"]
     expect printed.price == 1479.32
     expect printed_conflicts() == [
-      "E1, effective 2026-05-10: " + reused("vehicle van", "E2"),
+      "E1, effective 2026-05-10: " + reused("vehicle van", "E2", "E3"),
       "E1, effective 2026-05-10: applied, but it sets the driver of vehicle van to bob "
         + "where backdated E3 set it to ann",
     ]
@@ -200,14 +200,14 @@ test "an assignment's vehicle is flagged, then its driver, then its overwrite" w
     printed = printed_report(exit_code: 1)
     expect printed.price == 1200
     expect printed_conflicts() == [
-      "E1, effective 2026-05-10: " + reused("vehicle van", "E2"),
-      "E1, effective 2026-05-10: " + reused("driver bob", "E2"),
+      "E1, effective 2026-05-10: " + reused("vehicle van", "E2", "E2"),
+      "E1, effective 2026-05-10: " + reused("driver bob", "E2", "E2"),
       "E1, effective 2026-05-10: applied, but it sets the driver of vehicle van to bob "
         + "where backdated E2 set it to ann",
     ]
 
     expect json.encode(printed.conflicts[1].reason)
-      == `{"reused_id":{"item":{"driver":"bob"},"backdated":"E2"}}`
+      == `{"reused_id":{"item":{"driver":"bob"},"backdated":"E2","added_by":"E2"}}`
   })
 }
 
@@ -221,8 +221,8 @@ test "a reused id is listed once, with the backdated removal that applies last" 
 
     expect printed_report(exit_code: 1).price == 734.47
     expect printed_conflicts() == [
-      "E2, effective 2026-04-01: " + reused("vehicle van", "E3"),
-      "E1, effective 2026-05-10: " + reused("vehicle van", "E2"),
+      "E2, effective 2026-04-01: " + reused("vehicle van", "E3", "E3"),
+      "E1, effective 2026-05-10: " + reused("vehicle van", "E2", "E2"),
     ]
   })
 }
@@ -584,7 +584,7 @@ test "one acceptance settles a reused id and an overwrite" with scenarios {
     printed = report_after(requests, exit_code: 0)
     expect printed.price == 1479.32
     expect printed.decisions[0].conflicts.map(conflict => "{conflict.reason}") == [
-      reused("vehicle van", "E2"),
+      reused("vehicle van", "E2", "E2"),
       "applied, but it sets the driver of vehicle van to bob where backdated E2 set it to ann",
     ]
   })
