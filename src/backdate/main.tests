@@ -817,3 +817,26 @@ test "an accepted reused id is open again when another vehicle takes that id" wi
     ]
   })
 }
+
+test "a swap that is set aside leaves off its new van, though it has the old id" with scenarios {
+  with_example(() => {
+    write_history([endorsement("E1", "03-15", sell() + [add_vehicle("van", "sedan", "cy")])])
+    expect printed_conflicts() == [
+      "E1, effective 2026-03-15: set aside, because driver cy is not on the policy; "
+        + "this leaves off vehicle van",
+    ]
+  })
+}
+
+test "a coverage that is removed and added again isn't left off" with scenarios {
+  with_example(() => {
+    changes: List<Change> = [
+      :remove_coverage("liability"),
+      add_coverage("liability", "250/500"),
+      :remove_vehicle("bus"),
+    ]
+
+    printed = report_after([filing("E1", "03-15", changes)], exit_code: 1)
+    expect printed.conflicts[0].left_off.is_empty()
+  })
+}
