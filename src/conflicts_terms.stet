@@ -9,11 +9,14 @@ pub spec fn reports(conflict: Conflict, entry: Entry) -> Bool {
   names(conflict, entry) and conflict.reason is :set_aside(clash) and entry.clash == clash
 }
 
-// The entry adds the item, and the policy lacks it on the entry's date.
+// The entry adds the item, and the policy lacks it on the entry's date. What the policy has under
+// that id doesn't count if the entry would have removed it first.
 spec fn is_left_off(item: Item, entry: Entry, timeline: Timeline) -> Bool {
-  (any change in entry.endorsement.changes { policy.adds(change, item) })
-    and timeline.in_force(entry.endorsement.effective.day_number()) is some(version)
-    and not version.has(item)
+  changes = entry.endorsement.changes
+  version = timeline.in_force(entry.endorsement.effective.day_number()) else return false
+  any at, change in changes {
+    policy.adds(change, item) and (not version.has(item) or policy.frees_id(changes[..at], item))
+  }
 }
 
 spec fn has_true_left_off(conflicts: [Conflict], entries: [Entry], timeline: Timeline) -> Bool {

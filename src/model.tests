@@ -219,13 +219,22 @@ fn replay(requests: Requests, term_days: Int) -> Outcome {
     if not outcome.set_aside.has(finding.position) { continue }
     request = requests[finding.position]
     for need in request.steps.flat_map(needs) {
-      if not need.is_on and not outcome.days[request.day].has(need.fact) {
+      if not need.is_on
+          and (not outcome.days[request.day].has(need.fact) or is_swapped(request, need)) {
         finding.left_off.push_unique(need.item)
       }
     }
   }
 
   outcome
+}
+
+// Whether the request removes a vehicle or driver, and then makes this addition of it.
+fn is_swapped(request: Request, addition: Need) -> Bool {
+  removal =
+    request.steps.find_where(step => effects(step).has((addition.fact, none))) else return false
+  not addition.item.starts_with("coverage")
+    and request.steps[removal..].flat_map(needs).has(addition)
 }
 
 // The sum of the rates on the period's days.
