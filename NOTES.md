@@ -70,8 +70,8 @@ None.
   replacement that makes no sense as set aside.
 - A decision's list of conflicts is a record of that moment, and never changes.
 - `left_off` is judged against the version in force on the endorsement's date, once all of that
-  date's endorsements have applied. It goes by id alone, and has each item once, in the order first
-  added. It lists something that the endorsement adds and then removes, such as a loan.
+  date's endorsements have applied. It has each item once, in the order first added. It lists
+  something new that the endorsement adds and then removes, such as a loan.
 - A note of only spaces isn't empty. An ordinary endorsement can't have a note.
 - One set of tables holds for the whole term, and base rates are for the whole term, however long it
   is. There are no fees, taxes or minimum premiums.

@@ -87,7 +87,8 @@ means. In JSON, the reason looks like this:
 accepted reused id is open again while a different endorsement is the last to have added it.
 
 If an endorsement is set aside, its conflict's `left_off` has each vehicle, driver or coverage that
-it adds and that the policy lacks on its date.
+it adds and that the policy lacks on its date. It also has each vehicle or driver that it removes
+and then adds again, since the one on the policy is still the old one.
 
 **Decisions.** `book.conflicts()` has just the open conflicts. Each of these returns one adjustment,
 under the decision's own id, and is recorded in `book.decisions`:
@@ -131,7 +132,8 @@ is restored, a sale that was received while it was set aside removes the new van
 - An endorsement that refers to something since removed is set aside, unless that id is back on the
   policy by the time that the change applies.
 - A set-aside endorsement's `left_off` has just the ids that it adds and the policy lacks on its
-  date. So it misses a new van that has the old one's id. Any other conflict's `left_off` is empty.
+  date, and the vehicles and drivers that it removes and then adds again. Any other conflict's
+  `left_off` is empty.
 - An endorsement is listed as an overwrite if it replaces a backdated endorsement's limit, class or
   driver with a different one. Failing that, it's judged in the same way against the most recently
   received value of those set before it. Nothing else is an overwrite, not even a removal.

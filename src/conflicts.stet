@@ -11,7 +11,7 @@ pub data Conflict is Json {
   endorsement: Text,
   effective: Date,
   reason: Reason,
-  left_off: List<Item>,  // if it's set aside, what it adds that the policy lacks on its date
+  left_off: List<Item>,  // if it's set aside, what it adds that isn't insured on its date
 }
 
 pub type Reason =
@@ -171,12 +171,30 @@ fn flag(edit conflicts: List<Conflict>, entry: Entry, reasons: [Reason], left_of
 }
 
 // What the entry adds that isn't on the policy on its date, in the order in which it first does.
+// If it swaps a vehicle or driver, what the policy has under that id is the old one.
 fn items_left_off(entry: Entry, timeline: Timeline) -> List<Item> {
   claim every item: Item { result.has(item) == is_left_off(item, entry, timeline) }
 
   version = timeline.version_on(entry.endorsement.effective) else panic("it's dated in the term")
   added = Set.of(entry.endorsement.changes.filter_map(item_added_by))
-  added.keys().filter(item => not version.has(item))
+  swapped = items_swapped_by(entry.endorsement.changes)
+  added.keys().filter(item => not version.has(item) or swapped.has(item))
+}
+
+// The vehicles and drivers that the changes remove and then add again.
+fn items_swapped_by(changes: [Change]) -> Set<Item> {
+  claim every item: Item { result.has(item) == policy.swaps(changes, item) }
+
+  var swapped = Set<Item>(), freed = Set<Item>()
+  for done, change in changes {
+    invariant every item: Item { swapped.has(item) == policy.swaps(changes[..done], item) }
+    invariant every item: Item { freed.has(item) == policy.frees_id(changes[..done], item) }
+
+    if item_freed_by(change) is some(item) { freed.add(item) }
+    if item_added_by(change) is some(item) and freed.has(item) { swapped.add(item) }
+  }
+
+  swapped
 }
 
 // What the entry refers to that a backdated endorsement removed. Of several, this names the last.
@@ -207,7 +225,6 @@ fn remover_after(removals: Removals, item: Item, received: Int) -> Text? {
   (try removals.get(item)).last_where(removal => removal.received > received)?.endorsement
 }
 
-// Coverages are left out, since the tables fix what their ids mean.
 fn record_removals(edit removals: Removals, entry: Entry) {
   proved require entry.clash is none
   claim every item: Item {
@@ -231,12 +248,7 @@ fn record_removals(edit removals: Removals, entry: Entry) {
       }
     }
 
-    removed: Item = match change {
-      :remove_vehicle(vehicle) => :vehicle(vehicle)
-      :remove_driver(driver) => :driver(driver)
-      else => continue
-    }
-
+    removed = item_freed_by(change) else continue
     removals.get_or_insert(removed, []).push(Removal { endorsement: id, received: entry.received })
   }
 }
@@ -298,6 +310,15 @@ fn item_added_by(change: Change) -> Item? {
     :add_vehicle(new) => :vehicle(new.id)
     :add_driver(new) => :driver(new.id)
     :add_coverage(new) => :coverage(new.id)
+    else => none
+  }
+}
+
+// Coverages are left out, since the tables fix what their ids mean.
+fn item_freed_by(change: Change) -> Item? {
+  match change {
+    :remove_vehicle(id) => :vehicle(id)
+    :remove_driver(id) => :driver(id)
     else => none
   }
 }

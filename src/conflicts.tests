@@ -222,6 +222,22 @@ test "what is left off is listed once, in the order first added, unless the poli
     == [:vehicle("truck"), :coverage("collision"), :driver("truck")]
 }
 
+test "what is swapped is left off in the order first added, but not what is only removed later" {
+  book = ledger_after([
+    endorsement("E1", "05-01", [
+      add_vehicle("van", "cargo", "ann"),
+      add_vehicle("car", "cargo", "ann"),
+      :remove_vehicle("car"),
+      :remove_driver("ann"),
+      add_driver("ann", "young"),
+      :remove_vehicle("van"),
+      add_vehicle("van", "sedan", "ann"),
+    ]),
+  ])
+
+  expect book.conflicts()[0].left_off == [:vehicle("van"), :driver("ann")]
+}
+
 test "what is left off is judged on the endorsement's own date" {
   truck = add_vehicle("truck", "cargo", "ann")
   (bought, is_left_off) = each(("04-30", false), ("05-01", false), ("05-02", true))

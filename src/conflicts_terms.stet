@@ -14,9 +14,8 @@ pub spec fn reports(conflict: Conflict, entry: Entry) -> Bool {
 spec fn is_left_off(item: Item, entry: Entry, timeline: Timeline) -> Bool {
   changes = entry.endorsement.changes
   version = timeline.in_force(entry.endorsement.effective.day_number()) else return false
-  any at, change in changes {
-    policy.adds(change, item) and (not version.has(item) or policy.frees_id(changes[..at], item))
-  }
+  policy.swaps(changes, item)
+    or (not version.has(item) and any change in changes { policy.adds(change, item) })
 }
 
 spec fn has_true_left_off(conflicts: [Conflict], entries: [Entry], timeline: Timeline) -> Bool {

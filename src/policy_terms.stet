@@ -128,3 +128,8 @@ pub spec fn frees_id(changes: [Change], item: Item) -> Bool {
     :coverage(_) => false
   }
 }
+
+// Whether the changes remove the vehicle or driver, and then add its id again.
+pub spec fn swaps(changes: [Change], item: Item) -> Bool {
+  any at, change in changes { adds(change, item) and frees_id(changes[..at], item) }
+}

@@ -235,8 +235,10 @@ test "a swap that is set aside removes nothing" with scenarios {
     ])
 
     expect printed_report(exit_code: 1).price == 734.47
-    expect printed_conflicts()
-      == ["E2, effective 2026-03-15: set aside, because vehicle bus is not on the policy"]
+    expect printed_conflicts() == [
+      "E2, effective 2026-03-15: set aside, because vehicle bus is not on the policy; "
+        + "this leaves off vehicle van",
+    ]
   })
 }
 
