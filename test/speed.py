@@ -1,0 +1,83 @@
+#!/usr/bin/env python3
+# Times the built program on large histories. Each is held to a multiple of the processor time that
+# a plainer history of the same size takes, so that the machine's speed doesn't matter.
+import json
+import math
+import os
+import pathlib
+import resource
+import subprocess
+import tempfile
+
+example = pathlib.Path(__file__).resolve().parent.parent / "example"
+example_policy = json.loads((example / "van.json").read_text())["policy"]
+
+
+def run(policy, requests, limit=60):
+    """Returns the report and the seconds that it took, which have to be under the limit."""
+
+    def set_limit():
+        resource.setrlimit(resource.RLIMIT_CPU, (math.ceil(limit), math.ceil(limit)))
+
+    with tempfile.NamedTemporaryFile("w") as history:
+        json.dump({"policy": policy, "endorsements": requests}, history)
+        history.flush()
+        command = [os.environ["PROGRAM"], "--json", example / "tables.json", history.name]
+        started = sum(os.times()[2:4])
+        done = subprocess.run(command, capture_output=True, preexec_fn=set_limit)
+        seconds = sum(os.times()[2:4]) - started
+
+    assert done.returncode >= 0 and seconds < limit, f"{seconds:.2f} s, with a limit of {limit:.2f}"
+    report = json.loads(done.stdout)
+    assert done.returncode == (1 if report["conflicts"] else 0), (done.returncode, done.stderr)
+    return report, seconds
+
+
+def compare(label, policy, requests, plainer, times):
+    """Expects the same price as the plainer requests give, in at most so many times as long."""
+    print(label, end=": ", flush=True)
+    expected, usual = run(policy, plainer)
+    report, seconds = run(policy, requests, limit=times * usual + 0.5)
+    print(f"{seconds:.2f} s against {usual:.2f} s")
+    assert report["price"] == expected["price"], (report["price"], expected["price"])
+    return report
+
+
+def expect_settled(report, price):
+    assert (report["price"], report["conflicts"]) == (price, []), report["price"]
+
+
+def filing(name, month_and_day, changes):
+    return {"id": name, "effective": f"2026-{month_and_day}", "changes": changes}
+
+
+def withdrawing(target):
+    return {"id": f"S{target}", "withdraws": target, "note": "mistake"}
+
+
+def replacing(target, month_and_day, changes):
+    return {**filing(f"R{target}", month_and_day, changes), "replaces": target, "note": "corrected"}
+
+
+def buy(name, kind="cargo", driver="ann"):
+    return {"add_vehicle": {"id": name, "class": kind, "driver": driver}}
+
+
+def make_sedan(name):
+    return {"reclassify_vehicle": {"id": name, "class": "sedan"}}
+
+
+# A fleet joins on one day, and its last purchases are then put right.
+purchases = [filing(f"E{n}", "06-01", [buy(f"t{n}")]) for n in range(1, 2001)]
+purchases.append(filing("L", "07-01", [{"set_limit": {"id": "liability", "limit": "250/500"}}]))
+
+last = range(2000, 1500, -1)
+sales = [filing(f"X{n}", "06-01", [{"remove_vehicle": f"t{n}"}]) for n in last]
+withdrawals = [withdrawing(f"E{n}") for n in last]
+report = compare("500 withdrawals", example_policy, purchases + withdrawals, purchases + sales, times=10)
+expect_settled(report, 770666.30)
+
+sedans = [filing(f"X{n}", "06-01", [make_sedan(f"t{n}")]) for n in last[:100]]
+replacements = [replacing(f"E{n}", "06-01", [buy(f"t{n}", "sedan")]) for n in last[:100]]
+report = compare("100 replacements", example_policy, purchases + replacements, purchases + sedans, times=10)
+expect_settled(report, 1010008.77)
