@@ -5,6 +5,7 @@ import json
 import math
 import os
 import pathlib
+import random
 import resource
 import subprocess
 import tempfile
@@ -81,3 +82,54 @@ sedans = [filing(f"X{n}", "06-01", [make_sedan(f"t{n}")]) for n in last[:100]]
 replacements = [replacing(f"E{n}", "06-01", [buy(f"t{n}", "sedan")]) for n in last[:100]]
 report = compare("100 replacements", example_policy, purchases + replacements, purchases + sedans, times=10)
 expect_settled(report, 1010008.77)
+
+
+def hire(name):
+    return {"add_driver": {"id": name, "class": "standard"}}
+
+
+def assign(vehicle, driver):
+    return {"assign_driver": {"vehicle": vehicle, "driver": driver}}
+
+
+def fleet(size):
+    """The example's term and coverage, with cargo vehicles that each have their own driver."""
+    return {
+        **example_policy,
+        "drivers": [{"id": f"d{n}", "class": "standard"} for n in range(1, size + 1)],
+        "vehicles": [{"id": f"v{n}", "class": "cargo", "driver": f"d{n}"} for n in range(1, size + 1)],
+    }
+
+
+# What a busy date's nth endorsement may do to such a fleet.
+kinds = {
+    "purchases": lambda n: [buy(f"t{n}", driver=f"d{n}")],
+    "sales": lambda n: [{"remove_vehicle": f"v{n}"}],
+    "swaps": lambda n: [{"remove_vehicle": f"v{n}"}, buy(f"v{n}", "sedan", f"d{n}")],
+    "swaps that are set aside": lambda n: [{"remove_vehicle": f"v{n}"}, buy(f"t{n}", driver="nobody")],
+    "vehicle classes": lambda n: [make_sedan(f"v{n}")],
+    "driver classes": lambda n: [{"reclassify_driver": {"id": f"d{n}", "class": "young"}}],
+    "new drivers": lambda n: [hire(f"n{n}"), assign(f"v{n}", f"n{n}")],
+    "limits": lambda n: [{"set_limit": {"id": "liability", "limit": ["250/500", "500/1000"][n % 2]}}],
+    "coverages": lambda n: [
+        {"remove_coverage": "liability"},
+        {"add_coverage": {"id": "liability", "limit": "250/500"}},
+    ],
+}
+
+# Whatever a date's endorsements do, and wherever among them the decisions fall, those
+# cost no more than a few times what filing the endorsements did.
+rng = random.Random(1)
+for kind, changes in kinds.items():
+    standing = {n: filing(f"E{n}", "06-01", changes(n)) for n in range(1, 1001)}
+    requests = list(standing.values())
+    for turn, n in enumerate(rng.sample(range(1, 1001), 90)):
+        if turn % 3 == 0:
+            requests.append(withdrawing(standing.pop(n)["id"]))
+        else:
+            date = "06-01" if turn % 3 == 1 else "05-01"
+            requests.append(replacing(f"E{n}", date, changes(n)))
+            standing[n] = filing(f"E{n}", date, changes(n))
+
+    in_date_order = sorted(standing.values(), key=lambda request: request["effective"])
+    compare(f"decisions among {kind}", fleet(3000), requests, in_date_order, times=5)
