@@ -99,11 +99,9 @@ under the decision's own id, and is recorded in `book.decisions`:
 | `book.replace(endorsement, replacement, note)` | Withdraws one and files a new one, received now, in a single step. If it keeps the date, it keeps the old one's place among that date's endorsements, even if that one was set aside, and so is backdated against the later ones. With another date, it goes last. The decision has the new one's id. Withdrawing that doesn't bring the old one back. |
 | `book.accept(id, endorsement, note)` | Settles the conflicts that an endorsement in force has open now, for 0.00. It covers exactly those, with every detail of their reasons, even if they go away and return. |
 
-**Speed.** Each endorsement that is reapplied copies and rates the policy once. With 1,000 vehicles,
-2,000 endorsements take about a second in date order, eight seconds if each is up to a month late,
-and two minutes in random order. A withdrawal or a replacement costs about as much as an endorsement
-backdated to the earliest date that it touches. Every decision also looks through the whole history
-for conflicts.
+**Speed.** Each date that is reapplied copies and rates the policy once, however many endorsements
+it has. A withdrawal or a replacement reapplies the earliest date that it touches, and those after.
+Every decision also looks through the whole history for conflicts.
 
 ## What's proved
 

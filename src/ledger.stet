@@ -69,6 +69,7 @@ Refusal is Shown {
 
 pub type Ledger {
   tables: Tables,
+  dearest_premium: Rate?,
   pub readonly original: Version,
   pub readonly original_premium: Money,
   pub readonly timeline: Timeline,
@@ -113,9 +114,10 @@ pub fn Ledger.new(take tables: Tables, issued: Policy) -> Ledger fails Refusal {
   version = Version.empty().with_changes(changes) catch clash { fail :invalid_policy(clash) }
   proof issuing(issued, changes, version)
   proof changes_stay_listed(tables, Version.empty(), changes)
-  rate = tables.rate(version) catch unrated { fail :unrated(unrated) }
+  rate = rated(tables, version)
   timeline = Timeline.new(issued.term, version, rate)
   Ledger {
+    dearest_premium: tables.dearest_premium(),
     tables,
     original: version,
     original_premium: timeline.price(),
@@ -169,7 +171,7 @@ pub fn Ledger.endorse(edit self, endorsement: Endorsement) -> Adjustment fails R
   // is too large.
   claim if not is_repeat and not (old self).accepts(endorsement) { fails }
   claim if (old self).accepts(endorsement) { succeeds or fails :unrated(:too_large) }
-  claim if fails :unrated(:too_large) { apply failed _ }
+  claim if fails :unrated(:too_large) { Ledger.apply failed _ }
 
   // It's filed after all that take effect by its date, and every other endorsement is kept.
   claim if succeeds and not is_repeat { @entries.size == (old @entries).size + 1 }
@@ -215,7 +217,7 @@ pub fn Ledger.withdraw(edit self, id: Str, endorsement: Str, note: Str) -> Adjus
 
   claim if not (old self).can_decide(id, endorsement, note) { fails }
   claim if (old self).can_decide(id, endorsement, note) { succeeds or fails :unrated(:too_large) }
-  claim if fails :unrated(:too_large) { apply failed _ }
+  claim if fails :unrated(:too_large) { Ledger.apply failed _ }
 
   // It stays on file, and the entries are just the others.
   claim if succeeds { @has_withdrawn(old self, endorsement) }
@@ -262,7 +264,7 @@ pub fn Ledger.replace(
 
   claim if not is_sound { fails }
   claim if is_sound { succeeds or fails :unrated(:too_large) }
-  claim if fails :unrated(:too_large) { apply failed _ }
+  claim if fails :unrated(:too_large) { Ledger.apply failed _ }
 
   // The old one stays on file, and the entries are just the others and the new one, received now.
   claim if succeeds { @has_withdrawn(old self, endorsement) }
@@ -452,7 +454,7 @@ fn Ledger.refile(edit self, id: Str, at: Int, pending: [Entry]) -> Adjustment fa
   proved require @could_file(@entries[..at] + pending)
   claim if fails { identical(self, old self) }
   claim succeeds or fails :unrated(:too_large)
-  claim if fails :unrated(:too_large) { apply failed _ }
+  claim if fails :unrated(:too_large) { Ledger.apply failed _ }
   claim @has_same_basis(old self)
   claim @withdrawn == old @withdrawn and @decisions == old @decisions
   claim if succeeds { @has_billed(old self, id, result) }
@@ -467,22 +469,10 @@ fn Ledger.refile(edit self, id: Str, at: Int, pending: [Entry]) -> Adjustment fa
   // This works on a copy, since a premium may still turn out to be too large.
   var corrected = @timeline_before(at)
   var reapplied = List<Entry>()
-  for position, entry in pending {
-    invariant corrected.term == @timeline.term and reapplied.size == position
-    invariant every i in 0..position { is_same_filing(reapplied[i], pending[i]) }
-    invariant follows(corrected, @original, @entries[..at] + reapplied)
-
-    // The ledger's other claims hold of what has been reapplied so far.
-    invariant is_rated_by(corrected, @tables)
-      and has_true_clashes(@original, @entries[..at] + reapplied)
-      and are_listed(@tables, @entries[..at] + reapplied)
-
-    spec before = corrected
-    proof latest_is_listed(@tables, @original, @entries[..at] + reapplied, corrected)
-    clash = apply(edit corrected, @tables, entry.endorsement)
-    next = Entry { ..entry, clash }
-    proof reapplying(@original, @entries[..at] + reapplied, next, before, corrected)
-    reapplied.push(next)
+  while reapplied.size < pending.size {
+    rest = pending[reapplied.size..]
+    date = rest[0].endorsement.effective
+    reapplied.append(@apply(edit corrected, date, rest[..first_after(rest, date)]))
   }
 
   proof earlier_days_stay(@original, @entries, at, reapplied)
@@ -591,33 +581,41 @@ fn check_rated(tables: Tables, changes: [Change]) fails Refusal {
   }
 }
 
-// Applies the endorsement on top of the timeline, or else leaves that alone and says why.
-fn apply(edit timeline: Timeline, tables: Tables, endorsement: Endorsement) -> Clash?
+// Applies one date's entries on top of the timeline, and returns them with their clashes. However
+// many there are, the policy is copied once, and is rated once unless it's near the rate cap.
+fn Ledger.apply(self, edit timeline: Timeline, date: Date, entries: [Entry]) -> List<Entry>
     fails Refusal {
-  require timeline.term.has(endorsement.effective)
-  claim timeline.term == old timeline.term
-  claim if is_rated_by(old timeline, tables) { is_rated_by(timeline, tables) }
-  claim if succeeds { is_outcome(old timeline, endorsement, timeline, result) }
-  claim every day: Int {
-    if day < endorsement.effective.day_number() {
-      identical(timeline.in_force(day), (old timeline).in_force(day))
+  var version = copy timeline.latest(), is_changed = false
+  var judged = List<Entry>()
+  for entry in entries {
+    clash = clash_with(version, entry.endorsement)
+    judged.push(Entry { ..entry, clash })
+    if clash is not none { continue }
+
+    // The cap also holds for a version that doesn't last the day.
+    if is_changed and not rating.is_surely_under_cap(version, @dearest_premium) {
+      _ = rated(@tables, version)
     }
+
+    version = version.changed(entry.endorsement.changes)
+    is_changed = true
   }
 
-  claim if fails :unrated(:too_large) {
-    endorsed((old timeline).latest(), endorsement) is some(version) and tables.is_too_large(version)
+  if is_changed {
+    rate = rated(@tables, version)
+    timeline.change_from(date, version, rate)
   }
 
-  claim if tables.lists_version((old timeline).latest())
-      and every change in endorsement.changes { tables.lists(change) } {
-    succeeds or fails :unrated(:too_large)
-  }
+  judged
+}
 
-  version = timeline.latest().with_changes(endorsement.changes) catch clash { return clash }
-  proof changes_stay_listed(tables, timeline.latest(), endorsement.changes)
-  rate = tables.rate(version) catch unrated { fail :unrated(unrated) }
-  timeline.change_from(endorsement.effective, version, rate)
+fn clash_with(version: Version, endorsement: Endorsement) -> Clash? {
+  version.check(endorsement.changes) catch clash { return clash }
   none
+}
+
+fn rated(tables: Tables, version: Version) -> Rate fails Refusal {
+  tables.rate(version) catch unrated { fail :unrated(unrated) }
 }
 
 fn Adjustment.of(

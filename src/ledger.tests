@@ -254,6 +254,18 @@ test "a withdrawal that would break the rate cap changes nothing" {
   expect book == near_the_cap()
 }
 
+test "the rate cap holds between two endorsements of one date" {
+  var book = near_the_cap()
+  _ = book.endorse(endorsement("loan", "05-01", [:remove_vehicle("bus")]))
+  before = copy book
+  expect book.withdraw("S1", "sale", "wrong van") fails :unrated(:too_large)
+  expect book.endorse(endorsement("back", "04-01", [
+    add_vehicle("van", "cargo", "ann"),
+  ])) fails :unrated(:too_large)
+  expect book == before
+  expect book.withdraw("S1", "loan", "kept") succeeds
+}
+
 test "a replacement has one adjustment, and withdrawing it doesn't bring the old one back" {
   var book = ledger_after([bob_takes_van(), van_sold()])
   june = endorsement("june", "06-01", [:remove_vehicle("van")])

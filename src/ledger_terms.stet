@@ -18,11 +18,6 @@ fn endorsed(version: Version, endorsement: Endorsement) -> Version? {
   version.with_changes(endorsement.changes) catch _ { return none }
 }
 
-fn clash_with(version: Version, endorsement: Endorsement) -> Clash? {
-  _ = version.with_changes(endorsement.changes) catch clash { return clash }
-  none
-}
-
 spec fn is_in_date_order(entries: [Entry]) -> Bool {
   every i in 0..entries.size {
     every j in 0..i { entries[j].day() <= entries[i].day() }

@@ -119,14 +119,40 @@ pub fn Version.with_changes(self, changes: [Change]) -> Version fails Clash {
     }
   }
 
-  var next = copy self
-  for done, change in changes {
-    invariant every item: Item {
-      if next.has(item) and not @has(item) { changes[..done].any(earlier => adds(earlier, item)) }
-    }
+  @check(changes)
+  @changed(changes)
+}
 
-    invariant @allows(changes[..done])
-    invariant every field: Field { next.value_of(field) == @value_after(changes[..done], field) }
+// Fails at the first change that makes no sense. It doesn't copy the version.
+internal fn Version.check(self, changes: [Change]) fails Clash {
+  claim succeeds == @allows(changes)
+  claim if fails clash {
+    any at, change in changes {
+      @allows(changes[..at]) and @is_clash(changes[..at], change, clash)
+    }
+  }
+
+  var preview = Preview { version: self }
+  for done, change in changes {
+    invariant @allows(changes[..done]) and preview.shows(self, changes[..done])
+
+    preview.check(change)
+    preview.record(change)
+  }
+}
+
+// Makes changes that have been checked.
+internal fn Version.changed(take self, changes: [Change]) -> Version {
+  proved require @allows(changes)
+  claim every field: Field {
+    result.value_of(field) == (old self).value_after(changes, field)
+  }
+
+  var next = self
+  for done, change in changes {
+    invariant every field: Field {
+      next.value_of(field) == (old self).value_after(changes[..done], field)
+    }
 
     next.apply(change)
   }
@@ -134,85 +160,93 @@ pub fn Version.with_changes(self, changes: [Change]) -> Version fails Clash {
   next
 }
 
-fn Version.apply(edit self, change: Change) fails Clash {
-  claim if fails clash { (old self).is_clash([], change, clash) }
-  claim if succeeds {
-    every clash: Clash { not (old self).is_clash([], change, clash) }
+fn Version.apply(edit self, change: Change) {
+  proved require every clash: Clash { not @is_clash([], change, clash) }
+  claim every field: Field {
+    @value_of(field) == changed_value((old self).value_of(field), change, field)
   }
 
-  claim if succeeds {
-    every field: Field {
-      @value_of(field) == changed_value((old self).value_of(field), change, field)
-    }
+  match change {
+    :add_vehicle(vehicle) => @vehicles[vehicle.id] = vehicle
+    :remove_vehicle(id) => @vehicles.swap_remove(id)
+    :reclassify_vehicle(new) => @vehicles[new.id].class = new.class
+    :assign_driver(assignment) => @vehicles[assignment.vehicle].driver = assignment.driver
+    :add_driver(driver) => @drivers[driver.id] = driver
+    :remove_driver(id) => @drivers.swap_remove(id)
+    :reclassify_driver(new) => @drivers[new.id].class = new.class
+    :add_coverage(coverage) | :set_limit(coverage) => @coverages[coverage.id] = coverage
+    :remove_coverage(id) => @coverages.swap_remove(id)
   }
+}
 
-  claim every item: Item {
-    if refers_to(change, item) and not (old self).has(item) { fails }
+// What would be on the policy after some changes. The maps have just the ids that those touch.
+type Preview {
+  version: read Version,
+  vehicles: Map<Text, Text?> = Map(),  // each one's driver, or none if it's gone
+  drivers: Map<Text, Bool> = Map(),
+  coverages: Map<Text, Bool> = Map(),
+}
+
+fn Preview.has(self, item: Item) -> Bool {
+  match item {
+    :vehicle(id) => @driver_of(id) is not none
+    :driver(id) => @drivers.get(id) else @version.drivers.has(id)
+    :coverage(id) => @coverages.get(id) else @version.coverages.has(id)
   }
+}
 
-  claim every item: Item {
-    if @has(item) and not (old self).has(item) { adds(change, item) }
-  }
+fn Preview.driver_of(self, vehicle: Str) -> Str? {
+  if @vehicles.get(vehicle) is some(driver) { return try driver }
+  (try @version.vehicles.get(vehicle)).driver
+}
 
+fn Preview.check(self, change: Change) fails Clash {
   match change {
     :add_vehicle(vehicle) => {
       @check_absent(:vehicle(vehicle.id))
       @check_present(:driver(vehicle.driver))
-      @vehicles[vehicle.id] = vehicle
     }
-    :remove_vehicle(id) => {
-      @check_present(:vehicle(id))
-      @vehicles.swap_remove(id)
-    }
-    :reclassify_vehicle(new) => {
-      @check_present(:vehicle(new.id))
-      @vehicles[new.id].class = new.class
-    }
+    :remove_vehicle(id) => @check_present(:vehicle(id))
+    :reclassify_vehicle(new) => @check_present(:vehicle(new.id))
     :assign_driver(assignment) => {
       @check_present(:vehicle(assignment.vehicle))
       @check_present(:driver(assignment.driver))
-      @vehicles[assignment.vehicle].driver = assignment.driver
     }
-    :add_driver(driver) => {
-      @check_absent(:driver(driver.id))
-      @drivers[driver.id] = driver
-    }
+    :add_driver(driver) => @check_absent(:driver(driver.id))
     :remove_driver(id) => {
       @check_present(:driver(id))
       @check_unassigned(id)
-      @drivers.swap_remove(id)
     }
-    :reclassify_driver(new) => {
-      @check_present(:driver(new.id))
-      @drivers[new.id].class = new.class
-    }
-    :add_coverage(coverage) => {
-      @check_absent(:coverage(coverage.id))
-      @coverages[coverage.id] = coverage
-    }
-    :remove_coverage(id) => {
-      @check_present(:coverage(id))
-      @coverages.swap_remove(id)
-    }
-    :set_limit(coverage) => {
-      @check_present(:coverage(coverage.id))
-      @coverages[coverage.id] = coverage
-    }
+    :reclassify_driver(new) => @check_present(:driver(new.id))
+    :add_coverage(coverage) => @check_absent(:coverage(coverage.id))
+    :remove_coverage(id) => @check_present(:coverage(id))
+    :set_limit(coverage) => @check_present(:coverage(coverage.id))
   }
 }
 
-fn Version.check_present(self, item: Item) {
+fn Preview.check_present(self, item: Item) {
   if not @has(item) { fail Clash.missing(item) }
 }
 
-fn Version.check_absent(self, item: Item) {
+fn Preview.check_absent(self, item: Item) {
   if @has(item) { fail Clash.duplicate(item) }
 }
 
 // Of several vehicles, this names the first by id, so that the map's order never shows.
-fn Version.check_unassigned(self, driver: Str) {
-  driven = @vehicles.values().filter(vehicle => vehicle.driver == driver)
-  if driven.min_by(vehicle => vehicle.id[..]) is some(first) {
-    fail Clash.still_assigned(Assignment { vehicle: first.id, driver })
+fn Preview.check_unassigned(self, driver: Str) {
+  driven = (@version.vehicles.keys() + @vehicles.keys()).filter(id => @driver_of(id) == driver)
+  if driven.min() is some(vehicle) { fail Clash.still_assigned(Assignment { vehicle, driver }) }
+}
+
+fn Preview.record(edit self, change: Change) {
+  match change {
+    :add_vehicle(vehicle) => @vehicles[vehicle.id] = vehicle.driver
+    :remove_vehicle(id) => @vehicles[id] = none
+    :assign_driver(assignment) => @vehicles[assignment.vehicle] = assignment.driver
+    :add_driver(driver) => @drivers[driver.id] = true
+    :remove_driver(id) => @drivers[id] = false
+    :add_coverage(coverage) => @coverages[coverage.id] = true
+    :remove_coverage(id) => @coverages[id] = false
+    :reclassify_vehicle(_) | :reclassify_driver(_) | :set_limit(_) => {}
   }
 }

@@ -48,6 +48,19 @@ test "a driver can't leave while assigned to a vehicle" {
   })
 }
 
+test "a driver's vehicles are those that the earlier changes leave them" {
+  hire = add_driver("bob", "young")
+  leave = Change.remove_driver("ann")
+  expect changed([hire, assign_driver("car", "bob"), :remove_vehicle("van"), leave]) succeeds
+  (change, vehicle) = each(
+    (assign_driver("car", "bob"), "van"),
+    (Change.remove_vehicle("car"), "van"),
+    (add_vehicle("bus", "cargo", "ann"), "bus"),
+  )
+
+  expect changed([hire, change, leave]) fails :still_assigned(to) and to.vehicle == vehicle
+}
+
 test "each change sees the ones before it" {
   expect changed([:remove_vehicle("van"), assign_driver("van", "ann")]) fails :missing(
     :vehicle("van")

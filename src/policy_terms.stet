@@ -133,3 +133,10 @@ pub spec fn frees_id(changes: [Change], item: Item) -> Bool {
 pub spec fn swaps(changes: [Change], item: Item) -> Bool {
   any at, change in changes { adds(change, item) and frees_id(changes[..at], item) }
 }
+
+// It's a preview of the version after these changes.
+spec fn Preview.shows(self, version: Version, changes: [Change]) -> Bool {
+  (every item: Item { @has(item) == version.has_after(changes, item) }) and every id: Text {
+    @driver_of(id) == version.value_after(changes, :vehicle_driver(id))
+  }
+}

@@ -76,6 +76,26 @@ pub fn Tables.rate(self, version: Version) -> Rate fails Unrated {
   total
 }
 
+// No vehicle pays more than this for one coverage. It's none if that could break the rate cap.
+internal fn Tables.dearest_premium(self) -> Rate? {
+  driver_factor = @driver_factors.values().max() else 0
+  var dearest: Rate = 0
+  for _, rates in @coverages {
+    base = rates.base_rates.values().max() else 0
+    limit_factor = rates.limit_factors.values().max() else 0
+    dearest = max(dearest, try apply_factors(base, driver_factor, limit_factor))
+  }
+
+  dearest
+}
+
+// Whether the version is too small to break the rate cap, whatever its classes and limits are.
+internal fn is_surely_under_cap(version: Version, dearest_premium: Rate?) -> Bool {
+  dearest = dearest_premium else return false
+  premiums = version.vehicles.size.checked_mul(version.coverages.size) else return false
+  premiums.checked_mul(dearest.units) is some(cents) and Rate.of(Money.units(cents)) is not none
+}
+
 // Fails if the change names something that the tables don't rate. A vehicle class needs a rate for
 // every coverage, so that no coverage that is backdated later can find it without one.
 pub fn Tables.check(self, change: Change) fails Unrated {
