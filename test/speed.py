@@ -133,3 +133,24 @@ for kind, changes in kinds.items():
 
     in_date_order = sorted(standing.values(), key=lambda request: request["effective"])
     compare(f"decisions among {kind}", fleet(3000), requests, in_date_order, times=5)
+
+
+def leave(name):
+    return {"remove_driver": name}
+
+
+def make_young(name):
+    return {"reclassify_driver": {"id": name, "class": "young"}}
+
+
+# A fleet is handed to new drivers in December, and changes for November then arrive.
+def handover(size, count, old_driver):
+    changes = [change for n in range(1, size + 1) for change in kinds["new drivers"](n)]
+    changes += [old_driver(f"d{n}") for n in range(1, size + 1)]
+    november = [filing(f"E{n}", "11-15", [make_sedan(f"v{n}")]) for n in range(1, count + 1)]
+    return [filing("X", "12-01", changes)] + november
+
+
+for size, count, price in [(5000, 100, 3596909.59), (1000, 1000, 689095.89)]:
+    requests, plainer = handover(size, count, leave), handover(size, count, make_young)
+    expect_settled(compare(f"{size} drivers leave", fleet(size), requests, plainer, times=4), price)
