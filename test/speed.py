@@ -92,6 +92,14 @@ def assign(vehicle, driver):
     return {"assign_driver": {"vehicle": vehicle, "driver": driver}}
 
 
+def leave(name):
+    return {"remove_driver": name}
+
+
+def make_young(name):
+    return {"reclassify_driver": {"id": name, "class": "young"}}
+
+
 def fleet(size):
     """The example's term and coverage, with cargo vehicles that each have their own driver."""
     return {
@@ -108,8 +116,17 @@ kinds = {
     "swaps": lambda n: [{"remove_vehicle": f"v{n}"}, buy(f"v{n}", "sedan", f"d{n}")],
     "swaps that are set aside": lambda n: [{"remove_vehicle": f"v{n}"}, buy(f"t{n}", driver="nobody")],
     "vehicle classes": lambda n: [make_sedan(f"v{n}")],
-    "driver classes": lambda n: [{"reclassify_driver": {"id": f"d{n}", "class": "young"}}],
+    "driver classes": lambda n: [make_young(f"d{n}")],
     "new drivers": lambda n: [hire(f"n{n}"), assign(f"v{n}", f"n{n}")],
+    "drivers who are replaced": lambda n: [hire(f"n{n}"), assign(f"v{n}", f"n{n}"), leave(f"d{n}")],
+    "drivers who leave with their vehicles": lambda n: [{"remove_vehicle": f"v{n}"}, leave(f"d{n}")],
+    "drivers who can't leave": lambda n: [leave(f"d{n}")],
+    "loans under one driver's id": lambda n: [
+        hire("guest"),
+        buy(f"t{n}", driver="guest"),
+        {"remove_vehicle": f"t{n}"},
+        leave("guest"),
+    ],
     "limits": lambda n: [{"set_limit": {"id": "liability", "limit": ["250/500", "500/1000"][n % 2]}}],
     "coverages": lambda n: [
         {"remove_coverage": "liability"},
@@ -135,14 +152,6 @@ for kind, changes in kinds.items():
     compare(f"decisions among {kind}", fleet(3000), requests, in_date_order, times=5)
 
 
-def leave(name):
-    return {"remove_driver": name}
-
-
-def make_young(name):
-    return {"reclassify_driver": {"id": name, "class": "young"}}
-
-
 # A fleet is handed to new drivers in December, and changes for November then arrive.
 def handover(size, count, old_driver):
     changes = [change for n in range(1, size + 1) for change in kinds["new drivers"](n)]
@@ -154,3 +163,18 @@ def handover(size, count, old_driver):
 for size, count, price in [(5000, 100, 3596909.59), (1000, 1000, 689095.89)]:
     requests, plainer = handover(size, count, leave), handover(size, count, make_young)
     expect_settled(compare(f"{size} drivers leave", fleet(size), requests, plainer, times=4), price)
+
+
+def seconds_beneath(kind, limit=60):
+    december = filing("X", "12-01", [change for n in range(1, 5001) for change in kinds[kind](n)])
+    november = [filing(f"E{n}", "11-15", [make_sedan(f"v{n}")]) for n in range(1, 51)]
+    _, seconds = run(fleet(5000), [december] + november, limit)
+    print(f"changes beneath {kind}: {seconds:.2f} s")
+    return seconds
+
+
+# No kind of change costs more in a larger fleet. So an endorsement that does it 5,000 times is about
+# as quick to reapply as one that reclassifies as many vehicles.
+usual = seconds_beneath("vehicle classes")
+for kind in kinds:
+    seconds_beneath(kind, limit=5 * usual + 0.5)
