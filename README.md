@@ -100,8 +100,8 @@ under the decision's own id, and is recorded in `book.decisions`:
 | `book.accept(id, endorsement, note)` | Settles the conflicts that an endorsement in force has open now, for 0.00. It covers exactly those, with every detail of their reasons, even if they go away and return. |
 
 **Speed.** Each date that is reapplied copies and rates the policy once, however many endorsements
-it has. A withdrawal or a replacement reapplies the earliest date that it touches, and those after.
-Every decision also looks through the whole history for conflicts.
+it has, and whatever they remove. A withdrawal or a replacement reapplies the earliest date that it
+touches, and those after. Every decision also looks through the whole history for conflicts.
 
 ## What's proved
 

@@ -3,7 +3,7 @@ import time { Date }
 import ./conflicts { Conflict }
 import ./decision { Action, Decision }
 import ./period { Period }
-import ./policy { Change, Clash, Coverage, Driver, Field, Item, Vehicle, Version }
+import ./policy { Change, Clash, Coverage, Driver, Field, Item, Roster, Vehicle, Version }
 import ./rating { Money, Rate, Tables, Unrated }
 import ./timeline { Repricing, Timeline }
 
@@ -586,9 +586,9 @@ fn check_rated(tables: Tables, changes: [Change]) fails Refusal {
 fn Ledger.apply(self, edit timeline: Timeline, date: Date, entries: [Entry]) -> List<Entry>
     fails Refusal {
   var version = copy timeline.latest(), is_changed = false
-  var judged = List<Entry>()
+  var roster = Roster.new(), judged = List<Entry>()
   for entry in entries {
-    clash = clash_with(version, entry.endorsement)
+    clash = clash_with(version, entry.endorsement, edit roster)
     judged.push(Entry { ..entry, clash })
     if clash is not none { continue }
 
@@ -609,8 +609,8 @@ fn Ledger.apply(self, edit timeline: Timeline, date: Date, entries: [Entry]) -> 
   judged
 }
 
-fn clash_with(version: Version, endorsement: Endorsement) -> Clash? {
-  version.check(endorsement.changes) catch clash { return clash }
+fn clash_with(version: Version, endorsement: Endorsement, edit roster: Roster) -> Clash? {
+  version.check(endorsement.changes, edit roster) catch clash { return clash }
   none
 }
 

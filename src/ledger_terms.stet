@@ -55,7 +55,7 @@ spec fn follows(timeline: Timeline, original: Version, entries: [Entry]) -> Bool
 // Each entry has a clash just when it makes no sense after those before it.
 spec fn has_true_clashes(original: Version, entries: [Entry]) -> Bool {
   every at, entry in entries {
-    entry.clash == clash_with(on_time(original, entries[..at], entry.day()), entry.endorsement)
+    on_time(original, entries[..at], entry.day()).is_verdict(entry.endorsement.changes, entry.clash)
   }
 }
 

@@ -119,12 +119,14 @@ pub fn Version.with_changes(self, changes: [Change]) -> Version fails Clash {
     }
   }
 
-  @check(changes)
+  var roster = Roster.new()
+  @check(changes, edit roster)
   @changed(changes)
 }
 
-// Fails at the first change that makes no sense. It doesn't copy the version.
-internal fn Version.check(self, changes: [Change]) fails Clash {
+// Fails at the first change that makes no sense. It doesn't copy the version. The roster can go on
+// to check other changes, to this version or to the one that these lead to.
+internal fn Version.check(self, changes: [Change], edit roster: Roster) fails Clash {
   claim succeeds == @allows(changes)
   claim if fails clash {
     any at, change in changes {
@@ -136,8 +138,9 @@ internal fn Version.check(self, changes: [Change]) fails Clash {
   for done, change in changes {
     invariant @allows(changes[..done]) and preview.shows(self, changes[..done])
 
-    preview.check(change)
+    preview.check(change, edit roster)
     preview.record(change)
+    roster.record(change)
   }
 }
 
@@ -182,9 +185,9 @@ fn Version.apply(edit self, change: Change) {
 // What would be on the policy after some changes. The maps have just the ids that those touch.
 type Preview {
   version: read Version,
-  vehicles: Map<Text, Text?> = Map(),  // each one's driver, or none if it's gone
-  drivers: Map<Text, Bool> = Map(),
-  coverages: Map<Text, Bool> = Map(),
+  vehicles: Map<Str, Str?> = Map(),  // each one's driver, or none if it's gone
+  drivers: Map<Str, Bool> = Map(),
+  coverages: Map<Str, Bool> = Map(),
 }
 
 fn Preview.has(self, item: Item) -> Bool {
@@ -200,7 +203,7 @@ fn Preview.driver_of(self, vehicle: Str) -> Str? {
   (try @version.vehicles.get(vehicle)).driver
 }
 
-fn Preview.check(self, change: Change) fails Clash {
+fn Preview.check(self, change: Change, edit roster: Roster) fails Clash {
   match change {
     :add_vehicle(vehicle) => {
       @check_absent(:vehicle(vehicle.id))
@@ -215,7 +218,9 @@ fn Preview.check(self, change: Change) fails Clash {
     :add_driver(driver) => @check_absent(:driver(driver.id))
     :remove_driver(id) => {
       @check_present(:driver(id))
-      @check_unassigned(id)
+      if roster.first_vehicle(id, self) is some(vehicle) {
+        fail Clash.still_assigned(Assignment { vehicle, driver: id })
+      }
     }
     :reclassify_driver(new) => @check_present(:driver(new.id))
     :add_coverage(coverage) => @check_absent(:coverage(coverage.id))
@@ -232,13 +237,9 @@ fn Preview.check_absent(self, item: Item) {
   if @has(item) { fail Clash.duplicate(item) }
 }
 
-// Of several vehicles, this names the first by id, so that the map's order never shows.
-fn Preview.check_unassigned(self, driver: Str) {
-  driven = (@version.vehicles.keys() + @vehicles.keys()).filter(id => @driver_of(id) == driver)
-  if driven.min() is some(vehicle) { fail Clash.still_assigned(Assignment { vehicle, driver }) }
-}
-
 fn Preview.record(edit self, change: Change) {
+  from change
+
   match change {
     :add_vehicle(vehicle) => @vehicles[vehicle.id] = vehicle.driver
     :remove_vehicle(id) => @vehicles[id] = none
@@ -249,4 +250,42 @@ fn Preview.record(edit self, change: Change) {
     :remove_coverage(id) => @coverages[id] = false
     :reclassify_vehicle(_) | :reclassify_driver(_) | :set_limit(_) => {}
   }
+}
+
+// For each driver, the vehicles that may be theirs, so that removing one needn't search the fleet.
+// It's only filled in once a driver is to be removed.
+internal type Roster { vehicles: Map<Text, Set<Text>>? }
+
+internal fn Roster.new() -> Roster { Roster { vehicles: none } }
+
+fn Roster.record(edit self, change: Change) {
+  edit vehicles = @vehicles else return
+  match change {
+    :add_vehicle(new) => vehicles.get_or_insert(new.driver, Set()).add(new.id)
+    :assign_driver(to) => vehicles.get_or_insert(to.driver, Set()).add(to.vehicle)
+    else => {}
+  }
+}
+
+// Of the driver's vehicles, this names the first by id, so that the map's order never shows.
+fn Roster.first_vehicle(edit self, driver: Str, preview: Preview) -> Text? {
+  if @vehicles is none { @vehicles = preview.vehicles_by_driver() }
+  edit vehicles = @vehicles else return none
+  edit ids = try vehicles.get(driver)
+
+  // The changes may yet be set aside, so what's the driver's without them has to stay.
+  ids.retain(
+    id => preview.driver_of(id) == driver or preview.version.vehicles.get(id)?.driver == driver
+  )
+  ids.keys().filter(id => preview.driver_of(id) == driver).min()
+}
+
+fn Preview.vehicles_by_driver(self) -> Map<Text, Set<Text>> {
+  var vehicles = Map<Text, Set<Text>>()
+  for id, vehicle in @version.vehicles { vehicles.get_or_insert(vehicle.driver, Set()).add(id) }
+  for id, driver in @vehicles {
+    if driver is some(name) { vehicles.get_or_insert(name, Set()).add(id) }
+  }
+
+  vehicles
 }

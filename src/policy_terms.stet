@@ -80,6 +80,14 @@ pub spec fn Version.allows(self, changes: [Change]) -> Bool {
   }
 }
 
+// There's no clash if the changes make sense, and otherwise it's true of the first that doesn't.
+pub spec fn Version.is_verdict(self, changes: [Change], verdict: Clash?) -> Bool {
+  clash = verdict else return @allows(changes)
+  any at, change in changes {
+    @allows(changes[..at]) and @is_clash(changes[..at], change, clash)
+  }
+}
+
 // Whether the change speaks of the item as something that the policy already has.
 pub spec fn refers_to(change: Change, item: Item) -> Bool {
   match item {

@@ -143,10 +143,11 @@ for kind, changes in kinds.items():
     for turn, n in enumerate(rng.sample(range(1, 1001), 90)):
         if turn % 3 == 0:
             requests.append(withdrawing(standing.pop(n)["id"]))
+        elif turn % 3 == 1:
+            requests.append(replacing(f"E{n}", "06-01", changes(n)))
         else:
-            date = "06-01" if turn % 3 == 1 else "05-01"
-            requests.append(replacing(f"E{n}", date, changes(n)))
-            standing[n] = filing(f"E{n}", date, changes(n))
+            requests.append(replacing(f"E{n}", "05-01", changes(n)))
+            standing[n] = {**standing.pop(n), "effective": "2026-05-01"}  # It goes last.
 
     in_date_order = sorted(standing.values(), key=lambda request: request["effective"])
     compare(f"decisions among {kind}", fleet(3000), requests, in_date_order, times=5)

@@ -86,7 +86,7 @@ spec fn is_outcome(
   opaque
 
   latest = before.in_force(before.term.end.day_number() - 1) else return false
-  clash == clash_with(latest, endorsement)
+  latest.is_verdict(endorsement.changes, clash)
     and is_applied(before, after, endorsement.effective.day_number(), endorsed(latest, endorsement))
 }
 
