@@ -449,7 +449,8 @@ fn Ledger.all_conflicts(self) -> List<Conflict> {
 }
 
 // Lifts off the entries from `at` on, applies `pending` in their place, and bills the difference.
-fn Ledger.refile(edit self, id: Str, at: Int, pending: [Entry]) -> Adjustment fails Refusal {
+fn Ledger.refile(edit self, id: Str, at: Int, take pending: List<Entry>) -> Adjustment
+    fails Refusal {
   proved require is_between_dates(@entries, at)
   proved require @could_file(@entries[..at] + pending)
   claim if fails { identical(self, old self) }
@@ -459,20 +460,24 @@ fn Ledger.refile(edit self, id: Str, at: Int, pending: [Entry]) -> Adjustment fa
   claim @withdrawn == old @withdrawn and @decisions == old @decisions
   claim if succeeds { @has_billed(old self, id, result) }
   claim if succeeds { result.repricings == (old @timeline).repricings(@timeline) }
-  claim if succeeds { are_same_filings(@entries, (old @entries)[..at] + pending) }
+  claim if succeeds {
+    are_same_filings(@entries, (old @entries)[..at] + old pending)
+  }
+
   claim every day in @timeline.term.start.day_number()..@timeline.term.end.day_number() {
-    if are_after((old @entries)[at..], day) and are_after(pending, day) {
+    if are_after((old @entries)[at..], day) and are_after(old pending, day) {
       identical(@timeline.in_force(day), (old @timeline).in_force(day))
     }
   }
 
   // This works on a copy, since a premium may still turn out to be too large.
   var corrected = @timeline_before(at)
-  var reapplied = List<Entry>()
-  while reapplied.size < pending.size {
-    rest = pending[reapplied.size..]
-    date = rest[0].endorsement.effective
-    reapplied.append(@apply(edit corrected, date, rest[..first_after(rest, date)]))
+  var reapplied = pending, done = 0
+  while done < reapplied.size {
+    date = reapplied[done].endorsement.effective
+    end = first_after(reapplied, date)
+    @apply(edit corrected, date, edit reapplied[done..end])
+    done = end
   }
 
   proof earlier_days_stay(@original, @entries, at, reapplied)
@@ -581,16 +586,13 @@ fn check_rated(tables: Tables, changes: [Change]) fails Refusal {
   }
 }
 
-// Applies one date's entries on top of the timeline, and returns them with their clashes. However
+// Applies one date's entries on top of the timeline, and records their clashes. However
 // many there are, the policy is copied once, and is rated once unless it's near the rate cap.
-fn Ledger.apply(self, edit timeline: Timeline, date: Date, entries: [Entry]) -> List<Entry>
-    fails Refusal {
-  var version = copy timeline.latest(), is_changed = false
-  var roster = Roster.new(), judged = List<Entry>()
-  for entry in entries {
-    clash = clash_with(version, entry.endorsement, edit roster)
-    judged.push(Entry { ..entry, clash })
-    if clash is not none { continue }
+fn Ledger.apply(self, edit timeline: Timeline, date: Date, edit entries: [Entry]) fails Refusal {
+  var version = copy timeline.latest(), roster = Roster.new(), is_changed = false
+  for edit entry in entries {
+    entry.clash = clash_with(version, entry.endorsement, edit roster)
+    if entry.clash is not none { continue }
 
     // The cap also holds for a version that doesn't last the day.
     if is_changed and not rating.is_surely_under_cap(version, @dearest_premium) {
@@ -605,8 +607,6 @@ fn Ledger.apply(self, edit timeline: Timeline, date: Date, entries: [Entry]) -> 
     rate = rated(@tables, version)
     timeline.change_from(date, version, rate)
   }
-
-  judged
 }
 
 fn clash_with(version: Version, endorsement: Endorsement, edit roster: Roster) -> Clash? {

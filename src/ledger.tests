@@ -224,6 +224,24 @@ test "an endorsement can be withdrawn from the first day, or from among others o
   expect book.timeline == ledger_after(received.filter(other => other.id != id)).timeline
 }
 
+test "a driver's vehicles are kept track of while their date is reapplied" {
+  handover = [assign_driver("car", "bob"), assign_driver("van", "bob"), Change.remove_driver("ann")]
+  var book = ledger_after([
+    endorsement("typo", "05-01", handover + [:remove_vehicle("bus")]),
+    endorsement("early", "05-01", [:remove_driver("ann")]),
+    endorsement("handover", "05-01", handover),
+    endorsement("late", "05-01", [:remove_driver("bob")]),
+  ])
+
+  expect book.endorse(endorsement("hire", "04-01", [add_driver("bob", "young")])).restored
+    == ["handover"]
+  expect book.clashes() == [
+    "typo: vehicle bus is not on the policy",
+    "early: driver ann is still assigned to vehicle car",
+    "late: driver bob is still assigned to vehicle car",
+  ]
+}
+
 test "a refused withdrawal changes nothing" {
   var book = ledger_after([limit_raised(), van_sold()])
   _ = book.withdraw("S1", "sale", "wrong van")
