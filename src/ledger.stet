@@ -86,6 +86,7 @@ pub type Ledger {
   claim has_true_clashes(@original, @entries)
   claim is_rated_by(@timeline, @tables)
   claim rate_of(@tables, @original) is some(rate) and rate.units == @original_premium.units
+  claim if @dearest_premium is some(most) { @tables.has_no_premium_above(most.units) }
   claim @tables.lists_version(@original) and are_listed(@tables, @entries)
 
   // An id means one endorsement, so one that has been withdrawn never applies again.
@@ -474,9 +475,22 @@ fn Ledger.refile(edit self, id: Str, at: Int, take pending: List<Entry>) -> Adju
   var corrected = @timeline_before(at)
   var reapplied = pending, done = 0
   while done < reapplied.size {
+    invariant corrected.term == @timeline.term and 0 <= done <= reapplied.size
+    invariant are_same_filings(reapplied, old pending)
+    invariant follows(corrected, @original, @entries[..at] + reapplied[..done])
+
+    // The ledger's other claims hold of what has been reapplied so far.
+    invariant is_rated_by(corrected, @tables)
+      and has_true_clashes(@original, @entries[..at] + reapplied[..done])
+
+    spec before = corrected
+    spec earlier = @entries[..at] + reapplied[..done]
+    proof latest_is_listed(@tables, @original, earlier, corrected)
     date = reapplied[done].endorsement.effective
     end = first_after(reapplied, date)
     @apply(edit corrected, date, edit reapplied[done..end])
+    proof reapplying(@original, earlier, date.day_number(), reapplied[done..end], before, corrected)
+    prove identical(@entries[..at] + reapplied[..end], earlier + reapplied[done..end])
     done = end
   }
 
@@ -589,17 +603,46 @@ fn check_rated(tables: Tables, changes: [Change]) fails Refusal {
 // Applies one date's entries on top of the timeline, and records their clashes. However
 // many there are, the policy is copied once, and is rated once unless it's near the rate cap.
 fn Ledger.apply(self, edit timeline: Timeline, date: Date, edit entries: [Entry]) fails Refusal {
+  require timeline.term.has(date)
+  proved require every entry in entries { entry.day() == date.day_number() }
+  spec start = (old timeline).latest()
+  spec day = date.day_number()
+  claim timeline.term == old timeline.term and are_same_filings(entries, old entries)
+  claim if is_rated_by(old timeline, @tables) { is_rated_by(timeline, @tables) }
+  claim if succeeds { is_outcome(old timeline, day, entries, timeline) }
+
+  // It's refused just if one of the versions on the way breaks the rate cap.
+  claim if fails :unrated(:too_large) {
+    any count in 0..=entries.size { @tables.is_too_large(on_time(start, entries[..count], day)) }
+  }
+
+  claim if succeeds { have_no_rate_over_cap(@tables, start, entries, day, start) }
+
+  claim if @tables.lists_version(start) and are_listed(@tables, old entries) {
+    succeeds or fails :unrated(:too_large)
+  }
+
   var version = copy timeline.latest(), roster = Roster.new(), is_changed = false
-  for edit entry in entries {
-    entry.clash = clash_with(version, entry.endorsement, edit roster)
-    if entry.clash is not none { continue }
+  for at in 0..entries.size {
+    invariant are_same_filings(entries, old entries) and roster.covers(version, [])
+    invariant identical(version, on_time(start, entries[..at], day))
+    invariant is_changed or identical(version, start)
+    invariant has_true_clashes(start, entries[..at])
+    invariant have_no_rate_over_cap(@tables, start, entries[..at], day, version)
+    invariant if @tables.lists_version(start) and are_listed(@tables, old entries) {
+      @tables.lists_version(version)
+    }
+
+    entries[at].clash = clash_with(version, entries[at].endorsement, edit roster)
+    if entries[at].clash is not none { continue }
 
     // The cap also holds for a version that doesn't last the day.
     if is_changed and not rating.is_surely_under_cap(version, @dearest_premium) {
       _ = rated(@tables, version)
     }
 
-    version = version.changed(entry.endorsement.changes)
+    proof changes_stay_listed(@tables, version, entries[at].endorsement.changes)
+    version = version.changed(entries[at].endorsement.changes)
     is_changed = true
   }
 
@@ -610,6 +653,12 @@ fn Ledger.apply(self, edit timeline: Timeline, date: Date, edit entries: [Entry]
 }
 
 fn clash_with(version: Version, endorsement: Endorsement, edit roster: Roster) -> Clash? {
+  proved require roster.covers(version, [])
+  claim version.is_verdict(endorsement.changes, result)
+  claim (result is none) == version.allows(endorsement.changes)
+  claim roster.covers(version, [])
+  claim if result is none { roster.covers(version, endorsement.changes) }
+
   version.check(endorsement.changes, edit roster) catch clash { return clash }
   none
 }

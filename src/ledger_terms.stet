@@ -11,11 +11,14 @@ spec fn Entry.day(self) -> Int { @endorsement.effective.day_number() }
 pub spec fn on_time(original: Version, entries: [Entry], day: Int) -> Version {
   last = entries.last() else return original
   before = on_time(original, entries[..entries.size - 1], day)
-  if last.day() > day { before } else { endorsed(before, last.endorsement) else before }
+  if last.day() > day or not before.allows(last.endorsement.changes) { return before }
+  endorsed(before, last.endorsement) else before
 }
 
 fn endorsed(version: Version, endorsement: Endorsement) -> Version? {
-  version.with_changes(endorsement.changes) catch _ { return none }
+  proved require version.allows(endorsement.changes)
+
+  version.changed(endorsement.changes)
 }
 
 spec fn is_in_date_order(entries: [Entry]) -> Bool {
@@ -69,6 +72,23 @@ spec fn is_rated_by(timeline: Timeline, tables: Tables) -> Bool {
     timeline.in_force(day) is some(version)
       and rate_of(tables, version) is some(rate)
       and timeline.rate_on(day) == rate.units
+  }
+}
+
+// Each new version that the entries lead to is under the rate cap, apart from one that isn't
+// judged.
+spec fn have_no_rate_over_cap(
+  tables: Tables,
+  start: Version,
+  entries: [Entry],
+  day: Int,
+  unjudged: Version,
+) -> Bool {
+  every count in 0..=entries.size {
+    version = on_time(start, entries[..count], day)
+    tables.cents_for(version) <= 1_000_000_000_000
+      or identical(version, start)
+      or identical(version, unjudged)
   }
 }
 

@@ -127,16 +127,27 @@ pub fn Version.with_changes(self, changes: [Change]) -> Version fails Clash {
 // Fails at the first change that makes no sense. It doesn't copy the version. The roster can go on
 // to check other changes, to this version or to the one that these lead to.
 internal fn Version.check(self, changes: [Change], edit roster: Roster) fails Clash {
+  proved require roster.covers(self, [])
   claim succeeds == @allows(changes)
-  claim if fails clash {
-    any at, change in changes {
-      @allows(changes[..at]) and @is_clash(changes[..at], change, clash)
-    }
+  claim if fails clash { @is_verdict(changes, clash) }
+  claim roster.covers(self, [])
+  claim if succeeds { roster.covers(self, changes) }
+
+  // Referring to something that's gone is a clash, unless an earlier change has added it back.
+  claim every item: Item {
+    if relies_on(changes, item) and not @has(item) { fails }
   }
 
   var preview = Preview { version: self }
   for done, change in changes {
-    invariant @allows(changes[..done]) and preview.shows(self, changes[..done])
+    invariant identical(preview.version, self) and preview.shows(changes[..done])
+    invariant roster.covers(self, []) and roster.covers_preview(preview)
+    invariant @allows(changes[..done])
+    invariant every item: Item {
+      if preview.has(item) and not @has(item) {
+        changes[..done].any(earlier => adds(earlier, item))
+      }
+    }
 
     preview.check(change, edit roster)
     preview.record(change)
@@ -167,6 +178,25 @@ fn Version.apply(edit self, change: Change) {
   proved require every clash: Clash { not @is_clash([], change, clash) }
   claim every field: Field {
     @value_of(field) == changed_value((old self).value_of(field), change, field)
+  }
+
+  prove every id: Text {
+    if refers_to(change, :driver(id)) { @drivers.has(id) }
+  } by {
+    prove not @is_clash([], change, :missing(:driver(id)))
+  }
+
+  prove every id: Text {
+    if refers_to(change, :vehicle(id)) { @vehicles.has(id) }
+  } by {
+    prove not @is_clash([], change, :missing(:vehicle(id)))
+  }
+
+  prove every id, vehicle in @vehicles { change != :remove_driver(vehicle.driver) } by {
+    prove not @is_clash([], change, :still_assigned(Assignment {
+      vehicle: id,
+      driver: vehicle.driver,
+    }))
   }
 
   match change {
@@ -204,6 +234,18 @@ fn Preview.driver_of(self, vehicle: Str) -> Str? {
 }
 
 fn Preview.check(self, change: Change, edit roster: Roster) fails Clash {
+  proved require roster.covers(@version, []) and roster.covers_preview(self)
+  claim roster.covers(@version, []) and roster.covers_preview(self)
+  claim every earlier: List<Change> {
+    if @shows(earlier) {
+      if fails clash {
+        @version.is_reason(earlier, change, clash)
+      } else {
+        every clash: Clash { not @version.is_clash(earlier, change, clash) }
+      }
+    }
+  }
+
   match change {
     :add_vehicle(vehicle) => {
       @check_absent(:vehicle(vehicle.id))
@@ -259,6 +301,14 @@ internal type Roster { vehicles: Map<Text, Set<Text>>? }
 internal fn Roster.new() -> Roster { Roster { vehicles: none } }
 
 fn Roster.record(edit self, change: Change) {
+  claim every id: Text {
+    every driver: Text {
+      if (old self).lists(id, driver) or value_set(change, :vehicle_driver(id)) == driver {
+        @lists(id, driver)
+      }
+    }
+  }
+
   edit vehicles = @vehicles else return
   match change {
     :add_vehicle(new) => vehicles.get_or_insert(new.driver, Set()).add(new.id)
@@ -269,6 +319,13 @@ fn Roster.record(edit self, change: Change) {
 
 // Of the driver's vehicles, this names the first by id, so that the map's order never shows.
 fn Roster.first_vehicle(edit self, driver: Str, preview: Preview) -> Text? {
+  proved require @covers(preview.version, []) and @covers_preview(preview)
+  claim @covers(preview.version, []) and @covers_preview(preview)
+  claim if result is some(first) { preview.driver_of(first) == driver }
+  claim every id: Text {
+    if preview.driver_of(id) == driver { result is some(first) and first <= id }
+  }
+
   if @vehicles is none { @vehicles = preview.vehicles_by_driver() }
   edit vehicles = @vehicles else return none
   edit ids = try vehicles.get(driver)
@@ -281,6 +338,9 @@ fn Roster.first_vehicle(edit self, driver: Str, preview: Preview) -> Text? {
 }
 
 fn Preview.vehicles_by_driver(self) -> Map<Text, Set<Text>> {
+  spec roster = Roster { vehicles: result }
+  claim roster.covers(@version, []) and roster.covers_preview(self)
+
   var vehicles = Map<Text, Set<Text>>()
   for id, vehicle in @version.vehicles { vehicles.get_or_insert(vehicle.driver, Set()).add(id) }
   for id, driver in @vehicles {

@@ -80,11 +80,27 @@ pub spec fn Version.allows(self, changes: [Change]) -> Bool {
   }
 }
 
-// There's no clash if the changes make sense, and otherwise it's true of the first that doesn't.
+// There's no clash if the changes make sense, and otherwise it's the reason why the first doesn't.
 pub spec fn Version.is_verdict(self, changes: [Change], verdict: Clash?) -> Bool {
   clash = verdict else return @allows(changes)
   any at, change in changes {
-    @allows(changes[..at]) and @is_clash(changes[..at], change, clash)
+    @allows(changes[..at]) and @is_reason(changes[..at], change, clash)
+  }
+}
+
+// Of the clashes that are true of the change, this one comes first.
+pub spec fn Version.is_reason(self, earlier: [Change], change: Change, clash: Clash) -> Bool {
+  @is_clash(earlier, change, clash) and every other: Clash {
+    if @is_clash(earlier, change, other) { not comes_before(other, clash) }
+  }
+}
+
+// A change's vehicle is checked before its driver, and a driver's vehicles in order of id.
+pub spec fn comes_before(first: Clash, second: Clash) -> Bool {
+  match second {
+    :missing(:driver(_)) => first is :missing(:vehicle(_)) | :duplicate(_)
+    :still_assigned(to) => first is not :still_assigned(other) or other.vehicle < to.vehicle
+    else => false
   }
 }
 
@@ -142,9 +158,28 @@ pub spec fn swaps(changes: [Change], item: Item) -> Bool {
   any at, change in changes { adds(change, item) and frees_id(changes[..at], item) }
 }
 
-// It's a preview of the version after these changes.
-spec fn Preview.shows(self, version: Version, changes: [Change]) -> Bool {
-  (every item: Item { @has(item) == version.has_after(changes, item) }) and every id: Text {
-    @driver_of(id) == version.value_after(changes, :vehicle_driver(id))
+// It's a preview of these changes to its version.
+spec fn Preview.shows(self, changes: [Change]) -> Bool {
+  (every item: Item { @has(item) == @version.has_after(changes, item) }) and every id: Text {
+    @driver_of(id) == @version.value_after(changes, :vehicle_driver(id))
+  }
+}
+
+// The vehicle is among the driver's, unless the roster has yet to be filled in.
+spec fn Roster.lists(self, vehicle: Text, driver: Text) -> Bool {
+  vehicles = @vehicles else return true
+  vehicles.get(driver) is some(ids) and ids.has(vehicle)
+}
+
+// The roster misses no vehicle that the version has after these changes.
+pub spec fn Roster.covers(self, version: Version, changes: [Change]) -> Bool {
+  every id: Text {
+    if version.value_after(changes, :vehicle_driver(id)) is some(driver) { @lists(id, driver) }
+  }
+}
+
+spec fn Roster.covers_preview(self, preview: Preview) -> Bool {
+  every id: Text {
+    if preview.driver_of(id) is some(driver) { @lists(id, driver) }
   }
 }

@@ -2,7 +2,7 @@
 import json { Json }
 import ./policy { Change, Coverage, Field, Vehicle, Version }
 
-part rating_terms
+part rating_terms, proofs/rating
 
 pub type Money = Decimal(2)
 
@@ -78,12 +78,19 @@ pub fn Tables.rate(self, version: Version) -> Rate fails Unrated {
 
 // No vehicle pays more than this for one coverage. It's none if that could break the rate cap.
 internal fn Tables.dearest_premium(self) -> Rate? {
+  claim if result is some(most) { @has_no_premium_above(most.units) }
+
   driver_factor = @driver_factors.values().max() else 0
   var dearest: Rate = 0
   for _, rates in @coverages {
+    invariant every id, done in @coverages {
+      _rest.has(id) or @has_no_premium_in(done, dearest.units)
+    }
+
     base = rates.base_rates.values().max() else 0
     limit_factor = rates.limit_factors.values().max() else 0
     dearest = max(dearest, try apply_factors(base, driver_factor, limit_factor))
+    proof largest_are_dearest(self, rates, base, driver_factor, limit_factor, dearest.units)
   }
 
   dearest
@@ -91,6 +98,14 @@ internal fn Tables.dearest_premium(self) -> Rate? {
 
 // Whether the version is too small to break the rate cap, whatever its classes and limits are.
 internal fn is_surely_under_cap(version: Version, dearest_premium: Rate?) -> Bool {
+  claim every tables: Tables {
+    if result and dearest_premium is some(most) and tables.has_no_premium_above(most.units) {
+      not tables.is_too_large(version)
+    }
+  } by {
+    if dearest_premium is some(most) { premiums_add_up(tables, version, most.units) }
+  }
+
   dearest = dearest_premium else return false
   premiums = version.vehicles.size.checked_mul(version.coverages.size) else return false
   premiums.checked_mul(dearest.units) is some(cents) and Rate.of(Money.units(cents)) is not none

@@ -46,6 +46,22 @@ pub spec fn Tables.is_too_large(self, version: Version) -> Bool {
   }
 }
 
+// No base rate and factors of the tables lead to more cents than this, or are too large to work
+// out.
+pub spec fn Tables.has_no_premium_above(self, cents: Int) -> Bool {
+  every _, rates in @coverages { @has_no_premium_in(rates, cents) }
+}
+
+pub spec fn Tables.has_no_premium_in(self, rates: CoverageTable, cents: Int) -> Bool {
+  every _, driver_factor in @driver_factors {
+    every _, limit_factor in rates.limit_factors {
+      both = driver_factor.units * limit_factor.units
+      both <= Int.max_value()
+        and every _, base in rates.base_rates { nearest_cent(base.units * both) <= cents }
+    }
+  }
+}
+
 // Whether the tables have every class, coverage and limit that the change names.
 pub spec fn Tables.lists(self, change: Change) -> Bool {
   match change {

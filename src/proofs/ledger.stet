@@ -65,47 +65,65 @@ proof fn twins_agree(original: Version, first: [Entry], second: [Entry]) {
   }
 }
 
-// `after` is `before` with this version, if there is one, in force from a day on.
-spec fn is_applied(before: Timeline, after: Timeline, from: Int, version: Version?) -> Bool {
+// `after` is `before` with this version in force from a day on.
+spec fn is_applied(before: Timeline, after: Timeline, from: Int, version: Version) -> Bool {
   every day: Int {
-    identical(
-      after.in_force(day),
-      if day >= from and version is not none { version } else { before.in_force(day) },
-    )
+    identical(after.in_force(day), if day >= from { some(version) } else { before.in_force(day) })
   }
 }
 
-// What comes of applying an endorsement on top of `before`. It's opaque, since looking inside it
+// What comes of applying one day's entries on top of `before`. It's opaque, since looking inside it
 // makes `endorse` much slower to prove.
-spec fn is_outcome(
-  before: Timeline,
-  endorsement: Endorsement,
-  after: Timeline,
-  clash: Clash?,
-) -> Bool {
+spec fn is_outcome(before: Timeline, day: Int, entries: [Entry], after: Timeline) -> Bool {
   opaque
 
   latest = before.in_force(before.term.end.day_number() - 1) else return false
-  latest.is_verdict(endorsement.changes, clash)
-    and is_applied(before, after, endorsement.effective.day_number(), endorsed(latest, endorsement))
+  version = on_time(latest, entries, day)
+  has_true_clashes(latest, entries)
+    and (is_applied(before, after, day, version)
+      or (identical(version, latest) and identical(after, before)))
 }
 
-// Applying the next entry keeps the timeline and the clashes right.
+// Entries can be applied in two runs.
+proof fn in_two_runs(original: Version, first: [Entry], second: [Entry], day: Int) {
+  claim identical(
+    on_time(original, first + second, day),
+    on_time(on_time(original, first, day), second, day),
+  )
+
+  if second.size > 0 { in_two_runs(original, first, second[..second.size - 1], day) }
+}
+
+// Applying the next day's entries keeps the timeline and the clashes right.
 proof fn reapplying(
   original: Version,
   done: [Entry],
-  next: Entry,
+  day: Int,
+  next: [Entry],
   before: Timeline,
   after: Timeline,
 ) {
-  require after.term == before.term and before.term.has(next.endorsement.effective)
-  require every entry in done { entry.day() <= next.day() }
+  require after.term == before.term
+  require before.term.start.day_number() <= day < before.term.end.day_number()
+  require every entry in done { entry.day() <= day }
+  require every entry in next { entry.day() == day }
   require follows(before, original, done) and has_true_clashes(original, done)
-  require is_outcome(before, next.endorsement, after, next.clash)
-  claim follows(after, original, done + [next])
-  claim has_true_clashes(original, done + [next])
+  require is_outcome(before, day, next, after)
+  claim follows(after, original, done + next)
+  claim has_true_clashes(original, done + next)
 
-  settles(original, done, next.day())
+  settles(original, done, day)
+  settles(original, done + next, day)
+  later_is_ignored(original, done + next, done.size, day - 1)
+  in_two_runs(original, done, next, day)
+  prove every at in 0..next.size {
+    identical(
+      on_time(original, (done + next)[..done.size + at], day),
+      on_time(on_time(original, done, day), next[..at], day),
+    )
+  } by {
+    in_two_runs(original, done, next[..at], day)
+  }
 }
 
 // The changes add all that the policy has, and do nothing else.
