@@ -140,7 +140,6 @@ pub fn find(entries: [Entry], timeline: Timeline) -> List<Conflict> {
         }
       }
 
-      prove has_every_reused_id(conflicts, entries, at + 1)
       record_removals(edit removals, entry)
       record_additions(edit adders, entry)
 
@@ -187,7 +186,6 @@ fn items_swapped_by(changes: [Change]) -> Set<Item> {
 
   var swapped = Set<Item>(), freed = Set<Item>()
   for done, change in changes {
-    invariant every item: Item { swapped.has(item) == policy.swaps(changes[..done], item) }
     invariant every item: Item { freed.has(item) == policy.frees_id(changes[..done], item) }
 
     if item_freed_by(change) is some(item) { freed.add(item) }

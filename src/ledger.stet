@@ -600,8 +600,8 @@ fn check_rated(tables: Tables, changes: [Change]) fails Refusal {
   }
 }
 
-// Applies one date's entries on top of the timeline, and records their clashes. However
-// many there are, the policy is copied once, and is rated once unless it's near the rate cap.
+// Applies one date's entries on top of the timeline, and records their clashes. However many there
+// are, the policy is copied once, and is rated once unless it could be over the rate cap.
 fn Ledger.apply(self, edit timeline: Timeline, date: Date, edit entries: [Entry]) fails Refusal {
   require timeline.term.has(date)
   proved require every entry in entries { entry.day() == date.day_number() }
@@ -638,6 +638,7 @@ fn Ledger.apply(self, edit timeline: Timeline, date: Date, edit entries: [Entry]
 
     // The cap also holds for a version that doesn't last the day.
     if is_changed and not rating.is_surely_under_cap(version, @dearest_premium) {
+      prove identical(version, on_time(start, entries[..at], day))
       _ = rated(@tables, version)
     }
 
@@ -646,6 +647,7 @@ fn Ledger.apply(self, edit timeline: Timeline, date: Date, edit entries: [Entry]
     is_changed = true
   }
 
+  prove identical(version, on_time(start, entries[..entries.size], day))
   if is_changed {
     rate = rated(@tables, version)
     timeline.change_from(date, version, rate)

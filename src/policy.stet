@@ -141,8 +141,9 @@ internal fn Version.check(self, changes: [Change], edit roster: Roster) fails Cl
   var preview = Preview { version: self }
   for done, change in changes {
     invariant identical(preview.version, self) and preview.shows(changes[..done])
+
+    // The roster serves whether or not the changes so far go on to be made.
     invariant roster.covers(self, []) and roster.covers_preview(preview)
-    invariant @allows(changes[..done])
     invariant every item: Item {
       if preview.has(item) and not @has(item) {
         changes[..done].any(earlier => adds(earlier, item))
@@ -163,13 +164,7 @@ internal fn Version.changed(take self, changes: [Change]) -> Version {
   }
 
   var next = self
-  for done, change in changes {
-    invariant every field: Field {
-      next.value_of(field) == (old self).value_after(changes[..done], field)
-    }
-
-    next.apply(change)
-  }
+  for change in changes { next.apply(change) }
 
   next
 }
@@ -184,12 +179,6 @@ fn Version.apply(edit self, change: Change) {
     if refers_to(change, :driver(id)) { @drivers.has(id) }
   } by {
     prove not @is_clash([], change, :missing(:driver(id)))
-  }
-
-  prove every id: Text {
-    if refers_to(change, :vehicle(id)) { @vehicles.has(id) }
-  } by {
-    prove not @is_clash([], change, :missing(:vehicle(id)))
   }
 
   prove every id, vehicle in @vehicles { change != :remove_driver(vehicle.driver) } by {

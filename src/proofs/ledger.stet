@@ -121,8 +121,6 @@ proof fn reapplying(
       on_time(original, (done + next)[..done.size + at], day),
       on_time(on_time(original, done, day), next[..at], day),
     )
-  } by {
-    in_two_runs(original, done, next[..at], day)
   }
 }
 

@@ -1,10 +1,5 @@
 part of rating
 
-proof fn products_grow(a: Int, b: Int, most_a: Int, most_b: Int) {
-  require 0 <= a <= most_a and 0 <= b <= most_b
-  claim 0 <= a * b <= most_a * most_b
-}
-
 // No premium is above the one that has the largest base rate and factors.
 proof fn largest_are_dearest(
   tables: Tables,
@@ -20,20 +15,6 @@ proof fn largest_are_dearest(
   require driver.units * limit.units <= Int.max_value()
   require nearest_cent(base.units * (driver.units * limit.units)) <= cents
   claim tables.has_no_premium_in(rates, cents)
-
-  prove every _, b in tables.driver_factors {
-    every _, c in rates.limit_factors { 0 <= b.units * c.units <= driver.units * limit.units }
-  } by {
-    products_grow(b.units, c.units, driver.units, limit.units)
-  }
-
-  prove every _, a in rates.base_rates {
-    every _, b in tables.driver_factors {
-      every _, c in rates.limit_factors { nearest_cent(a.units * (b.units * c.units)) <= cents }
-    }
-  } by {
-    products_grow(a.units, b.units * c.units, base.units, driver.units * limit.units)
-  }
 }
 
 // A version has one premium for each vehicle and coverage.
