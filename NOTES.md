@@ -26,7 +26,8 @@ None.
 11. An endorsement is billed once, however often it's sent.
 12. Sending an endorsement again never brings back one that was withdrawn or replaced, and never
     changes its place in the order received.
-13. Replacing an endorsement with the same date and changes alters no day's coverage, and costs 0.00.
+13. Replacing an endorsement with the same date and changes alters no day's coverage, and costs
+    0.00.
 14. An accepted reused id is open again while a different endorsement is the last to have added that
     id.
 

@@ -90,6 +90,10 @@ If an endorsement is set aside, its conflict's `left_off` has each vehicle, driv
 it adds and that the policy lacks on its date. It also has each vehicle or driver that it removes
 and then adds again, since the one on the policy is still the old one.
 
+**Give each new vehicle or driver a new id.** The input can't tell which of two vehicles or drivers
+with one id an endorsement meant. So when an endorsement or a purchase is restored, set aside,
+withdrawn or moved, a change can land on the other one, with no conflict.
+
 **Decisions.** `book.conflicts()` has just the open conflicts. Each of these returns one adjustment,
 under the decision's own id, and is recorded in `book.decisions`:
 
@@ -99,9 +103,21 @@ under the decision's own id, and is recorded in `book.decisions`:
 | `book.replace(endorsement, replacement, note)` | Withdraws one and files a new one, received now, in a single step. If it keeps the date, it keeps the old one's place among that date's endorsements, even if that one was set aside, and so is backdated against the later ones. With another date, it goes last. The decision has the new one's id. Withdrawing that doesn't bring the old one back. |
 | `book.accept(id, endorsement, note)` | Settles the conflicts that an endorsement in force has open now, for 0.00. It covers exactly those, with every detail of their reasons, even if they go away and return. |
 
-**Speed.** Each date that is reapplied copies and rates the policy once, however many endorsements
-it has, and whatever they remove. A withdrawal or a replacement reapplies the earliest date that it
-touches, and those after. Every decision also looks through the whole history for conflicts.
+**Speed.** An endorsement reapplies the dates after its own. A withdrawal or a replacement reapplies
+the earliest date that it touches, and those after. Each such date copies and rates the policy once,
+however many endorsements it has, and each change then costs little, even one that removes a driver.
+Every decision also looks through the whole history for conflicts.
+
+| History | Time |
+|-|-|
+| 1,000 vehicles and 2,000 endorsements, in date order | 0.6 s |
+| The same, each up to a month late | 4 s |
+| The same, in random order | about a minute |
+| 2,000 purchases on one day, and then 500 withdrawals of any of them | 1 to 2 s |
+| 5,000 drivers replaced in December, and then 100 changes for November | 0.5 s |
+
+A busy date is slower if the policy could break the rate cap, had every vehicle and coverage the
+tables' largest base rate and factors. It's then rated after each endorsement that applies.
 
 ## What's proved
 
@@ -126,7 +142,8 @@ an endorsement from one that's *backdated*: in force, applied before it and rece
 restored doesn't make an endorsement backdated. So if a swap of the van for another with the same id
 is restored, a sale that was received while it was set aside removes the new van, with no conflict.
 - An endorsement is listed as set aside just when it isn't applied, with a reason that is true of
-  its first change that makes no sense. Such a conflict is always open.
+  its first change that makes no sense. Of several, that's about its vehicle before its driver, and
+  names a driver's first vehicle by id. Such a conflict is always open.
 - An endorsement that refers to something since removed is set aside, unless that id is back on the
   policy by the time that the change applies.
 - A set-aside endorsement's `left_off` has just the ids that it adds and the policy lacks on its
@@ -197,8 +214,8 @@ is restored, a sale that was received while it was set aside removes the new van
 
 - **Against a separate day-by-day model,** on generated histories with and without decisions and
   repeats: which endorsements an adjustment names as set aside or restored, where stretches start,
-  and each conflict's wording. So are the order of the conflicts and of `left_off`, that neither
-  lists anything twice, and which reason is given if several are true.
+  and each conflict's wording. So are the order of the conflicts and of `left_off`, and that neither
+  lists anything twice.
 - **On thousands of small policies:** that an original policy which makes sense is accepted.
 - **By examples:** reading the arguments and the files, refusing a decision that mixes the forms,
   passing what was read to the ledger, and which reason a refusal gives.
@@ -206,12 +223,16 @@ is restored, a sale that was received while it was set aside removes the new van
   Premium and Decisions sections say what the JSON does, and that each list is in order of id. So is
   that a history with decisions has the same stretches and conflicts, apart from accepted ones, as a
   second history without the withdrawn endorsements, and the same report with repeats as without.
+  So is that corrections which keep their dates give the stretches of a history with those in place.
   It's also run with a closed pipe and a full disk.
+- **By timing the built program:** that decisions on a busy date, and changes beneath a large
+  endorsement, take at most a few times as long as a plainer history does, for each kind of change.
 - **From another project:** that it can add the library, name each of its types, run the sample
   above and withdraw an endorsement.
 
 ## What's checked at run time
 
 It isn't proved that a call returns. Some arithmetic, indexes and preconditions are checked as the
-program runs, and it would panic if one failed. A period's dates, and the range of each rate and
-factor, are checked as the command reads them. In your own code, building one that's invalid panics.
+program runs, and it would panic if one failed. So is that some endorsement added each reused id
+again. A period's dates, and the range of each rate and factor, are checked as the command reads
+them. In your own code, building one that's invalid panics.
