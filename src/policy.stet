@@ -284,8 +284,8 @@ fn Preview.record(edit self, change: Change) {
 }
 
 // For each driver, the vehicles that may be theirs, so that removing one needn't search the fleet.
-// It's only filled in once a driver is to be removed.
-internal type Roster { vehicles: Map<Text, Set<Text>>? }
+// Filling it in costs more than one search does, so that waits for a second removal.
+internal type Roster { vehicles: Map<Text, Set<Text>>?, has_searched: Bool = false }
 
 internal fn Roster.new() -> Roster { Roster { vehicles: none } }
 
@@ -315,6 +315,11 @@ fn Roster.first_vehicle(edit self, driver: Str, preview: Preview) -> Text? {
     if preview.driver_of(id) == driver { result is some(first) and first <= id }
   }
 
+  if not @has_searched {
+    @has_searched = true
+    return try preview.vehicles_of(driver).min()
+  }
+
   if @vehicles is none { @vehicles = preview.vehicles_by_driver() }
   edit vehicles = @vehicles else return none
   edit ids = try vehicles.get(driver)
@@ -324,6 +329,25 @@ fn Roster.first_vehicle(edit self, driver: Str, preview: Preview) -> Text? {
     id => preview.driver_of(id) == driver or preview.version.vehicles.get(id)?.driver == driver
   )
   ids.keys().filter(id => preview.driver_of(id) == driver).min()
+}
+
+fn Preview.vehicles_of(self, driver: Str) -> List<Str> {
+  claim every id: Text { result.has(id) == (@driver_of(id) == driver) }
+
+  var ids = List<Str>()
+  for id, vehicle in @version.vehicles {
+    invariant every found in ids { @driver_of(found) == driver }
+
+    if vehicle.driver == driver and not @vehicles.has(id) { ids.push(id) }
+  }
+
+  for id, assigned in @vehicles {
+    invariant every found in ids { @driver_of(found) == driver }
+
+    if assigned == driver { ids.push(id) }
+  }
+
+  ids
 }
 
 fn Preview.vehicles_by_driver(self) -> Map<Text, Set<Text>> {

@@ -49,16 +49,18 @@ test "a driver can't leave while assigned to a vehicle" {
 }
 
 test "a driver's vehicles are those that the earlier changes leave them" {
-  hire = add_driver("bob", "young")
+  // The first removal searches the fleet, and a later one uses the roster.
+  guest: List<Change> = each([], [add_driver("cy", "young"), :remove_driver("cy")])
+  hire = guest + [add_driver("bob", "young")]
   leave = Change.remove_driver("ann")
-  expect changed([hire, assign_driver("car", "bob"), :remove_vehicle("van"), leave]) succeeds
+  expect changed(hire + [assign_driver("car", "bob"), :remove_vehicle("van"), leave]) succeeds
   (change, vehicle) = each(
     (assign_driver("car", "bob"), "van"),
     (Change.remove_vehicle("car"), "van"),
     (add_vehicle("bus", "cargo", "ann"), "bus"),
   )
 
-  expect changed([hire, change, leave]) fails :still_assigned(to) and to.vehicle == vehicle
+  expect changed(hire + [change, leave]) fails :still_assigned(to) and to.vehicle == vehicle
 }
 
 test "each change sees the ones before it" {
