@@ -624,6 +624,7 @@ fn Ledger.apply(self, edit timeline: Timeline, date: Date, edit entries: [Entry]
 
   var version = copy timeline.latest(), roster = Roster.new(), is_changed = false
   for at in 0..entries.size {
+    // One roster serves the whole date, whichever of its entries are set aside.
     invariant are_same_filings(entries, old entries) and roster.covers(version, [])
     invariant identical(version, on_time(start, entries[..at], day))
     invariant is_changed or identical(version, start)
