@@ -105,8 +105,9 @@ under the decision's own id, and is recorded in `book.decisions`:
 
 **Speed.** An endorsement reapplies the dates after its own. A withdrawal or a replacement reapplies
 the earliest date that it touches, and those after. Each such date copies and rates the policy once,
-however many endorsements it has, and each change then costs little, even one that removes a driver.
-Every decision also looks through the whole history for conflicts.
+however many endorsements it has, and each change then costs little. A date that removes drivers
+looks through the fleet at most twice, and each removal, even one that's set aside, looks through
+that driver's vehicles. Every decision also looks through the whole history for conflicts.
 
 | History | Time |
 |-|-|
