@@ -1,6 +1,7 @@
 // These tests run the real main on a simulated machine.
 import server/scenarios { CommandResult, run_command, start_command, write_file }
 import ./history { WrittenRequest }
+import ../conflicts { Conflict }
 import ../ledger { Endorsement }
 import ../policy { Change }
 import ../samples {
@@ -840,5 +841,109 @@ test "a coverage that is removed and added again isn't left off" with scenarios 
 
     printed = report_after([filing("E1", "03-15", changes)], exit_code: 1)
     expect printed.conflicts[0].left_off.is_empty()
+  })
+}
+
+test "a note of just one space isn't empty" with scenarios {
+  with_example(() => {
+    withdrawal = WrittenRequest { ..withdrawing("S1", "E1"), note: " " }
+    printed = report_after([filing("E1", "04-01", buy_truck()), withdrawal], exit_code: 0)
+    expect printed.adjustments[1].amount == -542.47 and printed.price == 1200
+  })
+}
+
+test "a replacement that makes no sense is set aside, and the old one stays withdrawn"
+    with scenarios {
+  with_example(() => {
+    requests: List<WrittenRequest> = [
+      filing("E1", "03-15", sell()),
+      replacing("E1", filing("E2", "03-15", [:remove_vehicle("bus")])),
+    ]
+
+    printed = report_after(requests, exit_code: 1)
+    expect printed.adjustments[1].amount == 576 and printed.price == 1200
+    expect printed.adjustments[1].set_aside == ["E2"] and printed.adjustments[1].restored.is_empty()
+    expect printed.timeline.all(stretch => stretch.vehicles.any(vehicle => vehicle.id == "van"))
+    expect printed_conflicts()
+      == ["E2, effective 2026-03-15: set aside, because vehicle bus is not on the policy"]
+  })
+}
+
+// E1 sets the limit for May, and so overwrites the one that E2 then sets for March.
+fn overwritten_limit() -> List<WrittenRequest> {
+  [filing("E1", "05-10", liability("250/500")), filing("E2", "03-15", liability("500/1000"))]
+}
+
+// Each conflict's endorsement and reason.
+fn summaries(conflicts: [Conflict]) -> List<Text> {
+  conflicts.map(conflict => "{conflict.endorsement}: {conflict.reason}")
+}
+
+test "a replacement doesn't inherit the old endorsement's overwrite" with scenarios {
+  with_example(() => {
+    same = replacing("E1", filing("E3", "05-10", liability("250/500")))
+    printed = report_after(overwritten_limit() + [same], exit_code: 0)
+    expect printed.adjustments[2].amount == 0 and printed.price == 1476.82
+    expect printed.conflicts.is_empty()
+    expect summaries(printed.decisions[0].conflicts) == [
+      "E1: applied, but it sets the liability limit to 250/500 "
+        + "where backdated E2 set it to 500/1000",
+    ]
+  })
+}
+
+test "an accepted overwrite is open again when the backdated endorsement is replaced by its like"
+    with scenarios {
+  with_example(() => {
+    same = replacing("E2", filing("E3", "03-15", liability("500/1000")))
+    printed = report_after(overwritten_limit() + [accepting("S1", "E1"), same], exit_code: 1)
+    expect printed.adjustments[3].amount == 0 and printed.price == 1476.82
+    expect printed_conflicts() == [
+      "E1, effective 2026-05-10: applied, but it sets the liability limit to 250/500 "
+        + "where backdated E3 set it to 500/1000",
+    ]
+  })
+}
+
+test "an accepted endorsement can be withdrawn, and the acceptance keeps its record"
+    with scenarios {
+  with_example(() => {
+    requests = overwritten_limit() + [accepting("S1", "E1"), withdrawing("S2", "E1")]
+    printed = report_after(requests, exit_code: 0)
+    expect printed.adjustments[3].amount == 155.18 and printed.price == 1632
+    expect summaries(printed.decisions[0].conflicts) == [
+      "E1: applied, but it sets the liability limit to 250/500 "
+        + "where backdated E2 set it to 500/1000",
+    ]
+
+    expect printed.decisions[1].conflicts.is_empty()
+  })
+}
+
+test "a loan that is added and then removed is left off" with scenarios {
+  with_example(() => {
+    loan = [add_vehicle("loan", "cargo", "ann"), Change.remove_vehicle("loan")]
+    printed = report_after([filing("E1", "06-01", loan + [:remove_vehicle("bus")])], exit_code: 1)
+    expect printed.price == 1200
+    expect printed_conflicts() == [
+      "E1, effective 2026-06-01: set aside, because vehicle bus is not on the policy; "
+        + "this leaves off vehicle loan",
+    ]
+  })
+}
+
+// This is the limit on shared ids that README.md tells of.
+test "a swap that is restored beneath a sale isn't backdated against it" with scenarios {
+  with_example(() => {
+    requests: List<WrittenRequest> = [
+      filing("E1", "03-15", sell() + [add_vehicle("van", "sedan", "cy")]),
+      filing("E2", "09-01", sell()),
+      filing("E3", "02-01", hire_cy("standard")),
+    ]
+
+    printed = report_after(requests, exit_code: 0)
+    expect printed.adjustments.map(adjustment => adjustment.amount) == [0, -240.66, -111.78]
+    expect printed.adjustments[2].restored == ["E1"]
+    expect printed.price == 847.56 and printed.conflicts.is_empty()
   })
 }
