@@ -1,4 +1,5 @@
-// The heart of the library: a policy, every endorsement to it, and what has been billed.
+// The heart of the library: a policy, every endorsement to it, and what has been billed. This file
+// has the public calls and what they promise. The steps that they take are in ledger/.
 import time { Date }
 import ./conflicts { Conflict }
 import ./decision { Action, Decision }
@@ -7,6 +8,7 @@ import ./policy { Change, Clash, Coverage, Driver, Field, Item, Roster, Vehicle,
 import ./rating { Money, Rate, Tables, Unrated }
 import ./timeline { Repricing, Timeline }
 
+part ledger/adjustments, ledger/filing, ledger/open_conflicts, ledger/reapplying, ledger/refusals
 part ledger_terms, proofs/ledger
 
 // The policy as it was first issued.
@@ -26,45 +28,6 @@ pub data Entry {
   received: Int,  // how many endorsements and decisions were received before it
   place: Int,     // the same, except that a replacement which keeps the date has the old one's
   clash: Clash?,
-}
-
-// What came of receiving one endorsement or decision. A negative amount is a refund.
-pub data Adjustment {
-  endorsement: Text,  // its id, even if it's a decision
-  amount: Money,
-  repricings: List<Repricing>,
-  set_aside: List<Text>,  // endorsements that it took out of force, or itself if it never applied
-  restored: List<Text>,   // endorsements that had been set aside, and make sense again
-}
-
-// A mistake in the input. Unlike a conflict, it isn't kept for an underwriter.
-pub type Refusal =
-  | invalid_policy(Clash)
-  | unrated(Unrated)
-  | outside_term(Date)
-  | duplicate_id
-  | id_of_decision
-  | no_note
-  | unknown_endorsement(Text)
-  | already_withdrawn(Text)
-  | not_in_force(Text)
-  | no_open_conflict(Text)
-
-Refusal is Shown {
-  fn text(self) -> Text {
-    match self {
-      :invalid_policy(clash) => "{clash}"
-      :unrated(unrated) => "{unrated}"
-      :outside_term(date) => "{date} is outside the term"
-      :duplicate_id => "an earlier endorsement has the same id"
-      :id_of_decision => "an earlier decision has the same id"
-      :no_note => "its note is missing or empty"
-      :unknown_endorsement(id) => "no endorsement {id} has been received"
-      :already_withdrawn(id) => "endorsement {id} has already been withdrawn or replaced"
-      :not_in_force(id) => "endorsement {id} is set aside, so it can't be accepted"
-      :no_open_conflict(id) => "endorsement {id} has no open conflict"
-    }
-  }
 }
 
 pub type Ledger {
@@ -390,314 +353,6 @@ pub fn Ledger.conflicts(self) -> List<Conflict> {
   }
 
   open
-}
-
-fn accepted_in(decisions: [Decision]) -> Set<Conflict> {
-  claim every conflict: Conflict { result.has(conflict) == was_accepted(decisions, conflict) }
-
-  var accepted = Set<Conflict>()
-  for decision in decisions {
-    if decision.action is :accepts { accepted.extend(decision.conflicts) }
-  }
-
-  accepted
-}
-
-// The conflicts that the entries have, whether they're open or accepted.
-fn Ledger.all_conflicts(self) -> List<Conflict> {
-  // This carries `find`'s claims on to the report.
-  claim result == conflicts.find(@entries, @timeline)
-  claim every entry in @entries {
-    if entry.clash is not none {
-      any conflict in result { conflicts.reports(conflict, entry) }
-    }
-  }
-
-  // No endorsement is applied without a conflict to a vehicle or driver that a backdated one
-  // removed, whatever has been added since.
-  claim every entry in @entries {
-    every backdated in @entries {
-      every item: Item {
-        if missed_removal(entry, backdated, item) {
-          any conflict in result {
-            conflicts.names(conflict, entry)
-              and conflict.reason is :reused_id(reused)
-              and reused.item == item
-          }
-        }
-      }
-    }
-  }
-
-  // A reused id is only listed for a backdated removal that's in force, so never if nothing was
-  // reported late or replaced.
-  claim every conflict in result {
-    if conflict.reason is :reused_id(reused) {
-      any entry in @entries {
-        conflicts.names(conflict, entry) and any backdated in @entries {
-          backdated.endorsement.id == reused.backdated
-            and missed_removal(entry, backdated, reused.item)
-        }
-      }
-    }
-  }
-
-  claim if were_received_in_date_order(@entries) and are_placed_as_received(@entries) {
-    every conflict in result { conflict.reason is not :reused_id(_) }
-  }
-
-  conflicts.find(@entries, @timeline)
-}
-
-// Lifts off the entries from `at` on, applies `pending` in their place, and bills the difference.
-fn Ledger.refile(edit self, id: Str, at: Int, take pending: List<Entry>) -> Adjustment
-    fails Refusal {
-  proved require is_between_dates(@entries, at)
-  proved require @could_file(@entries[..at] + pending)
-  claim if fails { identical(self, old self) }
-  claim succeeds or fails :unrated(:too_large)
-  claim if fails :unrated(:too_large) { Ledger.apply failed _ }
-  claim @has_same_basis(old self)
-  claim @withdrawn == old @withdrawn and @decisions == old @decisions
-  claim if succeeds { @has_billed(old self, id, result) }
-  claim if succeeds { result.repricings == (old @timeline).repricings(@timeline) }
-  claim if succeeds {
-    are_same_filings(@entries, (old @entries)[..at] + old pending)
-  }
-
-  claim every day in @timeline.term.start.day_number()..@timeline.term.end.day_number() {
-    if are_after((old @entries)[at..], day) and are_after(old pending, day) {
-      identical(@timeline.in_force(day), (old @timeline).in_force(day))
-    }
-  }
-
-  // This works on a copy, since a premium may still turn out to be too large.
-  var corrected = @timeline_before(at)
-  var reapplied = pending, done = 0
-  while done < reapplied.size {
-    invariant corrected.term == @timeline.term and 0 <= done <= reapplied.size
-    invariant are_same_filings(reapplied, old pending)
-    invariant follows(corrected, @original, @entries[..at] + reapplied[..done])
-
-    // The ledger's other claims hold of what has been reapplied so far.
-    invariant is_rated_by(corrected, @tables)
-      and has_true_clashes(@original, @entries[..at] + reapplied[..done])
-
-    spec before = corrected
-    spec earlier = @entries[..at] + reapplied[..done]
-    proof latest_is_listed(@tables, @original, earlier, corrected)
-    date = reapplied[done].endorsement.effective
-    end = first_after(reapplied, date)
-    @apply(edit corrected, date, edit reapplied[done..end])
-    proof reapplying(@original, earlier, date.day_number(), reapplied[done..end], before, corrected)
-    prove identical(@entries[..at] + reapplied[..end], earlier + reapplied[done..end])
-    done = end
-  }
-
-  proof earlier_days_stay(@original, @entries, at, reapplied)
-  adjustment = Adjustment.of(id, @timeline.repricings(corrected), @entries[at..], reapplied)
-  @timeline = corrected
-  @entries.truncate(at)
-  @entries.append(reapplied)
-  @adjustments.push(adjustment)
-  adjustment
-}
-
-// The timeline that the entries before `at` lead to.
-fn Ledger.timeline_before(self, at: Int) -> Timeline {
-  proved require is_between_dates(@entries, at)
-  claim result.term == @timeline.term and is_rated_by(result, @tables)
-  claim follows(result, @original, @entries[..at])
-
-  if at == 0 {
-    return Timeline.new(@timeline.term, @original, @original_premium)
-  }
-
-  last = @entries[at - 1].endorsement.effective
-  proof lifting(@original, @entries, at, last.day_number())
-  var earlier = copy @timeline
-  earlier.lift_after(last)
-  earlier
-}
-
-fn Ledger.check(self, endorsement: Endorsement) fails Refusal {
-  claim succeeds == @accepts(endorsement)
-  claim if @has_on_file(endorsement) { fails :duplicate_id }
-  claim never fails :unrated(:too_large)
-
-  @check_id(endorsement.id)
-  if not @timeline.term.has(endorsement.effective) { fail :outside_term(endorsement.effective) }
-  check_rated(@tables, endorsement.changes)
-}
-
-// Returns the position of the entry that's decided on.
-fn Ledger.check_decision(self, id: Str, endorsement: Str, note: Str) -> Int fails Refusal {
-  claim succeeds == @can_decide(id, endorsement, note)
-  claim if succeeds {
-    0 <= result < @entries.size and @entries[result].endorsement.id == endorsement
-  }
-
-  claim never fails :unrated(:too_large)
-
-  @check_id(id)
-  if note.is_empty() { fail :no_note }
-  if @is_withdrawn(endorsement) { fail :already_withdrawn(endorsement) }
-  @entries.find_where(entry => entry.endorsement.id == endorsement)
-    else fail :unknown_endorsement(endorsement)
-}
-
-fn Ledger.check_id(self, id: Str) fails Refusal {
-  claim succeeds == @is_new_id(id)
-  claim never fails :unrated(:too_large)
-
-  if @entries.any(entry => entry.endorsement.id == id) or @is_withdrawn(id) { fail :duplicate_id }
-  if @decisions.any(decision => decision.id == id) { fail :id_of_decision }
-}
-
-// It takes more than the id to match, since skipping a different endorsement would silently drop
-// it. A replacement is on file too, but its id is a decision's.
-fn Ledger.is_repeat(self, endorsement: Endorsement) -> Bool {
-  claim result == @was_sent(endorsement)
-
-  (@entries.any(entry => entry.endorsement == endorsement) or @withdrawn.has(endorsement))
-    and not @decisions.any(decision => decision.id == endorsement.id)
-}
-
-fn Ledger.is_withdrawn(self, id: Str) -> Bool {
-  @withdrawn.any(endorsement => endorsement.id == id)
-}
-
-// An endorsement that is received now, and goes last on its date.
-fn Ledger.new_entry(self, endorsement: Endorsement) -> Entry {
-  claim result.endorsement == endorsement
-  claim result.received == @adjustments.size and result.place == @adjustments.size
-
-  Entry { endorsement, received: @adjustments.size, place: @adjustments.size, clash: none }
-}
-
-// The record of a decision that is about to take effect.
-fn Ledger.decision(self, id: Str, action: Action, endorsement: Str, note: Str) -> Decision {
-  conflicts = @conflicts().filter(conflict => conflict.endorsement == endorsement)
-  Decision { id, action, endorsement, note, conflicts }
-}
-
-// The position of the first entry that takes effect on the date or later.
-fn first_from(entries: [Entry], date: Date) -> Int {
-  entries.partition_point(entry => entry.endorsement.effective.is_before(date))
-}
-
-// Where an endorsement with this date is filed, after any others of its date.
-fn first_after(entries: [Entry], date: Date) -> Int {
-  entries.partition_point(entry => not entry.endorsement.effective.is_after(date))
-}
-
-fn check_rated(tables: Tables, changes: [Change]) fails Refusal {
-  claim succeeds == every change in changes { tables.lists(change) }
-  claim never fails :unrated(:too_large)
-
-  for change in changes {
-    tables.check(change) catch unrated { fail :unrated(unrated) }
-  }
-}
-
-// Applies one date's entries on top of the timeline, and records their clashes. However many there
-// are, the policy is copied once, and is rated once unless it could be over the rate cap.
-fn Ledger.apply(self, edit timeline: Timeline, date: Date, edit entries: [Entry]) fails Refusal {
-  require timeline.term.has(date)
-  proved require every entry in entries { entry.day() == date.day_number() }
-  spec start = (old timeline).latest()
-  spec day = date.day_number()
-  claim timeline.term == old timeline.term and are_same_filings(entries, old entries)
-  claim if is_rated_by(old timeline, @tables) { is_rated_by(timeline, @tables) }
-  claim if succeeds { is_outcome(old timeline, day, entries, timeline) }
-
-  // It's refused just if one of the versions on the way breaks the rate cap.
-  claim if fails :unrated(:too_large) {
-    any count in 0..=entries.size { @tables.is_too_large(on_time(start, entries[..count], day)) }
-  }
-
-  claim if succeeds { have_no_rate_over_cap(@tables, start, entries, day, start) }
-
-  claim if @tables.lists_version(start) and are_listed(@tables, old entries) {
-    succeeds or fails :unrated(:too_large)
-  }
-
-  var version = copy timeline.latest(), roster = Roster.new(), is_changed = false
-  for at in 0..entries.size {
-    // One roster serves the whole date, whichever of its entries are set aside.
-    invariant are_same_filings(entries, old entries) and roster.covers(version, [])
-    invariant identical(version, on_time(start, entries[..at], day))
-    invariant is_changed or identical(version, start)
-    invariant has_true_clashes(start, entries[..at])
-    invariant have_no_rate_over_cap(@tables, start, entries[..at], day, version)
-    invariant if @tables.lists_version(start) and are_listed(@tables, old entries) {
-      @tables.lists_version(version)
-    }
-
-    entries[at].clash = clash_with(version, entries[at].endorsement, edit roster)
-    if entries[at].clash is not none { continue }
-
-    // The cap also holds for a version that doesn't last the day.
-    if is_changed and not rating.is_surely_under_cap(version, @dearest_premium) {
-      prove identical(version, on_time(start, entries[..at], day))
-      _ = rated(@tables, version)
-    }
-
-    proof changes_stay_listed(@tables, version, entries[at].endorsement.changes)
-    version = version.changed(entries[at].endorsement.changes)
-    is_changed = true
-  }
-
-  prove identical(version, on_time(start, entries[..entries.size], day))
-  if is_changed {
-    rate = rated(@tables, version)
-    timeline.change_from(date, version, rate)
-  }
-}
-
-fn clash_with(version: Version, endorsement: Endorsement, edit roster: Roster) -> Clash? {
-  proved require roster.covers(version, [])
-  claim version.is_verdict(endorsement.changes, result)
-  claim (result is none) == version.allows(endorsement.changes)
-  claim roster.covers(version, [])
-  claim if result is none { roster.covers(version, endorsement.changes) }
-
-  version.check(endorsement.changes, edit roster) catch clash { return clash }
-  none
-}
-
-fn rated(tables: Tables, version: Version) -> Rate fails Refusal {
-  tables.rate(version) catch unrated { fail :unrated(unrated) }
-}
-
-fn Adjustment.of(
-  endorsement: Str,
-  take repricings: List<Repricing>,
-  lifted: [Entry],
-  reapplied: [Entry],
-) -> Adjustment {
-  were_aside = Set.of(ids_where(lifted, entry => entry.clash is not none))
-  Adjustment {
-    endorsement,
-    amount: repricings.sum(repricing => repricing.amount),
-    repricings,
-    set_aside: ids_where(
-      reapplied,
-      entry => entry.clash is not none and not were_aside.has(entry.endorsement.id),
-    ),
-    restored: ids_where(
-      reapplied,
-      entry => entry.clash is none and were_aside.has(entry.endorsement.id),
-    ),
-  }
-}
-
-fn Adjustment.zero(id: Str) -> Adjustment {
-  Adjustment { endorsement: id, amount: 0, repricings: [], set_aside: [], restored: [] }
-}
-
-fn ids_where(entries: [Entry], is_wanted: fn(Entry) -> Bool) -> List<Text> {
-  entries.filter_map(entry => if is_wanted(entry) { entry.endorsement.id } else { none })
 }
 
 // Building the original from nothing holds it to the same rules as an endorsement.

@@ -43,7 +43,8 @@ fn main() {
 
 [sample] = re.findall(r"```stet\n(.*?)```", (library / "README.md").read_text(), re.DOTALL)
 
-sources = "".join(module.read_text() for module in sorted(library.glob("src/*.stet")))
+modules = set(library.glob("src/**/*.stet")) - set(library.glob("src/backdate/*.stet"))
+sources = "".join(module.read_text() for module in sorted(modules))
 types = re.findall(r"^pub (?:type|data) (\w+)", sources, re.MULTILINE)
 assert "Ledger" in types, types
 aliases = "".join(f"pub type Their{name} = backdate.{name}\n" for name in types)
