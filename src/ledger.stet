@@ -189,21 +189,7 @@ pub fn Ledger.withdraw(edit self, id: Str, endorsement: Str, note: Str) -> Adjus
   claim if succeeds { are_among(@entries, old @entries) }
 
   target = @check_decision(id, endorsement, note)
-  decision = @decision(id, :withdraws, endorsement, note)
-  withdrawn = copy @entries[target].endorsement
-
-  // Its whole date is lifted off, so that no stretch starts there on its account.
-  at = first_from(@entries, withdrawn.effective)
-  adjustment = @refile(id, at, @entries[at..target] + @entries[target + 1..])
-  prove every i, entry in old @entries {
-    if i != target {
-      is_same_filing(@entries[if i < target { i } else { i - 1 }], entry)
-    }
-  }
-
-  @withdrawn.push(withdrawn)
-  @decisions.push(decision)
-  adjustment
+  @take_out(target, @decision(id, :withdraws, endorsement, note), replacement: none)
 }
 
 // Withdraws an endorsement and files another in one step, which is billed under the new one's id.
@@ -255,18 +241,7 @@ pub fn Ledger.replace(
   target = @check_decision(replacement.id, endorsement, note)
   @check(replacement)
   decision = @decision(replacement.id, :replaces, endorsement, note)
-  withdrawn = copy @entries[target].endorsement
-
-  at = min(first_from(@entries, withdrawn.effective), first_from(@entries, replacement.effective))
-  var pending = @entries[at..target] + @entries[target + 1..]
-  var filed = @new_entry(replacement), position = first_after(pending, replacement.effective)
-  if replacement.effective == withdrawn.effective {
-    filed.place = @entries[target].place
-    position = target - at
-  }
-
-  pending.insert(position, filed)
-  adjustment = @refile(replacement.id, at, pending)
+  adjustment = @take_out(target, decision, @replacement_entry(@entries[target], replacement))
   prove if (old self).has_twin(endorsement, replacement) {
     have_same_coverage(@timeline, old @timeline)
       and @timeline.cents_due() == (old @timeline).cents_due()
@@ -275,14 +250,6 @@ pub fn Ledger.replace(
     timeline.same_rates_accrue(@timeline, old @timeline, @timeline.term.end.day_number())
   }
 
-  prove every i, entry in old @entries {
-    closed_up = if i < target { i } else { i - 1 }
-    moved = if closed_up < at + position { closed_up } else { closed_up + 1 }
-    if i != target { is_same_filing(@entries[moved], entry) }
-  }
-
-  @withdrawn.push(withdrawn)
-  @decisions.push(decision)
   adjustment
 }
 

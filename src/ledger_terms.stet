@@ -194,6 +194,17 @@ spec fn Ledger.could_file(self, entries: [Entry]) -> Bool {
     }
 }
 
+// The entry is a sound one that's received now, and goes last on its date or in the other's place.
+spec fn Ledger.could_replace(self, replaced: Entry, filed: Entry) -> Bool {
+  @accepts(filed.endorsement)
+    and filed.received == @adjustments.size
+    and (filed.place == @adjustments.size or has_same_place(filed, replaced))
+}
+
+spec fn has_same_place(first: Entry, second: Entry) -> Bool {
+  first.day() == second.day() and first.place == second.place
+}
+
 // The tables and the policy as issued are the same in both.
 spec fn Ledger.has_same_basis(self, other: Ledger) -> Bool {
   identical(@original, other.original)
