@@ -155,13 +155,11 @@ pub fn Ledger.endorse(edit self, endorsement: Endorsement) -> Adjustment fails R
   }
 
   // Only a used id can be a repeat, so a new one is spared the search.
-  @check(endorsement) catch refusal {
-    if refusal is :duplicate_id and @is_repeat(endorsement) {
-      return Adjustment.zero(endorsement.id)
-    }
+  id_use = @use_of(endorsement.id)
+  if id_use is :endorsement and @is_repeat(endorsement) { return Adjustment.zero(endorsement.id) }
 
-    fail refusal
-  }
+  check_unused(id_use)
+  @check_contents(endorsement)
 
   at = first_after(@entries, endorsement.effective)
   var pending: List<Entry> = [@new_entry(endorsement)]
@@ -239,7 +237,7 @@ pub fn Ledger.replace(
   }
 
   target = @check_decision(replacement.id, endorsement, note)
-  @check(replacement)
+  @check_contents(replacement)
   decision = @decision(replacement.id, :replaces, endorsement, note)
   adjustment = @take_out(target, decision, @replacement_entry(@entries[target], replacement))
   prove if (old self).has_twin(endorsement, replacement) {

@@ -102,10 +102,13 @@ pub spec fn is_as_issued(version: Version, issued: Policy) -> Bool {
     and (every _, coverage in version.coverages { issued.coverages.has(coverage) })
 }
 
-// The endorsement has a new id, a date in the term, and no name that the tables lack.
 pub spec fn Ledger.accepts(self, endorsement: Endorsement) -> Bool {
-  @is_new_id(endorsement.id)
-    and @timeline.term.start.day_number()
+  @is_new_id(endorsement.id) and @has_valid_contents(endorsement)
+}
+
+// The endorsement has a date in the term, and no name that the tables lack.
+spec fn Ledger.has_valid_contents(self, endorsement: Endorsement) -> Bool {
+  @timeline.term.start.day_number()
       <= endorsement.effective.day_number()
       < @timeline.term.end.day_number()
     and every change in endorsement.changes { @tables.lists(change) }

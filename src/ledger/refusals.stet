@@ -31,12 +31,36 @@ Refusal is Shown {
   }
 }
 
-fn Ledger.check(self, endorsement: Endorsement) fails Refusal {
-  claim succeeds == @accepts(endorsement)
-  claim if @has_on_file(endorsement) { fails :duplicate_id }
+// What an id has been used for. A replacement's counts as an endorsement's.
+type IdUse = unused | endorsement | decision
+
+fn Ledger.use_of(self, id: Str) -> IdUse {
+  claim (result is :unused) == @is_new_id(id)
+  claim every endorsement: Endorsement {
+    if endorsement.id == id and @has_on_file(endorsement) { result is :endorsement }
+  }
+
+  if @entries.any(entry => entry.endorsement.id == id) or @is_withdrawn(id) { return :endorsement }
+  if @decisions.any(decision => decision.id == id) { :decision } else { :unused }
+}
+
+fn check_unused(id_use: IdUse) fails Refusal {
+  claim succeeds == (id_use is :unused)
+  claim if id_use is :endorsement { fails :duplicate_id }
   claim never fails :unrated(:too_large)
 
-  @check_id(endorsement.id)
+  match id_use {
+    :unused => {}
+    :endorsement => fail :duplicate_id
+    :decision => fail :id_of_decision
+  }
+}
+
+// Checks an endorsement's date and changes, but not its id.
+fn Ledger.check_contents(self, endorsement: Endorsement) fails Refusal {
+  claim succeeds == @has_valid_contents(endorsement)
+  claim never fails :unrated(:too_large)
+
   if not @timeline.term.has(endorsement.effective) { fail :outside_term(endorsement.effective) }
   check_rated(@tables, endorsement.changes)
 }
@@ -50,19 +74,11 @@ fn Ledger.check_decision(self, id: Str, endorsement: Str, note: Str) -> Int fail
 
   claim never fails :unrated(:too_large)
 
-  @check_id(id)
+  check_unused(@use_of(id))
   if note.is_empty() { fail :no_note }
   if @is_withdrawn(endorsement) { fail :already_withdrawn(endorsement) }
   @entries.find_where(entry => entry.endorsement.id == endorsement)
     else fail :unknown_endorsement(endorsement)
-}
-
-fn Ledger.check_id(self, id: Str) fails Refusal {
-  claim succeeds == @is_new_id(id)
-  claim never fails :unrated(:too_large)
-
-  if @entries.any(entry => entry.endorsement.id == id) or @is_withdrawn(id) { fail :duplicate_id }
-  if @decisions.any(decision => decision.id == id) { fail :id_of_decision }
 }
 
 // It takes more than the id to match, since skipping a different endorsement would silently drop
