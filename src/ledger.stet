@@ -133,9 +133,9 @@ pub fn Ledger.endorse(edit self, endorsement: Endorsement) -> Adjustment fails R
 
   // A mistake is always refused. Anything else is accepted, unless it would lead to a premium that
   // is too large.
-  claim if not is_repeat and not (old self).accepts(endorsement) { fails }
-  claim if (old self).accepts(endorsement) { succeeds or fails :unrated(:too_large) }
-  claim if fails :unrated(:too_large) { Ledger.apply failed _ }
+  claim if not is_repeat and not (old self).can_endorse(endorsement) { fails }
+  claim if (old self).can_endorse(endorsement) { succeeds or fails :unrated(:too_large) }
+  claim if fails :unrated(:too_large) { apply_one_date failed _ }
 
   // It's filed after all that take effect by its date, and every other endorsement is kept.
   claim if succeeds and not is_repeat { @entries.size == (old @entries).size + 1 }
@@ -179,7 +179,7 @@ pub fn Ledger.withdraw(edit self, id: Str, endorsement: Str, note: Str) -> Adjus
 
   claim if not (old self).can_decide(id, endorsement, note) { fails }
   claim if (old self).can_decide(id, endorsement, note) { succeeds or fails :unrated(:too_large) }
-  claim if fails :unrated(:too_large) { Ledger.apply failed _ }
+  claim if fails :unrated(:too_large) { apply_one_date failed _ }
 
   // It stays on file, and the entries are just the others.
   claim if succeeds { @has_withdrawn(old self, endorsement) }
@@ -199,7 +199,7 @@ pub fn Ledger.replace(
   note: Str,
 ) -> Adjustment fails Refusal {
   spec is_sound =
-    (old self).can_decide(replacement.id, endorsement, note) and (old self).accepts(replacement)
+    (old self).can_decide(replacement.id, endorsement, note) and (old self).can_endorse(replacement)
   claim if fails { identical(self, old self) }
   claim @has_same_basis(old self)
   claim if succeeds { @has_billed(old self, replacement.id, result) }
@@ -212,7 +212,7 @@ pub fn Ledger.replace(
 
   claim if not is_sound { fails }
   claim if is_sound { succeeds or fails :unrated(:too_large) }
-  claim if fails :unrated(:too_large) { Ledger.apply failed _ }
+  claim if fails :unrated(:too_large) { apply_one_date failed _ }
 
   // The old one stays on file, and the entries are just the others and the new one, received now.
   claim if succeeds { @has_withdrawn(old self, endorsement) }

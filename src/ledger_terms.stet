@@ -102,7 +102,8 @@ pub spec fn is_as_issued(version: Version, issued: Policy) -> Bool {
     and (every _, coverage in version.coverages { issued.coverages.has(coverage) })
 }
 
-pub spec fn Ledger.accepts(self, endorsement: Endorsement) -> Bool {
+// The endorsement isn't a repeat, and gives no cause to refuse it but perhaps the rate cap.
+pub spec fn Ledger.can_endorse(self, endorsement: Endorsement) -> Bool {
   @is_new_id(endorsement.id) and @has_valid_contents(endorsement)
 }
 
@@ -199,7 +200,7 @@ spec fn Ledger.could_file(self, entries: [Entry]) -> Bool {
 
 // The entry is a sound one that's received now, and goes last on its date or in the other's place.
 spec fn Ledger.could_replace(self, replaced: Entry, filed: Entry) -> Bool {
-  @accepts(filed.endorsement)
+  @can_endorse(filed.endorsement)
     and filed.received == @adjustments.size
     and (filed.place == @adjustments.size or has_same_place(filed, replaced))
 }

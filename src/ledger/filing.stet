@@ -29,7 +29,7 @@ fn Ledger.take_out(
   proved require if replacement is some(filed) { @could_replace(@entries[target], filed) }
   claim if fails { identical(self, old self) }
   claim succeeds or fails :unrated(:too_large)
-  claim if fails :unrated(:too_large) { Ledger.apply failed _ }
+  claim if fails :unrated(:too_large) { apply_one_date failed _ }
   claim @has_same_basis(old self)
   claim if succeeds { @has_billed(old self, (old decision).id, result) }
   claim if succeeds { result.repricings == (old @timeline).repricings(@timeline) }

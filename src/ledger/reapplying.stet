@@ -8,7 +8,7 @@ fn Ledger.refile(edit self, id: Str, at: Int, take pending: List<Entry>) -> Adju
   proved require @could_file(@entries[..at] + pending)
   claim if fails { identical(self, old self) }
   claim succeeds or fails :unrated(:too_large)
-  claim if fails :unrated(:too_large) { Ledger.apply failed _ }
+  claim if fails :unrated(:too_large) { apply_one_date failed _ }
   claim @has_same_basis(old self)
   claim @withdrawn == old @withdrawn and @decisions == old @decisions
   claim if succeeds { @has_billed(old self, id, result) }
@@ -40,7 +40,7 @@ fn Ledger.refile(edit self, id: Str, at: Int, take pending: List<Entry>) -> Adju
     proof latest_is_listed(@tables, @original, earlier, corrected)
     date = reapplied[done].endorsement.effective
     end = first_after(reapplied, date)
-    @apply(edit corrected, date, edit reapplied[done..end])
+    apply_one_date(edit corrected, date, edit reapplied[done..end], @tables, @dearest_premium)
     proof reapplying(@original, earlier, date.day_number(), reapplied[done..end], before, corrected)
     prove identical(@entries[..at] + reapplied[..end], earlier + reapplied[done..end])
     done = end
@@ -74,23 +74,30 @@ fn Ledger.timeline_before(self, at: Int) -> Timeline {
 
 // Applies one date's entries on top of the timeline, and records their clashes. However many there
 // are, the policy is copied once, and is rated once unless it could be over the rate cap.
-fn Ledger.apply(self, edit timeline: Timeline, date: Date, edit entries: [Entry]) fails Refusal {
+fn apply_one_date(
+  edit timeline: Timeline,
+  date: Date,
+  edit entries: [Entry],
+  tables: Tables,
+  dearest_premium: Rate?,
+) fails Refusal {
   require timeline.term.has(date)
+  proved require if dearest_premium is some(most) { tables.has_no_premium_above(most.units) }
   proved require every entry in entries { entry.day() == date.day_number() }
   spec start = (old timeline).latest()
   spec day = date.day_number()
   claim timeline.term == old timeline.term and are_same_filings(entries, old entries)
-  claim if is_rated_by(old timeline, @tables) { is_rated_by(timeline, @tables) }
+  claim if is_rated_by(old timeline, tables) { is_rated_by(timeline, tables) }
   claim if succeeds { is_outcome(old timeline, day, entries, timeline) }
 
   // It's refused just if one of the versions on the way breaks the rate cap.
   claim if fails :unrated(:too_large) {
-    any count in 0..=entries.size { @tables.is_too_large(on_time(start, entries[..count], day)) }
+    any count in 0..=entries.size { tables.is_too_large(on_time(start, entries[..count], day)) }
   }
 
-  claim if succeeds { have_no_rate_over_cap(@tables, start, entries, day, start) }
+  claim if succeeds { have_no_rate_over_cap(tables, start, entries, day, start) }
 
-  claim if @tables.lists_version(start) and are_listed(@tables, old entries) {
+  claim if tables.lists_version(start) and are_listed(tables, old entries) {
     succeeds or fails :unrated(:too_large)
   }
 
@@ -101,28 +108,28 @@ fn Ledger.apply(self, edit timeline: Timeline, date: Date, edit entries: [Entry]
     invariant identical(version, on_time(start, entries[..at], day))
     invariant is_changed or identical(version, start)
     invariant has_true_clashes(start, entries[..at])
-    invariant have_no_rate_over_cap(@tables, start, entries[..at], day, version)
-    invariant if @tables.lists_version(start) and are_listed(@tables, old entries) {
-      @tables.lists_version(version)
+    invariant have_no_rate_over_cap(tables, start, entries[..at], day, version)
+    invariant if tables.lists_version(start) and are_listed(tables, old entries) {
+      tables.lists_version(version)
     }
 
     entries[at].clash = clash_with(version, entries[at].endorsement, edit roster)
     if entries[at].clash is not none { continue }
 
     // The cap also holds for a version that doesn't last the day.
-    if is_changed and not rating.is_surely_under_cap(version, @dearest_premium) {
+    if is_changed and not rating.is_surely_under_cap(version, dearest_premium) {
       prove identical(version, on_time(start, entries[..at], day))
-      _ = rated(@tables, version)
+      _ = rated(tables, version)
     }
 
-    proof changes_stay_listed(@tables, version, entries[at].endorsement.changes)
+    proof changes_stay_listed(tables, version, entries[at].endorsement.changes)
     version = version.changed(entries[at].endorsement.changes)
     is_changed = true
   }
 
   prove identical(version, on_time(start, entries[..entries.size], day))
   if is_changed {
-    rate = rated(@tables, version)
+    rate = rated(tables, version)
     timeline.change_from(date, version, rate)
   }
 }
