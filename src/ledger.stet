@@ -32,7 +32,7 @@ pub data Entry {
 
 pub type Ledger {
   tables: Tables,
-  dearest_premium: Rate?,
+  dearest_premium: Rate?,  // kept so that a small policy needn't be rated to judge the rate cap
   pub readonly original: Version,
   pub readonly original_premium: Money,
   pub readonly timeline: Timeline,
@@ -311,13 +311,7 @@ pub fn Ledger.conflicts(self) -> List<Conflict> {
     }
   }
 
-  (found, accepted) = (@all_conflicts(), accepted_in(@decisions))
-  open = found.filter(conflict => not accepted.has(conflict))
-  prove every conflict in found {
-    if conflict.reason is :set_aside(_) { open.has(conflict) }
-  }
-
-  open
+  without_accepted(@all_conflicts(), @decisions)
 }
 
 // Building the original from nothing holds it to the same rules as an endorsement.

@@ -47,6 +47,22 @@ fn Ledger.all_conflicts(self) -> List<Conflict> {
   conflicts.find(@entries, @timeline)
 }
 
+fn without_accepted(found: [Conflict], decisions: [Decision]) -> List<Conflict> {
+  claim every conflict: Conflict {
+    result.has(conflict) == (found.has(conflict) and not was_accepted(decisions, conflict))
+  }
+
+  claim if decisions.is_empty() { result == found }
+  claim if have_accepted_nothing_set_aside(decisions) {
+    every conflict in found {
+      if conflict.reason is :set_aside(_) { result.has(conflict) }
+    }
+  }
+
+  accepted = accepted_in(decisions)
+  found.filter(conflict => not accepted.has(conflict))
+}
+
 fn accepted_in(decisions: [Decision]) -> Set<Conflict> {
   claim every conflict: Conflict { result.has(conflict) == was_accepted(decisions, conflict) }
 
