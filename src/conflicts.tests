@@ -1,21 +1,17 @@
 import ./ledger { Endorsement }
-import ./samples {
-  add_coverage, add_driver, add_vehicle, assign_driver, day, endorsement, ledger_after,
-  reclassify_driver, reclassify_vehicle, set_limit,
+import ./tests/samples {
+  add_coverage, add_driver, add_vehicle, assign_driver, buy_van, day, endorsement, ledger_after,
+  liability, reclassify_driver, reclassify_vehicle, sell_van, set_limit, summaries, swap_van,
 }
 
 fn conflicts_after(received: [Endorsement]) -> List<Text> {
-  ledger_after(received).conflicts().map(conflict => "{conflict.endorsement}: {conflict.reason}")
-}
-
-fn liability(id: Str, month_and_day: Str, limit: Str) -> Endorsement {
-  endorsement(id, month_and_day, [set_limit("liability", limit)])
+  summaries(ledger_after(received).conflicts())
 }
 
 test "an endorsement to a vehicle that has since been removed is a conflict" {
   book = ledger_after([
     endorsement("class", "05-01", [reclassify_vehicle("van", "sedan")]),
-    endorsement("sale", "03-01", [:remove_vehicle("van")]),
+    endorsement("sale", "03-01", sell_van()),
   ])
 
   reason = Reason.set_aside(:missing(:vehicle("van")))
@@ -25,12 +21,15 @@ test "an endorsement to a vehicle that has since been removed is a conflict" {
 
 test "a limit on a coverage that has since been removed doesn't bring it back" {
   dropped = endorsement("drop", "03-01", [:remove_coverage("liability")])
-  expect conflicts_after([liability("may", "05-01", "300k"), dropped])
+  expect conflicts_after([endorsement("may", "05-01", liability("300k")), dropped])
     == ["may: set aside, because coverage liability is not on the policy"]
 }
 
 test "an endorsement that overwrites a backdated one stays in force, and is flagged" {
-  received = [liability("may", "05-01", "300k"), liability("march", "03-01", "500k")]
+  received = [
+    endorsement("may", "05-01", liability("300k")),
+    endorsement("march", "03-01", liability("500k")),
+  ]
   expect conflicts_after(received) == [
     "may: applied, but it sets the liability limit to 300k where backdated march set it to 500k",
   ]
@@ -62,26 +61,29 @@ test "every field can be overwritten" {
 }
 
 test "changing a field in sequence, or to the same value, is no conflict" {
-  (march, may) = (liability("march", "03-01", "500k"), liability("may", "05-01", "300k"))
+  (march, may) = (
+    endorsement("march", "03-01", liability("500k")),
+    endorsement("may", "05-01", liability("300k")),
+  )
   expect conflicts_after([march, may]).is_empty()
-  expect conflicts_after([may, liability("again", "05-01", "500k")]).is_empty()
-  expect conflicts_after([may, liability("march", "03-01", "300k")]).is_empty()
+  expect conflicts_after([may, endorsement("again", "05-01", liability("500k"))]).is_empty()
+  expect conflicts_after([may, endorsement("march", "03-01", liability("300k"))]).is_empty()
 }
 
 test "a backdated change that was itself corrected no longer counts" {
   expect conflicts_after([
-    liability("may", "05-01", "300k"),
-    liability("march", "03-01", "500k"),
-    liability("correction", "03-01", "300k"),
+    endorsement("may", "05-01", liability("300k")),
+    endorsement("march", "03-01", liability("500k")),
+    endorsement("correction", "03-01", liability("300k")),
   ]).is_empty()
 }
 
 test "an overwrite stays listed when a still earlier change is reported" {
   february = each("300k", "100k")
   expect conflicts_after([
-    liability("may", "05-01", "300k"),
-    liability("march", "03-01", "500k"),
-    liability("february", "02-01", february),
+    endorsement("may", "05-01", liability("300k")),
+    endorsement("march", "03-01", liability("500k")),
+    endorsement("february", "02-01", liability(february)),
   ])
     == [
       "march: applied, but it sets the liability limit to 500k "
@@ -92,9 +94,9 @@ test "an overwrite stays listed when a still earlier change is reported" {
 
 test "each endorsement that was written without knowing of a backdated value is flagged" {
   expect conflicts_after([
-    liability("april", "04-01", "300k"),
-    liability("may", "05-01", "100k"),
-    liability("march", "03-01", "500k"),
+    endorsement("april", "04-01", liability("300k")),
+    endorsement("may", "05-01", liability("100k")),
+    endorsement("march", "03-01", liability("500k")),
   ])
     == [
       "april: applied, but it sets the liability limit to 300k where backdated march set it to 500k",
@@ -104,7 +106,7 @@ test "each endorsement that was written without knowing of a backdated value is 
 
 test "removing what a backdated endorsement changed is no conflict" {
   expect conflicts_after([
-    endorsement("sale", "05-01", [:remove_vehicle("van")]),
+    endorsement("sale", "05-01", sell_van()),
     endorsement("class", "03-01", [reclassify_vehicle("van", "sedan")]),
   ]).is_empty()
 }
@@ -120,7 +122,7 @@ test "a value that its own endorsement goes on to remove is no conflict" {
 
   expect conflicts_after([
     hire,
-    endorsement("sale", "03-01", [:remove_vehicle("van")]),
+    endorsement("sale", "03-01", sell_van()),
     endorsement("back", "05-01", [add_vehicle("van", "cargo", "bob")]),
     endorsement("loan", "04-01", [add_vehicle("van", "cargo", "ann"), :remove_vehicle("van")]),
   ]).is_empty()
@@ -138,10 +140,6 @@ test "an overwrite is found however far into either endorsement it is" {
     ]
 }
 
-fn swap_van(id: Str, month_and_day: Str) -> Endorsement {
-  endorsement(id, month_and_day, [:remove_vehicle("van"), add_vehicle("van", "cargo", "ann")])
-}
-
 // Each flagged endorsement, with what it refers to and the endorsement that removed that.
 fn reused_after(received: [Endorsement]) -> List<Text> {
   ledger_after(received).conflicts().filter_map(conflict => {
@@ -151,21 +149,24 @@ fn reused_after(received: [Endorsement]) -> List<Text> {
 }
 
 test "a swap that was known doesn't hide an earlier one that wasn't" {
-  sale = endorsement("sale", "05-01", [:remove_vehicle("van")])
-  expect reused_after([swap_van("april", "04-01"), sale, swap_van("march", "03-01")])
-    == ["april: vehicle van, march", "sale: vehicle van, march"]
+  sale = endorsement("sale", "05-01", sell_van())
+  expect reused_after([
+    endorsement("april", "04-01", swap_van()),
+    sale,
+    endorsement("march", "03-01", swap_van()),
+  ]) == ["april: vehicle van, march", "sale: vehicle van, march"]
 }
 
 test "a swap with the same date isn't backdated" {
   class = endorsement("class", "05-01", [reclassify_vehicle("van", "sedan")])
-  expect conflicts_after([class, swap_van("swap", "05-01")]).is_empty()
-  expect conflicts_after([swap_van("swap", "05-01"), class]).is_empty()
+  expect conflicts_after([class, endorsement("swap", "05-01", swap_van())]).is_empty()
+  expect conflicts_after([endorsement("swap", "05-01", swap_van()), class]).is_empty()
 }
 
 test "a replacement is backdated against the later endorsements of its date" {
   class = endorsement("class", "05-01", [reclassify_vehicle("van", "cargo")])
-  var book = ledger_after([swap_van("swap", "05-01"), class])
-  _ = book.replace("swap", swap_van("again", "05-01"), "note")
+  var book = ledger_after([endorsement("swap", "05-01", swap_van()), class])
+  _ = book.replace("swap", endorsement("again", "05-01", swap_van()), "note")
   [conflict] = book.conflicts() else panic("there should be just one")
   expect conflict.endorsement == "class"
   expect conflict.reason is :reused_id(reused) and reused.backdated == "again"
@@ -173,8 +174,8 @@ test "a replacement is backdated against the later endorsements of its date" {
 
 test "a backdated endorsement removes an id even if it added that id itself" {
   expect reused_after([
-    endorsement("sale", "03-01", [:remove_vehicle("van")]),
-    endorsement("back", "05-01", [add_vehicle("van", "cargo", "ann")]),
+    endorsement("sale", "03-01", sell_van()),
+    endorsement("back", "05-01", buy_van()),
     endorsement("class", "06-01", [reclassify_vehicle("van", "sedan")]),
     endorsement("loan", "04-01", [add_vehicle("van", "cargo", "ann"), :remove_vehicle("van")]),
   ]) == ["class: vehicle van, loan"]
@@ -183,11 +184,11 @@ test "a backdated endorsement removes an id even if it added that id itself" {
 test "a reused id names the last endorsement in force to add it before the flagged one" {
   van = add_vehicle("van", "cargo", "ann")
   book = ledger_after([
-    swap_van("known", "04-01"),
+    endorsement("known", "04-01", swap_van()),
     endorsement("twice", "04-15", [van]),
-    swap_van("may", "05-01"),
-    swap_van("june", "06-01"),
-    swap_van("march", "03-01"),
+    endorsement("may", "05-01", swap_van()),
+    endorsement("june", "06-01", swap_van()),
+    endorsement("march", "03-01", swap_van()),
   ])
 
   adders = book.conflicts().filter_map(conflict => {
@@ -202,7 +203,7 @@ test "a driver isn't taken for a vehicle with the same id" {
   expect reused_after([
     endorsement("hire", "04-01", [add_driver("van", "young"), assign_driver("van", "van")]),
     endorsement("class", "05-01", [reclassify_driver("van", "standard")]),
-    swap_van("march", "03-01"),
+    endorsement("march", "03-01", swap_van()),
   ]) == ["hire: vehicle van, march"]
 }
 

@@ -1,30 +1,13 @@
-import ./samples {
-  add_driver, add_vehicle, assign_driver, car_and_van, day, endorsement, issued, ledger_after,
-  reclassify_vehicle, set_limit, tables, year,
-}
-
-fn Ledger.prices(self) -> List<Text> {
-  @timeline.stretches().map(stretch => "{stretch.period.start} {stretch.price}")
-}
-
-fn Ledger.clashes(self) -> List<Text> {
-  @entries.filter_map(entry => entry.clash.map(clash => "{entry.endorsement.id}: {clash}"))
-}
-
-fn van_sold() -> Endorsement { endorsement("sale", "03-01", [:remove_vehicle("van")]) }
-
-fn limit_raised() -> Endorsement {
-  endorsement("limit", "04-01", [set_limit("liability", "500k")])
-}
-
-fn bob_takes_van() -> Endorsement {
-  endorsement("bob", "05-01", [add_driver("bob", "young"), assign_driver("van", "bob")])
+import ./tests/samples {
+  add_driver, add_vehicle, assign_driver, bob_takes_van, bus_bought, buy_van, clashes, day,
+  endorsement, issued, ledger_after, liability, limit_raised, prices, reclassify_vehicle, sell_van,
+  set_limit, tables, tables_with_cargo_rate, van_sold, year, zero_adjustment,
 }
 
 test "a policy with no endorsements is one stretch at its original premium" {
   book = ledger_after([])
   expect book.original_premium == 1095
-  expect book.prices() == ["2026-01-01 1095.00"]
+  expect prices(book) == ["2026-01-01 1095.00"]
 }
 
 test "a van that was sold in March is reported after two later changes" {
@@ -35,8 +18,8 @@ test "a van that was sold in March is reported after two later changes" {
   expect adjustment.repricings.map(repricing => repricing.amount) == [-62, -120, -1470]
   expect adjustment.amount == -1652
   expect adjustment.set_aside == ["bob"]
-  expect book.prices() == ["2026-01-01 177.00", "2026-03-01 31.00", "2026-04-01 550.00"]
-  expect book.clashes() == ["bob: vehicle van is not on the policy"]
+  expect prices(book) == ["2026-01-01 177.00", "2026-03-01 31.00", "2026-04-01 550.00"]
+  expect clashes(book) == ["bob: vehicle van is not on the policy"]
   expect book.timeline.price() == 1095 + 825 + 490 - 1652
 
   // Adding Bob made sense by itself, but an endorsement applies whole or not at all.
@@ -47,35 +30,35 @@ test "an endorsement that depends on one that was set aside is set aside too" {
   var book =
     ledger_after([bob_takes_van(), endorsement("car", "06-01", [assign_driver("car", "bob")])])
   expect book.endorse(van_sold()).set_aside == ["bob", "car"]
-  expect book.clashes()[1] == "car: driver bob is not on the policy"
+  expect clashes(book)[1] == "car: driver bob is not on the policy"
 }
 
 test "an endorsement is restored when a further backdated one makes sense of it" {
   var book = ledger_after([bob_takes_van(), van_sold()])
-  adjustment = book.endorse(endorsement("back", "04-01", [add_vehicle("van", "cargo", "ann")]))
+  adjustment = book.endorse(endorsement("back", "04-01", buy_van()))
   expect adjustment.restored == ["bob"] and adjustment.set_aside.is_empty()
-  expect book.clashes().is_empty()
+  expect clashes(book).is_empty()
 }
 
 test "an endorsement that makes no sense as it arrives is kept, and costs nothing" {
   var book = ledger_after([van_sold()])
   adjustment = book.endorse(bob_takes_van())
   expect adjustment.set_aside == ["bob"] and adjustment.amount == 0
-  expect book.clashes() == ["bob: vehicle van is not on the policy"]
-  expect book.prices() == ["2026-01-01 177.00", "2026-03-01 306.00"]
+  expect clashes(book) == ["bob: vehicle van is not on the policy"]
+  expect prices(book) == ["2026-01-01 177.00", "2026-03-01 306.00"]
 }
 
 test "endorsements with the same date apply as they were received" {
   reclassified = endorsement("class", "03-01", [reclassify_vehicle("van", "sedan")])
-  expect ledger_after([reclassified, van_sold()]).clashes().is_empty()
-  expect ledger_after([van_sold(), reclassified]).clashes()
+  expect clashes(ledger_after([reclassified, van_sold()])).is_empty()
+  expect clashes(ledger_after([van_sold(), reclassified]))
     == ["class: vehicle van is not on the policy"]
 }
 
 test "an endorsement can take effect on the first day or the last" {
-  first = ledger_after([endorsement("sale", "01-01", [:remove_vehicle("van")])])
-  expect first.prices() == ["2026-01-01 365.00"] and first.original_premium == 1095
-  expect ledger_after([endorsement("sale", "12-31", [:remove_vehicle("van")])]).prices()
+  first = ledger_after([endorsement("sale", "01-01", sell_van())])
+  expect prices(first) == ["2026-01-01 365.00"] and first.original_premium == 1095
+  expect prices(ledger_after([endorsement("sale", "12-31", sell_van())]))
     == ["2026-01-01 1092.00", "2026-12-31 1.00"]
 }
 
@@ -107,20 +90,15 @@ test "a name that the tables lack is refused however far into an endorsement it 
 }
 
 test "a premium that only becomes too large beneath a later endorsement changes nothing" {
-  var huge = tables()
-  huge.coverages["liability"].base_rates["cargo"] = 4_000_000_000
-  var book = Ledger.new(huge, issued())
+  var book = Ledger.new(tables_with_cargo_rate(4_000_000_000), issued())
   _ = book.endorse(limit_raised())
   before = copy book
-  expect book.endorse(endorsement("bus", "02-01", [
-    add_vehicle("bus", "cargo", "ann"),
-  ])) fails :unrated(:too_large)
+  expect book.endorse(bus_bought()) fails :unrated(:too_large)
   expect book == before
 }
 
 test "a premium that is too large until a sale is reported is accepted when it's sent again" {
-  var huge = tables()
-  huge.coverages["liability"].base_rates["cargo"] = 6_000_000_000
+  huge = tables_with_cargo_rate(6_000_000_000)
   purchase = endorsement("bus", "05-01", [add_vehicle("bus", "cargo", "ann")])
   var late = Ledger.new(huge, issued()), on_time = Ledger.new(huge, issued())
   expect late.endorse(purchase) fails :unrated(:too_large)
@@ -147,9 +125,7 @@ test "an original policy is refused unless the tables can price it, even with mo
   partial.coverages["collision"].base_rates.swap_remove("cargo")
   expect Ledger.new(partial, issued()) fails :unrated(:vehicle_class("cargo", "collision"))
 
-  var huge = tables()
-  huge.coverages["liability"].base_rates["cargo"] = 10_000_000_000
-  expect Ledger.new(huge, issued()) fails :unrated(:too_large)
+  expect Ledger.new(tables_with_cargo_rate(10_000_000_000), issued()) fails :unrated(:too_large)
 }
 
 // One of the short lists of these ids, in which one may come twice.
@@ -207,14 +183,14 @@ test "a withdrawn endorsement isn't restored by one that makes sense of it" {
     Decision { id: "S1", action: :withdraws, endorsement: "bob", note: "van was sold", conflicts },
   ]
   expect book.withdraw("S2", "sale", "wrong van").restored.is_empty()
-  expect book.prices() == ["2026-01-01 1095.00"] and book.conflicts().is_empty()
+  expect prices(book) == ["2026-01-01 1095.00"] and book.conflicts().is_empty()
 }
 
 test "an endorsement can be withdrawn from the first day, or from among others of its date" {
   date = each("01-01", "03-01")
   received: List<Endorsement> = [
     endorsement("0", date, [reclassify_vehicle("van", "sedan")]),
-    endorsement("1", date, [set_limit("liability", "500k")]),
+    endorsement("1", date, liability("500k")),
     endorsement("2", date, [:remove_vehicle("car")]),
   ]
 
@@ -235,7 +211,7 @@ test "a driver's vehicles are kept track of while their date is reapplied" {
 
   expect book.endorse(endorsement("hire", "04-01", [add_driver("bob", "young")])).restored
     == ["handover"]
-  expect book.clashes() == [
+  expect clashes(book) == [
     "typo: vehicle bus is not on the policy",
     "early: driver ann is still assigned to vehicle car",
     "late: driver bob is still assigned to vehicle car",
@@ -258,9 +234,7 @@ test "a refused withdrawal changes nothing" {
 
 // The van is sold and a bus bought. The two together would be over the rate cap.
 fn near_the_cap() -> Ledger {
-  var huge = tables()
-  huge.coverages["liability"].base_rates["cargo"] = 6_000_000_000
-  var book = Ledger.new(huge, issued())
+  var book = Ledger.new(tables_with_cargo_rate(6_000_000_000), issued())
   _ = book.endorse(van_sold())
   _ = book.endorse(endorsement("bus", "05-01", [add_vehicle("bus", "cargo", "ann")]))
   book
@@ -277,16 +251,14 @@ test "the rate cap holds between two endorsements of one date" {
   _ = book.endorse(endorsement("loan", "05-01", [:remove_vehicle("bus")]))
   before = copy book
   expect book.withdraw("S1", "sale", "wrong van") fails :unrated(:too_large)
-  expect book.endorse(endorsement("back", "04-01", [
-    add_vehicle("van", "cargo", "ann"),
-  ])) fails :unrated(:too_large)
+  expect book.endorse(endorsement("back", "04-01", buy_van())) fails :unrated(:too_large)
   expect book == before
   expect book.withdraw("S1", "loan", "kept") succeeds
 }
 
 test "a replacement has one adjustment, and withdrawing it doesn't bring the old one back" {
   var book = ledger_after([bob_takes_van(), van_sold()])
-  june = endorsement("june", "06-01", [:remove_vehicle("van")])
+  june = endorsement("june", "06-01", sell_van())
   adjustment = book.replace("sale", june, "wrong date")
   expect adjustment.endorsement == "june" and adjustment.restored == ["bob"]
   expect adjustment.amount == 61 * 2 + 31 * 3 and book.adjustments.size == 3
@@ -326,18 +298,16 @@ test "a refused replacement withdraws nothing" {
     Endorsement { ..limit_raised(), effective: year().end },
     "note",
   ) fails :outside_term(_)
-  expect book.replace(
-    "sale",
-    endorsement("typo", "02-01", [set_limit("liability", "1")]),
-    "note",
-  ) fails :unrated(:limit(_))
+  expect book.replace("sale", endorsement("typo", "02-01", liability("1")), "note") fails :unrated(
+    :limit(_)
+  )
   expect book == ledger_after([van_sold()])
 }
 
 test "a replacement is judged whole against the rate cap" {
   var book = near_the_cap()
   (date, is_allowed) = each(("05-01", false), ("05-02", false), ("04-30", true))
-  moved = endorsement("moved", date, [:remove_vehicle("van")])
+  moved = endorsement("moved", date, sell_van())
   if is_allowed {
     expect book.replace("sale", moved, "wrong date") succeeds
   } else {
@@ -346,16 +316,14 @@ test "a replacement is judged whole against the rate cap" {
   }
 }
 
-fn liability(id: Str, month_and_day: Str, limit: Str) -> Endorsement {
-  endorsement(id, month_and_day, [set_limit("liability", limit)])
-}
-
 // May's limit overwrites March's, and that has been accepted.
 fn after_an_acceptance() -> Ledger {
-  var book = ledger_after([liability("may", "05-01", "300k"), liability("march", "03-01", "500k")])
+  var book = ledger_after([
+    endorsement("may", "05-01", liability("300k")),
+    endorsement("march", "03-01", liability("500k")),
+  ])
   (timeline, conflicts) = (copy book.timeline, book.conflicts())
-  expect book.accept("S1", "may", "checked")
-    == Adjustment { endorsement: "S1", amount: 0, repricings: [], set_aside: [], restored: [] }
+  expect book.accept("S1", "may", "checked") == zero_adjustment("S1")
   expect conflicts.size == 1 and book.decisions[0].conflicts == conflicts
   expect book.conflicts().is_empty() and book.timeline == timeline
   book
@@ -363,7 +331,7 @@ fn after_an_acceptance() -> Ledger {
 
 test "an acceptance doesn't cover the same value from another backdated endorsement" {
   var book = after_an_acceptance()
-  _ = book.replace("march", liability("april", "04-01", "500k"), "wrong date")
+  _ = book.replace("march", endorsement("april", "04-01", liability("500k")), "wrong date")
   expect book.conflicts().map(conflict => conflict.endorsement) == ["may"]
 }
 
@@ -378,7 +346,7 @@ test "an accepted endorsement that is set aside is open until it's restored" {
 
 test "a second acceptance records just what was open, and the first still holds" {
   var book = after_an_acceptance()
-  _ = book.endorse(liability("april", "04-01", "100k"))
+  _ = book.endorse(endorsement("april", "04-01", liability("100k")))
   conflicts = book.conflicts()
   _ = book.accept("S2", "may", "checked again")
   expect conflicts.size == 1 and book.decisions[1].conflicts == conflicts
@@ -404,21 +372,16 @@ fn with_each_state() -> Ledger {
   var book = ledger_after([limit_raised(), bob_takes_van(), bus_bought(), sold_in_may()])
   _ = book.withdraw("S1", "bus", "not bought")
   _ = book.replace("may", van_sold(), "wrong date")
-  expect book.clashes() == ["bob: vehicle van is not on the policy"]
+  expect clashes(book) == ["bob: vehicle van is not on the policy"]
   book
 }
 
-fn bus_bought() -> Endorsement {
-  endorsement("bus", "02-01", [add_vehicle("bus", "cargo", "ann")])
-}
-
-fn sold_in_may() -> Endorsement { endorsement("may", "05-20", [:remove_vehicle("van")]) }
+fn sold_in_may() -> Endorsement { endorsement("may", "05-20", sell_van()) }
 
 test "a repeat costs nothing and changes nothing, whatever became of the first" {
   var book = with_each_state()
   again = each(limit_raised(), bob_takes_van(), bus_bought(), sold_in_may())
-  expect book.endorse(again)
-    == Adjustment { endorsement: again.id, amount: 0, repricings: [], set_aside: [], restored: [] }
+  expect book.endorse(again) == zero_adjustment(again.id)
   expect book == with_each_state()
 }
 

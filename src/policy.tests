@@ -1,4 +1,4 @@
-import ./samples {
+import ./tests/samples {
   add_coverage, add_driver, add_vehicle, assign_driver, car_and_van, reclassify_driver,
   reclassify_vehicle, set_limit,
 }

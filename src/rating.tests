@@ -1,6 +1,6 @@
-import ./samples {
+import ./tests/samples {
   add_coverage, add_driver, add_vehicle, assign_driver, car_and_van, reclassify_driver,
-  reclassify_vehicle, set_limit, tables,
+  reclassify_vehicle, set_limit, tables, tables_with_cargo_rate,
 }
 
 fn rate_after(changes: [Change]) -> Rate { tables().rate(car_and_van().with_changes(changes)) }
@@ -42,8 +42,7 @@ test "a vehicle class needs a rate for every coverage" {
 }
 
 test "a premium that is too large is refused" {
-  var huge = tables()
-  huge.coverages["liability"].base_rates["cargo"] = 10_000_000_000
+  huge = tables_with_cargo_rate(10_000_000_000)
   expect huge.rate(car_and_van().with_changes([:remove_vehicle("car")])) == 10_000_000_000
   expect huge.rate(car_and_van()) fails :too_large
   expect huge.rate(car_and_van()

@@ -1,4 +1,4 @@
-import ./samples { car_and_van, day, year }
+import ./tests/samples { car_and_van, day, year }
 
 fn Timeline.summary(self) -> List<Text> {
   @stretches().map(stretch => "{stretch.period.start} {stretch.period.end} {stretch.price}")

@@ -1,13 +1,12 @@
 // These tests run the real main on a simulated machine.
 import server/scenarios { CommandResult, run_command, start_command, write_file }
-import ./history { WrittenRequest }
-import ../conflicts { Conflict }
-import ../ledger { Endorsement }
 import ../policy { Change }
-import ../samples {
-  add_coverage, add_driver, add_vehicle, assign_driver, endorsement, reclassify_driver,
-  reclassify_vehicle, set_limit,
+import ../tests/samples {
+  add_coverage, add_driver, add_vehicle, assign_driver, buy_truck, buy_van, endorsement,
+  give_bob_the_van, hire_cy, liability, reclassify_driver, reclassify_vehicle, sell_van, summaries,
+  swap_van, zero_adjustment,
 }
+import ./history { WrittenRequest }
 
 const example_tables: [u8] = embed "../../example/tables.json"
 const example_history: [u8] = embed "../../example/van.json"
@@ -77,8 +76,8 @@ fn printed_conflicts() -> List<Text> {
 test "an overwrite alone is printed, and exits with 1" with scenarios {
   with_example(() => {
     write_history([
-      endorsement("may", "05-01", [set_limit("liability", "250/500")]),
-      endorsement("march", "03-01", [set_limit("liability", "500/1000")]),
+      endorsement("may", "05-01", liability("250/500")),
+      endorsement("march", "03-01", liability("500/1000")),
     ])
 
     expect printed_conflicts() == [
@@ -130,11 +129,6 @@ test "every kind of conflict reaches the underwriter, in date order" with scenar
   })
 }
 
-fn sell() -> List<Change> { [:remove_vehicle("van")] }
-fn buy() -> List<Change> { [add_vehicle("van", "cargo", "ann")] }
-fn swap_van() -> List<Change> { sell() + buy() }
-fn hand_over() -> List<Change> { [assign_driver("van", "bob")] }
-
 fn printed_report(exit_code: Int) -> Report {
   run = run_command("--json tables history")
   expect run.exit_code == exit_code and run.stderr == ""
@@ -148,7 +142,7 @@ fn reused(item: Str, backdated: Str, added_by: Str) -> Text {
 
 test "a sale that now removes the van's replacement is flagged" with scenarios {
   with_example(() => {
-    write_history([endorsement("E1", "05-10", sell()), endorsement("E2", "03-15", swap_van())])
+    write_history([endorsement("E1", "05-10", sell_van()), endorsement("E2", "03-15", swap_van())])
     printed = printed_report(exit_code: 1)
     expect printed.adjustments.map(adjustment => adjustment.amount) == [-465.53, 0]
     expect printed.price == 734.47
@@ -164,7 +158,7 @@ test "a sale that now removes the van's replacement is flagged" with scenarios {
 
 test "a sale that was written knowing of the swap is no conflict" with scenarios {
   with_example(() => {
-    write_history([endorsement("E1", "03-15", swap_van()), endorsement("E2", "05-10", sell())])
+    write_history([endorsement("E1", "03-15", swap_van()), endorsement("E2", "05-10", sell_van())])
     printed = printed_report(exit_code: 0)
     expect printed.price == 734.47 and printed.conflicts.is_empty()
   })
@@ -173,9 +167,9 @@ test "a sale that was written knowing of the swap is no conflict" with scenarios
 test "an endorsement that is restored by putting the van back is flagged" with scenarios {
   with_example(() => {
     write_history([
-      endorsement("E1", "05-10", hand_over()),
-      endorsement("E2", "03-15", sell()),
-      endorsement("E3", "03-15", buy()),
+      endorsement("E1", "05-10", give_bob_the_van()),
+      endorsement("E2", "03-15", sell_van()),
+      endorsement("E3", "03-15", buy_van()),
     ])
 
     printed = printed_report(exit_code: 1)
@@ -194,7 +188,7 @@ test "an assignment's vehicle is flagged, then its driver, then its overwrite" w
   with_example(() => {
     swap_bob: List<Change> = [:remove_driver("bob"), add_driver("bob", "standard")]
     write_history([
-      endorsement("E1", "05-10", hand_over()),
+      endorsement("E1", "05-10", give_bob_the_van()),
       endorsement("E2", "03-15", swap_bob + swap_van()),
     ])
 
@@ -215,7 +209,7 @@ test "an assignment's vehicle is flagged, then its driver, then its overwrite" w
 test "a reused id is listed once, with the backdated removal that applies last" with scenarios {
   with_example(() => {
     write_history([
-      endorsement("E1", "05-10", hand_over() + sell()),
+      endorsement("E1", "05-10", give_bob_the_van() + sell_van()),
       endorsement("E2", "04-01", swap_van()),
       endorsement("E3", "03-15", swap_van()),
     ])
@@ -231,7 +225,7 @@ test "a reused id is listed once, with the backdated removal that applies last" 
 test "a swap that is set aside removes nothing" with scenarios {
   with_example(() => {
     write_history([
-      endorsement("E1", "05-10", sell()),
+      endorsement("E1", "05-10", sell_van()),
       endorsement("E2", "03-15", swap_van() + [:remove_vehicle("bus")]),
     ])
 
@@ -246,8 +240,8 @@ test "a swap that is set aside removes nothing" with scenarios {
 test "an endorsement isn't flagged for a van that it added itself" with scenarios {
   with_example(() => {
     write_history([
-      endorsement("E1", "05-10", buy() + hand_over()),
-      endorsement("E2", "03-15", sell()),
+      endorsement("E1", "05-10", buy_van() + give_bob_the_van()),
+      endorsement("E2", "03-15", sell_van()),
     ])
 
     printed = printed_report(exit_code: 0)
@@ -486,8 +480,6 @@ fn example_requests() -> List<WrittenRequest> {
   json.decode_strict<WrittenHistory>(example_history).endorsements
 }
 
-fn buy_truck() -> List<Change> { [add_vehicle("truck", "cargo", "ann")] }
-
 fn report_after(requests: [WrittenRequest], exit_code: Int) -> Report {
   write_requests(requests)
   printed_report(exit_code)
@@ -507,7 +499,7 @@ test "withdrawing the sale restores what it set aside" with scenarios {
 
 test "the sale is replaced by one in June, which is then withdrawn" with scenarios {
   with_example(() => {
-    requests = example_requests() + [replacing("E3", filing("E4", "06-01", sell()))]
+    requests = example_requests() + [replacing("E3", filing("E4", "06-01", sell_van()))]
     replaced = report_after(requests, exit_code: 0)
     expect replaced.adjustments.size == 4 and replaced.adjustments[3].amount == 216.49
     expect replaced.adjustments[3].restored == ["E2"] and replaced.price == 930.90
@@ -520,14 +512,14 @@ test "the sale is replaced by one in June, which is then withdrawn" with scenari
 test "an accepted conflict that goes away is still accepted when it returns" with scenarios {
   with_example(() => {
     var requests: List<WrittenRequest> = [
-      filing("E1", "05-10", [set_limit("liability", "250/500")]),
-      filing("E2", "03-15", [set_limit("liability", "500/1000")]),
+      filing("E1", "05-10", liability("250/500")),
+      filing("E2", "03-15", liability("500/1000")),
       accepting("S1", "E1"),
     ]
 
     expect report_after(requests, exit_code: 0).price == 1476.82
 
-    requests.push(filing("E3", "04-01", [set_limit("liability", "100/300")]))
+    requests.push(filing("E3", "04-01", liability("100/300")))
     expect report_after(requests, exit_code: 1).price == 1419.12
     expect printed_conflicts() == [
       "E1, effective 2026-05-10: applied, but it sets the liability limit to 250/500 "
@@ -542,8 +534,8 @@ test "an accepted conflict that goes away is still accepted when it returns" wit
 test "a truck that a swap leaves off is shown, and is added by a replacement" with scenarios {
   with_example(() => {
     var requests: List<WrittenRequest> = [
-      filing("E1", "05-10", sell() + buy_truck()),
-      filing("E2", "03-15", sell()),
+      filing("E1", "05-10", sell_van() + buy_truck()),
+      filing("E2", "03-15", sell_van()),
     ]
     before = report_after(requests, exit_code: 1)
     expect before.price == 624
@@ -579,7 +571,7 @@ test "withdrawing a purchase sets aside what depends on it" with scenarios {
 test "one acceptance settles a reused id and an overwrite" with scenarios {
   with_example(() => {
     requests: List<WrittenRequest> = [
-      filing("E1", "05-10", hand_over()),
+      filing("E1", "05-10", give_bob_the_van()),
       filing("E2", "03-15", swap_van()),
       accepting("S1", "E1"),
     ]
@@ -596,7 +588,7 @@ test "one acceptance settles a reused id and an overwrite" with scenarios {
 test "a decision that is refused after the example leaves its ledger as it was" {
   example = History.of(json.decode_strict<WrittenHistory>(example_history))
   var book = replay(json.decode_strict<Tables>(example_tables), example)
-  next_year = Endorsement { id: "E4", effective: example.policy.term.end, changes: sell() }
+  next_year = Endorsement { id: "E4", effective: example.policy.term.end, changes: sell_van() }
   refusals: List<Request> = [
     :accept("S1", "E2", "n"),
     :accept("S1", "E1", "n"),
@@ -634,16 +626,10 @@ fn example_ledger() -> Ledger {
 test "a repeat after the example returns 0.00, and leaves its ledger as it was" {
   var book = example_ledger()
   for again in [
-    endorsement("E1", "04-01", [set_limit("liability", "250/500")]),
-    endorsement("E2", "05-10", hand_over()),
+    endorsement("E1", "04-01", liability("250/500")),
+    endorsement("E2", "05-10", give_bob_the_van()),
   ] {
-    expect book.endorse(again) == Adjustment {
-      endorsement: again.id,
-      amount: 0,
-      repricings: [],
-      set_aside: [],
-      restored: [],
-    }
+    expect book.endorse(again) == zero_adjustment(again.id)
 
     expect book == example_ledger()
   }
@@ -664,12 +650,8 @@ test "a purchase sent three times is billed once, but another id is no repeat" w
 
 test "a repeat neither settles an overwrite nor reopens it" with scenarios {
   with_example(() => {
-    may = filing("E1", "05-10", [set_limit("liability", "250/500")])
-    requests: List<WrittenRequest> = [
-      may,
-      filing("E2", "03-15", [set_limit("liability", "500/1000")]),
-      may,
-    ]
+    may = filing("E1", "05-10", liability("250/500"))
+    requests: List<WrittenRequest> = [may, filing("E2", "03-15", liability("500/1000")), may]
     expect report_after(requests, exit_code: 1).price == 1476.82
     expect printed_conflicts() == [
       "E1, effective 2026-05-10: applied, but it sets the liability limit to 250/500 "
@@ -682,8 +664,8 @@ test "a repeat neither settles an overwrite nor reopens it" with scenarios {
 
 test "a repeat doesn't undo a correction of the same date" with scenarios {
   with_example(() => {
-    first = filing("E1", "05-10", [set_limit("liability", "250/500")])
-    correction = filing("E2", "05-10", [set_limit("liability", "500/1000")])
+    first = filing("E1", "05-10", liability("250/500"))
+    correction = filing("E2", "05-10", liability("500/1000"))
     printed = report_after([first, correction, first], exit_code: 0)
     expect printed.timeline.map(stretch => "{stretch.period.start} {stretch.coverages[0].limit}")
       == ["2026-01-01 100/300", "2026-05-10 500/1000"]
@@ -693,11 +675,11 @@ test "a repeat doesn't undo a correction of the same date" with scenarios {
 
 test "a repeat doesn't bring back a sale that was withdrawn or replaced" with scenarios {
   with_example(() => {
-    sale = filing("E3", "03-15", sell())
+    sale = filing("E3", "03-15", sell_van())
     withdrawn = report_after(example_requests() + [withdrawing("S1", "E3"), sale], exit_code: 0)
     expect withdrawn.adjustments.size == 4 and withdrawn.price == 1775.18
 
-    june = replacing("E3", filing("E4", "06-01", sell()))
+    june = replacing("E3", filing("E4", "06-01", sell_van()))
     replaced = report_after(example_requests() + [june, sale], exit_code: 0)
     expect replaced.adjustments.size == 4 and replaced.price == 930.90
   })
@@ -705,7 +687,7 @@ test "a repeat doesn't bring back a sale that was withdrawn or replaced" with sc
 
 test "nothing with a decision's id is a repeat" with scenarios {
   with_example(() => {
-    (withdrawal, june) = (withdrawing("S1", "E2"), filing("E4", "06-01", sell()))
+    (withdrawal, june) = (withdrawing("S1", "E2"), filing("E4", "06-01", sell_van()))
     (decision, next, message) = each(
       (withdrawal, withdrawal, "decision S1: an earlier decision has the same id"),
       (
@@ -741,9 +723,6 @@ test "an endorsement that was refused is judged afresh when it's sent again" {
   for _ in 0..2 { expect book.endorse(next_year) fails :outside_term(_) }
   expect book.endorse(june).amount == 527.67 and book.adjustments.size == 4
 }
-
-fn hire_cy(class: Str) -> List<Change> { [add_driver("cy", class)] }
-fn liability(limit: Str) -> List<Change> { [set_limit("liability", limit)] }
 
 test "correcting a new driver's class keeps the truck that was added that day" with scenarios {
   with_example(() => {
@@ -800,9 +779,9 @@ test "a replacement with a new date goes last on that date" with scenarios {
 test "an accepted reused id is open again when another vehicle takes that id" with scenarios {
   with_example(() => {
     var requests: List<WrittenRequest> = [
-      filing("E1", "05-10", sell()),
-      filing("E2", "03-15", sell()),
-      filing("E3", "03-15", buy()),
+      filing("E1", "05-10", sell_van()),
+      filing("E2", "03-15", sell_van()),
+      filing("E3", "03-15", buy_van()),
       accepting("S1", "E1"),
     ]
 
@@ -823,7 +802,7 @@ test "an accepted reused id is open again when another vehicle takes that id" wi
 
 test "a swap that is set aside leaves off its new van, though it has the old id" with scenarios {
   with_example(() => {
-    write_history([endorsement("E1", "03-15", sell() + [add_vehicle("van", "sedan", "cy")])])
+    write_history([endorsement("E1", "03-15", sell_van() + [add_vehicle("van", "sedan", "cy")])])
     expect printed_conflicts() == [
       "E1, effective 2026-03-15: set aside, because driver cy is not on the policy; "
         + "this leaves off vehicle van",
@@ -856,7 +835,7 @@ test "a replacement that makes no sense is set aside, and the old one stays with
     with scenarios {
   with_example(() => {
     requests: List<WrittenRequest> = [
-      filing("E1", "03-15", sell()),
+      filing("E1", "03-15", sell_van()),
       replacing("E1", filing("E2", "03-15", [:remove_vehicle("bus")])),
     ]
 
@@ -872,11 +851,6 @@ test "a replacement that makes no sense is set aside, and the old one stays with
 // E1 sets the limit for May, and so overwrites the one that E2 then sets for March.
 fn overwritten_limit() -> List<WrittenRequest> {
   [filing("E1", "05-10", liability("250/500")), filing("E2", "03-15", liability("500/1000"))]
-}
-
-// Each conflict's endorsement and reason.
-fn summaries(conflicts: [Conflict]) -> List<Text> {
-  conflicts.map(conflict => "{conflict.endorsement}: {conflict.reason}")
 }
 
 test "a replacement doesn't inherit the old endorsement's overwrite" with scenarios {
@@ -936,8 +910,8 @@ test "a loan that is added and then removed is left off" with scenarios {
 test "a swap that is restored beneath a sale isn't backdated against it" with scenarios {
   with_example(() => {
     requests: List<WrittenRequest> = [
-      filing("E1", "03-15", sell() + [add_vehicle("van", "sedan", "cy")]),
-      filing("E2", "09-01", sell()),
+      filing("E1", "03-15", sell_van() + [add_vehicle("van", "sedan", "cy")]),
+      filing("E2", "09-01", sell_van()),
       filing("E3", "02-01", hire_cy("standard")),
     ]
 

@@ -1,6 +1,7 @@
 import ../ledger { Endorsement }
-import ../samples {
-  add_driver, add_vehicle, assign_driver, endorsement, ledger_after, reclassify_vehicle,
+import ../tests/samples {
+  add_driver, add_vehicle, assign_driver, buy_van, endorsement, ledger_after, reclassify_vehicle,
+  sell_van,
 }
 
 fn statement_after(received: [Endorsement]) -> Text { render(Report.of(ledger_after(received))) }
@@ -25,8 +26,8 @@ test "each endorsement that an adjustment sets aside or restores is named" {
   text = statement_after([
     endorsement("class", "05-01", [reclassify_vehicle("van", "cargo")]),
     endorsement("driver", "06-01", [assign_driver("van", "ann")]),
-    endorsement("sale", "03-01", [:remove_vehicle("van")]),
-    endorsement("back", "04-01", [add_vehicle("van", "cargo", "ann")]),
+    endorsement("sale", "03-01", sell_van()),
+    endorsement("back", "04-01", buy_van()),
   ])
 
   expect text.contains("    class is set aside\n    driver is set aside\n")

@@ -1,11 +1,11 @@
 // Compares the ledger with a model that starts again from the original policy each time, and prices
 // one day at a time. The model calls nothing of the library's.
 import time { Date }
-import ./conflicts { Conflict }
-import ./ledger { Adjustment, Endorsement, Ledger, Policy }
-import ./period { Period }
-import ./policy { Change, Version }
-import ./rating { Money }
+import ../conflicts { Conflict }
+import ../ledger { Adjustment, Endorsement, Ledger, Policy }
+import ../period { Period }
+import ../policy { Change, Version }
+import ../rating { Money }
 import ./samples
 
 // There are few days and names, so that endorsements often meet. In a term with an even number of
@@ -504,8 +504,7 @@ fn Trial.resend(edit self, target: Int, draft: Draft?) {
   if @decided.has(target) or again != Endorsement { ..@endorsement(first), id } {
     expect @book.endorse(again) fails
   } else {
-    expect @book.endorse(again)
-      == Adjustment { endorsement: id, amount: 0, repricings: [], set_aside: [], restored: [] }
+    expect @book.endorse(again) == samples.zero_adjustment(id)
   }
 }
 
