@@ -1,6 +1,11 @@
 // These tests run the real main on a simulated machine.
 import server/scenarios { CommandResult, run_command, start_command, write_file }
 import ../policy { Change }
+import ../tests/example {
+  accepting, example_history, example_ledger, example_requests, example_tables, filing,
+  overwritten_limit, printed_conflicts, printed_report, refused, replacing, run_edited,
+  run_with_more, withdrawing, write_history,
+}
 import ../tests/samples {
   add_coverage, add_driver, add_vehicle, assign_driver, buy_truck, buy_van, endorsement,
   give_bob_the_van, hire_cy, liability, reclassify_driver, reclassify_vehicle, sell_van, summaries,
@@ -8,26 +13,16 @@ import ../tests/samples {
 }
 import ./history { WrittenRequest }
 
-const example_tables: [u8] = embed "../../example/tables.json"
-const example_history: [u8] = embed "../../example/van.json"
 const example_statement: [u8] = embed "../../example/van.txt"
 
-fn with_example(scene: fn()) {
+// Runs the scene on a simulated machine that has the command, and the example's files as "tables"
+// and "history".
+pub fn with_example(scene: fn()) {
   scenarios.run(main, autostart: false, () => {
     write_file("tables", example_tables)
     write_file("history", example_history)
     scene()
   })
-}
-
-// Runs the example with one piece of its history replaced.
-fn run_edited(from: Str, to: Str) -> CommandResult {
-  write_file("edited", example_history.replace(from, to))
-  run_command("tables edited")
-}
-
-fn refused(message: Str) -> CommandResult {
-  CommandResult { exit_code: 2, stderr: "backdate: {message}\n" }
 }
 
 test "the example's JSON report, with a conflict, exits with 1" with scenarios {
@@ -53,31 +48,11 @@ test "the example's statement" with scenarios {
   })
 }
 
-// The example's policy, with other endorsements.
-fn write_history(endorsements: [Endorsement]) { write_requests(endorsements.map(written)) }
-
-fn write_requests(endorsements: [WrittenRequest]) {
-  example = json.decode_strict<WrittenHistory>(example_history)
-  write_file("history", json.encode(WrittenHistory { ..example, endorsements }))
-}
-
-fn written(filed: Endorsement) -> WrittenRequest {
-  WrittenRequest { id: filed.id, effective: filed.effective, changes: filed.changes }
-}
-
-// Returns the lines of the statement's last section.
-fn printed_conflicts() -> List<Text> {
-  run = run_command("tables history")
-  expect run.exit_code == 1 and run.stderr == ""
-  section = run.stdout.cut_text("\nConflicts\n").1 else panic("it has no such section")
-  section.lines().map(line => Text(line.trim()))
-}
-
 test "an overwrite alone is printed, and exits with 1" with scenarios {
   with_example(() => {
     write_history([
-      endorsement("may", "05-01", liability("250/500")),
-      endorsement("march", "03-01", liability("500/1000")),
+      filing("may", "05-01", liability("250/500")),
+      filing("march", "03-01", liability("500/1000")),
     ])
 
     expect printed_conflicts() == [
@@ -97,15 +72,15 @@ test "an overwrite alone is printed, and exits with 1" with scenarios {
 test "every kind of conflict reaches the underwriter, in date order" with scenarios {
   with_example(() => {
     write_history([
-      endorsement("E1", "08-01", [:remove_coverage("collision")]),
-      endorsement("E2", "07-01", [:remove_driver("ann")]),
-      endorsement("E3", "06-01", [
+      filing("E1", "08-01", [:remove_coverage("collision")]),
+      filing("E2", "07-01", [:remove_driver("ann")]),
+      filing("E3", "06-01", [
         reclassify_vehicle("van", "cargo"),
         assign_driver("van", "ann"),
         reclassify_driver("bob", "young"),
       ]),
-      endorsement("E4", "05-01", [add_driver("bob", "young")]),
-      endorsement("E5", "03-01", [
+      filing("E4", "05-01", [add_driver("bob", "young")]),
+      filing("E5", "03-01", [
         reclassify_vehicle("van", "sedan"),
         assign_driver("van", "bob"),
         reclassify_driver("bob", "standard"),
@@ -129,12 +104,6 @@ test "every kind of conflict reaches the underwriter, in date order" with scenar
   })
 }
 
-fn printed_report(exit_code: Int) -> Report {
-  run = run_command("--json tables history")
-  expect run.exit_code == exit_code and run.stderr == ""
-  json.decode_strict<Report>(run.stdout)
-}
-
 fn reused(item: Str, backdated: Str, added_by: Str) -> Text {
   "applied, but it refers to {item}, which backdated {backdated} removed "
     + "and {added_by} then added again"
@@ -142,7 +111,7 @@ fn reused(item: Str, backdated: Str, added_by: Str) -> Text {
 
 test "a sale that now removes the van's replacement is flagged" with scenarios {
   with_example(() => {
-    write_history([endorsement("E1", "05-10", sell_van()), endorsement("E2", "03-15", swap_van())])
+    write_history([filing("E1", "05-10", sell_van()), filing("E2", "03-15", swap_van())])
     printed = printed_report(exit_code: 1)
     expect printed.adjustments.map(adjustment => adjustment.amount) == [-465.53, 0]
     expect printed.price == 734.47
@@ -158,7 +127,7 @@ test "a sale that now removes the van's replacement is flagged" with scenarios {
 
 test "a sale that was written knowing of the swap is no conflict" with scenarios {
   with_example(() => {
-    write_history([endorsement("E1", "03-15", swap_van()), endorsement("E2", "05-10", sell_van())])
+    write_history([filing("E1", "03-15", swap_van()), filing("E2", "05-10", sell_van())])
     printed = printed_report(exit_code: 0)
     expect printed.price == 734.47 and printed.conflicts.is_empty()
   })
@@ -167,9 +136,9 @@ test "a sale that was written knowing of the swap is no conflict" with scenarios
 test "an endorsement that is restored by putting the van back is flagged" with scenarios {
   with_example(() => {
     write_history([
-      endorsement("E1", "05-10", give_bob_the_van()),
-      endorsement("E2", "03-15", sell_van()),
-      endorsement("E3", "03-15", buy_van()),
+      filing("E1", "05-10", give_bob_the_van()),
+      filing("E2", "03-15", sell_van()),
+      filing("E3", "03-15", buy_van()),
     ])
 
     printed = printed_report(exit_code: 1)
@@ -188,8 +157,8 @@ test "an assignment's vehicle is flagged, then its driver, then its overwrite" w
   with_example(() => {
     swap_bob: List<Change> = [:remove_driver("bob"), add_driver("bob", "standard")]
     write_history([
-      endorsement("E1", "05-10", give_bob_the_van()),
-      endorsement("E2", "03-15", swap_bob + swap_van()),
+      filing("E1", "05-10", give_bob_the_van()),
+      filing("E2", "03-15", swap_bob + swap_van()),
     ])
 
     printed = printed_report(exit_code: 1)
@@ -209,9 +178,9 @@ test "an assignment's vehicle is flagged, then its driver, then its overwrite" w
 test "a reused id is listed once, with the backdated removal that applies last" with scenarios {
   with_example(() => {
     write_history([
-      endorsement("E1", "05-10", give_bob_the_van() + sell_van()),
-      endorsement("E2", "04-01", swap_van()),
-      endorsement("E3", "03-15", swap_van()),
+      filing("E1", "05-10", give_bob_the_van() + sell_van()),
+      filing("E2", "04-01", swap_van()),
+      filing("E3", "03-15", swap_van()),
     ])
 
     expect printed_report(exit_code: 1).price == 734.47
@@ -225,8 +194,8 @@ test "a reused id is listed once, with the backdated removal that applies last" 
 test "a swap that is set aside removes nothing" with scenarios {
   with_example(() => {
     write_history([
-      endorsement("E1", "05-10", sell_van()),
-      endorsement("E2", "03-15", swap_van() + [:remove_vehicle("bus")]),
+      filing("E1", "05-10", sell_van()),
+      filing("E2", "03-15", swap_van() + [:remove_vehicle("bus")]),
     ])
 
     expect printed_report(exit_code: 1).price == 734.47
@@ -240,8 +209,8 @@ test "a swap that is set aside removes nothing" with scenarios {
 test "an endorsement isn't flagged for a van that it added itself" with scenarios {
   with_example(() => {
     write_history([
-      endorsement("E1", "05-10", buy_van() + give_bob_the_van()),
-      endorsement("E2", "03-15", sell_van()),
+      filing("E1", "05-10", buy_van() + give_bob_the_van()),
+      filing("E2", "03-15", sell_van()),
     ])
 
     printed = printed_report(exit_code: 0)
@@ -255,8 +224,8 @@ test "a coverage that is removed and added again is the same coverage" with scen
   with_example(() => {
     drop = Change.remove_coverage("liability")
     write_history([
-      endorsement("E1", "05-10", [drop]),
-      endorsement("E2", "03-15", [drop, add_coverage("liability", "100/300")]),
+      filing("E1", "05-10", [drop]),
+      filing("E2", "03-15", [drop, add_coverage("liability", "100/300")]),
     ])
 
     printed = printed_report(exit_code: 0)
@@ -355,9 +324,6 @@ test "damaged input is refused, or else balances" (position: u16, byte: u8) with
     }
   })
 }
-
-// Runs the example with more after its three endorsements.
-fn run_with_more(more: Str) -> CommandResult { run_edited(`"van"}]}`, `"van"}]}, ` + more) }
 
 test "withdrawing the endorsement that is set aside settles the example" with scenarios {
   with_example(() => {
@@ -460,34 +426,10 @@ test "a field that is missing or null is refused" with scenarios {
   })
 }
 
-fn filing(id: Str, month_and_day: Str, changes: [Change]) -> WrittenRequest {
-  written(endorsement(id, month_and_day, changes))
-}
-
-fn withdrawing(id: Str, target: Str) -> WrittenRequest {
-  WrittenRequest { id, withdraws: target, note: "n" }
-}
-
-fn accepting(id: Str, target: Str) -> WrittenRequest {
-  WrittenRequest { id, accepts: target, note: "n" }
-}
-
-fn replacing(target: Str, replacement: WrittenRequest) -> WrittenRequest {
-  WrittenRequest { ..replacement, replaces: target, note: "n" }
-}
-
-fn example_requests() -> List<WrittenRequest> {
-  json.decode_strict<WrittenHistory>(example_history).endorsements
-}
-
-fn report_after(requests: [WrittenRequest], exit_code: Int) -> Report {
-  write_requests(requests)
-  printed_report(exit_code)
-}
-
 test "withdrawing the sale restores what it set aside" with scenarios {
   with_example(() => {
-    printed = report_after(example_requests() + [withdrawing("S1", "E3")], exit_code: 0)
+    write_history(example_requests() + [withdrawing("S1", "E3")])
+    printed = printed_report(exit_code: 0)
     expect printed.adjustments.map(adjustment => adjustment.amount)
       == [226.03, 349.15, -1060.77, 1060.77]
     expect printed.adjustments[3].restored == ["E2"] and printed.price == 1775.18
@@ -500,34 +442,34 @@ test "withdrawing the sale restores what it set aside" with scenarios {
 test "the sale is replaced by one in June, which is then withdrawn" with scenarios {
   with_example(() => {
     requests = example_requests() + [replacing("E3", filing("E4", "06-01", sell_van()))]
-    replaced = report_after(requests, exit_code: 0)
+    write_history(requests)
+    replaced = printed_report(exit_code: 0)
     expect replaced.adjustments.size == 4 and replaced.adjustments[3].amount == 216.49
     expect replaced.adjustments[3].restored == ["E2"] and replaced.price == 930.90
 
-    withdrawn = report_after(requests + [withdrawing("S1", "E4")], exit_code: 0)
+    write_history(requests + [withdrawing("S1", "E4")])
+    withdrawn = printed_report(exit_code: 0)
     expect withdrawn.adjustments[4].amount == 844.28 and withdrawn.price == 1775.18
   })
 }
 
 test "an accepted conflict that goes away is still accepted when it returns" with scenarios {
   with_example(() => {
-    var requests: List<WrittenRequest> = [
-      filing("E1", "05-10", liability("250/500")),
-      filing("E2", "03-15", liability("500/1000")),
-      accepting("S1", "E1"),
-    ]
-
-    expect report_after(requests, exit_code: 0).price == 1476.82
+    var requests = overwritten_limit() + [accepting("S1", "E1")]
+    write_history(requests)
+    expect printed_report(exit_code: 0).price == 1476.82
 
     requests.push(filing("E3", "04-01", liability("100/300")))
-    expect report_after(requests, exit_code: 1).price == 1419.12
+    write_history(requests)
+    expect printed_report(exit_code: 1).price == 1419.12
     expect printed_conflicts() == [
       "E1, effective 2026-05-10: applied, but it sets the liability limit to 250/500 "
         + "where backdated E3 set it to 100/300",
     ]
 
     requests.push(withdrawing("S2", "E3"))
-    expect report_after(requests, exit_code: 0).adjustments[4].amount == 57.70
+    write_history(requests)
+    expect printed_report(exit_code: 0).adjustments[4].amount == 57.70
   })
 }
 
@@ -537,7 +479,8 @@ test "a truck that a swap leaves off is shown, and is added by a replacement" wi
       filing("E1", "05-10", sell_van() + buy_truck()),
       filing("E2", "03-15", sell_van()),
     ]
-    before = report_after(requests, exit_code: 1)
+    write_history(requests)
+    before = printed_report(exit_code: 1)
     expect before.price == 624
     expect json.encode(before.conflicts[0].left_off) == `[{"vehicle":"truck"}]`
     expect printed_conflicts() == [
@@ -546,7 +489,8 @@ test "a truck that a swap leaves off is shown, and is added by a replacement" wi
     ]
 
     requests.push(replacing("E1", filing("E3", "05-10", buy_truck())))
-    after = report_after(requests, exit_code: 0)
+    write_history(requests)
+    after = printed_report(exit_code: 0)
     expect after.adjustments[2].amount == 465.53 and after.price == 1089.53
     expect after.decisions[0].conflicts == before.conflicts
   })
@@ -554,13 +498,13 @@ test "a truck that a swap leaves off is shown, and is added by a replacement" wi
 
 test "withdrawing a purchase sets aside what depends on it" with scenarios {
   with_example(() => {
-    requests: List<WrittenRequest> = [
+    write_history([
       filing("E1", "04-01", buy_truck()),
       filing("E2", "05-10", [assign_driver("truck", "bob")]),
       withdrawing("S1", "E1"),
-    ]
+    ])
 
-    printed = report_after(requests, exit_code: 1)
+    printed = printed_report(exit_code: 1)
     expect printed.adjustments[2].amount == -821.79 and printed.adjustments[2].set_aside == ["E2"]
     expect printed.timeline.map(stretch => stretch.price) == [1200]
     expect printed_conflicts()
@@ -570,13 +514,13 @@ test "withdrawing a purchase sets aside what depends on it" with scenarios {
 
 test "one acceptance settles a reused id and an overwrite" with scenarios {
   with_example(() => {
-    requests: List<WrittenRequest> = [
+    write_history([
       filing("E1", "05-10", give_bob_the_van()),
       filing("E2", "03-15", swap_van()),
       accepting("S1", "E1"),
-    ]
+    ])
 
-    printed = report_after(requests, exit_code: 0)
+    printed = printed_report(exit_code: 0)
     expect printed.price == 1479.32
     expect printed.decisions[0].conflicts.map(conflict => "{conflict.reason}") == [
       reused("vehicle van", "E2", "E2"),
@@ -586,21 +530,15 @@ test "one acceptance settles a reused id and an overwrite" with scenarios {
 }
 
 test "a decision that is refused after the example leaves its ledger as it was" {
-  example = History.of(json.decode_strict<WrittenHistory>(example_history))
-  var book = replay(json.decode_strict<Tables>(example_tables), example)
-  next_year = Endorsement { id: "E4", effective: example.policy.term.end, changes: sell_van() }
-  refusals: List<Request> = [
-    :accept("S1", "E2", "n"),
-    :accept("S1", "E1", "n"),
-    :withdraw("S1", "E9", "n"),
-    :withdraw("E1", "E2", "n"),
-    :withdraw("S1", "E2", ""),
-    :replace("E3", next_year, "n"),
-  ]
-
-  before = copy book
-  for request in refusals { expect submit(edit book, request) fails }
-  expect book == before
+  var book = example_ledger()
+  next_year = Endorsement { id: "E4", effective: book.timeline.term.end, changes: sell_van() }
+  expect book.accept("S1", "E2", "n") fails :not_in_force("E2")
+  expect book.accept("S1", "E1", "n") fails :no_open_conflict("E1")
+  expect book.withdraw("S1", "E9", "n") fails :unknown_endorsement("E9")
+  expect book.withdraw("E1", "E2", "n") fails :duplicate_id
+  expect book.withdraw("S1", "E2", "") fails :no_note
+  expect book.replace("E3", next_year, "n") fails :outside_term(_)
+  expect book == example_ledger()
 
   _ = book.withdraw("S1", "E2", "n")
   settled = copy book
@@ -613,14 +551,10 @@ test "a repeat leaves the example's statement and JSON exactly as they were" wit
     command = each("tables history", "--json tables history")
     without = run_command(command)
     again = example_requests()[each(0..3)]
-    expect report_after(example_requests() + [again], exit_code: 1).adjustments.size == 3
+    write_history(example_requests() + [again])
+    expect printed_report(exit_code: 1).adjustments.size == 3
     expect run_command(command) == without
   })
-}
-
-fn example_ledger() -> Ledger {
-  example = History.of(json.decode_strict<WrittenHistory>(example_history))
-  replay(json.decode_strict<Tables>(example_tables), example)
 }
 
 test "a repeat after the example returns 0.00, and leaves its ledger as it was" {
@@ -638,11 +572,12 @@ test "a repeat after the example returns 0.00, and leaves its ledger as it was" 
 test "a purchase sent three times is billed once, but another id is no repeat" with scenarios {
   with_example(() => {
     thrice = List.filled(3, filing("E1", "04-01", buy_truck()))
-    printed = report_after(thrice, exit_code: 0)
+    write_history(thrice)
+    printed = printed_report(exit_code: 0)
     expect printed.adjustments.map(adjustment => adjustment.amount) == [542.47]
     expect printed.price == 1742.47
 
-    write_requests(thrice + [filing("E2", "04-01", buy_truck())])
+    write_history(thrice + [filing("E2", "04-01", buy_truck())])
     expect printed_conflicts()
       == ["E2, effective 2026-04-01: set aside, because vehicle truck is already on the policy"]
   })
@@ -650,15 +585,17 @@ test "a purchase sent three times is billed once, but another id is no repeat" w
 
 test "a repeat neither settles an overwrite nor reopens it" with scenarios {
   with_example(() => {
-    may = filing("E1", "05-10", liability("250/500"))
-    requests: List<WrittenRequest> = [may, filing("E2", "03-15", liability("500/1000")), may]
-    expect report_after(requests, exit_code: 1).price == 1476.82
+    may = overwritten_limit()[0]
+    requests = overwritten_limit() + [may]
+    write_history(requests)
+    expect printed_report(exit_code: 1).price == 1476.82
     expect printed_conflicts() == [
       "E1, effective 2026-05-10: applied, but it sets the liability limit to 250/500 "
         + "where backdated E2 set it to 500/1000",
     ]
 
-    expect report_after(requests + [accepting("S1", "E1"), may], exit_code: 0).price == 1476.82
+    write_history(requests + [accepting("S1", "E1"), may])
+    expect printed_report(exit_code: 0).price == 1476.82
   })
 }
 
@@ -666,7 +603,8 @@ test "a repeat doesn't undo a correction of the same date" with scenarios {
   with_example(() => {
     first = filing("E1", "05-10", liability("250/500"))
     correction = filing("E2", "05-10", liability("500/1000"))
-    printed = report_after([first, correction, first], exit_code: 0)
+    write_history([first, correction, first])
+    printed = printed_report(exit_code: 0)
     expect printed.timeline.map(stretch => "{stretch.period.start} {stretch.coverages[0].limit}")
       == ["2026-01-01 100/300", "2026-05-10 500/1000"]
     expect printed.price == 1549.15
@@ -676,11 +614,13 @@ test "a repeat doesn't undo a correction of the same date" with scenarios {
 test "a repeat doesn't bring back a sale that was withdrawn or replaced" with scenarios {
   with_example(() => {
     sale = filing("E3", "03-15", sell_van())
-    withdrawn = report_after(example_requests() + [withdrawing("S1", "E3"), sale], exit_code: 0)
+    write_history(example_requests() + [withdrawing("S1", "E3"), sale])
+    withdrawn = printed_report(exit_code: 0)
     expect withdrawn.adjustments.size == 4 and withdrawn.price == 1775.18
 
     june = replacing("E3", filing("E4", "06-01", sell_van()))
-    replaced = report_after(example_requests() + [june, sale], exit_code: 0)
+    write_history(example_requests() + [june, sale])
+    replaced = printed_report(exit_code: 0)
     expect replaced.adjustments.size == 4 and replaced.price == 930.90
   })
 }
@@ -703,14 +643,14 @@ test "nothing with a decision's id is a repeat" with scenarios {
       (replacing("E3", june), june, "endorsement E4: an earlier endorsement has the same id"),
     )
 
-    write_requests(example_requests() + [decision, next])
+    write_history(example_requests() + [decision, next])
     expect run_command("tables history") == refused(message)
   })
 }
 
 test "a purchase under the sale's id stops the run, and isn't silently dropped" with scenarios {
   with_example(() => {
-    write_requests(example_requests() + [filing("E3", "06-01", buy_truck())])
+    write_history(example_requests() + [filing("E3", "06-01", buy_truck())])
     expect run_command("tables history")
       == refused("endorsement E3: an earlier endorsement has the same id")
   })
@@ -732,12 +672,14 @@ test "correcting a new driver's class keeps the truck that was added that day" w
       replacing("E1", filing("E3", "06-01", hire_cy("young"))),
     ]
 
-    young = report_after(requests, exit_code: 0)
+    write_history(requests)
+    young = printed_report(exit_code: 0)
     expect young.adjustments[2].amount == 253.28 and young.adjustments[2].set_aside.is_empty()
     expect young.price == 1875.42
 
     requests.push(replacing("E3", filing("E4", "06-01", hire_cy("standard"))))
-    standard = report_after(requests, exit_code: 0)
+    write_history(requests)
+    standard = printed_report(exit_code: 0)
     expect standard.adjustments[3].amount == -253.28
     expect standard.timeline[1].vehicles.map(vehicle => vehicle.id) == ["car", "truck", "van"]
   })
@@ -752,7 +694,8 @@ test "correcting a truck's class keeps that day's later limit, and flags it" wit
       replacing("E1", filing("E3", "03-15", liability("250/500") + [sedan])),
     ]
 
-    printed = report_after(requests, exit_code: 1)
+    write_history(requests)
+    printed = printed_report(exit_code: 1)
     expect printed.adjustments[2].amount == -278.40 and printed.price == 2188.80
     expect printed.timeline[1].coverages[0].limit == "500/1000"
     expect printed_conflicts() == [
@@ -760,19 +703,20 @@ test "correcting a truck's class keeps that day's later limit, and flags it" wit
         + "where backdated E3 set it to 250/500",
     ]
 
-    expect report_after(requests + [accepting("S1", "E2")], exit_code: 0).price == 2188.80
+    write_history(requests + [accepting("S1", "E2")])
+    expect printed_report(exit_code: 0).price == 2188.80
   })
 }
 
 test "a replacement with a new date goes last on that date" with scenarios {
   with_example(() => {
-    requests: List<WrittenRequest> = [
+    write_history([
       filing("E1", "04-01", liability("250/500")),
       filing("E2", "03-15", liability("500/1000")),
       replacing("E1", filing("E3", "03-15", liability("250/500"))),
-    ]
+    ])
 
-    expect report_after(requests, exit_code: 0).price == 1440
+    expect printed_report(exit_code: 0).price == 1440
   })
 }
 
@@ -785,9 +729,11 @@ test "an accepted reused id is open again when another vehicle takes that id" wi
       accepting("S1", "E1"),
     ]
 
-    accepted = report_after(requests, exit_code: 0).decisions[0].conflicts
+    write_history(requests)
+    accepted = printed_report(exit_code: 0).decisions[0].conflicts
     requests.push(replacing("E3", filing("E4", "04-01", [add_vehicle("van", "sedan", "ann")])))
-    printed = report_after(requests, exit_code: 1)
+    write_history(requests)
+    printed = printed_report(exit_code: 1)
     expect printed.price == 675.29
     expect json.encode(accepted.map(conflict => conflict.reason))
       == `[{"reused_id":{"item":{"vehicle":"van"},"backdated":"E2","added_by":"E3"}}]`
@@ -802,7 +748,7 @@ test "an accepted reused id is open again when another vehicle takes that id" wi
 
 test "a swap that is set aside leaves off its new van, though it has the old id" with scenarios {
   with_example(() => {
-    write_history([endorsement("E1", "03-15", sell_van() + [add_vehicle("van", "sedan", "cy")])])
+    write_history([filing("E1", "03-15", sell_van() + [add_vehicle("van", "sedan", "cy")])])
     expect printed_conflicts() == [
       "E1, effective 2026-03-15: set aside, because driver cy is not on the policy; "
         + "this leaves off vehicle van",
@@ -818,7 +764,8 @@ test "a coverage that is removed and added again isn't left off" with scenarios 
       :remove_vehicle("bus"),
     ]
 
-    printed = report_after([filing("E1", "03-15", changes)], exit_code: 1)
+    write_history([filing("E1", "03-15", changes)])
+    printed = printed_report(exit_code: 1)
     expect printed.conflicts[0].left_off.is_empty()
   })
 }
@@ -826,7 +773,8 @@ test "a coverage that is removed and added again isn't left off" with scenarios 
 test "a note of just one space isn't empty" with scenarios {
   with_example(() => {
     withdrawal = WrittenRequest { ..withdrawing("S1", "E1"), note: " " }
-    printed = report_after([filing("E1", "04-01", buy_truck()), withdrawal], exit_code: 0)
+    write_history([filing("E1", "04-01", buy_truck()), withdrawal])
+    printed = printed_report(exit_code: 0)
     expect printed.adjustments[1].amount == -542.47 and printed.price == 1200
   })
 }
@@ -834,12 +782,12 @@ test "a note of just one space isn't empty" with scenarios {
 test "a replacement that makes no sense is set aside, and the old one stays withdrawn"
     with scenarios {
   with_example(() => {
-    requests: List<WrittenRequest> = [
+    write_history([
       filing("E1", "03-15", sell_van()),
       replacing("E1", filing("E2", "03-15", [:remove_vehicle("bus")])),
-    ]
+    ])
 
-    printed = report_after(requests, exit_code: 1)
+    printed = printed_report(exit_code: 1)
     expect printed.adjustments[1].amount == 576 and printed.price == 1200
     expect printed.adjustments[1].set_aside == ["E2"] and printed.adjustments[1].restored.is_empty()
     expect printed.timeline.all(stretch => stretch.vehicles.any(vehicle => vehicle.id == "van"))
@@ -848,15 +796,11 @@ test "a replacement that makes no sense is set aside, and the old one stays with
   })
 }
 
-// E1 sets the limit for May, and so overwrites the one that E2 then sets for March.
-fn overwritten_limit() -> List<WrittenRequest> {
-  [filing("E1", "05-10", liability("250/500")), filing("E2", "03-15", liability("500/1000"))]
-}
-
 test "a replacement doesn't inherit the old endorsement's overwrite" with scenarios {
   with_example(() => {
     same = replacing("E1", filing("E3", "05-10", liability("250/500")))
-    printed = report_after(overwritten_limit() + [same], exit_code: 0)
+    write_history(overwritten_limit() + [same])
+    printed = printed_report(exit_code: 0)
     expect printed.adjustments[2].amount == 0 and printed.price == 1476.82
     expect printed.conflicts.is_empty()
     expect summaries(printed.decisions[0].conflicts) == [
@@ -870,7 +814,8 @@ test "an accepted overwrite is open again when the backdated endorsement is repl
     with scenarios {
   with_example(() => {
     same = replacing("E2", filing("E3", "03-15", liability("500/1000")))
-    printed = report_after(overwritten_limit() + [accepting("S1", "E1"), same], exit_code: 1)
+    write_history(overwritten_limit() + [accepting("S1", "E1"), same])
+    printed = printed_report(exit_code: 1)
     expect printed.adjustments[3].amount == 0 and printed.price == 1476.82
     expect printed_conflicts() == [
       "E1, effective 2026-05-10: applied, but it sets the liability limit to 250/500 "
@@ -883,7 +828,8 @@ test "an accepted endorsement can be withdrawn, and the acceptance keeps its rec
     with scenarios {
   with_example(() => {
     requests = overwritten_limit() + [accepting("S1", "E1"), withdrawing("S2", "E1")]
-    printed = report_after(requests, exit_code: 0)
+    write_history(requests)
+    printed = printed_report(exit_code: 0)
     expect printed.adjustments[3].amount == 155.18 and printed.price == 1632
     expect summaries(printed.decisions[0].conflicts) == [
       "E1: applied, but it sets the liability limit to 250/500 "
@@ -897,7 +843,8 @@ test "an accepted endorsement can be withdrawn, and the acceptance keeps its rec
 test "a loan that is added and then removed is left off" with scenarios {
   with_example(() => {
     loan = [add_vehicle("loan", "cargo", "ann"), Change.remove_vehicle("loan")]
-    printed = report_after([filing("E1", "06-01", loan + [:remove_vehicle("bus")])], exit_code: 1)
+    write_history([filing("E1", "06-01", loan + [:remove_vehicle("bus")])])
+    printed = printed_report(exit_code: 1)
     expect printed.price == 1200
     expect printed_conflicts() == [
       "E1, effective 2026-06-01: set aside, because vehicle bus is not on the policy; "
@@ -909,13 +856,13 @@ test "a loan that is added and then removed is left off" with scenarios {
 // This is the limit on shared ids that README.md tells of.
 test "a swap that is restored beneath a sale isn't backdated against it" with scenarios {
   with_example(() => {
-    requests: List<WrittenRequest> = [
+    write_history([
       filing("E1", "03-15", sell_van() + [add_vehicle("van", "sedan", "cy")]),
       filing("E2", "09-01", sell_van()),
       filing("E3", "02-01", hire_cy("standard")),
-    ]
+    ])
 
-    printed = report_after(requests, exit_code: 0)
+    printed = printed_report(exit_code: 0)
     expect printed.adjustments.map(adjustment => adjustment.amount) == [0, -240.66, -111.78]
     expect printed.adjustments[2].restored == ["E1"]
     expect printed.price == 847.56 and printed.conflicts.is_empty()
