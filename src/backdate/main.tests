@@ -3,7 +3,7 @@ import server/scenarios { CommandResult, run_command, start_command, write_file 
 import ../policy { Change }
 import ../tests/example {
   accepting, example_history, example_ledger, example_requests, example_tables, filing,
-  overwritten_limit, printed_conflicts, printed_report, refused, replacing, run_edited,
+  overwritten_limit, printed_conflicts, printed_report, refused, replacing, reused, run_edited,
   run_with_more, withdrawing, write_history,
 }
 import ../tests/samples {
@@ -48,27 +48,6 @@ test "the example's statement" with scenarios {
   })
 }
 
-test "an overwrite alone is printed, and exits with 1" with scenarios {
-  with_example(() => {
-    write_history([
-      filing("may", "05-01", liability("250/500")),
-      filing("march", "03-01", liability("500/1000")),
-    ])
-
-    expect printed_conflicts() == [
-      "may, effective 2026-05-01: applied, but it sets the liability limit to 250/500 "
-        + "where backdated march set it to 500/1000",
-    ]
-
-    run = run_command("--json tables history")
-    expect run.exit_code == 1
-    expect json.encode(json.decode_strict<Report>(run.stdout).conflicts)
-      == `[{"endorsement":"may","effective":"2026-05-01","reason":{"overwrites":{"field":`
-        + `{"limit":"liability"},"value":"250/500","backdated":"march",`
-        + `"backdated_value":"500/1000"}},"left_off":[]}]`
-  })
-}
-
 test "every kind of conflict reaches the underwriter, in date order" with scenarios {
   with_example(() => {
     write_history([
@@ -101,135 +80,6 @@ test "every kind of conflict reaches the underwriter, in date order" with scenar
     printed = json.decode_strict<Report>(run_command("--json tables history").stdout)
     expect printed.conflicts.map(conflict => conflict.endorsement)
       == ["E4", "E3", "E3", "E3", "E2", "E1"]
-  })
-}
-
-fn reused(item: Str, backdated: Str, added_by: Str) -> Text {
-  "applied, but it refers to {item}, which backdated {backdated} removed "
-    + "and {added_by} then added again"
-}
-
-test "a sale that now removes the van's replacement is flagged" with scenarios {
-  with_example(() => {
-    write_history([filing("E1", "05-10", sell_van()), filing("E2", "03-15", swap_van())])
-    printed = printed_report(exit_code: 1)
-    expect printed.adjustments.map(adjustment => adjustment.amount) == [-465.53, 0]
-    expect printed.price == 734.47
-    expect json.encode(printed.conflicts)
-      == `[{"endorsement":"E1","effective":"2026-05-10","reason":`
-        + `{"reused_id":{"item":{"vehicle":"van"},"backdated":"E2","added_by":"E2"}},"left_off":[]}]`
-    expect printed_conflicts() == [
-      "E1, effective 2026-05-10: applied, but it refers to vehicle van, "
-        + "which backdated E2 removed and E2 then added again",
-    ]
-  })
-}
-
-test "a sale that was written knowing of the swap is no conflict" with scenarios {
-  with_example(() => {
-    write_history([filing("E1", "03-15", swap_van()), filing("E2", "05-10", sell_van())])
-    printed = printed_report(exit_code: 0)
-    expect printed.price == 734.47 and printed.conflicts.is_empty()
-  })
-}
-
-test "an endorsement that is restored by putting the van back is flagged" with scenarios {
-  with_example(() => {
-    write_history([
-      filing("E1", "05-10", give_bob_the_van()),
-      filing("E2", "03-15", sell_van()),
-      filing("E3", "03-15", buy_van()),
-    ])
-
-    printed = printed_report(exit_code: 1)
-    expect printed.adjustments.map(adjustment => adjustment.amount) == [279.32, -855.32, 855.32]
-    expect printed.adjustments[1].set_aside == ["E1"] and printed.adjustments[2].restored == ["E1"]
-    expect printed.price == 1479.32
-    expect printed_conflicts() == [
-      "E1, effective 2026-05-10: " + reused("vehicle van", "E2", "E3"),
-      "E1, effective 2026-05-10: applied, but it sets the driver of vehicle van to bob "
-        + "where backdated E3 set it to ann",
-    ]
-  })
-}
-
-test "an assignment's vehicle is flagged, then its driver, then its overwrite" with scenarios {
-  with_example(() => {
-    swap_bob: List<Change> = [:remove_driver("bob"), add_driver("bob", "standard")]
-    write_history([
-      filing("E1", "05-10", give_bob_the_van()),
-      filing("E2", "03-15", swap_bob + swap_van()),
-    ])
-
-    printed = printed_report(exit_code: 1)
-    expect printed.price == 1200
-    expect printed_conflicts() == [
-      "E1, effective 2026-05-10: " + reused("vehicle van", "E2", "E2"),
-      "E1, effective 2026-05-10: " + reused("driver bob", "E2", "E2"),
-      "E1, effective 2026-05-10: applied, but it sets the driver of vehicle van to bob "
-        + "where backdated E2 set it to ann",
-    ]
-
-    expect json.encode(printed.conflicts[1].reason)
-      == `{"reused_id":{"item":{"driver":"bob"},"backdated":"E2","added_by":"E2"}}`
-  })
-}
-
-test "a reused id is listed once, with the backdated removal that applies last" with scenarios {
-  with_example(() => {
-    write_history([
-      filing("E1", "05-10", give_bob_the_van() + sell_van()),
-      filing("E2", "04-01", swap_van()),
-      filing("E3", "03-15", swap_van()),
-    ])
-
-    expect printed_report(exit_code: 1).price == 734.47
-    expect printed_conflicts() == [
-      "E2, effective 2026-04-01: " + reused("vehicle van", "E3", "E3"),
-      "E1, effective 2026-05-10: " + reused("vehicle van", "E2", "E2"),
-    ]
-  })
-}
-
-test "a swap that is set aside removes nothing" with scenarios {
-  with_example(() => {
-    write_history([
-      filing("E1", "05-10", sell_van()),
-      filing("E2", "03-15", swap_van() + [:remove_vehicle("bus")]),
-    ])
-
-    expect printed_report(exit_code: 1).price == 734.47
-    expect printed_conflicts() == [
-      "E2, effective 2026-03-15: set aside, because vehicle bus is not on the policy; "
-        + "this leaves off vehicle van",
-    ]
-  })
-}
-
-test "an endorsement isn't flagged for a van that it added itself" with scenarios {
-  with_example(() => {
-    write_history([
-      filing("E1", "05-10", buy_van() + give_bob_the_van()),
-      filing("E2", "03-15", sell_van()),
-    ])
-
-    printed = printed_report(exit_code: 0)
-    expect printed.adjustments.map(adjustment => adjustment.amount) == [0, 168.85]
-    expect printed.adjustments[0].set_aside == ["E1"] and printed.adjustments[1].restored == ["E1"]
-    expect printed.price == 1368.85 and printed.conflicts.is_empty()
-  })
-}
-
-test "a coverage that is removed and added again is the same coverage" with scenarios {
-  with_example(() => {
-    drop = Change.remove_coverage("liability")
-    write_history([
-      filing("E1", "05-10", [drop]),
-      filing("E2", "03-15", [drop, add_coverage("liability", "100/300")]),
-    ])
-
-    printed = printed_report(exit_code: 0)
-    expect printed.price == 424.11 and printed.conflicts.is_empty()
   })
 }
 
@@ -850,21 +700,5 @@ test "a loan that is added and then removed is left off" with scenarios {
       "E1, effective 2026-06-01: set aside, because vehicle bus is not on the policy; "
         + "this leaves off vehicle loan",
     ]
-  })
-}
-
-// This is the limit on shared ids that README.md tells of.
-test "a swap that is restored beneath a sale isn't backdated against it" with scenarios {
-  with_example(() => {
-    write_history([
-      filing("E1", "03-15", sell_van() + [add_vehicle("van", "sedan", "cy")]),
-      filing("E2", "09-01", sell_van()),
-      filing("E3", "02-01", hire_cy("standard")),
-    ])
-
-    printed = printed_report(exit_code: 0)
-    expect printed.adjustments.map(adjustment => adjustment.amount) == [0, -240.66, -111.78]
-    expect printed.adjustments[2].restored == ["E1"]
-    expect printed.price == 847.56 and printed.conflicts.is_empty()
   })
 }

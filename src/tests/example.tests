@@ -59,6 +59,12 @@ pub fn printed_conflicts() -> List<Text> {
   section.lines().map(line => Text(line.trim()))
 }
 
+// How the statement words a reused id.
+pub fn reused(item: Str, backdated: Str, added_by: Str) -> Text {
+  "applied, but it refers to {item}, which backdated {backdated} removed "
+    + "and {added_by} then added again"
+}
+
 // Runs the example with one piece of its history's text replaced.
 pub fn run_edited(from: Str, to: Str) -> CommandResult {
   write_file("edited", example_history.replace(from, to))

@@ -132,3 +132,7 @@ pub fn clashes(book: Ledger) -> List<Text> {
 pub fn summaries(conflicts: [Conflict]) -> List<Text> {
   conflicts.map(conflict => "{conflict.endorsement}: {conflict.reason}")
 }
+
+pub fn conflicts_after(received: [Endorsement]) -> List<Text> {
+  summaries(ledger_after(received).conflicts())
+}
