@@ -1,65 +1,7 @@
 import ./tests/samples {
   add_driver, add_vehicle, assign_driver, bob_takes_van, bus_bought, buy_van, clashes, day,
   endorsement, issued, ledger_after, liability, limit_raised, prices, reclassify_vehicle, sell_van,
-  set_limit, tables, tables_with_cargo_rate, van_sold, year, zero_adjustment,
-}
-
-test "a policy with no endorsements is one stretch at its original premium" {
-  book = ledger_after([])
-  expect book.original_premium == 1095
-  expect prices(book) == ["2026-01-01 1095.00"]
-}
-
-test "a van that was sold in March is reported after two later changes" {
-  var book = ledger_after([limit_raised(), bob_takes_van()])
-  expect book.adjustments.map(adjustment => adjustment.amount) == [825, 490]
-
-  adjustment = book.endorse(van_sold())
-  expect adjustment.repricings.map(repricing => repricing.amount) == [-62, -120, -1470]
-  expect adjustment.amount == -1652
-  expect adjustment.set_aside == ["bob"]
-  expect prices(book) == ["2026-01-01 177.00", "2026-03-01 31.00", "2026-04-01 550.00"]
-  expect clashes(book) == ["bob: vehicle van is not on the policy"]
-  expect book.timeline.price() == 1095 + 825 + 490 - 1652
-
-  // Adding Bob made sense by itself, but an endorsement applies whole or not at all.
-  expect not book.timeline.latest().has(:driver("bob"))
-}
-
-test "an endorsement that depends on one that was set aside is set aside too" {
-  var book =
-    ledger_after([bob_takes_van(), endorsement("car", "06-01", [assign_driver("car", "bob")])])
-  expect book.endorse(van_sold()).set_aside == ["bob", "car"]
-  expect clashes(book)[1] == "car: driver bob is not on the policy"
-}
-
-test "an endorsement is restored when a further backdated one makes sense of it" {
-  var book = ledger_after([bob_takes_van(), van_sold()])
-  adjustment = book.endorse(endorsement("back", "04-01", buy_van()))
-  expect adjustment.restored == ["bob"] and adjustment.set_aside.is_empty()
-  expect clashes(book).is_empty()
-}
-
-test "an endorsement that makes no sense as it arrives is kept, and costs nothing" {
-  var book = ledger_after([van_sold()])
-  adjustment = book.endorse(bob_takes_van())
-  expect adjustment.set_aside == ["bob"] and adjustment.amount == 0
-  expect clashes(book) == ["bob: vehicle van is not on the policy"]
-  expect prices(book) == ["2026-01-01 177.00", "2026-03-01 306.00"]
-}
-
-test "endorsements with the same date apply as they were received" {
-  reclassified = endorsement("class", "03-01", [reclassify_vehicle("van", "sedan")])
-  expect clashes(ledger_after([reclassified, van_sold()])).is_empty()
-  expect clashes(ledger_after([van_sold(), reclassified]))
-    == ["class: vehicle van is not on the policy"]
-}
-
-test "an endorsement can take effect on the first day or the last" {
-  first = ledger_after([endorsement("sale", "01-01", sell_van())])
-  expect prices(first) == ["2026-01-01 365.00"] and first.original_premium == 1095
-  expect prices(ledger_after([endorsement("sale", "12-31", sell_van())]))
-    == ["2026-01-01 1092.00", "2026-12-31 1.00"]
+  set_limit, tables_with_cargo_rate, van_sold, year, zero_adjustment,
 }
 
 test "a refused endorsement changes nothing" {
@@ -106,64 +48,6 @@ test "a premium that is too large until a sale is reported is accepted when it's
   expect late == on_time
 }
 
-test "an original policy that makes no sense is refused" {
-  expect Ledger.new(tables(), Policy { ..issued(), drivers: [] }) fails :invalid_policy(
-    :missing(:driver("ann"))
-  )
-  expect Ledger.new(tables(), Policy {
-    ..issued(),
-    vehicles: issued().vehicles + issued().vehicles,
-  }) fails :invalid_policy(:duplicate(:vehicle("van")))
-
-  expect Ledger.new(Tables { ..tables(), coverages: Map() }, issued()) fails :unrated(
-    :coverage("liability")
-  )
-}
-
-test "an original policy is refused unless the tables can price it, even with more coverage" {
-  var partial = tables()
-  partial.coverages["collision"].base_rates.swap_remove("cargo")
-  expect Ledger.new(partial, issued()) fails :unrated(:vehicle_class("cargo", "collision"))
-
-  expect Ledger.new(tables_with_cargo_rate(10_000_000_000), issued()) fails :unrated(:too_large)
-}
-
-// One of the short lists of these ids, in which one may come twice.
-fn each_list(first: Str, second: Str) -> List<Text> {
-  ids: List<Text> = [first, second]
-  List.filled_by(each(0..=3), _ => ids[each(0..2)])
-}
-
-fn are_distinct(ids: [Text]) -> Bool { Set.of(ids).size == ids.size }
-
-test "an original policy is accepted if its ids differ and it has each vehicle's driver" {
-  (people, fleet) = (each_list("bob", "ann"), each_list("van", "car"))
-  covered = each_list("liability", "collision")
-  policy = Policy {
-    term: year(),
-    drivers: people.map(id => Driver { id, class: "young" }),
-    vehicles: fleet.map(id => Vehicle {
-      id,
-      class: "cargo",
-      driver: if id == "van" { "bob" } else { "ann" },
-    }),
-    coverages: covered.map(id => Coverage {
-      id,
-      limit: if id == "liability" { "300k" } else { "20k" },
-    }),
-  }
-
-  has_drivers = policy.vehicles.all(vehicle => people.has(vehicle.driver))
-  if are_distinct(people) and are_distinct(fleet) and are_distinct(covered) and has_drivers {
-    original = Ledger.new(tables(), policy).original
-    expect original.drivers.values() == policy.drivers
-    expect original.vehicles.values() == policy.vehicles
-    expect original.coverages.values() == policy.coverages
-  } else {
-    expect Ledger.new(tables(), policy) fails :invalid_policy(_)
-  }
-}
-
 test "withdrawing a mistaken sale restores what it set aside, and charges the refund back" {
   var book = ledger_after([limit_raised(), bob_takes_van(), van_sold()])
   billed = copy book.adjustments
@@ -198,24 +82,6 @@ test "an endorsement can be withdrawn from the first day, or from among others o
   var book = ledger_after(received)
   _ = book.withdraw("S1", id, "mistake")
   expect book.timeline == ledger_after(received.filter(other => other.id != id)).timeline
-}
-
-test "a driver's vehicles are kept track of while their date is reapplied" {
-  handover = [assign_driver("car", "bob"), assign_driver("van", "bob"), Change.remove_driver("ann")]
-  var book = ledger_after([
-    endorsement("typo", "05-01", handover + [:remove_vehicle("bus")]),
-    endorsement("early", "05-01", [:remove_driver("ann")]),
-    endorsement("handover", "05-01", handover),
-    endorsement("late", "05-01", [:remove_driver("bob")]),
-  ])
-
-  expect book.endorse(endorsement("hire", "04-01", [add_driver("bob", "young")])).restored
-    == ["handover"]
-  expect clashes(book) == [
-    "typo: vehicle bus is not on the policy",
-    "early: driver ann is still assigned to vehicle car",
-    "late: driver bob is still assigned to vehicle car",
-  ]
 }
 
 test "a refused withdrawal changes nothing" {

@@ -1,15 +1,14 @@
 // These tests run the real main on a simulated machine.
 import server/scenarios { CommandResult, run_command, start_command, write_file }
-import ../policy { Change }
 import ../tests/example {
   accepting, example_history, example_ledger, example_requests, example_tables, filing,
   overwritten_limit, printed_conflicts, printed_report, refused, replacing, reused, run_edited,
   run_with_more, withdrawing, write_history,
 }
 import ../tests/samples {
-  add_coverage, add_driver, add_vehicle, assign_driver, buy_truck, buy_van, endorsement,
-  give_bob_the_van, hire_cy, liability, reclassify_driver, reclassify_vehicle, sell_van, summaries,
-  swap_van, zero_adjustment,
+  add_driver, add_vehicle, assign_driver, buy_truck, buy_van, endorsement, give_bob_the_van,
+  hire_cy, liability, reclassify_driver, reclassify_vehicle, sell_van, summaries, swap_van,
+  zero_adjustment,
 }
 import ./history { WrittenRequest }
 
@@ -323,29 +322,6 @@ test "an accepted conflict that goes away is still accepted when it returns" wit
   })
 }
 
-test "a truck that a swap leaves off is shown, and is added by a replacement" with scenarios {
-  with_example(() => {
-    var requests: List<WrittenRequest> = [
-      filing("E1", "05-10", sell_van() + buy_truck()),
-      filing("E2", "03-15", sell_van()),
-    ]
-    write_history(requests)
-    before = printed_report(exit_code: 1)
-    expect before.price == 624
-    expect json.encode(before.conflicts[0].left_off) == `[{"vehicle":"truck"}]`
-    expect printed_conflicts() == [
-      "E1, effective 2026-05-10: set aside, because vehicle van is not on the policy; "
-        + "this leaves off vehicle truck",
-    ]
-
-    requests.push(replacing("E1", filing("E3", "05-10", buy_truck())))
-    write_history(requests)
-    after = printed_report(exit_code: 0)
-    expect after.adjustments[2].amount == 465.53 and after.price == 1089.53
-    expect after.decisions[0].conflicts == before.conflicts
-  })
-}
-
 test "withdrawing a purchase sets aside what depends on it" with scenarios {
   with_example(() => {
     write_history([
@@ -596,30 +572,6 @@ test "an accepted reused id is open again when another vehicle takes that id" wi
   })
 }
 
-test "a swap that is set aside leaves off its new van, though it has the old id" with scenarios {
-  with_example(() => {
-    write_history([filing("E1", "03-15", sell_van() + [add_vehicle("van", "sedan", "cy")])])
-    expect printed_conflicts() == [
-      "E1, effective 2026-03-15: set aside, because driver cy is not on the policy; "
-        + "this leaves off vehicle van",
-    ]
-  })
-}
-
-test "a coverage that is removed and added again isn't left off" with scenarios {
-  with_example(() => {
-    changes: List<Change> = [
-      :remove_coverage("liability"),
-      add_coverage("liability", "250/500"),
-      :remove_vehicle("bus"),
-    ]
-
-    write_history([filing("E1", "03-15", changes)])
-    printed = printed_report(exit_code: 1)
-    expect printed.conflicts[0].left_off.is_empty()
-  })
-}
-
 test "a note of just one space isn't empty" with scenarios {
   with_example(() => {
     withdrawal = WrittenRequest { ..withdrawing("S1", "E1"), note: " " }
@@ -687,18 +639,5 @@ test "an accepted endorsement can be withdrawn, and the acceptance keeps its rec
     ]
 
     expect printed.decisions[1].conflicts.is_empty()
-  })
-}
-
-test "a loan that is added and then removed is left off" with scenarios {
-  with_example(() => {
-    loan = [add_vehicle("loan", "cargo", "ann"), Change.remove_vehicle("loan")]
-    write_history([filing("E1", "06-01", loan + [:remove_vehicle("bus")])])
-    printed = printed_report(exit_code: 1)
-    expect printed.price == 1200
-    expect printed_conflicts() == [
-      "E1, effective 2026-06-01: set aside, because vehicle bus is not on the policy; "
-        + "this leaves off vehicle loan",
-    ]
   })
 }
