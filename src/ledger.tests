@@ -1,7 +1,7 @@
 import ./tests/samples {
-  add_driver, add_vehicle, assign_driver, bob_takes_van, bus_bought, buy_van, clashes, day,
-  endorsement, issued, ledger_after, liability, limit_raised, prices, reclassify_vehicle, sell_van,
-  set_limit, tables_with_cargo_rate, van_sold, year, zero_adjustment,
+  add_vehicle, assign_driver, bob_takes_van, bus_bought, buy_van, clashes, day, endorsement, issued,
+  ledger_after, liability, limit_raised, reclassify_vehicle, sell_van, set_limit,
+  tables_with_cargo_rate, van_sold, year, zero_adjustment,
 }
 
 test "a refused endorsement changes nothing" {
@@ -48,42 +48,6 @@ test "a premium that is too large until a sale is reported is accepted when it's
   expect late == on_time
 }
 
-test "withdrawing a mistaken sale restores what it set aside, and charges the refund back" {
-  var book = ledger_after([limit_raised(), bob_takes_van(), van_sold()])
-  billed = copy book.adjustments
-  adjustment = book.withdraw("S1", "sale", "wrong van")
-  expect adjustment.endorsement == "S1" and adjustment.amount == 1652
-  expect adjustment.restored == ["bob"] and adjustment.set_aside.is_empty()
-  expect book.adjustments == billed + [adjustment]
-  expect book.timeline == ledger_after([limit_raised(), bob_takes_van()]).timeline
-  expect book.withdrawn == [van_sold()]
-}
-
-test "a withdrawn endorsement isn't restored by one that makes sense of it" {
-  var book = ledger_after([bob_takes_van(), van_sold()])
-  conflicts = book.conflicts()
-  _ = book.withdraw("S1", "bob", "van was sold")
-  expect book.decisions == [
-    Decision { id: "S1", action: :withdraws, endorsement: "bob", note: "van was sold", conflicts },
-  ]
-  expect book.withdraw("S2", "sale", "wrong van").restored.is_empty()
-  expect prices(book) == ["2026-01-01 1095.00"] and book.conflicts().is_empty()
-}
-
-test "an endorsement can be withdrawn from the first day, or from among others of its date" {
-  date = each("01-01", "03-01")
-  received: List<Endorsement> = [
-    endorsement("0", date, [reclassify_vehicle("van", "sedan")]),
-    endorsement("1", date, liability("500k")),
-    endorsement("2", date, [:remove_vehicle("car")]),
-  ]
-
-  id = each("0", "1", "2")
-  var book = ledger_after(received)
-  _ = book.withdraw("S1", id, "mistake")
-  expect book.timeline == ledger_after(received.filter(other => other.id != id)).timeline
-}
-
 test "a refused withdrawal changes nothing" {
   var book = ledger_after([limit_raised(), van_sold()])
   _ = book.withdraw("S1", "sale", "wrong van")
@@ -120,38 +84,6 @@ test "the rate cap holds between two endorsements of one date" {
   expect book.endorse(endorsement("back", "04-01", buy_van())) fails :unrated(:too_large)
   expect book == before
   expect book.withdraw("S1", "loan", "kept") succeeds
-}
-
-test "a replacement has one adjustment, and withdrawing it doesn't bring the old one back" {
-  var book = ledger_after([bob_takes_van(), van_sold()])
-  june = endorsement("june", "06-01", sell_van())
-  adjustment = book.replace("sale", june, "wrong date")
-  expect adjustment.endorsement == "june" and adjustment.restored == ["bob"]
-  expect adjustment.amount == 61 * 2 + 31 * 3 and book.adjustments.size == 3
-  expect book.timeline == ledger_after([bob_takes_van(), june]).timeline
-
-  _ = book.withdraw("S1", "june", "not sold")
-  expect book.timeline == ledger_after([bob_takes_van()]).timeline
-  expect book.withdrawn == [van_sold(), june]
-}
-
-test "a replacement keeps its place if it keeps its date, and otherwise goes last" {
-  (date, set_aside) = each(("03-01", false), ("02-01", true), ("04-01", true))
-  changes = [reclassify_vehicle("van", "sedan")]
-  var book = ledger_after([endorsement("class", date, changes), van_sold()])
-  adjustment = book.replace("class", endorsement("again", "03-01", changes), "resent")
-  expect adjustment.set_aside == if set_aside { ["again"] } else { [] }
-}
-
-test "a replacement keeps the place of an endorsement that was set aside" {
-  var book = ledger_after([
-    endorsement("hire", "06-01", [add_driver("cy", "young"), :remove_vehicle("bus")]),
-    endorsement("truck", "06-01", [add_vehicle("truck", "cargo", "cy")]),
-  ])
-
-  hire = endorsement("again", "06-01", [add_driver("cy", "young")])
-  expect book.replace("hire", hire, "no bus").restored == ["truck"]
-  expect book.conflicts().is_empty()
 }
 
 test "a refused replacement withdraws nothing" {

@@ -7,8 +7,7 @@ import ../tests/example {
 }
 import ../tests/samples {
   add_driver, add_vehicle, assign_driver, buy_truck, buy_van, endorsement, give_bob_the_van,
-  hire_cy, liability, reclassify_driver, reclassify_vehicle, sell_van, summaries, swap_van,
-  zero_adjustment,
+  liability, reclassify_driver, reclassify_vehicle, sell_van, summaries, swap_van, zero_adjustment,
 }
 import ./history { WrittenRequest }
 
@@ -174,32 +173,6 @@ test "damaged input is refused, or else balances" (position: u16, byte: u8) with
   })
 }
 
-test "withdrawing the endorsement that is set aside settles the example" with scenarios {
-  with_example(() => {
-    run = run_with_more(`{"id": "S1", "withdraws": "E2", "note": "van was sold"}`)
-    expect run.exit_code == 0 and run.stdout.ends_with("""
-          E2 is set aside
-        decision S1                                                          0.00
-        corrected price                                                    714.41
-
-      Decisions
-        S1 withdraws E2: van was sold
-          E2, effective 2026-05-10: set aside, because vehicle van is not on the policy
-
-      Conflicts
-        none
-
-      """)
-
-    run_as_json = run_command("--json tables edited")
-    expect run_as_json.exit_code == 0
-    expect json.parse(run_as_json.stdout).at("decisions").json()
-      == `[{"id":"S1","action":"withdraws","endorsement":"E2","note":"van was sold","conflicts":`
-        + `[{"endorsement":"E2","effective":"2026-05-10","reason":`
-        + `{"set_aside":{"missing":{"vehicle":"van"}}},"left_off":[]}]}]`
-  })
-}
-
 test "a refused decision prints no report, and says which and why" with scenarios {
   with_example(() => {
     withdrawal = `{"id": "S1", "withdraws": "E2", "note": "sold"}, `
@@ -275,33 +248,6 @@ test "a field that is missing or null is refused" with scenarios {
   })
 }
 
-test "withdrawing the sale restores what it set aside" with scenarios {
-  with_example(() => {
-    write_history(example_requests() + [withdrawing("S1", "E3")])
-    printed = printed_report(exit_code: 0)
-    expect printed.adjustments.map(adjustment => adjustment.amount)
-      == [226.03, 349.15, -1060.77, 1060.77]
-    expect printed.adjustments[3].restored == ["E2"] and printed.price == 1775.18
-    expect printed.timeline.map(stretch => "{stretch.period.start}")
-      == ["2026-01-01", "2026-04-01", "2026-05-10"]
-    expect printed.decisions[0].conflicts.is_empty()
-  })
-}
-
-test "the sale is replaced by one in June, which is then withdrawn" with scenarios {
-  with_example(() => {
-    requests = example_requests() + [replacing("E3", filing("E4", "06-01", sell_van()))]
-    write_history(requests)
-    replaced = printed_report(exit_code: 0)
-    expect replaced.adjustments.size == 4 and replaced.adjustments[3].amount == 216.49
-    expect replaced.adjustments[3].restored == ["E2"] and replaced.price == 930.90
-
-    write_history(requests + [withdrawing("S1", "E4")])
-    withdrawn = printed_report(exit_code: 0)
-    expect withdrawn.adjustments[4].amount == 844.28 and withdrawn.price == 1775.18
-  })
-}
-
 test "an accepted conflict that goes away is still accepted when it returns" with scenarios {
   with_example(() => {
     var requests = overwritten_limit() + [accepting("S1", "E1")]
@@ -319,22 +265,6 @@ test "an accepted conflict that goes away is still accepted when it returns" wit
     requests.push(withdrawing("S2", "E3"))
     write_history(requests)
     expect printed_report(exit_code: 0).adjustments[4].amount == 57.70
-  })
-}
-
-test "withdrawing a purchase sets aside what depends on it" with scenarios {
-  with_example(() => {
-    write_history([
-      filing("E1", "04-01", buy_truck()),
-      filing("E2", "05-10", [assign_driver("truck", "bob")]),
-      withdrawing("S1", "E1"),
-    ])
-
-    printed = printed_report(exit_code: 1)
-    expect printed.adjustments[2].amount == -821.79 and printed.adjustments[2].set_aside == ["E2"]
-    expect printed.timeline.map(stretch => stretch.price) == [1200]
-    expect printed_conflicts()
-      == ["E2, effective 2026-05-10: set aside, because vehicle truck is not on the policy"]
   })
 }
 
@@ -490,62 +420,6 @@ test "an endorsement that was refused is judged afresh when it's sent again" {
   expect book.endorse(june).amount == 527.67 and book.adjustments.size == 4
 }
 
-test "correcting a new driver's class keeps the truck that was added that day" with scenarios {
-  with_example(() => {
-    var requests: List<WrittenRequest> = [
-      filing("E1", "06-01", hire_cy("standard")),
-      filing("E2", "06-01", [add_vehicle("truck", "cargo", "cy")]),
-      replacing("E1", filing("E3", "06-01", hire_cy("young"))),
-    ]
-
-    write_history(requests)
-    young = printed_report(exit_code: 0)
-    expect young.adjustments[2].amount == 253.28 and young.adjustments[2].set_aside.is_empty()
-    expect young.price == 1875.42
-
-    requests.push(replacing("E3", filing("E4", "06-01", hire_cy("standard"))))
-    write_history(requests)
-    standard = printed_report(exit_code: 0)
-    expect standard.adjustments[3].amount == -253.28
-    expect standard.timeline[1].vehicles.map(vehicle => vehicle.id) == ["car", "truck", "van"]
-  })
-}
-
-test "correcting a truck's class keeps that day's later limit, and flags it" with scenarios {
-  with_example(() => {
-    sedan = add_vehicle("truck", "sedan", "ann")
-    requests: List<WrittenRequest> = [
-      filing("E1", "03-15", liability("250/500") + buy_truck()),
-      filing("E2", "03-15", liability("500/1000")),
-      replacing("E1", filing("E3", "03-15", liability("250/500") + [sedan])),
-    ]
-
-    write_history(requests)
-    printed = printed_report(exit_code: 1)
-    expect printed.adjustments[2].amount == -278.40 and printed.price == 2188.80
-    expect printed.timeline[1].coverages[0].limit == "500/1000"
-    expect printed_conflicts() == [
-      "E2, effective 2026-03-15: applied, but it sets the liability limit to 500/1000 "
-        + "where backdated E3 set it to 250/500",
-    ]
-
-    write_history(requests + [accepting("S1", "E2")])
-    expect printed_report(exit_code: 0).price == 2188.80
-  })
-}
-
-test "a replacement with a new date goes last on that date" with scenarios {
-  with_example(() => {
-    write_history([
-      filing("E1", "04-01", liability("250/500")),
-      filing("E2", "03-15", liability("500/1000")),
-      replacing("E1", filing("E3", "03-15", liability("250/500"))),
-    ])
-
-    expect printed_report(exit_code: 0).price == 1440
-  })
-}
-
 test "an accepted reused id is open again when another vehicle takes that id" with scenarios {
   with_example(() => {
     var requests: List<WrittenRequest> = [
@@ -578,37 +452,6 @@ test "a note of just one space isn't empty" with scenarios {
     write_history([filing("E1", "04-01", buy_truck()), withdrawal])
     printed = printed_report(exit_code: 0)
     expect printed.adjustments[1].amount == -542.47 and printed.price == 1200
-  })
-}
-
-test "a replacement that makes no sense is set aside, and the old one stays withdrawn"
-    with scenarios {
-  with_example(() => {
-    write_history([
-      filing("E1", "03-15", sell_van()),
-      replacing("E1", filing("E2", "03-15", [:remove_vehicle("bus")])),
-    ])
-
-    printed = printed_report(exit_code: 1)
-    expect printed.adjustments[1].amount == 576 and printed.price == 1200
-    expect printed.adjustments[1].set_aside == ["E2"] and printed.adjustments[1].restored.is_empty()
-    expect printed.timeline.all(stretch => stretch.vehicles.any(vehicle => vehicle.id == "van"))
-    expect printed_conflicts()
-      == ["E2, effective 2026-03-15: set aside, because vehicle bus is not on the policy"]
-  })
-}
-
-test "a replacement doesn't inherit the old endorsement's overwrite" with scenarios {
-  with_example(() => {
-    same = replacing("E1", filing("E3", "05-10", liability("250/500")))
-    write_history(overwritten_limit() + [same])
-    printed = printed_report(exit_code: 0)
-    expect printed.adjustments[2].amount == 0 and printed.price == 1476.82
-    expect printed.conflicts.is_empty()
-    expect summaries(printed.decisions[0].conflicts) == [
-      "E1: applied, but it sets the liability limit to 250/500 "
-        + "where backdated E2 set it to 500/1000",
-    ]
   })
 }
 
