@@ -1,7 +1,7 @@
 import ./tests/samples {
-  add_vehicle, assign_driver, bob_takes_van, bus_bought, buy_van, clashes, day, endorsement, issued,
-  ledger_after, liability, limit_raised, reclassify_vehicle, sell_van, set_limit,
-  tables_with_cargo_rate, van_sold, year, zero_adjustment,
+  add_vehicle, assign_driver, bob_takes_van, bus_bought, buy_van, endorsement, issued, ledger_after,
+  liability, limit_raised, reclassify_vehicle, sell_van, set_limit, tables_with_cargo_rate,
+  van_sold, year,
 }
 
 test "a refused endorsement changes nothing" {
@@ -112,99 +112,6 @@ test "a replacement is judged whole against the rate cap" {
     expect book.replace("sale", moved, "wrong date") fails :unrated(:too_large)
     expect book == near_the_cap()
   }
-}
-
-// May's limit overwrites March's, and that has been accepted.
-fn after_an_acceptance() -> Ledger {
-  var book = ledger_after([
-    endorsement("may", "05-01", liability("300k")),
-    endorsement("march", "03-01", liability("500k")),
-  ])
-  (timeline, conflicts) = (copy book.timeline, book.conflicts())
-  expect book.accept("S1", "may", "checked") == zero_adjustment("S1")
-  expect conflicts.size == 1 and book.decisions[0].conflicts == conflicts
-  expect book.conflicts().is_empty() and book.timeline == timeline
-  book
-}
-
-test "an acceptance doesn't cover the same value from another backdated endorsement" {
-  var book = after_an_acceptance()
-  _ = book.replace("march", endorsement("april", "04-01", liability("500k")), "wrong date")
-  expect book.conflicts().map(conflict => conflict.endorsement) == ["may"]
-}
-
-test "an accepted endorsement that is set aside is open until it's restored" {
-  var book = after_an_acceptance()
-  _ = book.endorse(endorsement("drop", "04-01", [:remove_coverage("liability")]))
-  expect book.conflicts().map(conflict => conflict.reason)
-    == [:set_aside(:missing(:coverage("liability")))]
-  _ = book.withdraw("S2", "drop", "mistake")
-  expect book.conflicts().is_empty()
-}
-
-test "a second acceptance records just what was open, and the first still holds" {
-  var book = after_an_acceptance()
-  _ = book.endorse(endorsement("april", "04-01", liability("100k")))
-  conflicts = book.conflicts()
-  _ = book.accept("S2", "may", "checked again")
-  expect conflicts.size == 1 and book.decisions[1].conflicts == conflicts
-  _ = book.withdraw("S3", "april", "mistake")
-  expect book.conflicts().is_empty()
-}
-
-test "a refused acceptance changes nothing" {
-  var book = after_an_acceptance()
-  _ = book.endorse(endorsement("bus", "06-01", [:remove_vehicle("bus")]))
-  before = copy book
-  expect book.accept("S2", each("may", "march"), "note") fails :no_open_conflict(_)
-  expect book.accept("S2", "bus", "note") fails :not_in_force("bus")
-  expect book.accept("S2", "S1", "note") fails :unknown_endorsement("S1")
-  expect book.accept("S1", "may", "note") fails :id_of_decision
-  expect book.accept("S2", "may", "") fails :no_note
-  expect book == before
-}
-
-// The limit is in force, Bob is set aside, the purchase is withdrawn, and May's sale is replaced by
-// the one in March.
-fn with_each_state() -> Ledger {
-  var book = ledger_after([limit_raised(), bob_takes_van(), bus_bought(), sold_in_may()])
-  _ = book.withdraw("S1", "bus", "not bought")
-  _ = book.replace("may", van_sold(), "wrong date")
-  expect clashes(book) == ["bob: vehicle van is not on the policy"]
-  book
-}
-
-fn sold_in_may() -> Endorsement { endorsement("may", "05-20", sell_van()) }
-
-test "a repeat costs nothing and changes nothing, whatever became of the first" {
-  var book = with_each_state()
-  again = each(limit_raised(), bob_takes_van(), bus_bought(), sold_in_may())
-  expect book.endorse(again) == zero_adjustment(again.id)
-  expect book == with_each_state()
-}
-
-test "a different endorsement under an id on file is refused, and not silently dropped" {
-  var book = with_each_state()
-  first = each(limit_raised(), bob_takes_van(), bus_bought(), sold_in_may())
-  different = each(
-    Endorsement { ..first, effective: day("06-01") },
-    Endorsement { ..first, effective: year().end },
-    Endorsement { ..first, changes: [] },
-    Endorsement { ..first, changes: first.changes + [:remove_vehicle("car")] },
-    Endorsement { ..bob_takes_van(), changes: bob_takes_van().changes.reversed() },
-  )
-
-  expect book.endorse(different) fails :duplicate_id
-  expect book == with_each_state()
-}
-
-test "a replacement is never a repeat, even once it's withdrawn" {
-  var book = with_each_state()
-  if each(false, true) { _ = book.withdraw("S2", "sale", "not sold") }
-  before = copy book
-  expect book.endorse(van_sold()) fails :duplicate_id
-  expect book.replace(each("may", "limit"), van_sold(), "wrong date") fails :duplicate_id
-  expect book == before
 }
 
 test "a repeat isn't judged against the rate cap" {

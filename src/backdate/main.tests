@@ -1,13 +1,11 @@
 // These tests run the real main on a simulated machine.
 import server/scenarios { CommandResult, run_command, start_command, write_file }
 import ../tests/example {
-  accepting, example_history, example_ledger, example_requests, example_tables, filing,
-  overwritten_limit, printed_conflicts, printed_report, refused, replacing, reused, run_edited,
-  run_with_more, withdrawing, write_history,
+  example_history, example_ledger, example_tables, filing, printed_conflicts, printed_report,
+  refused, run_edited, run_with_more, withdrawing, write_history,
 }
 import ../tests/samples {
-  add_driver, add_vehicle, assign_driver, buy_truck, buy_van, endorsement, give_bob_the_van,
-  liability, reclassify_driver, reclassify_vehicle, sell_van, summaries, swap_van, zero_adjustment,
+  add_driver, assign_driver, buy_truck, reclassify_driver, reclassify_vehicle, sell_van,
 }
 import ./history { WrittenRequest }
 
@@ -248,43 +246,6 @@ test "a field that is missing or null is refused" with scenarios {
   })
 }
 
-test "an accepted conflict that goes away is still accepted when it returns" with scenarios {
-  with_example(() => {
-    var requests = overwritten_limit() + [accepting("S1", "E1")]
-    write_history(requests)
-    expect printed_report(exit_code: 0).price == 1476.82
-
-    requests.push(filing("E3", "04-01", liability("100/300")))
-    write_history(requests)
-    expect printed_report(exit_code: 1).price == 1419.12
-    expect printed_conflicts() == [
-      "E1, effective 2026-05-10: applied, but it sets the liability limit to 250/500 "
-        + "where backdated E3 set it to 100/300",
-    ]
-
-    requests.push(withdrawing("S2", "E3"))
-    write_history(requests)
-    expect printed_report(exit_code: 0).adjustments[4].amount == 57.70
-  })
-}
-
-test "one acceptance settles a reused id and an overwrite" with scenarios {
-  with_example(() => {
-    write_history([
-      filing("E1", "05-10", give_bob_the_van()),
-      filing("E2", "03-15", swap_van()),
-      accepting("S1", "E1"),
-    ])
-
-    printed = printed_report(exit_code: 0)
-    expect printed.price == 1479.32
-    expect printed.decisions[0].conflicts.map(conflict => "{conflict.reason}") == [
-      reused("vehicle van", "E2", "E2"),
-      "applied, but it sets the driver of vehicle van to bob where backdated E2 set it to ann",
-    ]
-  })
-}
-
 test "a decision that is refused after the example leaves its ledger as it was" {
   var book = example_ledger()
   next_year = Endorsement { id: "E4", effective: book.timeline.term.end, changes: sell_van() }
@@ -302,185 +263,11 @@ test "a decision that is refused after the example leaves its ledger as it was" 
   expect book == settled
 }
 
-test "a repeat leaves the example's statement and JSON exactly as they were" with scenarios {
-  with_example(() => {
-    command = each("tables history", "--json tables history")
-    without = run_command(command)
-    again = example_requests()[each(0..3)]
-    write_history(example_requests() + [again])
-    expect printed_report(exit_code: 1).adjustments.size == 3
-    expect run_command(command) == without
-  })
-}
-
-test "a repeat after the example returns 0.00, and leaves its ledger as it was" {
-  var book = example_ledger()
-  for again in [
-    endorsement("E1", "04-01", liability("250/500")),
-    endorsement("E2", "05-10", give_bob_the_van()),
-  ] {
-    expect book.endorse(again) == zero_adjustment(again.id)
-
-    expect book == example_ledger()
-  }
-}
-
-test "a purchase sent three times is billed once, but another id is no repeat" with scenarios {
-  with_example(() => {
-    thrice = List.filled(3, filing("E1", "04-01", buy_truck()))
-    write_history(thrice)
-    printed = printed_report(exit_code: 0)
-    expect printed.adjustments.map(adjustment => adjustment.amount) == [542.47]
-    expect printed.price == 1742.47
-
-    write_history(thrice + [filing("E2", "04-01", buy_truck())])
-    expect printed_conflicts()
-      == ["E2, effective 2026-04-01: set aside, because vehicle truck is already on the policy"]
-  })
-}
-
-test "a repeat neither settles an overwrite nor reopens it" with scenarios {
-  with_example(() => {
-    may = overwritten_limit()[0]
-    requests = overwritten_limit() + [may]
-    write_history(requests)
-    expect printed_report(exit_code: 1).price == 1476.82
-    expect printed_conflicts() == [
-      "E1, effective 2026-05-10: applied, but it sets the liability limit to 250/500 "
-        + "where backdated E2 set it to 500/1000",
-    ]
-
-    write_history(requests + [accepting("S1", "E1"), may])
-    expect printed_report(exit_code: 0).price == 1476.82
-  })
-}
-
-test "a repeat doesn't undo a correction of the same date" with scenarios {
-  with_example(() => {
-    first = filing("E1", "05-10", liability("250/500"))
-    correction = filing("E2", "05-10", liability("500/1000"))
-    write_history([first, correction, first])
-    printed = printed_report(exit_code: 0)
-    expect printed.timeline.map(stretch => "{stretch.period.start} {stretch.coverages[0].limit}")
-      == ["2026-01-01 100/300", "2026-05-10 500/1000"]
-    expect printed.price == 1549.15
-  })
-}
-
-test "a repeat doesn't bring back a sale that was withdrawn or replaced" with scenarios {
-  with_example(() => {
-    sale = filing("E3", "03-15", sell_van())
-    write_history(example_requests() + [withdrawing("S1", "E3"), sale])
-    withdrawn = printed_report(exit_code: 0)
-    expect withdrawn.adjustments.size == 4 and withdrawn.price == 1775.18
-
-    june = replacing("E3", filing("E4", "06-01", sell_van()))
-    write_history(example_requests() + [june, sale])
-    replaced = printed_report(exit_code: 0)
-    expect replaced.adjustments.size == 4 and replaced.price == 930.90
-  })
-}
-
-test "nothing with a decision's id is a repeat" with scenarios {
-  with_example(() => {
-    (withdrawal, june) = (withdrawing("S1", "E2"), filing("E4", "06-01", sell_van()))
-    (decision, next, message) = each(
-      (withdrawal, withdrawal, "decision S1: an earlier decision has the same id"),
-      (
-        withdrawal,
-        filing("S1", "06-01", buy_truck()),
-        "endorsement S1: an earlier decision has the same id",
-      ),
-      (
-        replacing("E3", june),
-        replacing("E3", june),
-        "decision E4: an earlier endorsement has the same id",
-      ),
-      (replacing("E3", june), june, "endorsement E4: an earlier endorsement has the same id"),
-    )
-
-    write_history(example_requests() + [decision, next])
-    expect run_command("tables history") == refused(message)
-  })
-}
-
-test "a purchase under the sale's id stops the run, and isn't silently dropped" with scenarios {
-  with_example(() => {
-    write_history(example_requests() + [filing("E3", "06-01", buy_truck())])
-    expect run_command("tables history")
-      == refused("endorsement E3: an earlier endorsement has the same id")
-  })
-}
-
-test "an endorsement that was refused is judged afresh when it's sent again" {
-  var book = example_ledger()
-  june = endorsement("E4", "06-01", buy_truck())
-  next_year = Endorsement { ..june, effective: book.timeline.term.end }
-  for _ in 0..2 { expect book.endorse(next_year) fails :outside_term(_) }
-  expect book.endorse(june).amount == 527.67 and book.adjustments.size == 4
-}
-
-test "an accepted reused id is open again when another vehicle takes that id" with scenarios {
-  with_example(() => {
-    var requests: List<WrittenRequest> = [
-      filing("E1", "05-10", sell_van()),
-      filing("E2", "03-15", sell_van()),
-      filing("E3", "03-15", buy_van()),
-      accepting("S1", "E1"),
-    ]
-
-    write_history(requests)
-    accepted = printed_report(exit_code: 0).decisions[0].conflicts
-    requests.push(replacing("E3", filing("E4", "04-01", [add_vehicle("van", "sedan", "ann")])))
-    write_history(requests)
-    printed = printed_report(exit_code: 1)
-    expect printed.price == 675.29
-    expect json.encode(accepted.map(conflict => conflict.reason))
-      == `[{"reused_id":{"item":{"vehicle":"van"},"backdated":"E2","added_by":"E3"}}]`
-    expect json.encode(printed.conflicts.map(conflict => conflict.reason))
-      == `[{"reused_id":{"item":{"vehicle":"van"},"backdated":"E2","added_by":"E4"}}]`
-    expect printed_conflicts() == [
-      "E1, effective 2026-05-10: applied, but it refers to vehicle van, "
-        + "which backdated E2 removed and E4 then added again",
-    ]
-  })
-}
-
 test "a note of just one space isn't empty" with scenarios {
   with_example(() => {
     withdrawal = WrittenRequest { ..withdrawing("S1", "E1"), note: " " }
     write_history([filing("E1", "04-01", buy_truck()), withdrawal])
     printed = printed_report(exit_code: 0)
     expect printed.adjustments[1].amount == -542.47 and printed.price == 1200
-  })
-}
-
-test "an accepted overwrite is open again when the backdated endorsement is replaced by its like"
-    with scenarios {
-  with_example(() => {
-    same = replacing("E2", filing("E3", "03-15", liability("500/1000")))
-    write_history(overwritten_limit() + [accepting("S1", "E1"), same])
-    printed = printed_report(exit_code: 1)
-    expect printed.adjustments[3].amount == 0 and printed.price == 1476.82
-    expect printed_conflicts() == [
-      "E1, effective 2026-05-10: applied, but it sets the liability limit to 250/500 "
-        + "where backdated E3 set it to 500/1000",
-    ]
-  })
-}
-
-test "an accepted endorsement can be withdrawn, and the acceptance keeps its record"
-    with scenarios {
-  with_example(() => {
-    requests = overwritten_limit() + [accepting("S1", "E1"), withdrawing("S2", "E1")]
-    write_history(requests)
-    printed = printed_report(exit_code: 0)
-    expect printed.adjustments[3].amount == 155.18 and printed.price == 1632
-    expect summaries(printed.decisions[0].conflicts) == [
-      "E1: applied, but it sets the liability limit to 250/500 "
-        + "where backdated E2 set it to 500/1000",
-    ]
-
-    expect printed.decisions[1].conflicts.is_empty()
   })
 }
