@@ -1,13 +1,11 @@
-// These tests run the real main on a simulated machine.
+// These tests run the real main on a simulated machine, and check what it reads, prints and exits
+// with. The tests of the ledger's rules are in src/tests/, a file to each rule.
 import server/scenarios { CommandResult, run_command, start_command, write_file }
 import ../tests/example {
-  example_history, example_ledger, example_tables, filing, printed_conflicts, printed_report,
-  refused, run_edited, run_with_more, withdrawing, write_history,
+  example_history, example_tables, filing, printed_conflicts, refused, run_edited, run_with_more,
+  write_history,
 }
-import ../tests/samples {
-  add_driver, assign_driver, buy_truck, reclassify_driver, reclassify_vehicle, sell_van,
-}
-import ./history { WrittenRequest }
+import ../tests/samples { add_driver, assign_driver, reclassify_driver, reclassify_vehicle }
 
 const example_statement: [u8] = embed "../../example/van.txt"
 
@@ -171,51 +169,6 @@ test "damaged input is refused, or else balances" (position: u16, byte: u8) with
   })
 }
 
-test "a refused decision prints no report, and says which and why" with scenarios {
-  with_example(() => {
-    withdrawal = `{"id": "S1", "withdraws": "E2", "note": "sold"}, `
-    cases: List<(Text, Text)> = [
-      (
-        `{"id": "S1", "accepts": "E2", "note": "n"}`,
-        "decision S1: endorsement E2 is set aside, so it can't be accepted",
-      ),
-      (
-        `{"id": "S1", "accepts": "E1", "note": "n"}`,
-        "decision S1: endorsement E1 has no open conflict",
-      ),
-      (
-        `{"id": "S1", "withdraws": "E9", "note": "n"}`,
-        "decision S1: no endorsement E9 has been received",
-      ),
-      (
-        `{"id": "E1", "withdraws": "E2", "note": "n"}`,
-        "decision E1: an earlier endorsement has the same id",
-      ),
-      (`{"id": "S1", "withdraws": "E2", "note": ""}`, "decision S1: its note is missing or empty"),
-      (`{"id": "S1", "withdraws": "E2"}`, "decision S1: its note is missing or empty"),
-      (
-        `{"id": "E4", "replaces": "E3", "note": "n", "effective": "2027-01-01", `
-          + `"changes": [{"remove_vehicle": "van"}]}`,
-        "decision E4: 2027-01-01 is outside the term",
-      ),
-      (
-        withdrawal + `{"id": "S2", "withdraws": "E2", "note": "n"}`,
-        "decision S2: endorsement E2 has already been withdrawn or replaced",
-      ),
-      (
-        withdrawal + `{"id": "S2", "withdraws": "S1", "note": "n"}`,
-        "decision S2: no endorsement S1 has been received",
-      ),
-      (
-        withdrawal + `{"id": "S1", "effective": "2026-06-01", "changes": []}`,
-        "endorsement S1: an earlier decision has the same id",
-      ),
-    ]
-
-    for (more, message) in cases { expect run_with_more(more) == refused(message) }
-  })
-}
-
 test "a request that mixes the forms is refused" with scenarios {
   with_example(() => {
     fields = each(
@@ -243,31 +196,5 @@ test "a field that is missing or null is refused" with scenarios {
       == refused("edited: decision E4: a replacement needs an effective date and changes")
     expect run_edited(`"id": "E3"`, `"id": "E3", "replaces": null`)
       == refused(`edited: "endorsements[2].replaces": is null`)
-  })
-}
-
-test "a decision that is refused after the example leaves its ledger as it was" {
-  var book = example_ledger()
-  next_year = Endorsement { id: "E4", effective: book.timeline.term.end, changes: sell_van() }
-  expect book.accept("S1", "E2", "n") fails :not_in_force("E2")
-  expect book.accept("S1", "E1", "n") fails :no_open_conflict("E1")
-  expect book.withdraw("S1", "E9", "n") fails :unknown_endorsement("E9")
-  expect book.withdraw("E1", "E2", "n") fails :duplicate_id
-  expect book.withdraw("S1", "E2", "") fails :no_note
-  expect book.replace("E3", next_year, "n") fails :outside_term(_)
-  expect book == example_ledger()
-
-  _ = book.withdraw("S1", "E2", "n")
-  settled = copy book
-  expect book.withdraw("S2", each("E2", "S1"), "n") fails
-  expect book == settled
-}
-
-test "a note of just one space isn't empty" with scenarios {
-  with_example(() => {
-    withdrawal = WrittenRequest { ..withdrawing("S1", "E1"), note: " " }
-    write_history([filing("E1", "04-01", buy_truck()), withdrawal])
-    printed = printed_report(exit_code: 0)
-    expect printed.adjustments[1].amount == -542.47 and printed.price == 1200
   })
 }

@@ -3,27 +3,13 @@ import json
 import server/scenarios
 import ../backdate/history { WrittenRequest }
 import ../backdate/main { with_example }
-import ../ledger { Ledger }
 import ./example {
   accepting, filing, overwritten_limit, printed_conflicts, printed_report, replacing, reused,
   withdrawing, write_history,
 }
 import ./samples {
-  add_vehicle, buy_van, endorsement, give_bob_the_van, ledger_after, liability, sell_van, summaries,
-  swap_van, zero_adjustment,
-}
-
-// May's limit overwrites March's, and that has been accepted.
-fn after_an_acceptance() -> Ledger {
-  var book = ledger_after([
-    endorsement("may", "05-01", liability("300k")),
-    endorsement("march", "03-01", liability("500k")),
-  ])
-  (timeline, conflicts) = (copy book.timeline, book.conflicts())
-  expect book.accept("S1", "may", "checked") == zero_adjustment("S1")
-  expect conflicts.size == 1 and book.decisions[0].conflicts == conflicts
-  expect book.conflicts().is_empty() and book.timeline == timeline
-  book
+  add_vehicle, after_an_acceptance, buy_van, endorsement, give_bob_the_van, liability, sell_van,
+  summaries, swap_van,
 }
 
 test "an acceptance doesn't cover the same value from another backdated endorsement" {
@@ -49,18 +35,6 @@ test "a second acceptance records just what was open, and the first still holds"
   expect conflicts.size == 1 and book.decisions[1].conflicts == conflicts
   _ = book.withdraw("S3", "april", "mistake")
   expect book.conflicts().is_empty()
-}
-
-test "a refused acceptance changes nothing" {
-  var book = after_an_acceptance()
-  _ = book.endorse(endorsement("bus", "06-01", [:remove_vehicle("bus")]))
-  before = copy book
-  expect book.accept("S2", each("may", "march"), "note") fails :no_open_conflict(_)
-  expect book.accept("S2", "bus", "note") fails :not_in_force("bus")
-  expect book.accept("S2", "S1", "note") fails :unknown_endorsement("S1")
-  expect book.accept("S1", "may", "note") fails :id_of_decision
-  expect book.accept("S2", "may", "") fails :no_note
-  expect book == before
 }
 
 // The rest run the command, with the tables and the policy in example/.

@@ -136,3 +136,16 @@ pub fn summaries(conflicts: [Conflict]) -> List<Text> {
 pub fn conflicts_after(received: [Endorsement]) -> List<Text> {
   summaries(ledger_after(received).conflicts())
 }
+
+// May's limit overwrites March's, and that has been accepted.
+pub fn after_an_acceptance() -> Ledger {
+  var book = ledger_after([
+    endorsement("may", "05-01", liability("300k")),
+    endorsement("march", "03-01", liability("500k")),
+  ])
+  (timeline, conflicts) = (copy book.timeline, book.conflicts())
+  expect book.accept("S1", "may", "checked") == zero_adjustment("S1")
+  expect conflicts.size == 1 and book.decisions[0].conflicts == conflicts
+  expect book.conflicts().is_empty() and book.timeline == timeline
+  book
+}
