@@ -119,7 +119,7 @@ pub fn Version.with_changes(self, changes: [Change]) -> Version fails Clash {
     }
   }
 
-  var roster = Roster.new()
+  var roster = Roster.unused
   @check(changes, edit roster)
   @changed(changes)
 }

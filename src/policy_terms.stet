@@ -167,7 +167,7 @@ spec fn Preview.shows(self, changes: [Change]) -> Bool {
 
 // The vehicle is among the driver's, unless the roster has yet to be filled in.
 spec fn Roster.lists(self, vehicle: Text, driver: Text) -> Bool {
-  vehicles = @vehicles else return true
+  :filled(vehicles) = self else return true
   vehicles.get(driver) is some(ids) and ids.has(vehicle)
 }
 

@@ -101,7 +101,7 @@ fn apply_one_date(
     succeeds or fails :unrated(:too_large)
   }
 
-  var version = copy timeline.latest(), roster = Roster.new(), is_changed = false
+  var version = copy timeline.latest(), roster = Roster.unused, is_changed = false
   for at in 0..entries.size {
     // One roster serves the whole date, whichever of its entries are set aside.
     invariant are_same_filings(entries, old entries) and roster.covers(version, [])

@@ -103,11 +103,11 @@ fn Preview.vehicles_of(self, driver: Str) -> List<Str> {
   ids
 }
 
-fn Preview.vehicles_by_driver(self) -> Map<Text, Set<Text>> {
-  spec roster = Roster { vehicles: result }
+fn Preview.vehicles_by_driver(self) -> VehiclesByDriver {
+  spec roster = Roster.filled(result)
   claim roster.covers(@version, []) and roster.covers_preview(self)
 
-  var vehicles = Map<Text, Set<Text>>()
+  var vehicles = VehiclesByDriver()
   for id, vehicle in @version.vehicles { vehicles.get_or_insert(vehicle.driver, Set()).add(id) }
   for id, driver in @vehicles {
     if driver is some(name) { vehicles.get_or_insert(name, Set()).add(id) }

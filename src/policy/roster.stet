@@ -2,11 +2,11 @@
 // would search the fleet for each one.
 part of policy
 
-// For each driver, the vehicles that may be theirs, so that removing one needn't search the fleet.
-// Filling it in costs more than one search does, so that waits for a second removal.
-internal type Roster { vehicles: Map<Text, Set<Text>>?, has_searched: Bool = false }
+// Filling in a roster costs more than one search does, so that waits for a second removal.
+internal type Roster = unused | searched_once | filled(VehiclesByDriver)
 
-internal fn Roster.new() -> Roster { Roster { vehicles: none } }
+// For each driver, the vehicles that may be theirs. It can have too many, but misses none.
+type VehiclesByDriver = Map<Text, Set<Text>>
 
 fn Roster.record(edit self, change: Change) {
   claim every id: Text {
@@ -17,7 +17,7 @@ fn Roster.record(edit self, change: Change) {
     }
   }
 
-  edit vehicles = @vehicles else return
+  :filled(vehicles) = edit self else return
   match change {
     :add_vehicle(new) => vehicles.get_or_insert(new.driver, Set()).add(new.id)
     :assign_driver(to) => vehicles.get_or_insert(to.driver, Set()).add(to.vehicle)
@@ -34,13 +34,23 @@ fn Roster.first_vehicle(edit self, driver: Str, preview: Preview) -> Text? {
     if preview.driver_of(id) == driver { result is some(first) and first <= id }
   }
 
-  if not @has_searched {
-    @has_searched = true
-    return try preview.vehicles_of(driver).min()
+  match edit self {
+    :unused => {
+      self = :searched_once
+      try preview.vehicles_of(driver).min()
+    }
+    :searched_once => {
+      var vehicles = preview.vehicles_by_driver()
+      first = first_listed(edit vehicles, driver, preview)
+      self = :filled(vehicles)
+      first
+    }
+    :filled(vehicles) => first_listed(edit vehicles, driver, preview)
   }
+}
 
-  if @vehicles is none { @vehicles = preview.vehicles_by_driver() }
-  edit vehicles = @vehicles else return none
+// It also drops the vehicles that are no longer the driver's, so that they aren't looked at again.
+fn first_listed(edit vehicles: VehiclesByDriver, driver: Str, preview: Preview) -> Text? {
   edit ids = try vehicles.get(driver)
 
   // The changes may yet be set aside, so what's the driver's without them has to stay.
