@@ -18,7 +18,7 @@ pub spec fn on_time(original: Version, entries: [Entry], day: Int) -> Version {
 fn endorsed(version: Version, endorsement: Endorsement) -> Version? {
   proved require version.allows(endorsement.changes)
 
-  version.changed(endorsement.changes)
+  version.with_changes_unchecked(endorsement.changes)
 }
 
 spec fn is_in_date_order(entries: [Entry]) -> Bool {

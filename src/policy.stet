@@ -92,8 +92,8 @@ pub fn Version.has(self, item: Item) -> Bool {
   }
 }
 
-// Returns the version that the changes lead to, taken in order. It fails at the first one that
-// makes no sense, so a caller never sees some of them without the rest.
+// Checks the changes, and then returns the version that they lead to, taken in order. It fails at
+// the first one that makes no sense, so a caller never sees some of them without the rest.
 pub fn Version.with_changes(self, changes: [Change]) -> Version fails Clash {
   // Changes that make sense are applied. They do what they say, and nothing else.
   claim succeeds == @allows(changes)
@@ -121,7 +121,7 @@ pub fn Version.with_changes(self, changes: [Change]) -> Version fails Clash {
 
   var roster = Roster.unused
   @check(changes, edit roster)
-  @changed(changes)
+  @with_changes_unchecked(changes)
 }
 
 // Fails at the first change that makes no sense. It doesn't copy the version. The roster can go on
@@ -156,20 +156,20 @@ internal fn Version.check(self, changes: [Change], edit roster: Roster) fails Cl
   }
 }
 
-// Makes changes that have been checked.
-internal fn Version.changed(take self, changes: [Change]) -> Version {
+// Makes the changes without checking them, so the caller has to know that they make sense.
+internal fn Version.with_changes_unchecked(take self, changes: [Change]) -> Version {
   proved require @allows(changes)
   claim every field: Field {
     result.value_of(field) == (old self).value_after(changes, field)
   }
 
   var next = self
-  for change in changes { next.apply(change) }
+  for change in changes { next.apply_unchecked(change) }
 
   next
 }
 
-fn Version.apply(edit self, change: Change) {
+fn Version.apply_unchecked(edit self, change: Change) {
   proved require every clash: Clash { not @is_clash([], change, clash) }
   claim every field: Field {
     @value_of(field) == changed_value((old self).value_of(field), change, field)

@@ -123,7 +123,7 @@ fn apply_one_date(
     }
 
     proof changes_stay_listed(tables, version, entries[at].endorsement.changes)
-    version = version.changed(entries[at].endorsement.changes)
+    version = version.with_changes_unchecked(entries[at].endorsement.changes)
     is_changed = true
   }
 
