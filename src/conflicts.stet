@@ -175,7 +175,7 @@ fn items_left_off(entry: Entry, timeline: Timeline) -> List<Item> {
   claim every item: Item { result.has(item) == is_left_off(item, entry, timeline) }
 
   version = timeline.version_on(entry.endorsement.effective) else panic("it's dated in the term")
-  added = Set.of(entry.endorsement.changes.filter_map(item_added_by))
+  added = Set.of(entry.endorsement.changes.filter_map(change => change.item_added()))
   swapped = items_swapped_by(entry.endorsement.changes)
   added.keys().filter(item => not version.has(item) or swapped.has(item))
 }
@@ -188,8 +188,8 @@ fn items_swapped_by(changes: [Change]) -> Set<Item> {
   for done, change in changes {
     invariant every item: Item { freed.has(item) == policy.frees_id(changes[..done], item) }
 
-    if item_freed_by(change) is some(item) { freed.add(item) }
-    if item_added_by(change) is some(item) and freed.has(item) { swapped.add(item) }
+    if change.item_freed() is some(item) { freed.add(item) }
+    if change.item_added() is some(item) and freed.has(item) { swapped.add(item) }
   }
 
   swapped
@@ -246,7 +246,7 @@ fn record_removals(edit removals: Removals, entry: Entry) {
       }
     }
 
-    removed = item_freed_by(change) else continue
+    removed = change.item_freed() else continue
     removals.get_or_insert(removed, []).push(Removal { endorsement: id, received: entry.received })
   }
 }
@@ -265,7 +265,7 @@ fn record_additions(edit adders: Adders, entry: Entry) {
       adders.get(item) == if is_added { some(id) } else { (old adders).get(item) }
     }
 
-    if item_added_by(change) is some(item) { adders[item] = id }
+    if change.item_added() is some(item) { adders[item] = id }
   }
 }
 
@@ -280,45 +280,11 @@ fn items_relied_on(changes: [Change]) -> Set<Item> {
       added.has(item) == changes[..done].any(earlier => policy.adds(earlier, item))
     }
 
-    items.extend(items_referred_to_by(change).filter(item => not added.has(item)))
-    if item_added_by(change) is some(item) { added.add(item) }
+    items.extend(change.items_referred_to().filter(item => not added.has(item)))
+    if change.item_added() is some(item) { added.add(item) }
   }
 
   items
-}
-
-fn items_referred_to_by(change: Change) -> List<Item> {
-  claim every item: Item { result.has(item) == policy.refers_to(change, item) }
-
-  match change {
-    :add_vehicle(new) => [:driver(new.driver)]
-    :remove_vehicle(id) => [:vehicle(id)]
-    :reclassify_vehicle(new) => [:vehicle(new.id)]
-    :assign_driver(assignment) => [:vehicle(assignment.vehicle), :driver(assignment.driver)]
-    :remove_driver(id) => [:driver(id)]
-    :reclassify_driver(new) => [:driver(new.id)]
-    :remove_coverage(id) => [:coverage(id)]
-    :set_limit(coverage) => [:coverage(coverage.id)]
-    :add_driver(_) | :add_coverage(_) => []
-  }
-}
-
-fn item_added_by(change: Change) -> Item? {
-  match change {
-    :add_vehicle(new) => :vehicle(new.id)
-    :add_driver(new) => :driver(new.id)
-    :add_coverage(new) => :coverage(new.id)
-    else => none
-  }
-}
-
-// Coverages are left out, since the tables fix what their ids mean.
-fn item_freed_by(change: Change) -> Item? {
-  match change {
-    :remove_vehicle(id) => :vehicle(id)
-    :remove_driver(id) => :driver(id)
-    else => none
-  }
 }
 
 // Records what the entry sets, and returns where that goes against a newer instruction: the one
@@ -386,30 +352,6 @@ fn record_change(edit values: Map<Field, Text>, change: Change) {
     values.get(field) == policy.changed_value((old values).get(field), change, field)
   }
 
-  for (field, value) in fields_set_by(change) { values[field] = value }
-  for field in fields_removed_by(change) { values.swap_remove(field) }
-}
-
-fn fields_set_by(change: Change) -> List<(Field, Text)> {
-  match change {
-    :add_vehicle(new) => [
-      (:vehicle_class(new.id), new.class),
-      (:vehicle_driver(new.id), new.driver),
-    ]
-    :reclassify_vehicle(new) => [(:vehicle_class(new.id), new.class)]
-    :assign_driver(assignment) => [(:vehicle_driver(assignment.vehicle), assignment.driver)]
-    :add_driver(new) => [(:driver_class(new.id), new.class)]
-    :reclassify_driver(new) => [(:driver_class(new.id), new.class)]
-    :add_coverage(coverage) | :set_limit(coverage) => [(:limit(coverage.id), coverage.limit)]
-    :remove_vehicle(_) | :remove_driver(_) | :remove_coverage(_) => []
-  }
-}
-
-fn fields_removed_by(change: Change) -> List<Field> {
-  match change {
-    :remove_vehicle(id) => [:vehicle_class(id), :vehicle_driver(id)]
-    :remove_driver(id) => [:driver_class(id)]
-    :remove_coverage(id) => [:limit(id)]
-    else => []
-  }
+  for (field, value) in change.fields_set() { values[field] = value }
+  for field in change.fields_removed() { values.swap_remove(field) }
 }

@@ -1,28 +1,14 @@
-// What a policy covers on one day, and the changes that lead from one version of it to the next.
+// A version of a policy, which is what it covers on one day, and how changes lead to the next one.
+// The changes themselves are in policy/change.stet.
 import json { Json }
 
-part policy/preview, policy/roster, policy_terms
+part policy/change, policy/preview, policy/roster, policy_terms
 
 pub data Vehicle { id: Text, class: Text, driver: Text }
 pub data Driver { id: Text, class: Text }
 
 // The limit is a label from the rating tables, such as "100000" or "100/300".
 pub data Coverage { id: Text, limit: Text }
-
-pub data NewClass { id: Text, class: Text }
-pub data Assignment { vehicle: Text, driver: Text }
-
-pub type Change =
-  | add_vehicle(Vehicle)
-  | remove_vehicle(Text)
-  | reclassify_vehicle(NewClass)
-  | assign_driver(Assignment)
-  | add_driver(Driver)
-  | remove_driver(Text)
-  | reclassify_driver(NewClass)
-  | add_coverage(Coverage)
-  | remove_coverage(Text)
-  | set_limit(Coverage)
 
 // Something that is either on the policy or not.
 pub type Item = vehicle(Text) | driver(Text) | coverage(Text)
