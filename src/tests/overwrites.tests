@@ -36,8 +36,8 @@ test "every field can be overwritten" {
     ]),
   ]).conflicts()
 
-  fields = conflicts.filter_map(conflict => if conflict.reason is :overwrites(clash) {
-    clash.field
+  fields = conflicts.filter_map(conflict => if conflict.reason is :overwrites(overwrite) {
+    overwrite.field
   } else {
     none
   })
