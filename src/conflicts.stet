@@ -82,24 +82,9 @@ pub fn find(entries: [Entry], timeline: Timeline) -> List<Conflict> {
     }
   }
 
-  // Of the instructions so far, each field has one that took effect last and one that was received
-  // last.
-  var last = Map<Field, Instruction>(), newest = Map<Field, Instruction>()
-  var removals = Removals(), adders = Adders()
-  var conflicts = List<Conflict>()
+  var conflicts = List<Conflict>(), ids = IdHistory {}, instructions = Instructions {}
   for at, entry in entries {
-    invariant every field: Field { last.get(field) == last_instruction(entries[..at], field) }
-    invariant every field: Field {
-      newest.get(field) == newest_instruction(entries[..at], field)
-    }
-
-    invariant every item: Item {
-      every received: Int {
-        remover_after(removals, item, received) == last_remover(entries[..at], item, received)
-      }
-    }
-
-    invariant every item: Item { adders.get(item) == last_adder(entries[..at], item) }
+    invariant ids.has_recorded(entries[..at]) and instructions.has_recorded(entries[..at])
 
     // What was set aside so far is listed.
     invariant every earlier in entries[..at] {
@@ -116,24 +101,11 @@ pub fn find(entries: [Entry], timeline: Timeline) -> List<Conflict> {
     if entry.clash is some(clash) {
       flag(edit conflicts, entry, [:set_aside(clash)], items_left_off(entry, timeline))
     } else {
-      reused = reused_ids(removals, adders, entry)
+      reused = ids.review(entry)
       flag(edit conflicts, entry, reused.map(found => Reason.reused_id(found)))
-      prove every item: Item {
-        if missed_remover(entries, at, item) is some(backdated) {
-          adders.get(item) is some(added_by) and reused.has(ReusedId { item, backdated, added_by })
-        }
-      }
+      prove has_every_reused_id(conflicts, entries, at + 1)
 
-      prove every item: Item {
-        if missed_remover(entries, at, item) is not none {
-          any conflict in conflicts { reports_reuse(conflict, entries, at, item) }
-        }
-      }
-
-      record_removals(edit removals, entry)
-      record_additions(edit adders, entry)
-
-      overwrites = record_instructions(edit last, edit newest, entry)
+      overwrites = instructions.review(entry)
       flag(edit conflicts, entry, overwrites.map(found => Reason.overwrites(found)))
 
       // The earlier overwrites are still listed.

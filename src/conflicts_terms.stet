@@ -242,3 +242,35 @@ spec fn has_only_true_reused_ids(conflicts: [Conflict], entries: [Entry]) -> Boo
     }
   }
 }
+
+// These are just the reused ids that the entry refers to, if it applies after the earlier ones.
+spec fn are_reused_ids(reused: [ReusedId], entry: Entry, earlier: [Entry]) -> Bool {
+  (every found in reused {
+    policy.relies_on(entry.endorsement.changes, found.item)
+      and last_remover(earlier, found.item, entry.received) == found.backdated
+      and last_adder(earlier, found.item) == found.added_by
+  })
+    and every item: Item {
+      if policy.relies_on(entry.endorsement.changes, item)
+          and last_remover(earlier, item, entry.received) is not none {
+        any found in reused { found.item == item }
+      }
+    }
+}
+
+// It has what these entries removed and added.
+spec fn IdHistory.has_recorded(self, entries: [Entry]) -> Bool {
+  every item: Item {
+    @adders.get(item) == last_adder(entries, item) and every received: Int {
+      @remover_after(item, received) == last_remover(entries, item, received)
+    }
+  }
+}
+
+// It has what these entries set.
+spec fn Instructions.has_recorded(self, entries: [Entry]) -> Bool {
+  every field: Field {
+    @last.get(field) == last_instruction(entries, field)
+      and @newest.get(field) == newest_instruction(entries, field)
+  }
+}

@@ -4,24 +4,24 @@ part of conflicts
 // What one endorsement sets a field to.
 type Instruction { endorsement: Text, received: Int, value: Text }
 
+// Of the instructions so far, each field has one that took effect last and one that was received
+// last.
+type Instructions { last: Map<Field, Instruction> = Map(), newest: Map<Field, Instruction> = Map() }
+
 // Records what the entry sets, and returns where that goes against a newer instruction: the one
 // that it replaces, or else the newest.
-fn record_instructions(
-  edit last: Map<Field, Instruction>,
-  edit newest: Map<Field, Instruction>,
-  entry: Entry,
-) -> List<Overwrite> {
+fn Instructions.review(edit self, entry: Entry) -> List<Overwrite> {
   proved require entry.clash is none
   claim every field: Field {
-    last.get(field) == (instruction_in(entry, field) else (old last).get(field))
+    @last.get(field) == (instruction_in(entry, field) else (old @last).get(field))
   }
 
   claim every field: Field {
-    newest.get(field) == newer((old newest).get(field), instruction_in(entry, field))
+    @newest.get(field) == newer((old @newest).get(field), instruction_in(entry, field))
   }
 
   claim every field: Field {
-    if overwrite_of_either(entry, field, (old last).get(field), (old newest).get(field))
+    if overwrite_of_either(entry, field, (old @last).get(field), (old @newest).get(field))
         is some(overwrite) {
       result.has(overwrite)
     }
@@ -29,20 +29,21 @@ fn record_instructions(
 
   claim every overwrite in result {
     field = overwrite.field
-    overwrite_of_either(entry, field, (old last).get(field), (old newest).get(field)) == overwrite
+    overwrite_of_either(entry, field, (old @last).get(field), (old @newest).get(field)) == overwrite
   }
 
   values = values_set_by(entry.endorsement.changes)
   var overwrites = List<Overwrite>()
   for field, value in values {
     own = Instruction { endorsement: entry.endorsement.id, received: entry.received, value }
-    found = own.overwrite_of(field, last.get(field)) else own.overwrite_of(field, newest.get(field))
+    found =
+      own.overwrite_of(field, @last.get(field)) else own.overwrite_of(field, @newest.get(field))
     if found is some(overwrite) { overwrites.push(overwrite) }
-    if not (newest.get(field) is some(other) and other.received > own.received) {
-      newest[field] = own
+    if not (@newest.get(field) is some(other) and other.received > own.received) {
+      @newest[field] = own
     }
 
-    last[field] = own
+    @last[field] = own
   }
 
   overwrites
