@@ -122,8 +122,8 @@ tables' largest base rate and factors. It's then rated after each endorsement th
 
 ## What's proved
 
-These hold for every call that returns. The terms that the claims use are in `src/*_terms.stet` and
-at the top of [src/timeline.stet](src/timeline.stet). Repeats have their own heading, and the rules
+These hold for every call that returns. The terms that the claims use are in the `*_terms.stet` files.
+Repeats have their own heading, and the rules
 under the other headings don't apply to them.
 
 **Coverage**

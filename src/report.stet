@@ -9,6 +9,8 @@ import ./policy { Coverage, Driver, Vehicle }
 import ./rating { Money, Rate }
 import ./timeline { Stretch }
 
+part proofs/report
+
 pub data Report is Json {
   timeline: List<ListedStretch>,
   original_premium: Money,
@@ -73,18 +75,5 @@ fn listed(stretch: Stretch) -> ListedStretch {
     coverages: stretch.version.coverages.values().sorted_by(coverage => coverage.id[..]),
     rate: stretch.rate,
     price: stretch.price,
-  }
-}
-
-proof fn same_periods(stretches: [Stretch], timeline: [ListedStretch]) {
-  require timeline.size == stretches.size
-  require every at, stretch in stretches { timeline[at].period == stretch.period }
-  claim every date: Date {
-    timeline.count(stretch => stretch.period.has(date))
-      == stretches.count(stretch => stretch.period.has(date))
-  }
-
-  if stretches.size > 0 {
-    same_periods(stretches[..stretches.size - 1], timeline[..stretches.size - 1])
   }
 }
