@@ -75,20 +75,21 @@ spec fn is_rated_by(timeline: Timeline, tables: Tables) -> Bool {
   }
 }
 
-// Each new version that the entries lead to is under the rate cap, apart from one that isn't
-// judged.
+// Each version that the entries lead to, one after another, is under the rate cap. `start` is left
+// out, since it was judged when it came into force. A version is only rated once the next entry
+// applies or the date ends, so partway through a date, the latest one is `not_yet_rated`.
 spec fn have_no_rate_over_cap(
   tables: Tables,
   start: Version,
   entries: [Entry],
   day: Int,
-  unjudged: Version,
+  not_yet_rated: Version?,
 ) -> Bool {
   every count in 0..=entries.size {
     version = on_time(start, entries[..count], day)
-    tables.cents_for(version) <= 1_000_000_000_000
+    not rating.is_over_cap(tables.cents_for(version))
       or identical(version, start)
-      or identical(version, unjudged)
+      or identical(some(version), not_yet_rated)
   }
 }
 

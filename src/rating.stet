@@ -6,9 +6,12 @@ part rating_terms, proofs/rating
 
 pub type Money = Decimal(2)
 
-// The price of a whole term. Its limit keeps a rate in cents, times the days in the longest term
-// that the calendar allows, inside 64 bits.
-pub type Rate = Money where 0 <= it <= 10_000_000_000
+// This keeps a rate in cents, times the days in the longest term that the calendar allows, inside
+// 64 bits.
+const rate_cap: Money = 10_000_000_000
+
+// The price of a whole term.
+pub type Rate = Money where 0 <= it <= rate_cap
 
 pub type FourPlaces = Decimal(4)
 pub type Factor = FourPlaces where it >= 0
@@ -134,7 +137,7 @@ fn apply_factors(base: Rate, first: Factor, second: Factor) -> Rate? {
   claim if result is some(premium) {
     premium.units == cents
   } else {
-    cents > 1_000_000_000_000 or first.units * second.units > Int.max_value()
+    is_over_cap(cents) or first.units * second.units > Int.max_value()
   }
 
   both = try first.units.checked_mul(second.units)

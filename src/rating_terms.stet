@@ -39,9 +39,13 @@ pub spec fn Tables.factors(self, version: Version, vehicle: Vehicle, coverage: C
 // It's given hundred-millionths of a cent, and half a cent goes up.
 pub spec fn nearest_cent(exact: Int) -> Int { (exact + 50_000_000) / 100_000_000 }
 
-// The rate is above 10,000,000,000.00, or a product of two factors doesn't fit in 64 bits.
+// A rate of this many cents is above 10,000,000,000.00. It doesn't use the code's `rate_cap`, so
+// that a slip in either one fails a proof.
+pub spec fn is_over_cap(cents: Int) -> Bool { cents > 1_000_000_000_000 }
+
+// The rate is over the cap, or a product of two factors doesn't fit in 64 bits.
 pub spec fn Tables.is_too_large(self, version: Version) -> Bool {
-  @cents_for(version) > 1_000_000_000_000 or any _, vehicle in version.vehicles {
+  is_over_cap(@cents_for(version)) or any _, vehicle in version.vehicles {
     any _, coverage in version.coverages { @factors(version, vehicle, coverage) > Int.max_value() }
   }
 }

@@ -95,7 +95,9 @@ fn apply_one_date(
     any count in 0..=entries.size { tables.is_too_large(on_time(start, entries[..count], day)) }
   }
 
-  claim if succeeds { have_no_rate_over_cap(tables, start, entries, day, start) }
+  claim if succeeds {
+    have_no_rate_over_cap(tables, start, entries, day, not_yet_rated: none)
+  }
 
   claim if tables.lists_version(start) and are_listed(tables, old entries) {
     succeeds or fails :unrated(:too_large)
@@ -108,7 +110,7 @@ fn apply_one_date(
     invariant identical(version, on_time(start, entries[..at], day))
     invariant is_changed or identical(version, start)
     invariant has_true_clashes(start, entries[..at])
-    invariant have_no_rate_over_cap(tables, start, entries[..at], day, version)
+    invariant have_no_rate_over_cap(tables, start, entries[..at], day, not_yet_rated: version)
     invariant if tables.lists_version(start) and are_listed(tables, old entries) {
       tables.lists_version(version)
     }

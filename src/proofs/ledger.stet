@@ -73,7 +73,7 @@ spec fn is_applied(before: Timeline, after: Timeline, from: Int, version: Versio
 }
 
 // What comes of applying one day's entries on top of `before`. It's opaque, since looking inside it
-// makes `endorse` much slower to prove.
+// makes `refile` much slower to prove.
 spec fn is_outcome(before: Timeline, day: Int, entries: [Entry], after: Timeline) -> Bool {
   opaque
 
