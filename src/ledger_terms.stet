@@ -4,21 +4,12 @@
 // where a version would outgrow memory.
 part of ledger
 
+// --- The order of the entries, and which they are ---
+
 spec fn Entry.day(self) -> Int { @endorsement.effective.day_number() }
 
-// The version on a day, had everything been reported on time: start from the original, and take
-// each endorsement up to that day, passing over any that makes no sense.
-pub spec fn on_time(original: Version, entries: [Entry], day: Int) -> Version {
-  last = entries.last() else return original
-  before = on_time(original, entries[..entries.size - 1], day)
-  if last.day() > day or not before.allows(last.endorsement.changes) { return before }
-  endorsed(before, last.endorsement) else before
-}
-
-fn endorsed(version: Version, endorsement: Endorsement) -> Version? {
-  proved require version.allows(endorsement.changes)
-
-  version.with_changes_unchecked(endorsement.changes)
+spec fn applies_before(first: Entry, second: Entry) -> Bool {
+  first.day() < second.day() or (first.day() == second.day() and first.place < second.place)
 }
 
 spec fn is_in_date_order(entries: [Entry]) -> Bool {
@@ -48,6 +39,75 @@ spec fn are_placed_as_received(entries: [Entry]) -> Bool {
   every entry in entries { entry.place == entry.received }
 }
 
+spec fn has_same_place(first: Entry, second: Entry) -> Bool {
+  first.day() == second.day() and first.place == second.place
+}
+
+spec fn are_after(entries: [Entry], day: Int) -> Bool {
+  every entry in entries { entry.day() > day }
+}
+
+// No date has entries on both sides of the position.
+spec fn is_between_dates(entries: [Entry], at: Int) -> Bool {
+  0 <= at <= entries.size and (at == 0 or are_after(entries[at..], entries[at - 1].day()))
+}
+
+spec fn have_distinct_ids(entries: [Entry]) -> Bool {
+  every i in 0..entries.size {
+    every j in 0..i { entries[j].endorsement.id != entries[i].endorsement.id }
+  }
+}
+
+spec fn are_none_of(entries: [Entry], withdrawn: [Endorsement]) -> Bool {
+  every entry in entries {
+    every endorsement in withdrawn { entry.endorsement.id != endorsement.id }
+  }
+}
+
+// The entries differ at most in whether they're in force.
+spec fn is_same_filing(first: Entry, second: Entry) -> Bool {
+  first.endorsement == second.endorsement
+    and first.received == second.received
+    and first.place == second.place
+}
+
+spec fn are_same_filings(first: [Entry], second: [Entry]) -> Bool {
+  first.size == second.size and every at, entry in first { is_same_filing(entry, second[at]) }
+}
+
+spec fn are_among(entries: [Entry], others: [Entry]) -> Bool {
+  every entry in entries {
+    any other in others { is_same_filing(entry, other) }
+  }
+}
+
+// --- Coverage ---
+
+// The version has the policy's drivers, vehicles and coverages, and no others.
+pub spec fn is_as_issued(version: Version, issued: Policy) -> Bool {
+  (every driver in issued.drivers { version.drivers.get(driver.id) == driver })
+    and (every vehicle in issued.vehicles { version.vehicles.get(vehicle.id) == vehicle })
+    and (every coverage in issued.coverages { version.coverages.get(coverage.id) == coverage })
+    and (every _, driver in version.drivers { issued.drivers.has(driver) })
+    and (every _, vehicle in version.vehicles { issued.vehicles.has(vehicle) })
+    and (every _, coverage in version.coverages { issued.coverages.has(coverage) })
+}
+
+// The version on a day, had everything been reported on time: start from the original, and take
+// each endorsement up to that day, passing over any that makes no sense.
+pub spec fn on_time(original: Version, entries: [Entry], day: Int) -> Version {
+  last = entries.last() else return original
+  before = on_time(original, entries[..entries.size - 1], day)
+  if last.day() > day or not before.allows(last.endorsement.changes) { return before }
+  endorsed(before, last.endorsement) else before
+}
+
+fn endorsed(version: Version, endorsement: Endorsement) -> Version? {
+  proved require version.allows(endorsement.changes)
+
+  version.with_changes_unchecked(endorsement.changes)
+}
+
 // Each day has the version that on-time reporting would give it.
 spec fn follows(timeline: Timeline, original: Version, entries: [Entry]) -> Bool {
   every day in timeline.term.start.day_number()..timeline.term.end.day_number() {
@@ -62,6 +122,14 @@ spec fn has_true_clashes(original: Version, entries: [Entry]) -> Bool {
   }
 }
 
+spec fn have_same_coverage(first: Timeline, second: Timeline) -> Bool {
+  every day in first.term.start.day_number()..first.term.end.day_number() {
+    identical(first.in_force(day), second.in_force(day))
+  }
+}
+
+// --- Rates ---
+
 fn rate_of(tables: Tables, version: Version) -> Rate? {
   tables.rate(version) catch _ { return none }
 }
@@ -72,6 +140,13 @@ spec fn is_rated_by(timeline: Timeline, tables: Tables) -> Bool {
     timeline.in_force(day) is some(version)
       and rate_of(tables, version) is some(rate)
       and timeline.rate_on(day) == rate.units
+  }
+}
+
+// The tables have every class, coverage and limit that the entries name.
+spec fn are_listed(tables: Tables, entries: [Entry]) -> Bool {
+  every entry in entries {
+    every change in entry.endorsement.changes { tables.lists(change) }
   }
 }
 
@@ -93,19 +168,12 @@ spec fn have_no_rate_over_cap(
   }
 }
 
-// The version has the policy's drivers, vehicles and coverages, and no others.
-pub spec fn is_as_issued(version: Version, issued: Policy) -> Bool {
-  (every driver in issued.drivers { version.drivers.get(driver.id) == driver })
-    and (every vehicle in issued.vehicles { version.vehicles.get(vehicle.id) == vehicle })
-    and (every coverage in issued.coverages { version.coverages.get(coverage.id) == coverage })
-    and (every _, driver in version.drivers { issued.drivers.has(driver) })
-    and (every _, vehicle in version.vehicles { issued.vehicles.has(vehicle) })
-    and (every _, coverage in version.coverages { issued.coverages.has(coverage) })
-}
+// --- What a ledger would take ---
 
-// The endorsement isn't a repeat, and gives no cause to refuse it but perhaps the rate cap.
-pub spec fn Ledger.can_endorse(self, endorsement: Endorsement) -> Bool {
-  @is_new_id(endorsement.id) and @has_valid_contents(endorsement)
+spec fn Ledger.is_new_id(self, id: Str) -> Bool {
+  (every entry in @entries { entry.endorsement.id != id })
+    and (every endorsement in @withdrawn { endorsement.id != id })
+    and every decision in @decisions { decision.id != id }
 }
 
 // The endorsement has a date in the term, and no name that the tables lack.
@@ -116,19 +184,9 @@ spec fn Ledger.has_valid_contents(self, endorsement: Endorsement) -> Bool {
     and every change in endorsement.changes { @tables.lists(change) }
 }
 
-// This very endorsement is in force, set aside, withdrawn or replaced.
-spec fn Ledger.has_on_file(self, endorsement: Endorsement) -> Bool {
-  (any entry in @entries { entry.endorsement == endorsement }) or @withdrawn.has(endorsement)
-}
-
-// It's on file, and didn't get there as a replacement, so sending it now would be a repeat.
-pub spec fn Ledger.was_sent(self, endorsement: Endorsement) -> Bool {
-  @has_on_file(endorsement) and every decision in @decisions { decision.id != endorsement.id }
-}
-
-// The same endorsements would be repeats in both.
-spec fn Ledger.has_same_repeats(self, other: Ledger) -> Bool {
-  every endorsement: Endorsement { @was_sent(endorsement) == other.was_sent(endorsement) }
+// The endorsement isn't a repeat, and gives no cause to refuse it but perhaps the rate cap.
+pub spec fn Ledger.can_endorse(self, endorsement: Endorsement) -> Bool {
+  @is_new_id(endorsement.id) and @has_valid_contents(endorsement)
 }
 
 // The decision has a new id and a note, and is about an endorsement that hasn't been withdrawn.
@@ -136,54 +194,10 @@ pub spec fn Ledger.can_decide(self, id: Str, endorsement: Str, note: Str) -> Boo
   @is_new_id(id) and note != "" and any entry in @entries { entry.endorsement.id == endorsement }
 }
 
-spec fn Ledger.is_new_id(self, id: Str) -> Bool {
-  (every entry in @entries { entry.endorsement.id != id })
-    and (every endorsement in @withdrawn { endorsement.id != id })
-    and every decision in @decisions { decision.id != id }
-}
-
-spec fn have_distinct_ids(entries: [Entry]) -> Bool {
-  every i in 0..entries.size {
-    every j in 0..i { entries[j].endorsement.id != entries[i].endorsement.id }
-  }
-}
-
-spec fn are_none_of(entries: [Entry], withdrawn: [Endorsement]) -> Bool {
-  every entry in entries {
-    every endorsement in withdrawn { entry.endorsement.id != endorsement.id }
-  }
-}
-
-spec fn are_listed(tables: Tables, entries: [Entry]) -> Bool {
-  every entry in entries {
-    every change in entry.endorsement.changes { tables.lists(change) }
-  }
-}
-
-// The entries differ at most in whether they're in force.
-spec fn is_same_filing(first: Entry, second: Entry) -> Bool {
-  first.endorsement == second.endorsement
-    and first.received == second.received
-    and first.place == second.place
-}
-
-spec fn are_same_filings(first: [Entry], second: [Entry]) -> Bool {
-  first.size == second.size and every at, entry in first { is_same_filing(entry, second[at]) }
-}
-
-spec fn are_among(entries: [Entry], others: [Entry]) -> Bool {
-  every entry in entries {
-    any other in others { is_same_filing(entry, other) }
-  }
-}
-
-spec fn are_after(entries: [Entry], day: Int) -> Bool {
-  every entry in entries { entry.day() > day }
-}
-
-// No date has entries on both sides of the position.
-spec fn is_between_dates(entries: [Entry], at: Int) -> Bool {
-  0 <= at <= entries.size and (at == 0 or are_after(entries[at..], entries[at - 1].day()))
+// The endorsement is in force, and has an open conflict.
+spec fn Ledger.can_accept(self, id: Str) -> Bool {
+  (any entry in @entries { entry.endorsement.id == id and entry.clash is none })
+    and any conflict: Conflict { @is_open(conflict) and conflict.endorsement == id }
 }
 
 // Whether these could be the entries after the next adjustment, whichever of them are in force.
@@ -206,9 +220,24 @@ spec fn Ledger.could_replace(self, replaced: Entry, filed: Entry) -> Bool {
     and (filed.place == @adjustments.size or has_same_place(filed, replaced))
 }
 
-spec fn has_same_place(first: Entry, second: Entry) -> Bool {
-  first.day() == second.day() and first.place == second.place
+// --- Repeats ---
+
+// This very endorsement is in force, set aside, withdrawn or replaced.
+spec fn Ledger.has_on_file(self, endorsement: Endorsement) -> Bool {
+  (any entry in @entries { entry.endorsement == endorsement }) or @withdrawn.has(endorsement)
 }
+
+// It's on file, and didn't get there as a replacement, so sending it now would be a repeat.
+pub spec fn Ledger.was_sent(self, endorsement: Endorsement) -> Bool {
+  @has_on_file(endorsement) and every decision in @decisions { decision.id != endorsement.id }
+}
+
+// The same endorsements would be repeats in both.
+spec fn Ledger.has_same_repeats(self, other: Ledger) -> Bool {
+  every endorsement: Endorsement { @was_sent(endorsement) == other.was_sent(endorsement) }
+}
+
+// --- What a call has done ---
 
 // The tables and the policy as issued are the same in both.
 spec fn Ledger.has_same_basis(self, other: Ledger) -> Bool {
@@ -216,23 +245,6 @@ spec fn Ledger.has_same_basis(self, other: Ledger) -> Bool {
     and @original_premium == other.original_premium
     and identical(@tables, other.tables)
     and @timeline.term == other.timeline.term
-}
-
-// The entry with this id has the other endorsement's date and changes.
-spec fn Ledger.has_twin(self, id: Str, other: Endorsement) -> Bool {
-  any entry in @entries {
-    entry.endorsement.id == id and are_twins(entry.endorsement, other)
-  }
-}
-
-spec fn are_twins(first: Endorsement, second: Endorsement) -> Bool {
-  first.effective == second.effective and first.changes == second.changes
-}
-
-spec fn have_same_coverage(first: Timeline, second: Timeline) -> Bool {
-  every day in first.term.start.day_number()..first.term.end.day_number() {
-    identical(first.in_force(day), second.in_force(day))
-  }
 }
 
 // There's one more adjustment than before, under this id, and the others are as they were.
@@ -261,6 +273,31 @@ spec fn Ledger.has_recorded(
     }
 }
 
+// The endorsement with this id has moved to the withdrawn ones, and every other is still an entry.
+spec fn Ledger.has_withdrawn(self, before: Ledger, id: Str) -> Bool {
+  every entry in before.entries {
+    if entry.endorsement.id == id {
+      @withdrawn == before.withdrawn + [entry.endorsement]
+    } else {
+      any kept in @entries { is_same_filing(kept, entry) }
+    }
+  }
+}
+
+// The entry with this id has the other endorsement's date and changes.
+spec fn Ledger.has_twin(self, id: Str, other: Endorsement) -> Bool {
+  any entry in @entries {
+    entry.endorsement.id == id and are_twins(entry.endorsement, other)
+  }
+}
+
+spec fn are_twins(first: Endorsement, second: Endorsement) -> Bool {
+  first.effective == second.effective and first.changes == second.changes
+}
+
+// --- Conflicts ---
+
+// The entries have this conflict, and no underwriter has accepted it.
 spec fn Ledger.is_open(self, conflict: Conflict) -> Bool {
   conflicts.find(@entries, @timeline).has(conflict) and not was_accepted(@decisions, conflict)
 }
@@ -277,27 +314,6 @@ spec fn have_accepted_nothing_set_aside(decisions: [Decision]) -> Bool {
       if decision.action is :accepts { conflict.reason is not :set_aside(_) }
     }
   }
-}
-
-// The endorsement is in force, and has an open conflict.
-spec fn Ledger.can_accept(self, id: Str) -> Bool {
-  (any entry in @entries { entry.endorsement.id == id and entry.clash is none })
-    and any conflict: Conflict { @is_open(conflict) and conflict.endorsement == id }
-}
-
-// The endorsement with this id has moved to the withdrawn ones, and every other is still an entry.
-spec fn Ledger.has_withdrawn(self, before: Ledger, id: Str) -> Bool {
-  every entry in before.entries {
-    if entry.endorsement.id == id {
-      @withdrawn == before.withdrawn + [entry.endorsement]
-    } else {
-      any kept in @entries { is_same_filing(kept, entry) }
-    }
-  }
-}
-
-spec fn applies_before(first: Entry, second: Entry) -> Bool {
-  first.day() < second.day() or (first.day() == second.day() and first.place < second.place)
 }
 
 // Both are in force, and the entry refers to a vehicle or driver that `backdated` had removed by
