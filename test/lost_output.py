@@ -1,32 +1,35 @@
 #!/usr/bin/env python3
 # Checks that the built program exits with 3 when its report is lost, with or without a conflict.
-import json
 import os
-import subprocess
-import tempfile
 
-scratch = tempfile.TemporaryDirectory()  # A package's scripts start in the project's folder.
-os.chdir(scratch.name)
+from harness import filing, run, run_checks
 
-tables = {"driver_factors": {}, "coverages": {}}
-term = {"start": "2026-01-01", "end": "2027-01-01"}
-policy = {"term": term, "drivers": [], "vehicles": [], "coverages": []}
-sale = {"id": "E1", "effective": "2026-03-15", "changes": [{"remove_vehicle": "van"}]}
 
-reader, closed_pipe = os.pipe()
-os.close(reader)
-outputs = {"a closed pipe": closed_pipe, "a read-only file": os.open(os.devnull, os.O_RDONLY)}
-if os.path.exists("/dev/full"):
-    outputs["a full disk"] = os.open("/dev/full", os.O_WRONLY)
+def expect_loss_is_reported(output):
+    tables = {"driver_factors": {}, "coverages": {}}
+    term = {"start": "2026-01-01", "end": "2027-01-01"}
+    policy = {"term": term, "drivers": [], "vehicles": [], "coverages": []}
+    conflicting_sale = filing("E1", "2026-03-15", [{"remove_vehicle": "van"}])
+    for requests in [[], [conflicting_sale]]:
+        for as_json in [False, True]:
+            done = run(tables, policy, requests, as_json=as_json, output=output)
+            assert done.exit_code == 3, done
+            assert done.stderr.startswith(b"backdate: the output is incomplete"), done
 
-for endorsements in [[], [sale]]:
-    history = {"policy": policy, "endorsements": endorsements}
-    for name, value in [("tables", tables), ("history", history)]:
-        with open(f"{name}.json", "w") as file:
-            json.dump(value, file)
-    for flags in [[], ["--json"]]:
-        command = [os.environ["PROGRAM"], *flags, "tables.json", "history.json"]
-        for label, output in outputs.items():
-            done = subprocess.run(command, stdout=output, stderr=subprocess.PIPE)
-            assert done.returncode == 3, (label, done.returncode, done.stderr)
-            assert done.stderr.startswith(b"backdate: the output is incomplete"), (label, done.stderr)
+
+def check_a_closed_pipe():
+    reader, writer = os.pipe()
+    os.close(reader)
+    expect_loss_is_reported(writer)
+
+
+def check_a_read_only_file():
+    expect_loss_is_reported(os.open(os.devnull, os.O_RDONLY))
+
+
+def check_a_full_disk():
+    if os.path.exists("/dev/full"):
+        expect_loss_is_reported(os.open("/dev/full", os.O_WRONLY))
+
+
+run_checks(globals())
