@@ -1,12 +1,11 @@
 #!/usr/bin/env python3
-# Adds the library to a new project, as an insurer would, and runs README.md's sample there. That
-# project also names every public type, so that none is left out of the package.
+# Adds the library to a new project, as an insurer would, and uses it from there.
 import pathlib
 import re
 import subprocess
 import tempfile
 
-library = pathlib.Path(__file__).resolve().parent.parent
+from harness import project, run_checks
 
 caller = """
 import time { Date }
@@ -41,32 +40,44 @@ fn main() {
 }
 """
 
-[sample] = re.findall(r"```stet\n(.*?)```", (library / "README.md").read_text(), re.DOTALL)
 
-modules = set(library.glob("src/**/*.stet")) - set(library.glob("src/backdate/*.stet"))
-sources = "".join(module.read_text() for module in sorted(modules))
-types = re.findall(r"^pub (?:type|data) (\w+)", sources, re.MULTILINE)
-assert "Ledger" in types, types
-aliases = "".join(f"pub type Their{name} = backdate.{name}\n" for name in types)
+def printed_by(main, **modules):
+    """Runs a new project that has the library and these modules, and returns its lines of output."""
+    with tempfile.TemporaryDirectory() as folder:
 
-with tempfile.TemporaryDirectory() as project:
+        def stet(*args):
+            done = subprocess.run(["stet", *args], cwd=folder, capture_output=True, text=True)
+            assert done.returncode == 0, (args, done.stdout, done.stderr)
+            return done.stdout
 
-    def stet(*args):
-        done = subprocess.run(["stet", *args], cwd=project, capture_output=True, text=True)
-        assert done.returncode == 0, (args, done.stdout, done.stderr)
-        return done.stdout
+        stet("new", ".", "tool", "empty", "--name", "insurer")
+        stet("add", project, "acme/backdate")
+        for name, source in {"main": main, **modules}.items():
+            pathlib.Path(folder, f"src/{name}.stet").write_text(source)
+        return stet("run").splitlines()
 
-    stet("new", ".", "tool", "empty", "--name", "insurer")
-    stet("add", library, "acme/backdate")
-    pathlib.Path(project, "src/main.stet").write_text(caller + aliases)
-    pathlib.Path(project, "src/sample.stet").write_text(sample)
-    printed = stet("run")
 
-# The van costs 2.00 a day, and the sale moves from May 1 back to March 15.
-assert printed.splitlines() == [
-    "adjustment: -94.00",
-    "2026-01-01: 146.00",
-    "2026-03-15: 0.00",
-    "E2: set aside, because vehicle van is not on the policy",
-    "withdrawal: 94.00",
-], printed
+def check_the_sample_in_the_readme_runs():
+    [sample] = re.findall(r"```stet\n(.*?)```", (project / "README.md").read_text(), re.DOTALL)
+    printed = printed_by(caller, sample=sample)
+
+    # The van costs 2.00 a day, and the sale moves from May 1 back to March 15.
+    assert printed == [
+        "adjustment: -94.00",
+        "2026-01-01: 146.00",
+        "2026-03-15: 0.00",
+        "E2: set aside, because vehicle van is not on the policy",
+        "withdrawal: 94.00",
+    ], printed
+
+
+def check_no_public_type_is_left_out_of_the_package():
+    modules = set(project.glob("src/**/*.stet")) - set(project.glob("src/backdate/**/*.stet"))
+    sources = "".join(module.read_text() for module in sorted(modules))
+    types = re.findall(r"^pub (?:type|data) (\w+)", sources, re.MULTILINE)
+    assert "Ledger" in types, types
+    aliases = "".join(f"pub type Their{name} = backdate.{name}\n" for name in types)
+    assert printed_by("import acme/backdate\n\nfn main() {}\n\n" + aliases) == []
+
+
+run_checks(globals())

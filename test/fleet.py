@@ -1,75 +1,101 @@
 #!/usr/bin/env python3
-# Runs the built program on a fleet whose endorsements arrive in random order, and checks that the
-# result balances, is the same as when they arrive on time, and is all in the statement for people.
-# It then decides on some of them, and compares that with a history that lacks the withdrawn ones.
-# It does the same for corrections that keep their dates.
-# Last, it sends endorsements again throughout that history, and expects the same report.
-# Its optional arguments are the numbers of vehicles and of endorsements.
+# Runs the built program on a random fleet, and compares histories that should lead to the same
+# report. The optional arguments are the numbers of vehicles and of endorsements.
 import datetime
-import decimal
-import json
-import os
 import random
-import subprocess
 import sys
-import tempfile
-import time
 
-scratch = tempfile.TemporaryDirectory()  # A package's scripts start in the project's folder.
-os.chdir(scratch.name)
+from harness import accepting, filing, replacing, run, run_checks, withdrawing
 
 vehicle_count, endorsement_count = map(int, sys.argv[1:] or [100, 500])
-rng = random.Random(1)
 classes = ["sedan", "cargo", "truck"]
 limits = ["low", "mid", "high"]
 coverages = ["liability", "collision"]
 drivers = [f"d{n}" for n in range(vehicle_count // 2)]
 
-tables = {
-    "driver_factors": {"standard": 1, "young": 1.6125},
-    "coverages": {
-        coverage: {
-            "base_rates": {name: rng.randrange(10_000, 200_000) / 100 for name in classes},
-            "limit_factors": dict(zip(limits, [1, 1.2345, 1.5])),
+
+class Fleet:
+    """Tables, a policy and endorsements in random date order, which are the same for each check."""
+
+    def __init__(self):
+        self.rng = random.Random(1)
+        self.tables = {
+            "driver_factors": {"standard": 1, "young": 1.6125},
+            "coverages": {
+                coverage: {
+                    "base_rates": {name: self.rng.randrange(10_000, 200_000) / 100 for name in classes},
+                    "limit_factors": dict(zip(limits, [1, 1.2345, 1.5])),
+                }
+                for coverage in coverages
+            },
         }
-        for coverage in coverages
-    },
-}
+        self.policy = {
+            "term": {"start": "2026-01-01", "end": "2027-01-01"},
+            "drivers": [{"id": name, "class": "standard"} for name in drivers],
+            "vehicles": [self.vehicle(f"v{n}") for n in range(vehicle_count)],
+            "coverages": [{"id": coverage, "limit": "low"} for coverage in coverages],
+        }
+        self.endorsements = [filing(f"E{n}", self.date(), [self.change()]) for n in range(endorsement_count)]
+
+    def date(self):
+        return str(datetime.date(2026, 1, 1) + datetime.timedelta(self.rng.randrange(365)))
+
+    def vehicle(self, name):
+        return {"id": name, "class": self.rng.choice(classes), "driver": self.rng.choice(drivers)}
+
+    def change(self):
+        choice = self.rng.choice
+        name = f"v{self.rng.randrange(vehicle_count)}"
+        return choice([
+            {"add_vehicle": self.vehicle(name)},
+            {"remove_vehicle": name},
+            {"reclassify_vehicle": {"id": name, "class": choice(classes)}},
+            {"assign_driver": {"vehicle": name, "driver": choice(drivers)}},
+            {"reclassify_driver": {"id": choice(drivers), "class": "young"}},
+            {"set_limit": {"id": choice(coverages), "limit": choice(limits)}},
+        ])
+
+    def decide(self, conflicts):
+        """Accepts the conflicts of half of the endorsements in force, and then withdraws or replaces
+        a fifth of all. Returns those decisions, and the endorsements that they leave standing."""
+        in_force = sorted({c["endorsement"] for c in conflicts if "set_aside" not in c["reason"]})
+        decisions = [accepting(f"A{name}", name) for name in in_force[::2]]
+        standing = list(self.endorsements)
+        for n in range(endorsement_count // 5):
+            target = standing.pop(self.rng.randrange(len(standing)))
+            if n % 2 == 0:
+                decisions.append(withdrawing(f"S{n}", target["id"]))
+            else:
+                # With a new date, it's just like an endorsement that's received now.
+                dates = [e["effective"] for e in self.endorsements if e["effective"] != target["effective"]]
+                standing.append(filing(f"R{n}", self.rng.choice(dates), [self.change()]))
+                decisions.append(replacing(target["id"], standing[-1]))
+
+        return decisions, standing
+
+    def report(self, label, requests):
+        """The report on a history. It has to balance, have a conflict, and all be in the statement."""
+        done = run(self.tables, self.policy, requests)
+        print(f"  {label}: {done.seconds:.2f} s")
+        report = done.report()
+        expect_balanced(report, requests)
+
+        statement = run(self.tables, self.policy, requests, as_json=False)
+        assert done.exit_code == statement.exit_code == 1, (done.exit_code, statement.exit_code, statement.stderr)
+        expect_statement(statement.stdout.decode(), report)
+        return report
 
 
-def vehicle(name):
-    return {"id": name, "class": rng.choice(classes), "driver": rng.choice(drivers)}
+def expect_balanced(report, requests):
+    """The stretches cover the term, each request is billed once, and the amounts add up."""
+    periods = [stretch["period"] for stretch in report["timeline"]]
+    assert [p["start"] for p in periods] + ["2027-01-01"] == ["2026-01-01"] + [p["end"] for p in periods]
+    assert [a["endorsement"] for a in report["adjustments"]] == list(dict.fromkeys(r["id"] for r in requests))
+    billed = report["original_premium"] + sum(a["amount"] for a in report["adjustments"])
+    assert billed == report["price"] == sum(stretch["price"] for stretch in report["timeline"])
 
 
-def change():
-    name = f"v{rng.randrange(vehicle_count)}"
-    return rng.choice([
-        {"add_vehicle": vehicle(name)},
-        {"remove_vehicle": name},
-        {"reclassify_vehicle": {"id": name, "class": rng.choice(classes)}},
-        {"assign_driver": {"vehicle": name, "driver": rng.choice(drivers)}},
-        {"reclassify_driver": {"id": rng.choice(drivers), "class": "young"}},
-        {"set_limit": {"id": rng.choice(coverages), "limit": rng.choice(limits)}},
-    ])
-
-
-policy = {
-    "term": {"start": "2026-01-01", "end": "2027-01-01"},
-    "drivers": [{"id": name, "class": "standard"} for name in drivers],
-    "vehicles": [vehicle(f"v{n}") for n in range(vehicle_count)],
-    "coverages": [{"id": coverage, "limit": "low"} for coverage in coverages],
-}
-endorsements = [
-    {
-        "id": f"E{n}",
-        "effective": str(datetime.date(2026, 1, 1) + datetime.timedelta(rng.randrange(365))),
-        "changes": [change()],
-    }
-    for n in range(endorsement_count)
-]
-
-
-def check_statement(text, report):
+def expect_statement(text, report):
     """Compares the statement with the JSON report, apart from spacing and a conflict's wording."""
 
     def dates(line):
@@ -111,76 +137,60 @@ def check_statement(text, report):
         if isinstance(wanted, str):
             assert line == wanted, (line, wanted)
         else:
-            check_conflict_line(line, wanted)
+            expect_conflict_line(line, wanted)
 
 
-def check_conflict_line(line, conflict):
+def expect_conflict_line(line, conflict):
     outcome = "set aside" if "set_aside" in conflict["reason"] else "applied"
     assert line.startswith("{endorsement}, effective {effective}: ".format(**conflict) + outcome), line
     left_off = [f"{kind} {name}" for item in conflict["left_off"] for kind, name in item.items()]
     assert line.partition("; this leaves off ")[2] == ", ".join(left_off), line
 
 
-def run(label, received):
-    for name, value in [("tables", tables), ("history", {"policy": policy, "endorsements": received})]:
-        with open(f"{name}.json", "w") as file:
-            json.dump(value, file)
-    command = [os.environ["PROGRAM"], "--json", "tables.json", "history.json"]
-    started = time.monotonic()
-    done = subprocess.run(command, capture_output=True)
-    print(f"{label}: {time.monotonic() - started:.2f} s")
-    assert done.returncode == 1, (done.returncode, done.stderr)
-    report = json.loads(done.stdout, parse_float=decimal.Decimal)
-
-    periods = [stretch["period"] for stretch in report["timeline"]]
-    assert [p["start"] for p in periods] + ["2027-01-01"] == ["2026-01-01"] + [p["end"] for p in periods]
-    assert [a["endorsement"] for a in report["adjustments"]] == list(dict.fromkeys(e["id"] for e in received))
-    billed = report["original_premium"] + sum(a["amount"] for a in report["adjustments"])
-    assert billed == report["price"] == sum(stretch["price"] for stretch in report["timeline"])
-
-    done = subprocess.run([os.environ["PROGRAM"], "tables.json", "history.json"], capture_output=True)
-    assert done.returncode == 1, (done.returncode, done.stderr)
-    check_statement(done.stdout.decode(), report)
-    return report
+def check_late_endorsements_give_the_coverage_of_ones_on_time():
+    fleet = Fleet()
+    late = fleet.report("in random order", fleet.endorsements)
+    on_time = fleet.report("on time", sorted(fleet.endorsements, key=lambda e: e["effective"]))
+    assert late["timeline"] == on_time["timeline"]
+    assert [c for c in late["conflicts"] if "set_aside" in c["reason"]] == on_time["conflicts"]
 
 
-late = run("in random order", endorsements)
-on_time = run("on time", sorted(endorsements, key=lambda e: e["effective"]))
-assert late["timeline"] == on_time["timeline"]
-assert [c for c in late["conflicts"] if "set_aside" in c["reason"]] == on_time["conflicts"]
+def check_decisions_give_the_history_without_the_withdrawn():
+    fleet = Fleet()
+    before = fleet.report("with no decisions", fleet.endorsements)
+    decisions, standing = fleet.decide(before["conflicts"])
+    settled = fleet.report(f"with {len(decisions)} decisions", fleet.endorsements + decisions)
+    without = fleet.report("without the withdrawn", standing)
+    assert [d["id"] for d in settled["decisions"]] == [d["id"] for d in decisions]
+    assert settled["adjustments"][:endorsement_count] == before["adjustments"]
+    assert settled["timeline"] == without["timeline"]
 
-in_force = sorted({c["endorsement"] for c in late["conflicts"] if "set_aside" not in c["reason"]})
-decisions = [{"id": f"A{name}", "accepts": name, "note": "checked"} for name in in_force[::2]]
-accepted = [c for c in late["conflicts"] if c["endorsement"] in in_force[::2]]
-standing = list(endorsements)
-for n in range(endorsement_count // 5):
-    target = standing.pop(rng.randrange(len(standing)))
-    if n % 2 == 0:
-        decisions.append({"id": f"S{n}", "withdraws": target["id"], "note": "mistake"})
-    else:
-        # With a new date, it's just like an endorsement that's received now.
-        effective = rng.choice([e["effective"] for e in endorsements if e["effective"] != target["effective"]])
-        standing.append({"id": f"R{n}", "effective": effective, "changes": [change()]})
-        decisions.append({**standing[-1], "replaces": target["id"], "note": "corrected"})
+    accepted_ids = {d["accepts"] for d in decisions if "accepts" in d}
+    accepted = [c for c in before["conflicts"] if c["endorsement"] in accepted_ids]
+    assert settled["conflicts"] == [c for c in without["conflicts"] if c not in accepted] != without["conflicts"]
 
-settled = run(f"with {len(decisions)} decisions", endorsements + decisions)
-without = run("without the withdrawn", standing)
-assert [d["id"] for d in settled["decisions"]] == [d["id"] for d in decisions]
-assert settled["adjustments"][:endorsement_count] == late["adjustments"]
-assert settled["timeline"] == without["timeline"]
-assert settled["conflicts"] == [c for c in without["conflicts"] if c not in accepted] != without["conflicts"]
 
-# Corrections that keep their dates stand in the old ones' places.
-in_place, corrections = list(endorsements), []
-for n in range(endorsement_count // 5):
-    at = rng.randrange(endorsement_count)
-    target, in_place[at] = in_place[at]["id"], {**in_place[at], "id": f"C{n}", "changes": [change()]}
-    corrections.append({**in_place[at], "replaces": target, "note": "corrected"})
+def check_corrections_that_keep_their_dates_keep_their_places():
+    fleet = Fleet()
+    in_place, corrections = list(fleet.endorsements), []
+    for n in range(endorsement_count // 5):
+        at = fleet.rng.randrange(endorsement_count)
+        target = in_place[at]
+        in_place[at] = filing(f"C{n}", target["effective"], [fleet.change()])
+        corrections.append(replacing(target["id"], in_place[at]))
 
-corrected = run(f"with {len(corrections)} corrections", endorsements + corrections)
-assert corrected["timeline"] == run("with those in place", in_place)["timeline"]
+    corrected = fleet.report(f"with {len(corrections)} corrections", fleet.endorsements + corrections)
+    assert corrected["timeline"] == fleet.report("with those in place", in_place)["timeline"]
 
-resent = []
-for at, request in enumerate(endorsements + decisions):
-    resent += [request, endorsements[rng.randrange(min(at + 1, endorsement_count))]]
-assert run("with repeats", resent + endorsements) == settled
+
+def check_repeats_leave_the_report_as_it_was():
+    fleet = Fleet()
+    decisions, _ = fleet.decide(fleet.report("with no decisions", fleet.endorsements)["conflicts"])
+    requests, resent = fleet.endorsements + decisions, []
+    for at, request in enumerate(requests):
+        resent += [request, fleet.endorsements[fleet.rng.randrange(min(at + 1, endorsement_count))]]
+
+    assert fleet.report("with repeats", resent + fleet.endorsements) == fleet.report("without them", requests)
+
+
+run_checks(globals())
