@@ -30,11 +30,8 @@ None.
 These are the rules that neither SPEC.md nor README.md gives.
 
 ### Endorsements
-- The changes within an endorsement apply in order, so reassign a driver's vehicles before removing
-  the driver. A repeat has its changes in the same order too.
 - An endorsement that makes no sense as it arrives is a conflict too, and its adjustment is zero.
-- One that was set aside comes back into force, and is billed, if a further backdated endorsement
-  makes sense of it. That adjustment names it as restored.
+- An adjustment names each endorsement that it sets aside or restores.
 - A refused endorsement isn't on file, so it's judged afresh if it's sent again.
 - Ids, classes and limits are compared exactly.
 
