@@ -3,14 +3,20 @@ import json
 import server/scenarios
 import ../backdate/history { WrittenRequest }
 import ../backdate/main { with_example }
+import ../policy { Change }
 import ./example {
   accepting, filing, overwritten_limit, printed_conflicts, printed_report, replacing, reused,
   withdrawing, write_history,
 }
 import ./samples {
-  add_vehicle, after_an_acceptance, buy_van, endorsement, give_bob_the_van, liability, sell_van,
-  summaries, swap_van,
+  add_driver, add_vehicle, after_an_acceptance, buy_van, endorsement, give_bob_the_van,
+  ledger_after, liability, reclassify_driver, sell_van, summaries, swap_van,
 }
+
+// The model's events seldom put another vehicle or driver under a reused id that has been accepted.
+// Each of these does, in one step or two.
+type Swap { day: EarlyDay, is_replacement: Bool }
+type EarlyDay = Int where 1 <= it <= 8
 
 test "an acceptance doesn't cover the same value from another backdated endorsement" {
   var book = after_an_acceptance()
@@ -35,6 +41,39 @@ test "a second acceptance records just what was open, and the first still holds"
   expect conflicts.size == 1 and book.decisions[1].conflicts == conflicts
   _ = book.withdraw("S3", "april", "mistake")
   expect book.conflicts().is_empty()
+}
+
+test "an acceptance covers just the vehicle or driver that had the id when it was made" (
+  is_driver: Bool,
+  swaps: List<Swap>,
+) {
+  (removal, addition, change): (Change, Change, Change) = if is_driver {
+    (:remove_driver("bob"), add_driver("bob", "young"), reclassify_driver("bob", "young"))
+  } else {
+    (:remove_vehicle("van"), add_vehicle("van", "sedan", "ann"), :remove_vehicle("van"))
+  }
+
+  var book = ledger_after([
+    endorsement("hire", "01-01", [add_driver("bob", "young")]),
+    endorsement("change", "02-01", [change]),
+    endorsement("removal", "01-01", [removal]),
+  ])
+
+  var adder = ""
+  for at, swap in swaps {
+    next = endorsement("{at}", "01-0{swap.day}", [addition])
+    if swap.is_replacement and at > 0 {
+      _ = book.replace(adder, next, "note")
+    } else {
+      if at > 0 { _ = book.withdraw("withdrawal {at}", adder, "note") }
+      _ = book.endorse(next)
+    }
+
+    adder = next.id
+    expect book.conflicts().map(conflict => conflict.endorsement) == ["change"]
+    _ = book.accept("acceptance {at}", "change", "note")
+    expect book.conflicts().is_empty()
+  }
 }
 
 // The rest run the command, with the tables and the policy in example/.

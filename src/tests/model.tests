@@ -610,38 +610,3 @@ test "replacing any endorsement with a copy of itself changes no coverage, and c
     expect adjustment.set_aside.all(other => other == id)
   }
 }
-
-// The events above seldom put another vehicle or driver under a reused id that has been accepted.
-// Each of these does, in one step or two.
-type Swap { day: Day, is_replacement: Bool }
-
-test "an acceptance covers just the vehicle or driver that had the id when it was made" (
-  is_driver: Bool,
-  swaps: List<Swap>,
-) {
-  (removal, addition, change): (Step, Step, Step) = if is_driver {
-    (:remove_driver(:bob), :add_driver(:bob, :young), :reclassify_driver(:bob, :young))
-  } else {
-    (:remove_vehicle(:van), :add_vehicle(:van, :sedan, :ann), :remove_vehicle(:van))
-  }
-
-  var book = Ledger.new(samples.tables(), samples.issued())
-  _ = book.endorse(samples.endorsement("hire", "01-01", [samples.add_driver("bob", "young")]))
-  _ = book.endorse(samples.endorsement("change", "02-01", [change_of(change)]))
-  _ = book.endorse(samples.endorsement("removal", "01-01", [change_of(removal)]))
-  var adder = ""
-  for at, swap in swaps {
-    next = Endorsement { id: "{at}", effective: date_of(swap.day), changes: [change_of(addition)] }
-    if swap.is_replacement and at > 0 {
-      _ = book.replace(adder, next, "note")
-    } else {
-      if at > 0 { _ = book.withdraw("withdrawal {at}", adder, "note") }
-      _ = book.endorse(next)
-    }
-
-    adder = next.id
-    expect book.conflicts().map(conflict => conflict.endorsement) == ["change"]
-    _ = book.accept("acceptance {at}", "change", "note")
-    expect book.conflicts().is_empty()
-  }
-}
