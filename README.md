@@ -373,7 +373,7 @@ reads them. In your own code, building one that's invalid panics.
 | Where | What's there |
 |-|-|
 | src/ledger.stet and src/ledger/ | The public calls, and the steps that they take |
-| src/policy.stet and src/policy/ | Versions, changes, and two devices for checking changes quickly |
+| src/policy.stet and src/policy/ | Versions and changes, and how changes are checked quickly |
 | src/conflicts.stet and src/conflicts/ | The three kinds of conflict |
 | src/rating.stet and src/timeline.stet | Rates, stretches and prices |
 | src/backdate/ | The command |

@@ -69,7 +69,7 @@ fn Ledger.take_out(
   }
 
   var pending = @entries[at..target] + @entries[target + 1..]
-  spec var position = pending.size
+  spec var position = pending.size  // where any replacement goes, for the proof below
   if take replacement is some(filed) {
     spec position = position_for(pending, filed)
     pending.insert(position_for(pending, filed), filed)
